@@ -1,0 +1,3 @@
+import ./masks { Deal }
+
+pub fn deal_of(ranks: [Int]) -> Deal { Deal.from_ranks(ranks) else panic("that isn't a deal") }
