@@ -1,0 +1,90 @@
+// One dance's wagers. Everything here is public knowledge, and none of it involves a mask.
+import ./masks { Seat, all_seats, seat_count }
+
+pub const ante = 1
+pub const max_stake = 16
+
+// Everyone speaks twice, so that even the opener gets to act on what the others have said.
+const turns_each = 2
+
+pub type Wager = raise | stay | withdraw
+pub type Stake = Int where ante <= it <= max_stake
+
+// `stake` is the stake once the wager has been made.
+pub data Move { seat: Seat, wager: Wager, stake: Stake }
+
+pub type Betting {
+  pub readonly opener: Seat,
+  pub readonly turn: Seat?,
+  pub readonly stake: Stake = ante,
+  pub readonly paid: [Stake; 4] = [ante; 4],
+  pub readonly is_in: [Bool; 4] = [true; 4],
+  pub readonly moves: List<Move> = [],
+}
+  claim every seat in 0..seat_count { @paid[seat] <= @stake }
+  // Somebody is always left to take the pot.
+  claim @is_in.has(true)
+  claim if @turn is some(seat) { @is_in[seat] and @is_in.count(is_in => is_in) >= 2 }
+  // Nobody reaches the showdown for less than the others paid.
+  claim if @turn is none and @is_in.count(is_in => is_in) >= 2 {
+    every seat in 0..seat_count { not @is_in[seat] or @paid[seat] == @stake }
+  }
+
+pub fn Betting.new(opener: Seat) -> Betting { Betting { opener, turn: opener } }
+
+pub fn Betting.is_over(self) -> Bool { @turn is none }
+pub fn Betting.pot(self) -> Int { @paid.sum() }
+pub fn Betting.count_in(self) -> Int { @is_in.count(is_in => is_in) }
+
+pub fn Betting.allows(self, wager: Wager) -> Bool {
+  not @is_over() and (wager != :raise or @stake * 2 <= max_stake)
+}
+
+// The chips that the guest would have to add to the pot.
+pub fn Betting.cost(self, seat: Seat, wager: Wager) -> Int {
+  match wager {
+    :raise => @stake * 2 - @paid[seat]
+    :stay => @stake - @paid[seat]
+    :withdraw => 0
+  }
+}
+
+// Returns false if it isn't that guest's turn, or the wager isn't allowed.
+pub fn Betting.play(edit self, seat: Seat, wager: Wager) -> Bool {
+  claim result == (old @turn == seat and old @allows(wager))
+  claim result or identical(self, old self)
+  claim if result { @paid[seat] == old @paid[seat] + old @cost(seat, wager) }
+  claim every other in 0..seat_count { other == seat or @paid[other] == old @paid[other] }
+
+  if @turn != seat or not @allows(wager) { return false }
+  if wager == :raise { @stake *= 2 }
+  if wager == :withdraw { @is_in[seat] = false } else { @paid[seat] = @stake }
+  @moves.push(Move { seat, wager, stake: @stake })
+  @turn = if is_settled(@is_in, @paid, @stake, @moves) { none } else { next_in(@is_in, seat) }
+  true
+}
+
+// At the highest stake there is nothing more to say, so nobody is owed a second turn.
+fn is_settled(is_in: [Bool; 4], paid: [Stake; 4], stake: Stake, moves: [Move]) -> Bool {
+  if is_in.count(it => it) == 1 { return true }
+  all_seats.all(seat => {
+    has_spoken = stake == max_stake or moves.count(move => move.seat == seat) >= turns_each
+    not is_in[seat] or (paid[seat] == stake and has_spoken)
+  })
+}
+
+fn next_in(is_in: [Bool; 4], after: Seat) -> Seat {
+  for step in 1..seat_count {
+    seat = (after + step) % seat_count
+    if is_in[seat] { return seat }
+  }
+
+  after
+}
+
+// The betting as it stood after its first `count` moves.
+pub fn Betting.rewound(self, count: Size) -> Betting {
+  var earlier = Betting(@opener)
+  for move in @moves[..count] { _ = earlier.play(move.seat, move.wager) }
+  earlier
+}
