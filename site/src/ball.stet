@@ -1,0 +1,59 @@
+// A whole evening: seven dances, and the purses that are carried through them.
+import ./betting { Betting, Wager, ante, max_stake }
+import ./dance { Dance, player }
+import ./masks { Deal, Mask, Seat, seat_count }
+
+pub const dance_count = 7
+
+// This covers the highest stake in every dance, so nobody is ever short and there are no side pots.
+pub const starting_purse = 120
+
+pub type Ball {
+  pub readonly past: List<Dance> = [],
+  pub readonly dance: Dance,
+  // The purses as they were before this dance's ante.
+  brought: [Int; 4] = [starting_purse; 4],
+}
+  claim @past.size < dance_count
+  claim @brought.sum() == seat_count * starting_purse
+  claim every seat in 0..seat_count { @brought[seat] >= starting_purse - @past.size * max_stake }
+
+// The player speaks last in the first dance, so as to have something to read.
+pub fn Ball.new(deal: Deal) -> Ball { Ball { dance: Dance { deal, betting: Betting(1) } } }
+
+pub fn Ball.purse(self, seat: Seat) -> Int { @brought[seat] + @dance.gain(seat) }
+
+pub fn Ball.is_last_dance(self) -> Bool { @past.size + 1 == dance_count }
+pub fn Ball.is_over(self) -> Bool { @is_last_dance() and @dance.betting.is_over() }
+pub fn Ball.dances(self) -> List<Dance> { @past + [@dance] }
+
+pub fn Ball.play(edit self, seat: Seat, wager: Wager) -> Bool { @dance.betting.play(seat, wager) }
+
+// A guess is ignored once the masks are off, or if the player can see that mask on someone else.
+pub fn Ball.set_guess(edit self, guess: Mask?) {
+  if @dance.betting.is_over() { return }
+  if guess is some(mask) and @dance.deal.sight(player).rules_out(mask) { return }
+  @dance.guess = guess
+}
+
+// Returns false if this dance isn't over, or is the last.
+pub fn Ball.begin_next_dance(edit self, deal: Deal) -> Bool {
+  claim result == (old @dance.betting.is_over() and not old @is_last_dance())
+  claim result or identical(self, old self)
+  claim if result {
+    every seat in 0..seat_count { @purse(seat) == old @purse(seat) - ante }
+  }
+
+  if not @dance.betting.is_over() or @is_last_dance() { return false }
+  opener = (@dance.betting.opener + 1) % seat_count
+  @brought = [@purse(0), @purse(1), @purse(2), @purse(3)]
+  @past.push(replace(edit @dance, Dance { deal, betting: Betting(opener) }))
+  true
+}
+
+// At any moment of any ball, every chip is in a purse or on the table, and nobody is in debt.
+pub proof fn chips_are_kept(ball: Ball) {
+  claim ball.purse(0) + ball.purse(1) + ball.purse(2) + ball.purse(3) + ball.dance.chips_on_table()
+    == 480
+  claim every seat in 0..seat_count { ball.purse(seat) >= 0 }
+}

@@ -1,0 +1,30 @@
+// One hand of the game: a deal, and the betting on it.
+import ./betting { Betting }
+import ./masks { Deal, Mask, Seat, seat_count }
+import ./showdown
+
+pub const player: Seat = 0
+
+// `guess` is the mask that the player thinks they are wearing. No chips ride on it.
+pub data Dance { deal: Deal, betting: Betting, guess: Mask? = none }
+
+// What each guest takes from the pot, which is nothing until the betting is over.
+pub fn Dance.payouts(self) -> [Int; 4] {
+  // Chips paid out equal chips wagered exactly.
+  claim result.sum() == if @betting.is_over() { @betting.paid.sum() } else { 0 }
+  claim every seat in 0..seat_count { result[seat] >= 0 }
+  claim every seat in 0..seat_count {
+    result[seat] == 0 or showdown.wins(@deal, @betting.is_in, seat)
+  }
+
+  if not @betting.is_over() { return [0; 4] }
+  showdown.split(@betting.pot(), showdown.winners(@deal, @betting.is_in))
+}
+
+pub fn Dance.gain(self, seat: Seat) -> Int { @payouts()[seat] - @betting.paid[seat] }
+
+pub fn Dance.chips_on_table(self) -> Int {
+  if @betting.is_over() { 0 } else { @betting.pot() }
+}
+
+pub fn Dance.is_guess_right(self) -> Bool { @guess == @deal.worn[player] }
