@@ -17,9 +17,9 @@ pub data Temperament {
 // The first row isn't played by anyone. It's what the others assume about the player.
 pub table temperament_of(seat: Seat) -> Temperament {
   0    => Temperament { bluff: 0.25, patience: 0.15, caution: 0.9, whim: 0.12 }
-  1    => Temperament { bluff: 0.02, patience: 0.25, caution: 1.2, whim: 0.05 }
-  2    => Temperament { bluff: 0.35, patience: 0.08, caution: 0.7, whim: 0.1 }
-  else => Temperament { bluff: 0.1, patience: 0.15, caution: 1.0, whim: 0.06 }
+  1    => Temperament { bluff: 0.02, patience: 0.25, caution: 1.0, whim: 0.05 }
+  2    => Temperament { bluff: 0.35, patience: 0.08, caution: 0.5, whim: 0.1 }
+  else => Temperament { bluff: 0.1, patience: 0.15, caution: 0.7, whim: 0.06 }
 }
 
 // The probability of each wager.

@@ -1,0 +1,42 @@
+// What the guests think and decide in a dance, and the rules that keep them honest.
+import ./belief { Belief }
+import ./betting { Betting, Wager }
+import ./dance { Dance }
+import ./evidence { Evidence }
+import ./masks { Seat, Sight, seat_count }
+import ./temperament { temperament_of }
+
+pub fn belief_of(dance: Dance, seat: Seat) -> Belief {
+  Evidence.from(dance.betting).belief(dance.deal.sight(seat))
+}
+
+// `roll` is a random number that's at least 0 and less than 1.
+pub fn decide(dance: Dance, seat: Seat, roll: F64) -> Wager {
+  decide_from(dance.deal.sight(seat), dance.betting, roll)
+}
+
+fn decide_from(sight: Sight, betting: Betting, roll: F64) -> Wager {
+  win_chance = Evidence.from(betting).belief(sight).win_chance(betting.is_in)
+  temperament_of(sight.seat).odds(win_chance, betting, sight.seat).pick(roll)
+}
+
+// Swap a guest's own mask for any other, and they believe the same and decide the same.
+pub proof fn own_mask_is_never_used(a: Dance, b: Dance, seat: Seat, roll: F64) {
+  require a.betting == b.betting
+  require every other in 0..seat_count { other == seat or a.deal.worn[other] == b.deal.worn[other] }
+
+  claim decide(a, seat, roll) == decide(b, seat, roll)
+  claim belief_of(a, seat) == belief_of(b, seat)
+}
+
+// Whatever has been wagered, no guest gives any chance to a mask that is on another's face.
+pub proof fn seen_masks_have_no_chance(dance: Dance, seat: Seat, other: Seat) {
+  require other != seat
+
+  claim belief_of(dance, seat).chance(dance.deal.worn[other]) == 0
+}
+
+// Nor can any bluff make a guest rule out the mask that they really wear.
+pub proof fn the_truth_keeps_a_chance(dance: Dance, seat: Seat) {
+  claim belief_of(dance, seat).chance(dance.deal.worn[seat]) > 0
+}
