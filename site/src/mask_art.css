@@ -1,0 +1,6 @@
+svg { display: block; width: 100% }
+.feather { fill: var(--glow); stroke: var(--shade) }
+.silk { fill: var(--tint); stroke: var(--gold); stroke-width: 2.2; stroke-linejoin: round }
+.filigree { fill: none; stroke: var(--cream); stroke-width: 2.2; stroke-dasharray: 0 5; stroke-linecap: round }
+.crest { fill: var(--shade); stroke: var(--gold); stroke-width: 2.2; stroke-linejoin: round }
+.rank { fill: white; font: 700 33px var(--font-heading); font-variant-numeric: lining-nums; text-anchor: middle }
