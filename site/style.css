@@ -12,9 +12,19 @@
   --cream: #fbf3df;
   --dim: #bcaccd;
   --ink: #2a1838;
+
+  /* The look's own parts take the ballroom's colors. */
+  --background: var(--night);
+  --foreground: var(--cream);
+  --card: var(--panel);
+  --popover: var(--panel);
+  --muted: #2e1e45;
+  --accent: #3a2755;
+  --muted-foreground: var(--dim);
+  --border: var(--line);
+  --primary-text: var(--gold);
 }
 
-body { background: var(--night); color: var(--cream) }
 h1, h2, h3 { font-weight: 600; letter-spacing: 0; color: var(--gold) }
 
 /* Anything that stands for a mask takes its colors from one of these. */
@@ -22,3 +32,17 @@ h1, h2, h3 { font-weight: 600; letter-spacing: 0; color: var(--gold) }
 .jade { --tint: #17a06d; --shade: #09593d; --glow: #7fe3b7 }
 .azure { --tint: #3582ea; --shade: #17448f; --glow: #9cc6ff }
 .unknown { --tint: #b9b3c9; --shade: #5e5673; --glow: #e6e1f2 }
+
+.panel {
+  display: grid;
+  gap: 0.7rem;
+  align-content: start;
+  padding: 1rem;
+  border: 1px solid var(--line);
+  border-radius: 1rem;
+  background: var(--panel);
+}
+
+.panel > * { margin: 0 }
+.panel h2 { font-size: 1.3rem }
+.panel button.primary { min-height: 2.75rem; font-size: 1rem }

@@ -1,9 +1,15 @@
 import ./game
+import ./invitation { Invitation }
 import ./stage { Stage }
 
 view Page() {
-  <div class="page dark">
+  <div class="page">
     <header><h1>"The Mask You Wear"</h1></header>
-    <main><div class="scene"><Stage dance={game.dance}/></div></main>
+    <main>
+      <div class="scene"><Stage dance={game.dance}/></div>
+      <aside>
+        if not game.has_begun { <Invitation on.accept={game.begin()}/> }
+      </aside>
+    </main>
   </div>
 }

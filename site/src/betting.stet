@@ -1,4 +1,5 @@
 // One dance's wagers. Everything here is public knowledge, and none of it involves a mask.
+import json { Json }
 import ./masks { Seat, all_seats, seat_count }
 
 pub const ante = 1
@@ -8,6 +9,8 @@ pub const max_stake = 16
 const turns_each = 2
 
 pub type Wager = raise | stay | withdraw
+pub Wager is Json
+
 pub type Stake = Int where ante <= it <= max_stake
 
 // `stake` is the stake once the wager has been made.

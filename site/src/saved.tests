@@ -1,0 +1,27 @@
+import ./helpers { wagers_of }
+import ./masks { Mask }
+
+test "any ball comes back as it was" (first: Deal, steps: List<(Wager, Mask?, Deal)>) {
+  var ball = Ball(first)
+  for (wager, guess, deal) in steps {
+    ball.set_guess(guess)
+    _ = ball.begin_next_dance(deal)
+    if ball.dance.betting.turn is some(seat) { _ = ball.play(seat, wager) }
+  }
+
+  expect json.decode<SavedBall>(json.encode(SavedBall.from(ball))).restore() == ball
+}
+
+test "a ball that couldn't have been played isn't restored" {
+  finished = SavedDance { ranks: [1, 2, 3, 4], wagers: wagers_of("www") }
+  expect SavedBall { dances: List.filled(7, finished) }.restore() is not none
+  expect SavedBall { dances: List.filled(8, finished) }.restore() is none
+
+  flawed = each(
+    SavedDance { ..finished, ranks: [1, 1, 3, 4] },
+    SavedDance { ..finished, wagers: wagers_of("ww") },
+    SavedDance { ..finished, wagers: wagers_of("wwws") },
+    SavedDance { ..finished, wagers: wagers_of("rrrrr") },
+  )
+  expect SavedBall { dances: [flawed, finished] }.restore() is none
+}

@@ -1,0 +1,22 @@
+// Helpers for the page tests.
+import json
+import test_tabs { BrowserTab, open_tab }
+import ./helpers { wagers_of }
+import ./saved { SavedBall, SavedDance }
+
+// The ranks are in the order of the seats: you, the Contessa, Harlequin and the Doctor.
+pub fn danced(take ranks: List<Int>, letters: Str) -> SavedDance {
+  SavedDance { ranks, wagers: wagers_of(letters) }
+}
+
+pub fn open_ball(take dances: List<SavedDance>) -> BrowserTab {
+  tab = open_tab("/")
+  tab.store(:local, "ball", json.encode(SavedBall { dances }))
+  tab.reload()
+  tab
+}
+
+// Opens the first dance, in which the Contessa speaks first, after these wagers.
+pub fn open_dance(take ranks: List<Int>, letters: Str) -> BrowserTab {
+  open_ball([danced(ranks, letters)])
+}
