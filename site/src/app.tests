@@ -22,3 +22,20 @@ test "a damaged save gives a fresh invitation" {
   tab.reload()
   expect tab.is_visible("Join the ball")
 }
+
+test "the table shows each guest's score, wagers and purse" {
+  tab = open_dance([2, 7, 4, 9], "rwr")
+  expect tab.texts(css(".score")) == ["?", "7 + 4 = 11", "4 + 4 = 8", "9 or 13"]
+  expect tab.texts(css(".wagered")) == ["in for 1", "in for 2", "out for 1", "in for 4"]
+  expect tab.texts(css(".purse")) == ["119", "118", "119", "116"]
+  expect tab.count(css(".coin")) == 8
+}
+
+test "a tie splits the chips on the table, down to the odd one" {
+  tab = open_dance([5, 2, 9, 1], "rswssss")
+  expect tab.texts(css(".portrait .rank")) == ["5", "2", "9", "1"]
+  expect tab.texts(css(".score")) == ["5 + 4 = 9", "2 + 4 = 6", "9", "1"]
+  expect tab.texts(css(".wagered")) == ["takes 3", "loses 2", "takes 4", "out for 1"]
+  expect tab.texts(css(".purse")) == ["121", "118", "122", "119"]
+  expect tab.count(css(".coin")) == 7
+}

@@ -39,6 +39,10 @@ pub fn Betting.is_over(self) -> Bool { @turn is none }
 pub fn Betting.pot(self) -> Int { @paid.sum() }
 pub fn Betting.count_in(self) -> Int { @is_in.count(is_in => is_in) }
 
+pub fn Betting.last_move_by(self, seat: Seat) -> Move? {
+  @moves.last_where(move => move.seat == seat)
+}
+
 pub fn Betting.allows(self, wager: Wager) -> Bool {
   not @is_over() and (wager != :raise or @stake * 2 <= max_stake)
 }

@@ -1,3 +1,18 @@
 .room { position: relative; isolation: isolate; display: grid; align-content: end; min-height: 26rem }
 .guests { display: grid; grid-template-columns: repeat(4, minmax(0, 1fr)); justify-items: center }
-.guest { position: relative; width: min(94%, 12rem) }
+.guest { position: relative; width: min(94%, 12rem); transition: translate 0.5s, filter 0.5s }
+
+/* A withdrawn guest sinks back, but keeps enough color for the mask to be read. */
+.withdrawn { translate: 0 10%; filter: brightness(0.68) }
+
+.guest::before {
+  content: "";
+  position: absolute;
+  inset: -8% -25% -20%;
+  z-index: -1;
+  background: radial-gradient(closest-side, #ffd98aaa, transparent);
+  opacity: 0;
+  transition: opacity 0.4s;
+}
+
+.lit::before { opacity: 1 }

@@ -1,22 +1,37 @@
 // The four guests in the ballroom.
 import ./ballroom { Ballroom }
 import ./cast { guest_at }
-import ./dance { Dance, player }
-import ./masks { all_seats }
-import ./portrait { Portrait }
+import ./gaming_table { GamingTable }
+import ./masks { Seat }
+import ./portrait { Mood, Portrait }
+import ./scene { Scene }
 
-pub view Stage(dance: Dance) {
+pub view Stage(scene: Scene) {
   <div class="room">
     <Ballroom/>
     <div class="guests">
-      for seat in all_seats {
-        <div class="guest">
+      for place in scene.places {
+        <div
+          class="guest"
+          class.lit={scene.betting.turn == place.seat or scene.has_won(place.seat)}
+          class.withdrawn={not scene.betting.is_in[place.seat]}
+        >
           <Portrait
-            guest={guest_at(seat)}
-            mask={if seat == player { none } else { dance.deal.worn[seat] }}
+            guest={guest_at(place.seat)}
+            mask={place.mask}
+            mood={mood_of(scene, place.seat)}
+            gaze={((scene.betting.turn else place.seat) - place.seat).clamp(-1, 1)}
           />
         </div>
       }
     </div>
   </div>
+  <GamingTable scene={scene}/>
+}
+
+// A face gives away no more than the wagers do.
+fn mood_of(scene: Scene, seat: Seat) -> Mood {
+  if scene.has_won(seat) { return :glad }
+  if scene.betting.is_over() or not scene.betting.is_in[seat] { return :glum }
+  if scene.betting.last_move_by(seat)?.wager == :raise { :sly } else { :calm }
 }

@@ -1,0 +1,66 @@
+// The table in front of the guests, with its chips and place cards.
+import icons { Icon }
+import ./cast { guest_at }
+import ./masks { Seat }
+import ./scene { Place, Scene }
+
+pub view GamingTable(scene: Scene) {
+  <div class="cloth">
+    <Chips scene={scene}/>
+    <div class="cards">
+      for place in scene.places { <PlaceCard scene={scene} place={place}/> }
+    </div>
+  </div>
+}
+
+view PlaceCard(scene: Scene, place: Place) {
+  <div class="place" class.lit={scene.betting.turn == place.seat or scene.has_won(place.seat)}>
+    <span class="wagered">{describe_chips(scene, place)}</span>
+    <h2>{guest_at(place.seat).title}</h2>
+    <span class="habit">{guest_at(place.seat).habit}</span>
+    <span class="figures">
+      <span><span class="wide-only">"Score "</span><b class="score">{place.score}</b></span>
+      <span>
+        <Icon name={icons.coins}/>
+        <span class="sr-only">"Purse "</span>
+        <b class="purse">{place.purse}</b>
+      </span>
+    </span>
+  </div>
+}
+
+fn describe_chips(scene: Scene, place: Place) -> Text {
+  if scene.has_won(place.seat) { return "takes {place.chips}" }
+  paid = scene.betting.paid[place.seat]
+  if not scene.betting.is_in[place.seat] { return "out for {paid}" }
+  if scene.betting.is_over() { "loses {paid}" } else { "in for {paid}" }
+}
+
+data Chip { key id: Text, x: Int, y: Int }
+
+// A chip is known by who wagered it, so at the showdown the same chips slide over to the winner.
+fn lay_out(scene: Scene) -> List<Chip> {
+  ids = scene.places.flat_map(
+    place => List.filled_by(scene.betting.paid[place.seat], i => "{place.seat}-{i}")
+  )
+  spots = scene.places.flat_map(place => stack_up(place.seat, place.chips))
+  List.filled_by(spots.size, i => Chip { id: ids[i], x: spots[i].0, y: spots[i].1 })
+}
+
+fn stack_up(seat: Seat, count: Int) -> List<(Int, Int)> {
+  height = max(4, count.ceil_div(6))
+  left = 125 + seat * 250 - (count.ceil_div(height) - 1) * 19
+  List.filled_by(count, i => (left + i / height * 38, 34 + i / height % 2 * 5 - i % height * 6))
+}
+
+view Chips(scene: Scene) {
+  <svg class="chips" viewBox="0 0 1000 54" aria-hidden="true">
+    for chip in lay_out(scene) {
+      <g class="coin" style.translate="{chip.x}px {chip.y}px">
+        <path d="M-17 0v5a17 7 0 0 0 34 0v-5Z" fill="#a67c22"/>
+        <ellipse rx="17" ry="7" fill="#f0cd73"/>
+        <ellipse rx="11" ry="4" fill="none" stroke="#b98f33"/>
+      </g>
+    }
+  </svg>
+}

@@ -1,0 +1,54 @@
+// What the player is shown of a dance. Until the showdown, it's built from their sight alone.
+import ./ball { Ball }
+import ./betting { Betting }
+import ./dance { Dance, player }
+import ./masks { Deal, Mask, Seat, all_masks, all_seats, color_bonus }
+
+pub data Place {
+  key seat: Seat,
+  mask: Mask?,
+  score: Text,
+  purse: Int,
+  // What this guest has wagered, or at the showdown, what they take.
+  chips: Int,
+}
+
+pub data Scene { betting: Betting, places: List<Place>, is_unmasked: Bool }
+
+// The ball's latest dance, as it stood after this many moves.
+pub fn Scene.new(ball: Ball, move_count: Size) -> Scene {
+  then = Dance { ..ball.dance, betting: ball.dance.betting.rewound(move_count) }
+  deals = deals_to_show(ball.dance)
+  places = all_seats.map(seat => Place {
+    seat,
+    mask: agreed_mask(deals, seat),
+    score: describe_score(deals, seat),
+    purse: ball.purse(seat) - ball.dance.gain(seat) + then.gain(seat),
+    chips: if then.betting.is_over() { then.payouts()[seat] } else { then.betting.paid[seat] },
+  })
+
+  Scene { betting: then.betting, places, is_unmasked: ball.dance.betting.is_over() }
+}
+
+// The truth once it's out, or else the player's guess, or else all that they can't rule out.
+fn deals_to_show(dance: Dance) -> List<Deal> {
+  if dance.betting.is_over() { return [dance.deal] }
+  sight = dance.deal.sight(player)
+  imagined = all_masks.filter(mask => dance.guess is none or dance.guess == mask)
+  imagined.filter_map(mask => sight.suppose(mask))
+}
+
+fn agreed_mask(deals: [Deal], seat: Seat) -> Mask? {
+  mask = deals[0].worn[seat]
+  if deals.all(deal => deal.worn[seat] == mask) { mask } else { none }
+}
+
+fn describe_score(deals: [Deal], seat: Seat) -> Text {
+  mask = agreed_mask(deals, seat) else return "?"
+  shared = deals.count(deal => deal.shares_color(seat))
+  if shared == 0 { return "{mask.rank}" }
+  if shared < deals.size { return "{mask.rank} or {mask.rank + color_bonus}" }
+  "{mask.rank} + {color_bonus} = {deals[0].score(seat)}"
+}
+
+pub fn Scene.has_won(self, seat: Seat) -> Bool { @betting.is_over() and @places[seat].chips > 0 }
