@@ -7,6 +7,7 @@
   --font-heading: "Iowan Old Style", "Palatino Linotype", Palatino, "Liberation Serif", serif;
   --night: #140b1f;
   --panel: #211433;
+  --raised: #35234e;
   --line: #45305e;
   --gold: #e9c46f;
   --cream: #fbf3df;
@@ -18,8 +19,8 @@
   --foreground: var(--cream);
   --card: var(--panel);
   --popover: var(--panel);
-  --muted: #2e1e45;
-  --accent: #3a2755;
+  --muted: var(--raised);
+  --accent: var(--raised);
   --muted-foreground: var(--dim);
   --border: var(--line);
   --primary-text: var(--gold);

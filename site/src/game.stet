@@ -1,8 +1,13 @@
 // The ball that's being played, which is saved after every change.
 import storage
 import ./ball { Ball }
-import ./masks { Deal, all_masks, seat_count }
+import ./betting { Wager }
+import ./dance { player }
+import ./masks { Deal, Seat, all_masks, seat_count }
+import ./minds
 import ./saved { SavedBall }
+
+pub type Phase = invitation | betting | unmasked
 
 live slot = storage.slot("ball", SavedBall {})
 
@@ -10,11 +15,45 @@ live slot = storage.slot("ball", SavedBall {})
 var unsaved_ball = Ball(shuffled_deal())
 
 live restored = @slot.value.restore()
-pub live has_begun = @restored is not none
 pub live ball = @restored else @unsaved_ball
 pub live dance = @ball.dance
 
+pub live phase: Phase = if @restored is none {
+  :invitation
+} else if @dance.betting.is_over() {
+  :unmasked
+} else {
+  :betting
+}
+
+live betting = @dance.betting
+
+task let_rivals_wager {
+  run while @phase == :betting
+  restart on @betting
+
+  seat = @betting.turn else return
+  if seat == player { return }
+
+  // The pauses are for the player to read the wagers by, so they shorten once the player is out.
+  await sleep(if @betting.is_in[player] { 1300ms } else { 750ms })
+  roll = F64(Random.below(1_000_000)) / 1_000_000.0
+  play(seat, minds.decide(@dance, seat, roll))
+}
+
 pub fn begin() { save(@ball) }
+
+pub fn wager(choice: Wager) { play(player, choice) }
+
+fn play(seat: Seat, choice: Wager) {
+  var changed = copy @ball
+  if changed.play(seat, choice) { save(changed) }
+}
+
+pub fn next_dance() {
+  var changed = copy @ball
+  if changed.begin_next_dance(shuffled_deal()) { save(changed) }
+}
 
 fn save(changed: Ball) { @slot.set(SavedBall.from(changed)) }
 

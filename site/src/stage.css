@@ -1,5 +1,6 @@
-.room { position: relative; isolation: isolate; display: grid; align-content: end; min-height: 26rem }
-.guests { display: grid; grid-template-columns: repeat(4, minmax(0, 1fr)); justify-items: center }
+.room { position: relative; isolation: isolate; display: grid; align-content: end; flex: 1; min-height: 26rem }
+.overheads > div { display: grid; align-items: end; justify-items: center; width: 100% }
+.overheads, .guests { display: grid; grid-template-columns: repeat(4, minmax(0, 1fr)); justify-items: center }
 .guest { position: relative; width: min(94%, 12rem); transition: translate 0.5s, filter 0.5s }
 
 /* A withdrawn guest sinks back, but keeps enough color for the mask to be read. */

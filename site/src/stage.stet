@@ -6,9 +6,13 @@ import ./masks { Seat }
 import ./portrait { Mood, Portrait }
 import ./scene { Scene }
 
-pub view Stage(scene: Scene) {
+// `overhead` draws what a guest is saying or thinking.
+pub view Stage(scene: Scene, overhead: view(Seat)) {
   <div class="room">
     <Ballroom/>
+    <div class="overheads">
+      for place in scene.places { <div>overhead(place.seat)</div> }
+    </div>
     <div class="guests">
       for place in scene.places {
         <div
