@@ -26,7 +26,7 @@
   --primary-text: var(--gold);
 }
 
-h1, h2, h3 { font-weight: 600; letter-spacing: 0; color: var(--gold) }
+h1, h2, h3 { font-family: var(--font-heading); font-weight: 600; letter-spacing: 0; color: var(--gold) }
 
 /* Anything that stands for a mask takes its colors from one of these. */
 .ruby { --tint: #d62f4f; --shade: #8c1230; --glow: #ff9aa9 }

@@ -1,11 +1,13 @@
 import ./ball { dance_count }
 import ./game
 import ./invitation { Invitation }
+import ./mirror { Mirror }
 import ./result { Result }
 import ./scene { Scene }
 import ./speech { Speech }
 import ./stage { Stage }
 import ./wager_bar { WagerBar }
+import ./wager_list { WagerList }
 
 view Page() {
   <div class="page">
@@ -27,7 +29,10 @@ view Page() {
       <aside>
         match game.phase {
           :invitation => <Invitation on.accept={game.begin()}/>
-          :betting => {}
+          :betting => {
+            <Mirror dance={game.dance} on.guess={game.try_on(value)}/>
+            <WagerList betting={game.dance.betting}/>
+          }
           :unmasked => <Result dance={game.dance} on.next={game.next_dance()}/>
         }
       </aside>

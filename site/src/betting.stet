@@ -43,6 +43,13 @@ pub fn Betting.last_move_by(self, seat: Seat) -> Move? {
   @moves.last_where(move => move.seat == seat)
 }
 
+// Who would be in if this guest were, so that one who has withdrawn can still wonder "what if?"
+pub fn Betting.contenders_with(self, seat: Seat) -> [Bool; 4] {
+  var is_in = @is_in
+  is_in[seat] = true
+  is_in
+}
+
 pub fn Betting.allows(self, wager: Wager) -> Bool {
   not @is_over() and (wager != :raise or @stake * 2 <= max_stake)
 }

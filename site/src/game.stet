@@ -3,7 +3,7 @@ import storage
 import ./ball { Ball }
 import ./betting { Wager }
 import ./dance { player }
-import ./masks { Deal, Seat, all_masks, seat_count }
+import ./masks { Deal, Mask, Seat, all_masks, seat_count }
 import ./minds
 import ./saved { SavedBall }
 
@@ -48,6 +48,13 @@ pub fn wager(choice: Wager) { play(player, choice) }
 fn play(seat: Seat, choice: Wager) {
   var changed = copy @ball
   if changed.play(seat, choice) { save(changed) }
+}
+
+// Choosing the same mask again takes it off.
+pub fn try_on(mask: Mask) {
+  var changed = copy @ball
+  changed.set_guess(if @dance.guess == mask { none } else { mask })
+  save(changed)
 }
 
 pub fn next_dance() {

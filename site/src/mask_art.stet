@@ -9,8 +9,11 @@ table crest_outline(color: Color?) -> Str {
 }
 
 // None is a mask that can't be seen.
-pub view MaskArt(mask: Mask?) {
-  <g class="mask {if mask is some(known) { known.color().name } else { "unknown" }}">
+pub view MaskArt(mask: Mask?, is_guess: Bool = false) {
+  <g
+    class="mask {if mask is some(known) { known.color().name } else { "unknown" }}"
+    class.guessed={is_guess}
+  >
     <path class="feather" d="M40-18Q48-46 72-52 70-26 50-8ZM-40-18Q-48-46-72-52-70-26-50-8Z"/>
     <path
       class="silk"
@@ -21,7 +24,8 @@ pub view MaskArt(mask: Mask?) {
     <g transform="translate(0 -34)">
       <path class="crest" d={crest_outline(mask?.color())}/>
       <text class="rank" y="11">
-        if mask is some(known) { "{known.rank}" } else { "?" }
+        if mask is some(known) { "{known.rank}" }
+        if mask is none or is_guess { "?" }
       </text>
     </g>
   </g>

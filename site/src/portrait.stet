@@ -11,12 +11,12 @@ pub table Mood | mouth: Str {
 }
 
 // `gaze` is -1 to look left, 0 to look ahead and 1 to look right.
-pub view Portrait(guest: Guest, mask: Mask?, mood: Mood = :calm, gaze: Int = 0) {
+pub view Portrait(guest: Guest, mask: Mask?, is_guess: Bool, mood: Mood, gaze: Int) {
   <svg
     class="portrait {guest.name}"
     viewBox="0 0 200 256"
     role="img"
-    aria-label="{guest.title}: {mask?.name() else "a hidden mask"}"
+    aria-label="{guest.title}: {if is_guess { "perhaps " } else { "" }}{mask?.name() else "a hidden mask"}"
   >
     <Costume guest={guest}/>
     <ellipse class="face" cx="100" cy="130" rx="41" ry="52"/>
@@ -27,7 +27,7 @@ pub view Portrait(guest: Guest, mask: Mask?, mood: Mood = :calm, gaze: Int = 0) 
       <circle class="pupil" cx={x} cy="122" r="5.5" style.translate="{gaze * 4}px 0"/>
     }
     <g transform="translate(100 122)">
-      <g class="worn" key={mask?.rank else 0}><MaskArt mask={mask}/></g>
+      <g class="worn" key={mask?.rank else 0}><MaskArt mask={mask} is_guess={is_guess}/></g>
     </g>
   </svg>
 }

@@ -5,7 +5,18 @@ import ./words
 pub view Result(dance: Dance, on.next) {
   <section class="panel">
     <h2 class="verdict" role="status">{words.describe_showdown(dance)}</h2>
-    <p class="own-mask">"You wore the " <b>{dance.deal.worn[player].name()}</b> "."</p>
+    <p class="own-mask">
+      "You wore the " <b>{dance.deal.worn[player].name()}</b> {judge_guess(dance)}
+    </p>
     <button class="primary" on.click={on.next()}>"Next dance"</button>
   </section>
+}
+
+fn judge_guess(dance: Dance) -> Text {
+  guess = dance.guess else return "."
+  if dance.is_guess_right() {
+    ", just as you guessed!"
+  } else {
+    ", though you guessed the {guess.name()}."
+  }
 }

@@ -1,6 +1,7 @@
 // The four guests in the ballroom.
 import ./ballroom { Ballroom }
 import ./cast { guest_at }
+import ./dance { player }
 import ./gaming_table { GamingTable }
 import ./masks { Seat }
 import ./portrait { Mood, Portrait }
@@ -23,6 +24,7 @@ pub view Stage(scene: Scene, overhead: view(Seat)) {
           <Portrait
             guest={guest_at(place.seat)}
             mask={place.mask}
+            is_guess={place.seat == player and place.mask is not none and not scene.is_unmasked}
             mood={mood_of(scene, place.seat)}
             gaze={((scene.betting.turn else place.seat) - place.seat).clamp(-1, 1)}
           />

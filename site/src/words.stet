@@ -32,6 +32,15 @@ pub fn describe_showdown(dance: Dance) -> Text {
   "{does(winners[0], "take")} {pot} chips {reason}"
 }
 
+// Rounding never passes off the unlikely as impossible, or the likely as certain.
+pub fn percent(probability: F64) -> Text {
+  if 0.0 < probability < 0.01 { return "<1%" }
+  if 0.99 < probability < 1.0 { return ">99%" }
+  "{(probability * 100.0).to_fixed(0)}%"
+}
+
+expect [0.0, 0.0001, 0.1667, 0.9995, 1.0].map(percent) == ["0%", "<1%", "17%", ">99%", "100%"]
+
 // A remark depends only on the wager and the stake, so it can't give a mask away.
 pub fn remark_for(move: Move) -> Text {
   choices = remarks(guest_at(move.seat), move.wager)

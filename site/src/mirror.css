@@ -1,0 +1,36 @@
+.hint { min-height: 2lh }
+.rack { display: grid; grid-template-columns: repeat(3, minmax(0, 1fr)); gap: 0.4rem }
+
+.choice {
+  position: relative;
+  display: grid;
+  grid-template-columns: minmax(0, 5.5rem);
+  gap: 0;
+  justify-content: center;
+  height: auto;
+  padding: 0.35rem 0.2rem 0.2rem;
+  border: 1px solid var(--line);
+  border-radius: 0.7rem;
+  text-align: center;
+}
+
+button.choice { background: var(--raised) }
+button.choice:hover { border-color: var(--glow) }
+button.choice[aria-pressed="true"] { border-color: var(--gold); background: #523a5c; box-shadow: 0 0 0 1px var(--gold), 0 0 14px #e9c46f66 }
+.taken { border-style: dashed }
+.taken :global(svg) { opacity: 0.22 }
+.prospect { font-size: 0.78rem; line-height: 1.5; color: var(--dim) }
+.win { font-weight: 700; color: var(--gold) }
+.tie { color: var(--cream) }
+
+.odds {
+  position: absolute;
+  top: -0.25rem;
+  right: -0.2rem;
+  padding: 0 0.35rem;
+  border-radius: 1rem;
+  background: var(--cream);
+  color: var(--ink);
+  font-size: 0.72rem;
+  line-height: 1.5;
+}

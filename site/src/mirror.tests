@@ -1,0 +1,57 @@
+import test_tabs { css }
+import ./visits { open_dance }
+
+with test_tabs
+
+fn choice(name: Str) -> Text { css("button.choice", showing: name) }
+
+test "each mask says how it would fare against those still in" {
+  // The Contessa's 7 scores 11 only if you wear ruby, and Harlequin's 13 has withdrawn.
+  tab = open_dance([2, 7, 9, 3], "rws")
+  expect tab.texts(css(".prospect")).join(", ")
+    == "loses with 5, loses with 2, in sight, loses with 8, loses with 5, wins with 10, "
+      + "in sight, wins with 8, in sight"
+  expect tab.texts(css(".wager-list li"))
+    == ["Contessa raises to 2", "Harlequin withdraws", "Doctor stays at 2"]
+}
+
+test "trying on a mask shows the scores that it would give, until it's taken off" {
+  tab = open_dance([2, 7, 9, 3], "sss")
+  tab.click(choice("ruby 4"))
+  tab.reload()
+  expect tab.texts(css(".portrait .rank"))[0] == "4?"
+  expect tab.texts(css(".score")) == ["4 + 4 = 8", "7 + 4 = 11", "9 + 4 = 13", "3 + 4 = 7"]
+  tab.click(choice("ruby 4"))
+  expect tab.texts(css(".score")) == ["?", "7 or 11", "9 + 4 = 13", "3 + 4 = 7"]
+}
+
+test "the showdown judges your guess, and the next dance forgets it" {
+  (guess, verdict) = each(
+    ("jade 2", "You wore the jade 2, just as you guessed!"),
+    ("jade 5", "You wore the jade 2, though you guessed the jade 5."),
+  )
+  tab = open_dance([2, 7, 9, 3], "rww")
+  tab.click(choice(guess))
+  tab.click(css("button.withdraw"))
+  expect tab.texts(css(".own-mask")) == [verdict] and tab.texts(css(".portrait .rank"))[0] == "2"
+  tab.click("Next dance")
+  expect tab.texts(css(".portrait .rank"))[0] == "?"
+}
+
+test "the odds are whispered only if you ask" {
+  tab = open_dance([2, 7, 9, 3], "")
+  expect tab.count(css(".odds")) == 0
+  tab.click("Whisper me the odds")
+  expect tab.texts(css(".odds")) == List.filled(6, "17%")
+}
+
+test "the screen is the same whichever mask you wear" {
+  screens = [1, 8].map(own => {
+    tab = open_dance([own, 7, 9, 3], "rsr")
+    tab.click("Whisper me the odds")
+    tab.click(choice("jade 8"))
+    tab.screen()
+  })
+
+  expect screens[0] == screens[1]
+}
