@@ -19,7 +19,7 @@ const least_odds = 0.001
 pub type Evidence { likelihoods: List<F64> }
   claim @likelihoods.size == sight_count
 
-fn Evidence.new() -> Evidence { Evidence { likelihoods: List.filled(sight_count, 1.0) } }
+pub fn Evidence.new() -> Evidence { Evidence { likelihoods: List.filled(sight_count, 1.0) } }
 
 pub fn Evidence.from(betting: Betting) -> Evidence {
   var heard = Evidence()
@@ -49,7 +49,7 @@ fn Evidence.weigh(self, supposed: Deal, thinker: Seat) -> F64 {
 }
 
 // This can work in place, since a guest's belief never reads the entries for her own seat.
-fn Evidence.hear(edit self, move: Move, before: Betting) {
+pub fn Evidence.hear(edit self, move: Move, before: Betting) {
   for sight in sights_from(move.seat) {
     win_chance = @belief(sight).win_chance(before.is_in)
     odds = temperament_of(move.seat).odds(win_chance, before, move.seat)
