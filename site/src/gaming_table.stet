@@ -14,7 +14,7 @@ pub view GamingTable(scene: Scene) {
 }
 
 view PlaceCard(scene: Scene, place: Place) {
-  <div class="place" class.lit={scene.betting.turn == place.seat or scene.has_won(place.seat)}>
+  <div class="place" class.lit={scene.is_lit(place.seat)}>
     <span class="wagered">{describe_chips(scene, place)}</span>
     <h2>{guest_at(place.seat).title}</h2>
     <span class="habit">{guest_at(place.seat).habit}</span>

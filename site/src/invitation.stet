@@ -2,7 +2,7 @@
 import ./mask_art { MaskIcon }
 import ./masks { all_masks, color_bonus }
 
-pub view Invitation(on.accept) {
+pub view Invitation() {
   <section class="panel">
     <h2>"You're invited"</h2>
     <p>
@@ -17,8 +17,14 @@ pub view Invitation(on.accept) {
     <p>
       "Your rivals can see your face. If they raise, they aren't afraid of it. If they hold back, you may be wearing something splendid."
     </p>
-    <button class="primary" on.click={on.accept()}>"Join the ball"</button>
   </section>
+}
+
+pub view JoinBar(on.join) {
+  <div class="join">
+    <p>"Everyone here knows what you're wearing, except you."</p>
+    <button class="primary" on.click={on.join()}>"Join the ball"</button>
+  </div>
 }
 
 pub view MaskSet() {

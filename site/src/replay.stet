@@ -11,7 +11,7 @@ import ./words
 pub data Thought { before: Belief, after: Belief }
 
 // The first frame has no move, and shows the beliefs that everyone starts with.
-pub data Frame { move: Move?, betting_before: Betting, thoughts: List<Thought> }
+pub data Frame { move_count: Size, move: Move?, betting_before: Betting, thoughts: List<Thought> }
 
 pub fn frames_of(dance: Dance) -> List<Frame> {
   var heard = Evidence(), frames = List<Frame>()
@@ -25,7 +25,7 @@ pub fn frames_of(dance: Dance) -> List<Frame> {
       Thought { before: earlier.belief(sight), after: heard.belief(sight) }
     })
 
-    frames.push(Frame { move, betting_before, thoughts })
+    frames.push(Frame { move_count: count, move, betting_before, thoughts })
   }
 
   frames

@@ -52,3 +52,12 @@ fn describe_score(deals: [Deal], seat: Seat) -> Text {
 }
 
 pub fn Scene.has_won(self, seat: Seat) -> Bool { @betting.is_over() and @places[seat].chips > 0 }
+
+// Everyone watches the guest who is about to wager, or in a replay, the one who just has.
+pub fn Scene.watched(self) -> Seat? {
+  if @is_unmasked { @betting.moves.last()?.seat } else { @betting.turn }
+}
+
+pub fn Scene.is_lit(self, seat: Seat) -> Bool {
+  if @betting.is_over() { @has_won(seat) } else { @watched() == seat }
+}

@@ -27,7 +27,6 @@
 .raise { background: var(--gold) }
 .withdraw { background: #cbc1d8 }
 .earlier { scale: 0.9; filter: brightness(0.85) }
-b::first-letter { text-transform: uppercase }
 i { font-family: var(--font-heading); font-size: 1rem }
 
 @media (prefers-reduced-motion: no-preference) {

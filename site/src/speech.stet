@@ -10,7 +10,7 @@ pub view Speech(betting: Betting, seat: Seat) {
       class.earlier={betting.moves.last()?.seat != seat}
       key={betting.moves.count(other => other.seat == seat)}
     >
-      <b>"{move.wager.name}{words.amount_of(move)}"</b>
+      <b>{words.announce(move)}</b>
       <i class="wide-only">{words.remark_for(move)}</i>
     </p>
   }

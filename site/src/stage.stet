@@ -18,7 +18,7 @@ pub view Stage(scene: Scene, overhead: view(Seat)) {
       for place in scene.places {
         <div
           class="guest"
-          class.lit={scene.betting.turn == place.seat or scene.has_won(place.seat)}
+          class.lit={scene.is_lit(place.seat)}
           class.withdrawn={not scene.betting.is_in[place.seat]}
         >
           <Portrait
@@ -26,7 +26,7 @@ pub view Stage(scene: Scene, overhead: view(Seat)) {
             mask={place.mask}
             is_guess={place.seat == player and place.mask is not none and not scene.is_unmasked}
             mood={mood_of(scene, place.seat)}
-            gaze={((scene.betting.turn else place.seat) - place.seat).clamp(-1, 1)}
+            gaze={((scene.watched() else place.seat) - place.seat).clamp(-1, 1)}
           />
         </div>
       }

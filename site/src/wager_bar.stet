@@ -2,6 +2,7 @@
 import ./betting { Betting, Wager }
 import ./cast { guest_at }
 import ./dance { player }
+import ./words
 
 pub view WagerBar(betting: Betting, on.wager: Wager) {
   <div class="bar">
@@ -17,18 +18,12 @@ pub view WagerBar(betting: Betting, on.wager: Wager) {
           aria-disabled={betting.turn != player or not betting.allows(wager)}
           on.click={on.wager(wager)}
         >
-          <b>{title_of(wager)}</b>
+          <b>{words.title_of(wager)}</b>
           <small>{describe_cost(betting, wager)}</small>
         </button>
       }
     </div>
   </div>
-}
-
-pub table title_of(wager: Wager) -> Str {
-  :raise    => "Raise"
-  :stay     => "Stay"
-  :withdraw => "Withdraw"
 }
 
 fn prompt(betting: Betting) -> Text {

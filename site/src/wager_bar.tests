@@ -15,7 +15,7 @@ test "the rivals wait for you to join, and then for your wager" {
 
 test "each button takes what it says that it will" {
   tab = open_dance([2, 7, 4, 9], "rsr")
-  expect tab.texts(css(".speech b")) == ["raise to 2", "stay at 2", "raise to 4"]
+  expect tab.texts(css(".speech b")) == ["Raise to 2", "Stay at 2", "Raise to 4"]
   expect tab.texts(css(".wagers small")) == ["to 8, pay 7", "pay 3", "give up 1"]
   (button, purse, tally) = each(
     ("button.raise", "112", "Pot 16 · Stake 8"),

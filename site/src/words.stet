@@ -13,7 +13,15 @@ pub fn list_names(seats: [Seat]) -> Text { seats.map(seat => guest_at(seat).titl
 
 pub fn describe_move(move: Move) -> Text { does(move.seat, move.wager.name) + amount_of(move) }
 
-pub fn amount_of(move: Move) -> Text {
+pub fn announce(move: Move) -> Text { "{title_of(move.wager)}{amount_of(move)}" }
+
+pub table title_of(wager: Wager) -> Str {
+  :raise    => "Raise"
+  :stay     => "Stay"
+  :withdraw => "Withdraw"
+}
+
+fn amount_of(move: Move) -> Text {
   match move.wager {
     :raise => " to {move.stake}"
     :stay => " at {move.stake}"

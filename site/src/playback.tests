@@ -1,0 +1,69 @@
+// The figures for the Contessa's raise were worked out apart from this program, by Bayes' rule.
+import test_tabs { BrowserTab, css, wait }
+import ./visits { open_dance }
+
+with test_tabs
+
+fn after_showdown() -> BrowserTab {
+  tab = open_dance([2, 7, 4, 6], "rww")
+  tab.click(css("button.withdraw"))
+  tab
+}
+
+fn heading(tab: BrowserTab) -> Text { tab.texts(css(".caption h2"))[0] }
+
+test "the replay plays by itself after the showdown, and stops at the end" {
+  tab = after_showdown()
+  expect heading(tab) == "The showdown" and tab.count(css(".thought")) == 0
+  wait(4s)
+  expect heading(tab) == "Before any wager"
+  expect tab.texts(css(".chance")) == List.filled(24, "17")
+  expect tab.texts(css(".purse")) == ["119", "119", "119", "119"]
+  wait(1m)
+  expect heading(tab) == "You withdraw" and tab.is_visible("4 of 4")
+  expect tab.texts(css(".purse")) == ["119", "123", "119", "119"]
+  tab.click("Play")
+  expect heading(tab) == "Before any wager"
+}
+
+test "the bubbles show how a wager changed each guess" {
+  tab = after_showdown()
+  tab.type("Wager to replay", "1")
+  expect tab.texts(css(".you .chance")) == ["10", "54", "3", "29", "3", "1"]
+  expect tab.texts(css(".you .seen .number")) == ["4", "6", "7"]
+  expect tab.texts(css(".contessa .chance")) == List.filled(6, "17")
+  expect tab.texts(css(".doctor .chance")) == ["29", "30", "5", "29", "<1", "5"]
+  expect tab.texts(css(".truth .number")) == ["2", "7", "4", "6"]
+  expect (tab.attribute(css(".you .truth .column"), "style") else "").contains("1 0.541")
+  expect (tab.attribute(css(".you .truth .was"), "d") else "").starts_with("M-8 0v-9.66")
+  expect tab.texts(css(".footnote")) == [
+    "Expected score 3.6 ▼3.1",
+    "Raise to 2",
+    "Expected score 6.7 ▼2.3",
+    "Expected score 5.2 ▼2.1",
+  ]
+  expect tab.texts(css(".caption p"))[0]
+    == "Contessa reckoned the chance of winning at 67%. "
+      + "You lose the most heart, from an expected score of 6.7 to 3.6."
+}
+
+test "stepping pauses the replay, and stays within it" {
+  tab = after_showdown()
+  tab.click("Previous wager")
+  tab.click("Previous wager")
+  tab.click("Next wager")
+  wait(1m)
+  expect heading(tab) == "Contessa raises to 2"
+  for _ in 0..6 { tab.click("Next wager") }
+  tab.click("Previous wager")
+  expect heading(tab) == "Doctor withdraws"
+}
+
+test "leaving in mid-replay shows nobody's thoughts in the next dance" {
+  tab = after_showdown()
+  wait(8s)
+  expect tab.count(css(".thought")) == 4
+  tab.click("Next dance")
+  wait(1m)
+  expect tab.count(css(".thought")) == 0 and tab.is_visible("Your wager")
+}

@@ -1,0 +1,42 @@
+.thought {
+  position: relative;
+  width: min(94%, 14rem);
+  margin: 0.5rem 0 1.1rem;
+  padding: 0.55rem 0.6rem 0.45rem;
+  border-radius: 2.2rem 2.6rem 2rem 2.3rem / 2.4rem 2rem 2.3rem 2rem;
+  background: var(--cream);
+  color: var(--ink);
+  text-align: center;
+  box-shadow: 0 4px 14px #0006;
+  transition: background 0.3s;
+}
+
+/* Two beads lead down to the thinker. */
+.thought::before, .thought::after { content: ""; position: absolute; border-radius: 50%; background: inherit }
+.thought::before { top: calc(100% + 3px); left: 20%; width: 1.2rem; height: 0.9rem }
+.thought::after { top: calc(100% + 1.3rem); left: 27%; width: 0.6rem; height: 0.5rem }
+
+.speaking { background: #f7dc96 }
+.thinker { position: absolute; opacity: 0 }
+p { margin: 0; line-height: 1.3 }
+.musing { font: italic 600 1rem/1.2 var(--font-heading) }
+.footnote { font-size: 0.78rem }
+.up { color: #09693f }
+.down { color: #b01c3c }
+
+svg { display: block; width: 100% }
+text { text-anchor: middle }
+.column { fill: var(--tint) }
+.was { fill: none; stroke: var(--ink); stroke-width: 0.8; stroke-dasharray: 2 2; opacity: 0.7 }
+.chance { font-size: 10px; fill: var(--ink) }
+.cross { stroke: #8d8195; stroke-width: 1.3 }
+.number { font-size: 12.5px; font-weight: 700; fill: var(--shade) }
+.seen .number { opacity: 0.35 }
+circle { fill: none }
+.truth circle { fill: var(--shade) }
+.truth .number { fill: white }
+
+@media (prefers-reduced-motion: no-preference) {
+  .column { transition: scale 0.7s ease-in-out }
+  .chance { transition: translate 0.7s ease-in-out }
+}
