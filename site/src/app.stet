@@ -9,6 +9,7 @@ import ./scene { Scene }
 import ./speech { Speech }
 import ./stage { Stage }
 import ./thought_bubble { ThoughtBubble }
+import ./truth_chart { TruthChart }
 import ./wager_bar { WagerBar }
 import ./wager_list { WagerList }
 
@@ -23,10 +24,8 @@ view Page() {
 }
 
 view Floor() {
-  live move_count = playback.frame?.move_count else game.dance.betting.moves.size
-
   <div class="scene">
-    <Stage scene={Scene(game.ball, @move_count)}>
+    <Stage scene={Scene(game.ball, playback.move_count)}>
       view overhead(seat) {
         if playback.frame is some(frame) {
           <ThoughtBubble frame={frame} seat={seat} worn={game.dance.deal.worn[seat]}/>
@@ -53,7 +52,15 @@ view Sidebar() {
         <Mirror dance={game.dance} on.guess={game.try_on(value)}/>
         <WagerList betting={game.dance.betting}/>
       }
-      :unmasked => <Result dance={game.dance} on.next={game.next_dance()}/>
+      :unmasked => {
+        <Result dance={game.dance} on.next={game.next_dance()}/>
+        <TruthChart
+          frames={playback.frames}
+          deal={game.dance.deal}
+          position={playback.move_count}
+          on.seek={playback.seek(value)}
+        />
+      }
     }
   </aside>
 }

@@ -67,3 +67,14 @@ test "leaving in mid-replay shows nobody's thoughts in the next dance" {
   wait(1m)
   expect tab.count(css(".thought")) == 0 and tab.is_visible("Your wager")
 }
+
+test "the chart follows each guest's chance of the truth, and a click on it seeks" {
+  tab = after_showdown()
+  tab.type("Wager to replay", "1")
+  expect tab.texts(css(".legend b")) == ["54%", "17%", "46%", "29%"]
+  expect (tab.attribute(css(".you polyline"), "points") else "").starts_with(
+    "36.0,143.3 99.5,83.3 "
+  )
+  tab.click(css(".chart"))
+  expect heading(tab) == "Harlequin withdraws"
+}

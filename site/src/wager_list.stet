@@ -8,10 +8,12 @@ pub view WagerList(betting: Betting) {
     if betting.moves.is_empty() {
       <p class="muted">"{words.does(betting.opener, "speak")} first."</p>
     }
-    <ol class="wager-list" aria-live="polite" follow={betting.moves.size}>
-      for i, move in betting.moves key i {
-        <li class={move.wager.name}>{words.describe_move(move)}</li>
-      }
-    </ol>
+    <div class="scroller">
+      <ol class="wager-list" aria-live="polite">
+        for i, move in betting.moves key i {
+          <li class={move.wager.name}>{words.describe_move(move)}</li>
+        }
+      </ol>
+    </div>
   </section>
 }
