@@ -20,6 +20,7 @@
   --card: var(--panel);
   --popover: var(--panel);
   --muted: var(--raised);
+  --secondary: var(--raised);
   --accent: var(--raised);
   --muted-foreground: var(--dim);
   --border: var(--line);

@@ -1,3 +1,5 @@
+import icons { Icon }
+import widgets/dialog
 import ./ball { dance_count }
 import ./game
 import ./invitation { Invitation, JoinBar }
@@ -8,18 +10,49 @@ import ./result { Result }
 import ./scene { Scene }
 import ./speech { Speech }
 import ./stage { Stage }
+import ./standings { Standings }
 import ./thought_bubble { ThoughtBubble }
 import ./truth_chart { TruthChart }
 import ./wager_bar { WagerBar }
 import ./wager_list { WagerList }
+
+var shows_standings = false
+
+fn go_on() {
+  if game.ball.is_over() { @shows_standings = true } else { game.next_dance() }
+}
+
+action restart() {
+  skip if running
+
+  if game.phase != :invitation and not game.ball.is_over() {
+    is_sure = await dialog.confirm(
+      "Leave this ball?",
+      detail: "Everyone's chips go back to where they began.",
+      accept: "Leave",
+      decline: "Keep dancing",
+    )
+    if not is_sure { return }
+  }
+
+  game.start_over()
+  @shows_standings = false
+}
 
 view Page() {
   <div class="page">
     <header>
       <h1>"The Mask You Wear"</h1>
       <p class="progress">"Dance {game.ball.past.size + 1} of {dance_count}"</p>
+      <button class="ghost" aria-label="Standings" on.click={@shows_standings = true}>
+        <Icon name={icons.crown}/><span class="wide-only">"Standings"</span>
+      </button>
     </header>
     <main><Floor/><Sidebar/></main>
+    if @shows_standings {
+      <Standings ball={game.ball} on.close={@shows_standings = false} on.restart={restart()}/>
+    }
+    <dialog.ConfirmDialog/>
   </div>
 }
 
@@ -53,7 +86,7 @@ view Sidebar() {
         <WagerList betting={game.dance.betting}/>
       }
       :unmasked => {
-        <Result dance={game.dance} on.next={game.next_dance()}/>
+        <Result dance={game.dance} is_last={game.ball.is_over()} on.next={go_on()}/>
         <TruthChart
           frames={playback.frames}
           deal={game.dance.deal}

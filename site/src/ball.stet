@@ -1,7 +1,7 @@
 // A whole evening: seven dances, and the purses that are carried through them.
 import ./betting { Betting, Wager, ante, max_stake }
 import ./dance { Dance, player }
-import ./masks { Deal, Mask, Seat, seat_count }
+import ./masks { Deal, Mask, Seat, all_seats, seat_count }
 
 pub const dance_count = 7
 
@@ -22,6 +22,10 @@ pub type Ball {
 pub fn Ball.new(deal: Deal) -> Ball { Ball { dance: Dance { deal, betting: Betting(1) } } }
 
 pub fn Ball.purse(self, seat: Seat) -> Int { @brought[seat] + @dance.gain(seat) }
+
+pub fn Ball.leaders(self) -> List<Seat> {
+  all_seats.filter(seat => all_seats.all(other => @purse(other) <= @purse(seat)))
+}
 
 pub fn Ball.is_last_dance(self) -> Bool { @past.size + 1 == dance_count }
 pub fn Ball.is_over(self) -> Bool { @is_last_dance() and @dance.betting.is_over() }

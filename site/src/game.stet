@@ -43,6 +43,8 @@ task let_rivals_wager {
 
 pub fn begin() { save(@ball) }
 
+pub fn start_over() { save(Ball(shuffled_deal())) }
+
 pub fn wager(choice: Wager) { play(player, choice) }
 
 fn play(seat: Seat, choice: Wager) {

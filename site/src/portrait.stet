@@ -11,10 +11,10 @@ pub table Mood | mouth: Str {
 }
 
 // `gaze` is -1 to look left, 0 to look ahead and 1 to look right.
-pub view Portrait(guest: Guest, mask: Mask?, is_guess: Bool, mood: Mood, gaze: Int) {
+pub view Portrait(guest: Guest, mask: Mask?, mood: Mood, is_guess: Bool = false, gaze: Int = 0) {
   <svg
     class="portrait {guest.name}"
-    viewBox="0 0 200 256"
+    viewBox="0 0 200 260"
     role="img"
     aria-label="{guest.title}: {if is_guess { "perhaps " } else { "" }}{mask?.name() else "a hidden mask"}"
   >

@@ -2,13 +2,15 @@
 import ./dance { Dance, player }
 import ./words
 
-pub view Result(dance: Dance, on.next) {
+pub view Result(dance: Dance, is_last: Bool, on.next) {
   <section class="panel">
     <h2 class="verdict" role="status">{words.describe_showdown(dance)}</h2>
     <p class="own-mask">
       "You wore the " <b>{dance.deal.worn[player].name()}</b> {judge_guess(dance)}
     </p>
-    <button class="primary" on.click={on.next()}>"Next dance"</button>
+    <button class="primary" on.click={on.next()}>
+      if is_last { "See who won the night" } else { "Next dance" }
+    </button>
   </section>
 }
 

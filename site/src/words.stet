@@ -9,7 +9,13 @@ pub fn does(seat: Seat, verb: Str) -> Text {
   "{guest_at(seat).title} {verb}{if seat == player { "" } else { "s" }}"
 }
 
-pub fn list_names(seats: [Seat]) -> Text { seats.map(seat => guest_at(seat).title).join(" and ") }
+// Gives "You, Contessa and Doctor".
+pub fn list_names(seats: [Seat]) -> Text {
+  require seats.size >= 2
+
+  names = seats.map(seat => guest_at(seat).title)
+  "{names[..names.size - 1].join(", ")} and {names[names.size - 1]}"
+}
 
 pub fn describe_move(move: Move) -> Text { does(move.seat, move.wager.name) + amount_of(move) }
 

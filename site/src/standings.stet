@@ -1,0 +1,96 @@
+// Who is ahead, and how each dance went. After the last dance, this is the end of the game.
+import fields
+import extra/data_table
+import widgets/dialog
+import ./ball { Ball }
+import ./cast { Guest, guest_at }
+import ./dance { Dance, player }
+import ./masks { all_seats }
+import ./portrait { Portrait }
+import ./words
+
+data LedgerRow { dance: Int, mask: Text, you: Int, contessa: Int, harlequin: Int, doctor: Int }
+pub LedgerRow is fields.Fields
+
+pub view Standings(ball: Ball, on.close, on.restart) {
+  live finished = ball.dances().filter(it => it.betting.is_over())
+  live right_guesses = @finished.count(it => it.is_guess_right())
+
+  <dialog.Dialog class="standings" aria-label="The standings" on.close={on.close()}>
+    <h2 class="headline" tabindex="-1" autofocus>{headline(ball)}</h2>
+    <Podium ball={ball}/>
+    <Ledger dances={@finished}/>
+    if not @finished.is_empty() {
+      <p class="guesses">
+        "You guessed your mask in {@right_guesses} of {@finished.size.with_noun("dance", "dances")}."
+      </p>
+    }
+    <footer>
+      <button on.click={on.close()}>"Close"</button>
+      <button class.primary={ball.is_over()} on.click={on.restart()}>"Start a new ball"</button>
+    </footer>
+  </dialog.Dialog>
+}
+
+fn headline(ball: Ball) -> Text {
+  if not ball.is_over() { return "The night so far" }
+  leaders = ball.leaders()
+  if leaders.size > 1 { return "{words.list_names(leaders)} share the night" }
+  "{words.does(leaders[0], "win")} the night"
+}
+
+view Podium(ball: Ball) {
+  <ol class="podium">
+    for seat in all_seats.sorted_by(it => -ball.purse(it)) {
+      has_won = ball.is_over() and ball.leaders().has(seat)
+      is_hidden = seat == player and not ball.dance.betting.is_over()
+      <li class.winner={has_won}>
+        <Portrait
+          guest={guest_at(seat)}
+          mask={if is_hidden { none } else { ball.dance.deal.worn[seat] }}
+          mood={if has_won { :glad } else { :calm }}
+        />
+        <span class="standing">"{guest_at(seat).title} " <b>"{ball.purse(seat)}"</b></span>
+      </li>
+    }
+  </ol>
+}
+
+view Ledger(dances: List<Dance>) {
+  live rows = List.filled_by(dances.size, i => ledger_row(i + 1, dances[i]))
+  live table = data_table.table(@rows, row => "{row.dance}", ledger_columns())
+
+  <data_table.Table
+    table={@table}
+    label="Chips won and lost"
+    empty="No dance has finished yet."
+    cards={false}
+  >
+    view cell(row, field) {
+      text = @table.cell_text(row, field)
+      is_gain = field != "dance" and text.to_int() is some(chips) and chips > 0
+      if is_gain { <b class="gain">"+{text}"</b> } else { "{text}" }
+    }
+  </data_table.Table>
+}
+
+fn ledger_columns() -> List<data_table.Column> {
+  gains = Guest.all.map(
+    guest => data_table.column(guest.name, guest.title, sortable: false, numeric: true)
+  )
+  [
+    data_table.column("dance", "Dance", sortable: false),
+    data_table.column("mask", "You wore", sortable: false, cell_class: "wide-only"),
+  ] + gains
+}
+
+fn ledger_row(number: Int, dance: Dance) -> LedgerRow {
+  LedgerRow {
+    dance: number,
+    mask: dance.deal.worn[player].name() + (if dance.is_guess_right() { " ✓" } else { "" }),
+    you: dance.gain(0),
+    contessa: dance.gain(1),
+    harlequin: dance.gain(2),
+    doctor: dance.gain(3),
+  }
+}
