@@ -1,7 +1,10 @@
 import icons { Icon }
 import widgets/dialog
+import widgets/tooltips
 import ./ball { dance_count }
+import ./commands
 import ./game
+import ./how_to_play { HowToPlay }
 import ./invitation { Invitation, JoinBar }
 import ./mirror { Mirror }
 import ./playback
@@ -16,44 +19,35 @@ import ./truth_chart { TruthChart }
 import ./wager_bar { WagerBar }
 import ./wager_list { WagerList }
 
-var shows_standings = false
-
-fn go_on() {
-  if game.ball.is_over() { @shows_standings = true } else { game.next_dance() }
-}
-
-action restart() {
-  skip if running
-
-  if game.phase != :invitation and not game.ball.is_over() {
-    is_sure = await dialog.confirm(
-      "Leave this ball?",
-      detail: "Everyone's chips go back to where they began.",
-      accept: "Leave",
-      decline: "Keep dancing",
-    )
-    if not is_sure { return }
-  }
-
-  game.start_over()
-  @shows_standings = false
-}
-
 view Page() {
-  <div class="page">
-    <header>
-      <h1>"The Mask You Wear"</h1>
-      <p class="progress">"Dance {game.ball.past.size + 1} of {dance_count}"</p>
-      <button class="ghost" aria-label="Standings" on.click={@shows_standings = true}>
-        <Icon name={icons.crown}/><span class="wide-only">"Standings"</span>
-      </button>
-    </header>
+  <div class="page" on.keydown={commands.hear_key(event)}>
+    <Masthead/>
     <main><Floor/><Sidebar/></main>
-    if @shows_standings {
-      <Standings ball={game.ball} on.close={@shows_standings = false} on.restart={restart()}/>
+    match commands.overlay {
+      some(:rules) => <HowToPlay on.close={commands.close_overlay()}/>
+      some(:standings) => <Standings
+        ball={game.ball}
+        on.close={commands.close_overlay()}
+        on.restart={commands.restart()}
+      />
+      none => {}
     }
     <dialog.ConfirmDialog/>
+    <tooltips.Tooltips/>
   </div>
+}
+
+view Masthead() {
+  <header>
+    <h1>"The Mask You Wear"</h1>
+    <p class="progress">"Dance {game.ball.past.size + 1} of {dance_count}"</p>
+    <button class="ghost" aria-label="Standings" on.click={commands.run(:open(:standings))}>
+      <Icon name={icons.crown}/><span class="wide-only">"Standings"</span>
+    </button>
+    <button class="ghost" aria-label="How to play" on.click={commands.run(:open(:rules))}>
+      <Icon name={icons.scroll_text}/><span class="wide-only">"How to play"</span>
+    </button>
+  </header>
 }
 
 view Floor() {
@@ -86,7 +80,7 @@ view Sidebar() {
         <WagerList betting={game.dance.betting}/>
       }
       :unmasked => {
-        <Result dance={game.dance} is_last={game.ball.is_over()} on.next={go_on()}/>
+        <Result dance={game.dance} is_last={game.ball.is_over()} on.next={commands.run(:go_on)}/>
         <TruthChart
           frames={playback.frames}
           deal={game.dance.deal}

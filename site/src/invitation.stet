@@ -1,4 +1,5 @@
 // What a newcomer reads before the first dance.
+import ./ball { dance_count }
 import ./mask_art { MaskIcon }
 import ./masks { all_masks, color_bonus }
 
@@ -17,6 +18,7 @@ pub view Invitation() {
     <p>
       "Your rivals can see your face. If they raise, they aren't afraid of it. If they hold back, you may be wearing something splendid."
     </p>
+    <p>"Whoever has the most chips after {dance_count} dances wins the night."</p>
   </section>
 }
 
