@@ -18,6 +18,7 @@ import ./thought_bubble { ThoughtBubble }
 import ./truth_chart { TruthChart }
 import ./wager_bar { WagerBar }
 import ./wager_list { WagerList }
+import ./words
 
 view Page() {
   <div class="page" on.keydown={commands.hear_key(event)}>
@@ -38,14 +39,14 @@ view Page() {
 }
 
 view Masthead() {
-  <header>
+  <header id="masthead">
     <h1>"The Mask You Wear"</h1>
     <p class="progress">"Dance {game.ball.past.size + 1} of {dance_count}"</p>
     <button class="ghost" aria-label="Standings" on.click={commands.run(:open(:standings))}>
       <Icon name={icons.crown}/><span class="wide-only">"Standings"</span>
     </button>
     <button class="ghost" aria-label="How to play" on.click={commands.run(:open(:rules))}>
-      <Icon name={icons.scroll_text}/><span class="wide-only">"How to play"</span>
+      <Icon name={icons.circle_question_mark}/><span class="wide-only">"How to play"</span>
     </button>
   </header>
 }
@@ -65,7 +66,7 @@ view Floor() {
       match game.phase {
         :invitation => <JoinBar on.join={game.begin()}/>
         :betting => <WagerBar betting={game.dance.betting} on.wager={game.wager(value)}/>
-        :unmasked => <ReplayBar/>
+        :unmasked => <ReplayBar verdict={words.describe_showdown(game.dance)}/>
       }
     </div>
   </div>

@@ -39,3 +39,30 @@ test "a tie splits the chips on the table, down to the odd one" {
   expect tab.texts(css(".purse")) == ["121", "118", "122", "119"]
   expect tab.count(css(".coin")) == 7
 }
+
+test "the betting, the replay and the standings fit a phone" {
+  tab = open_dance([2, 7, 4, 6], each("rsr", "rsrwrss"))
+  tab.resize(360, 740)
+  tab.press("right")
+  expect not tab.overflows_horizontally(css("html"))
+  tab.click("Standings")
+  expect not tab.overflows_horizontally(css("dialog"))
+  expect tab.bounding_box(css("table")).width <= tab.bounding_box(css(".podium")).width
+}
+
+test "the wagers can be reached without scrolling" {
+  (width, height) = each((360, 640), (1366, 650))
+  tab = open_dance([2, 7, 4, 6], "rsr")
+  tab.resize(width, height)
+  buttons = tab.bounding_box(css(".wagers"))
+  expect buttons.y + buttons.height <= F64(height)
+}
+
+test "on a phone, the next dance brings the guests back into view" {
+  tab = open_dance([2, 7, 4, 6], "rwww")
+  tab.resize(360, 640)
+  tab.click(css(".chart"))
+  expect tab.bounding_box(css("h1")).y < 0.0
+  tab.click("Next dance")
+  expect tab.bounding_box(css("h1")).y >= 0.0
+}

@@ -3,7 +3,7 @@ import ./masks { Seat }
 
 pub table Guest | title: Str  | habit: Str {
   you           | "You"       | "A stranger here"
-  contessa      | "Contessa"  | "Hardly ever bluffs"
+  contessa      | "Contessa"  | "Rarely bluffs"
   harlequin     | "Harlequin" | "Loves a bluff"
   doctor        | "Doctor"    | "Plays the odds"
 }

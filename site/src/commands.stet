@@ -34,8 +34,17 @@ pub fn run(request: Request) {
     :wager(choice) => game.wager(choice)
     :step(by) => if game.phase == :unmasked { playback.step(by) }
     :play_or_pause => if game.phase == :unmasked { playback.toggle() }
-    :go_on => if game.ball.is_over() { @overlay = :standings } else { game.next_dance() }
+    :go_on => go_on()
     :open(wanted) => @overlay = wanted
+  }
+}
+
+fn go_on() {
+  if game.ball.is_over() {
+    @overlay = :standings
+  } else if game.phase == :unmasked {
+    game.next_dance()
+    Window.scroll_into_view("masthead")
   }
 }
 

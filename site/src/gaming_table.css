@@ -36,3 +36,11 @@ h2 { margin: 0; font-size: 1.3rem; color: var(--cream) }
 @keyframes drop {
   from { opacity: 0; transform: translateY(-36px) }
 }
+
+@media (max-width: 720px) {
+  .place { grid-template-rows: auto auto 1fr auto; margin: 0 2% }
+  h2 { font-size: 1rem }
+  .wagered { font-size: 0.68rem; letter-spacing: 0.02em }
+  .habit { font-size: 0.68rem }
+  .figures { flex-direction: column; font-size: 0.78rem }
+}

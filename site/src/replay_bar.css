@@ -5,3 +5,12 @@ p { min-height: 2lh; margin: 0; font-size: 0.95rem; line-height: 1.4 }
 button { width: 2.75rem; height: 2.75rem; border-radius: 50%; background: var(--raised) }
 input { grid-column: 1 / -1; width: 100% }
 .count { text-align: right; white-space: nowrap; color: var(--dim) }
+
+@media (max-width: 720px) {
+  .bar { grid-template-columns: minmax(0, 1fr) }
+  h2 { font-size: 1.15rem }
+  p { min-height: 3lh; font-size: 0.85rem }
+  .transport { display: flex; order: -1 }
+  button { flex: none }
+  .count { order: 1 }
+}

@@ -3,7 +3,7 @@ import icons { Icon }
 import ./playback
 import ./words
 
-pub view ReplayBar() {
+pub view ReplayBar(verdict: Str) {
   <div class="bar">
     <div class="caption" aria-live={if playback.is_playing { "off" } else { "polite" }}>
       if playback.frame is some(frame) {
@@ -11,7 +11,7 @@ pub view ReplayBar() {
         <p>{frame.commentary()}</p>
       } else {
         <h2>"The showdown"</h2>
-        <p>"And what was everyone thinking? The replay is about to begin."</p>
+        <p>"{verdict}. But what was everyone thinking?"</p>
       }
     </div>
     <Transport position={playback.position else 0}/>

@@ -36,3 +36,7 @@ i { font-family: var(--font-heading); font-size: 1rem }
 @keyframes speak {
   from { scale: 0.5; opacity: 0 }
 }
+
+@media (max-width: 720px) {
+  .speech { margin-bottom: 0.6rem; padding: 0.35rem 0.5rem; font-size: 0.75rem }
+}

@@ -17,3 +17,15 @@
 }
 
 .lit::before { opacity: 1 }
+
+@media (max-height: 760px) {
+  .room { min-height: 21rem }
+  .guest { width: min(94%, 8rem) }
+}
+
+@media (max-width: 720px) {
+  .room { min-height: 13rem }
+
+  /* Four thoughts won't fit side by side. */
+  .overheads:has(:global(.thought)) { grid-template-columns: repeat(2, minmax(0, 1fr)) }
+}

@@ -8,3 +8,13 @@
 .standings :global(:is(td, th)) { height: auto; padding-block: 0.35rem }
 .guesses { text-align: center }
 .gain { color: var(--gold) }
+
+@media (max-width: 720px) {
+  .headline { font-size: 1.5rem }
+  .standing { font-size: 0.8rem }
+  .standing b { display: block }
+  .standings :global(:is(td, th)) { padding-inline: 0.2rem; font-size: 0.75rem }
+
+  /* There's no room for the column of masks. */
+  .standings :global(tr > :nth-child(2)) { display: none }
+}

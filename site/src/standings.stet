@@ -80,7 +80,7 @@ fn ledger_columns() -> List<data_table.Column> {
   )
   [
     data_table.column("dance", "Dance", sortable: false),
-    data_table.column("mask", "You wore", sortable: false, cell_class: "wide-only"),
+    data_table.column("mask", "You wore", sortable: false),
   ] + gains
 }
 

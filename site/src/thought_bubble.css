@@ -40,3 +40,11 @@ circle { fill: none }
   .column { transition: scale 0.7s ease-in-out }
   .chance { transition: translate 0.7s ease-in-out }
 }
+
+@media (max-width: 720px) {
+  .thought { margin: 0.35rem 0 0; padding: 0.3rem 0.5rem; border-radius: 1.6rem }
+  .thought::before, .thought::after { display: none }
+  .thinker { position: static; display: block; opacity: 1; font-size: 0.7rem; line-height: 1.2 }
+  .musing { font-size: 0.85rem }
+  .footnote { font-size: 0.7rem }
+}

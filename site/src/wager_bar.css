@@ -23,3 +23,10 @@ button[aria-disabled="true"] { opacity: 0.35; filter: none; cursor: default }
 .raise { background: var(--gold) }
 .stay { border-color: var(--cream); background: var(--cream) }
 .withdraw { border-color: #7a6396; background: #3a2755; color: var(--cream) }
+
+@media (max-width: 720px) {
+  .bar > div { flex: 1 1 100% }
+  .situation { display: flex; align-items: baseline; justify-content: space-between }
+  .prompt { font-size: 1.15rem }
+  .tally { font-size: 0.85rem }
+}

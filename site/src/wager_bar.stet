@@ -6,7 +6,7 @@ import ./words
 
 pub view WagerBar(betting: Betting, on.wager: Wager) {
   <div class="bar">
-    <div>
+    <div class="situation">
       <p class="prompt" role="status">{prompt(betting)}</p>
       <p class="tally">"Pot " <b>"{betting.pot()}"</b> " · Stake " <b>"{betting.stake}"</b></p>
     </div>
