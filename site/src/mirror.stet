@@ -26,7 +26,7 @@ pub view Mirror(dance: Dance, on.guess: Mask) {
           <button
             class="plain choice {mask.color().name}"
             aria-pressed={dance.guess == mask}
-            on.click={on.guess(mask)}
+            on.click={if event.click_count < 2 { on.guess(mask) }}
           >
             <MaskIcon mask={mask}/>
             <span class="sr-only">"Try on the {mask.name()}: "</span>

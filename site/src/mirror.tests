@@ -55,3 +55,15 @@ test "the screen is the same whichever mask you wear" {
 
   expect screens[0] == screens[1]
 }
+
+test "a double click on a mask leaves it on" {
+  tab = open_dance([2, 7, 9, 3], "sss")
+  tab.double_click(choice("ruby 4"))
+  expect tab.texts(css(".portrait .rank"))[0] == "4?"
+}
+
+test "a double click on Next dance doesn't guess the mask that takes its place" {
+  tab = open_dance([2, 7, 9, 3], "rwww")
+  tab.double_click("Next dance")
+  expect tab.is_visible("Dance 2 of 7") and tab.texts(css(".portrait .rank"))[0] == "?"
+}

@@ -75,3 +75,12 @@ test "two tabs play the same ball, and no rival speaks twice" {
   wait(1m)
   expect first.is_visible("Next dance") and first.screen() == second.screen()
 }
+
+test "the game goes on when the browser won't save it" {
+  tab = open_tab("/")
+  tab.set_storage_full(true)
+  tab.click("Join the ball")
+  expect becomes_true(1m, () => tab.is_visible("Your wager"))
+  tab.click(css("button.withdraw"))
+  expect becomes_true(1m, () => tab.is_visible("Next dance"))
+}
