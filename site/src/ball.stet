@@ -31,7 +31,22 @@ pub fn Ball.is_last_dance(self) -> Bool { @past.size + 1 == dance_count }
 pub fn Ball.is_over(self) -> Bool { @is_last_dance() and @dance.betting.is_over() }
 pub fn Ball.dances(self) -> List<Dance> { @past + [@dance] }
 
-pub fn Ball.play(edit self, seat: Seat, wager: Wager) -> Bool { @dance.betting.play(seat, wager) }
+pub fn Ball.play(edit self, seat: Seat, wager: Wager) -> Bool {
+  claim result == (old @dance.betting.turn == seat and old @dance.betting.allows(wager))
+  claim result or identical(self, old self)
+
+  // A purse changes only by what its owner wagers, and by what the showdown pays them.
+  claim if result {
+    every guest in 0..seat_count {
+      @purse(guest)
+        == old @purse(guest)
+          + @dance.payouts()[guest]
+          - (if guest == seat { old @dance.betting.cost(seat, wager) } else { 0 })
+    }
+  }
+
+  @dance.betting.play(seat, wager)
+}
 
 // A guess is ignored once the masks are off, or if the player can see that mask on someone else.
 pub fn Ball.set_guess(edit self, guess: Mask?) {

@@ -17,6 +17,13 @@ pub fn Dance.payouts(self) -> [Int; 4] {
     result[seat] == 0 or showdown.wins(@deal, @betting.is_in, seat)
   }
 
+  // No winner is paid less than anyone else, but for an odd chip.
+  claim every seat in 0..seat_count {
+    if showdown.wins(@deal, @betting.is_in, seat) {
+      every other in 0..seat_count { result[other] <= result[seat] + 1 }
+    }
+  }
+
   if not @betting.is_over() { return [0; 4] }
   showdown.split(@betting.pot(), showdown.winners(@deal, @betting.is_in))
 }

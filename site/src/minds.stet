@@ -12,6 +12,9 @@ pub fn belief_of(dance: Dance, seat: Seat) -> Belief {
 
 // `roll` is a random number that's at least 0 and less than 1.
 pub fn decide(dance: Dance, seat: Seat, roll: F64) -> Wager {
+  // A wager that the rules refused would leave the game waiting for ever.
+  claim if roll >= 0.0 and not dance.betting.is_over() { dance.betting.allows(result) }
+
   decide_from(dance.deal.sight(seat), dance.betting, roll)
 }
 
