@@ -1,4 +1,4 @@
-import test_tabs { css, open_tab }
+import test_tabs { css, open_tab, wait }
 import ./visits { open_dance }
 
 with test_tabs
@@ -65,4 +65,13 @@ test "on a phone, the next dance brings the guests back into view" {
   expect tab.bounding_box(css("h1")).y < 0.0
   tab.click("Next dance")
   expect tab.bounding_box(css("h1")).y >= 0.0
+}
+
+test "the chips slide over to the winner" {
+  tab = open_dance([2, 7, 4, 6], "rww")
+  tab.click(css("button.withdraw"))
+  wait(2s)
+  card = tab.bounding_box(css(".place", showing: "Contessa"))
+  coins = tab.bounding_boxes(css(".coin"))
+  expect coins.size == 5 and coins.all(coin => card.x < coin.x < card.x + card.width)
 }

@@ -67,3 +67,15 @@ test "a double click on Next dance doesn't guess the mask that takes its place" 
   tab.double_click("Next dance")
   expect tab.is_visible("Dance 2 of 7") and tab.texts(css(".portrait .rank"))[0] == "?"
 }
+
+test "the whispered odds follow the wagers" {
+  // These were worked out apart from this program, by Bayes' rule.
+  tab = open_dance([2, 7, 4, 6], "r")
+  tab.click("Whisper me the odds")
+  expect tab.texts(css(".odds")) == ["10%", "54%", "3%", "29%", "3%", "1%"]
+}
+
+test "after you withdraw, the masks still say which would have won" {
+  tab = open_dance([2, 7, 9, 3], "rwsw")
+  expect tab.texts(css(".prospect.win")) == ["wins with 10", "wins with 8"]
+}

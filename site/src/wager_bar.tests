@@ -84,3 +84,9 @@ test "the game goes on when the browser won't save it" {
   tab.click(css("button.withdraw"))
   expect becomes_true(1m, () => tab.is_visible("Next dance"))
 }
+
+test "a rival goes by what she sees, and flees a mask that she can't beat" {
+  tab = open_dance([9, 2, 3, 1], "sssr")
+  wait(1500ms)
+  expect tab.texts(css(".wager-list li")).last() == "Contessa withdraws"
+}
