@@ -85,7 +85,7 @@ view Sidebar() {
         <TruthChart
           frames={playback.frames}
           deal={game.dance.deal}
-          position={playback.move_count}
+          position={playback.position else 0}
           on.seek={playback.seek(value)}
         />
       }

@@ -70,6 +70,7 @@ test "leaving in mid-replay shows nobody's thoughts in the next dance" {
 
 test "the chart follows each guest's chance of the truth, and a click on it seeks" {
   tab = after_showdown()
+  expect tab.is_visible("0 of 4") and tab.texts(css(".legend b")) == List.filled(4, "17%")
   tab.type("Wager to replay", "1")
   expect tab.texts(css(".legend b")) == ["54%", "17%", "46%", "29%"]
   expect (tab.attribute(css(".you polyline"), "points") else "").starts_with(

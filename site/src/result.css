@@ -1,4 +1,4 @@
-.verdict { text-wrap: wrap }
+.verdict { text-wrap: pretty }
 
 /* In one column this panel is far down the page, so its button is kept within reach. */
 @media (max-width: 1080px) {

@@ -20,7 +20,8 @@ pub view TruthChart(frames: [Frame], deal: Deal, position: Int, on.seek: Int) {
     <h2>"Who saw through their mask?"</h2>
     <p class="muted">
       "A bubble's bars are the percent chance of each mask, dashed as they were before the wager. "
-      "The circled mask is the true one, and here is how its chance moved."
+      "The circled mask is the true one, and here is how its chance moved. "
+      "Yours is what the wagers suggested, whatever you guessed."
     </p>
     // The legend has the same figures, and the slider seeks for those with no pointer.
     <svg
