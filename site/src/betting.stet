@@ -32,8 +32,26 @@ pub type Betting {
   claim if @turn is none and @is_in.count(is_in => is_in) >= 2 {
     every seat in 0..seat_count { not @is_in[seat] or @paid[seat] == @stake }
   }
+  // A guest is out just if they have withdrawn, and a withdrawal is the last that's heard of them.
+  claim every seat in 0..seat_count {
+    @is_in[seat] == not @moves.any(move => move.seat == seat and move.wager == :withdraw)
+  }
+  claim every later in 0..@moves.size {
+    every move in @moves[..later] { move.wager != :withdraw or move.seat != @moves[later].seat }
+  }
+  // Whatever happens next, a guest who is out stays out, and pays no more.
+  claim every method {
+    every seat in 0..seat_count {
+      old @is_in[seat] or (not @is_in[seat] and @paid[seat] == old @paid[seat])
+    }
+  }
 
-pub fn Betting.new(opener: Seat) -> Betting { Betting { opener, turn: opener } }
+pub fn Betting.new(opener: Seat) -> Betting {
+  claim result.opener == opener and result.turn == opener and result.moves.is_empty()
+  claim result.stake == 1 and result.paid == [1, 1, 1, 1]
+
+  Betting { opener, turn: opener }
+}
 
 pub fn Betting.is_over(self) -> Bool { @turn is none }
 pub fn Betting.pot(self) -> Int { @paid.sum() }
@@ -51,6 +69,8 @@ pub fn Betting.contenders_with(self, seat: Seat) -> [Bool; 4] {
 }
 
 pub fn Betting.allows(self, wager: Wager) -> Bool {
+  claim result == (@turn is not none and (wager != :raise or @stake <= 8))
+
   not @is_over() and (wager != :raise or @stake * 2 <= max_stake)
 }
 
@@ -70,12 +90,44 @@ pub fn Betting.play(edit self, seat: Seat, wager: Wager) -> Bool {
   claim if result { @paid[seat] == old @paid[seat] + old @cost(seat, wager) }
   claim every other in 0..seat_count { other == seat or @paid[other] == old @paid[other] }
 
+  // A raise doubles the stake, and nothing else moves it.
+  claim if result {
+    @stake == if wager == :raise { 2 * old @stake } else { old @stake }
+  }
+
+  // To raise or stay is to match the stake. To withdraw is to leave, and costs nothing more.
+  claim if result {
+    @paid[seat] == if wager == :withdraw { old @paid[seat] } else { @stake }
+  }
+
+  claim if result { @is_in[seat] == (wager != :withdraw) }
+  claim every other in 0..seat_count { other == seat or @is_in[other] == old @is_in[other] }
+  claim if result { @moves == old @moves + [Move { seat, wager, stake: @stake }] }
+  claim @opener == old @opener
+
+  // The showdown comes neither early nor late.
+  claim if result { @is_over() == (@count_in() == 1 or is_all_said(self)) }
+
+  // The turn goes round the table, and passes over only those who are out.
+  claim if result and @turn is some(next) {
+    next != seat and every step in 1..(next - seat + 4) % 4 { not @is_in[(seat + step) % 4] }
+  }
+
   if @turn != seat or not @allows(wager) { return false }
   if wager == :raise { @stake *= 2 }
   if wager == :withdraw { @is_in[seat] = false } else { @paid[seat] = @stake }
   @moves.push(Move { seat, wager, stake: @stake })
   @turn = if is_settled(@is_in, @paid, @stake, @moves) { none } else { next_in(@is_in, seat) }
   true
+}
+
+spec fn is_all_said(betting: Betting) -> Bool {
+  every seat in 0..seat_count {
+    has_spoken_twice = betting.moves.count(move => move.seat == seat) >= 2
+    if betting.is_in[seat] {
+      betting.paid[seat] == betting.stake and (has_spoken_twice or betting.stake == 16)
+    }
+  }
 }
 
 // At the highest stake there is nothing more to say, so nobody is owed a second turn.

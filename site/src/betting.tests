@@ -37,6 +37,19 @@ test "rewinding gives the betting as it was" {
   expect betting_after("rwsr s", opener: 2).rewound(2) == betting_after("rw", opener: 2)
 }
 
+test "any betting rewinds to each state that it passed through" (
+  opener: Seat,
+  wagers: List<Wager>,
+) {
+  var played = Betting(opener), states = List<Betting>()
+  states.push(played)
+  for wager in wagers {
+    if played.play(played.turn else break, wager) { states.push(played) }
+  }
+
+  for count, state in states { expect played.rewound(count) == state }
+}
+
 // The most moves that any way of going on from here can end with.
 fn longest(from: Betting) -> Int {
   seat = from.turn else return from.moves.size
@@ -49,4 +62,7 @@ fn longest(from: Betting) -> Int {
   most
 }
 
-test "every way of betting ends within twenty wagers" { expect longest(Betting(0)) == 20 }
+test "every way of betting ends within twenty wagers" {
+  set_time_limit(2m)
+  expect longest(Betting(each(0..4))) == 20
+}
