@@ -17,13 +17,30 @@ pub type Ball {
   claim @past.size < dance_count
   claim @brought.sum() == seat_count * starting_purse
   claim every seat in 0..seat_count { @brought[seat] >= starting_purse - @past.size * max_stake }
+  // The standings show the masks of past dances, so none of those may be unfinished.
+  claim every earlier in @past { earlier.betting.is_over() }
+  // In the course of a dance, no mask changes and no earlier dance is rewritten.
+  claim every method except [begin_next_dance] {
+    @dance.deal == old @dance.deal and @past == old @past and @brought == old @brought
+  }
+  // Only a wager changes the betting.
+  claim every method except [play, begin_next_dance] { @dance.betting == old @dance.betting }
 
 // The player speaks last in the first dance, so as to have something to read.
-pub fn Ball.new(deal: Deal) -> Ball { Ball { dance: Dance { deal, betting: Betting(1) } } }
+pub fn Ball.new(deal: Deal) -> Ball {
+  claim result.past.is_empty() and result.dance == Dance { deal, betting: Betting(1) }
+  claim every seat in 0..seat_count { result.purse(seat) == 120 - 1 }
+
+  Ball { dance: Dance { deal, betting: Betting(1) } }
+}
 
 pub fn Ball.purse(self, seat: Seat) -> Int { @brought[seat] + @dance.gain(seat) }
 
 pub fn Ball.leaders(self) -> List<Seat> {
+  claim every seat in 0..seat_count {
+    result.has(seat) == every other in 0..seat_count { @purse(other) <= @purse(seat) }
+  }
+
   all_seats.filter(seat => all_seats.all(other => @purse(other) <= @purse(seat)))
 }
 
@@ -34,6 +51,7 @@ pub fn Ball.dances(self) -> List<Dance> { @past + [@dance] }
 pub fn Ball.play(edit self, seat: Seat, wager: Wager) -> Bool {
   claim result == (old @dance.betting.turn == seat and old @dance.betting.allows(wager))
   claim result or identical(self, old self)
+  claim @dance.betting == old @dance.betting.after(seat, wager)
 
   // A purse changes only by what its owner wagers, and by what the showdown pays them.
   claim if result {
@@ -62,6 +80,13 @@ pub fn Ball.begin_next_dance(edit self, deal: Deal) -> Bool {
   claim if result {
     every seat in 0..seat_count { @purse(seat) == old @purse(seat) - ante }
   }
+
+  // The new dance has the deal that was given, and nothing left over from the last.
+  claim if result {
+    @dance == Dance { deal, betting: Betting((old @dance.betting.opener + 1) % seat_count) }
+  }
+
+  claim if result { @past == old @past + [old @dance] }
 
   if not @dance.betting.is_over() or @is_last_dance() { return false }
   opener = (@dance.betting.opener + 1) % seat_count

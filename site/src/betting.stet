@@ -121,6 +121,13 @@ pub fn Betting.play(edit self, seat: Seat, wager: Wager) -> Bool {
   true
 }
 
+// The betting as `play` would leave it, for claims to speak of.
+pub spec fn Betting.after(self, seat: Seat, wager: Wager) -> Betting {
+  var next = self
+  _ = next.play(seat, wager)
+  next
+}
+
 spec fn is_all_said(betting: Betting) -> Bool {
   every seat in 0..seat_count {
     has_spoken_twice = betting.moves.count(move => move.seat == seat) >= 2
