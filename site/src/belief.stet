@@ -7,32 +7,68 @@ const certain = 10_000
 // In ten-thousandths. It's a whole number so that "no chance" is exact.
 pub type Chance = Int where 0 <= it <= certain
 
+// Weights are made whole numbers before they are shared out, so that the chances add up whatever
+// the floats came to. A part is far finer than a Chance.
+const all_parts = 1_000_000_000
+type Part = Int where 0 <= it <= all_parts
+
 pub type Belief { pub readonly sight: Sight, chances: [Chance; 9] }
   // A mask has no chance if the guest can see it on someone else, and some chance otherwise.
   claim every i in 0..mask_count { (@chances[i] == 0) == @sight.rules_out(Mask { rank: i + 1 }) }
+  // The chances make a whole, but for rounding each of the nine by at most one.
+  claim 9_991 <= @chances.sum() <= 10_009
 
 // Shares out the guest's belief in proportion to the weights, which are in order of rank.
 pub fn Belief.new(sight: Sight, weights: [F64; 9]) -> Belief {
   claim result.sight == sight
 
-  var total = 0.0, chances: [Chance; 9] = [0; 9]
-  for i in 0..mask_count {
-    if not sight.rules_out(Mask { rank: i + 1 }) { total += weights[i] }
-  }
-
+  // Anyone may be bluffing, so no wager rules a mask out altogether, and each keeps one part.
+  var total = 0.0, parts: [Part; 9] = [0; 9]
   for i in 0..mask_count {
     if sight.rules_out(Mask { rank: i + 1 }) { continue }
-
-    // Anyone may be bluffing, so no wager rules a mask out altogether.
-    chances[i] = (F64(certain) * weights[i] / total).round().to_int_clamped(1, certain)
+    total += weights[i]
+    parts[i] = 1
   }
 
+  var whole = 0
+  for i in 0..mask_count {
+    invariant whole == parts[..i].sum()
+
+    if parts[i] > 0 {
+      parts[i] = (F64(all_parts) * weights[i] / total).to_int_clamped(1, all_parts)
+    }
+
+    whole += parts[i]
+  }
+
+  var chances: [Chance; 9] = [0; 9]
+  for i in 0..mask_count {
+    invariant (chances[..i].sum() * whole - certain * parts[..i].sum()).abs() <= i * whole
+
+    chances[i] = share_of(parts[i], whole)
+  }
+
+  prove whole == parts.sum() and whole > 0
+  prove (chances.sum() - certain).abs() <= mask_count
   Belief { sight, chances }
+}
+
+fn share_of(part: Part, whole: Int) -> Chance {
+  require 0 < whole, part <= whole
+
+  claim (result == 0) == (part == 0)
+  claim (result * whole - certain * part).abs() <= whole
+
+  if part == 0 { 0 } else { max(1, (certain * part + whole / 2) / whole) }
 }
 
 pub fn Belief.chance(self, mask: Mask) -> Chance { @chances[mask.rank - 1] }
 
-pub fn Belief.probability(self, mask: Mask) -> F64 { F64(@chance(mask)) / F64(certain) }
+pub fn Belief.probability(self, mask: Mask) -> F64 {
+  claim if @sight.rules_out(mask) { result == 0.0 } else { 0.0 < result <= 1.0 }
+
+  F64(@chance(mask)) / F64(certain)
+}
 
 pub fn Belief.expected_score(self) -> F64 { @average(deal => F64(deal.score(@sight.seat))) }
 
