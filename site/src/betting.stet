@@ -121,9 +121,9 @@ pub fn Betting.play(edit self, seat: Seat, wager: Wager) -> Bool {
   true
 }
 
-// The betting as `play` would leave it, for claims to speak of.
-pub spec fn Betting.after(self, seat: Seat, wager: Wager) -> Betting {
-  var next = self
+// The betting as `play` would leave it.
+pub fn Betting.after(self, seat: Seat, wager: Wager) -> Betting {
+  var next = copy self
   _ = next.play(seat, wager)
   next
 }
@@ -157,7 +157,15 @@ fn next_in(is_in: [Bool; 4], after: Seat) -> Seat {
 
 // The betting as it stood after its first `count` moves.
 pub fn Betting.rewound(self, count: Size) -> Betting {
+  claim result == replayed(@opener, @moves[..count])
+
   var earlier = Betting(@opener)
   for move in @moves[..count] { _ = earlier.play(move.seat, move.wager) }
   earlier
+}
+
+// The betting that these moves lead to.
+pub spec fn replayed(opener: Seat, moves: [Move]) -> Betting {
+  last = moves.last() else return Betting(opener)
+  replayed(opener, moves[..moves.size - 1]).after(last.seat, last.wager)
 }

@@ -6,7 +6,7 @@
 // So one table, built from the betting alone, answers the question for every sight that anyone
 // might have, and each guest looks up the entries that agree with what she sees.
 import ./belief { Belief }
-import ./betting { Betting, Move }
+import ./betting { Betting, Move, replayed }
 import ./masks { Deal, Seat, Sight, all_masks, mask_count, seat_count }
 import ./temperament { temperament_of }
 
@@ -22,9 +22,23 @@ pub type Evidence { likelihoods: List<F64> }
 pub fn Evidence.new() -> Evidence { Evidence { likelihoods: List.filled(sight_count, 1.0) } }
 
 pub fn Evidence.from(betting: Betting) -> Evidence {
+  claim identical(result, evidence_of(betting.opener, betting.moves))
+
   var heard = Evidence()
-  for count, move in betting.moves { heard.hear(move, betting.rewound(count)) }
+  for count, move in betting.moves {
+    invariant identical(heard, evidence_of(betting.opener, betting.moves[..count]))
+
+    heard = heard.after(move, betting.rewound(count))
+  }
+
   heard
+}
+
+// What is known once each of these moves has been heard, in the setting in which it was made.
+pub spec fn evidence_of(opener: Seat, moves: [Move]) -> Evidence {
+  last = moves.last() else return Evidence()
+  earlier = moves[..moves.size - 1]
+  evidence_of(opener, earlier).after(last, replayed(opener, earlier))
 }
 
 pub fn Evidence.belief(self, sight: Sight) -> Belief {
@@ -48,8 +62,14 @@ fn Evidence.weigh(self, supposed: Deal, thinker: Seat) -> F64 {
   weight
 }
 
+pub fn Evidence.after(self, move: Move, before: Betting) -> Evidence {
+  var heard = copy self
+  heard.hear(move, before)
+  heard
+}
+
 // This can work in place, since a guest's belief never reads the entries for her own seat.
-pub fn Evidence.hear(edit self, move: Move, before: Betting) {
+fn Evidence.hear(edit self, move: Move, before: Betting) {
   for sight in sights_from(move.seat) {
     win_chance = @belief(sight).win_chance(before.is_in)
     odds = temperament_of(move.seat).odds(win_chance, before, move.seat)

@@ -1,6 +1,12 @@
 // The figures for the Contessa's raise were worked out apart from this program, by Bayes' rule.
 import test_tabs { BrowserTab, css, wait }
+import ./cast { guest_at }
+import ./dance { Dance }
+import ./helpers { betting_after, deal_of }
+import ./masks { all_masks, all_seats }
+import ./minds
 import ./visits { open_dance }
+import ./words
 
 with test_tabs
 
@@ -45,6 +51,24 @@ test "the bubbles show how a wager changed each guess" {
   expect tab.texts(css(".caption p"))[0]
     == "Contessa reckoned the chance of winning at 67%. "
       + "You lose the most heart, from an expected score of 6.7 to 3.6."
+}
+
+test "after every wager, each bubble draws its own guest's belief, and crosses out what they see" {
+  set_time_limit(2m)
+  (ranks, letters) = each(([5, 2, 9, 1], "rswsrsrss"), ([8, 3, 4, 7], "srswrww"))
+  tab = open_dance(ranks, letters)
+  for count in 0..=letters.size {
+    tab.press("right")
+    then = Dance { deal: deal_of(ranks), betting: betting_after(letters[..count], opener: 1) }
+    for seat in all_seats {
+      (bubble, belief) = (".thought.{guest_at(seat).name}", minds.belief_of(then, seat))
+      seen = ranks.filter(rank => rank != ranks[seat]).sorted()
+      unseen = all_masks.filter(mask => not seen.has(mask.rank))
+      expect tab.texts(css("{bubble} .seen .number")) == seen.map(rank => "{rank}")
+      expect tab.texts(css("{bubble} .chance")).map(figure => "{figure}%")
+        == unseen.map(mask => words.percent(belief.probability(mask)))
+    }
+  }
 }
 
 test "stepping pauses the replay, and stays within it" {

@@ -1,10 +1,11 @@
 // A finished dance, retold one wager at a time, with what everyone was thinking.
 import ./belief { Belief }
-import ./betting { Betting, Move }
+import ./betting { Betting, Move, replayed }
 import ./cast { guest_at }
 import ./dance { Dance, player }
-import ./evidence { Evidence }
-import ./masks { Seat, all_masks, all_seats }
+import ./evidence { Evidence, evidence_of }
+import ./masks { Seat, all_masks, all_seats, seat_count }
+import ./minds
 import ./words
 
 // A guest's belief on either side of one wager.
@@ -14,21 +15,68 @@ pub data Thought { before: Belief, after: Belief }
 pub data Frame { move_count: Size, move: Move?, betting_before: Betting, thoughts: List<Thought> }
 
 pub fn frames_of(dance: Dance) -> List<Frame> {
+  claim result.size == dance.betting.moves.size + 1
+  claim every count in 0..result.size { retells(result[count], dance, count) }
+
   var heard = Evidence(), frames = List<Frame>()
   for count in 0..=dance.betting.moves.size {
+    invariant identical(
+      heard,
+      evidence_of(dance.betting.opener, dance.betting.moves[..max(count - 1, 0)]),
+    )
+    invariant frames.size == count and every i in 0..count { retells(frames[i], dance, i) }
+
     move = dance.betting.moves[..count].last()
     betting_before = dance.betting.rewound(max(count - 1, 0))
     earlier = copy heard
-    if move is some(made) { heard.hear(made, betting_before) }
+    if move is some(made) { heard = earlier.after(made, betting_before) }
     thoughts = all_seats.map(seat => {
       sight = dance.deal.sight(seat)
       Thought { before: earlier.belief(sight), after: heard.belief(sight) }
     })
 
+    prove identical(heard, evidence_of(dance.betting.opener, dance.betting.moves[..count]))
     frames.push(Frame { move_count: count, move, betting_before, thoughts })
   }
 
   frames
+}
+
+// Whether the frame has this move of the dance, and each guest's belief on either side of it.
+spec fn retells(frame: Frame, dance: Dance, count: Int) -> Bool {
+  require 0 <= count <= dance.betting.moves.size
+
+  (opener, moves) = (dance.betting.opener, dance.betting.moves)
+  frame.move_count == count
+    and frame.move == moves[..count].last()
+    and frame.betting_before == replayed(opener, moves[..max(count - 1, 0)])
+    and frame.thoughts.size == seat_count
+    and every seat in 0..seat_count {
+      sight = dance.deal.sight(seat)
+      frame.thoughts[seat].before == evidence_of(opener, moves[..max(count - 1, 0)]).belief(sight)
+        and frame.thoughts[seat].after == evidence_of(opener, moves[..count]).belief(sight)
+    }
+}
+
+// Take any earlier moment of a dance. Its bubbles show the very beliefs that were acted on then,
+// and the next frame starts from them.
+pub proof fn bubbles_show_the_real_beliefs(dance: Dance, then: Dance, count: Size, seat: Seat) {
+  require count <= dance.betting.moves.size and then.betting.moves == dance.betting.moves[..count]
+  require then.deal == dance.deal and then.betting.opener == dance.betting.opener
+
+  claim frames_of(dance)[count].thoughts[seat].after == minds.belief_of(then, seat)
+  claim if count < dance.betting.moves.size {
+    frames_of(dance)[count + 1].thoughts[seat].before == minds.belief_of(then, seat)
+  }
+}
+
+// No bubble, before a wager or after it, gives any chance to a mask that is on another's face.
+pub proof fn bubbles_rule_out_seen_masks(dance: Dance, count: Size, seat: Seat, other: Seat) {
+  require count <= dance.betting.moves.size and other != seat
+
+  spec thought = frames_of(dance)[count].thoughts[seat]
+  claim thought.before.chance(dance.deal.worn[other]) == 0
+  claim thought.after.chance(dance.deal.worn[other]) == 0
 }
 
 // Scores are shown in tenths, so they're rounded first to make the figures add up.

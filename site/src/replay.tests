@@ -1,5 +1,4 @@
 import ./helpers { betting_after, deal_of }
-import ./minds
 
 fn dance_of(ranks: [Int], letters: Str) -> Dance {
   Dance { deal: deal_of(ranks), betting: betting_after(letters, opener: 1) }
