@@ -1,15 +1,17 @@
 import icons { Icon }
 import widgets/dialog
 import widgets/tooltips
-import ./ball { dance_count }
+import ./ball { Ball, dance_count }
 import ./commands
 import ./game
+import ./host
 import ./how_to_play { HowToPlay }
 import ./invitation { Invitation, JoinBar }
 import ./mirror { Mirror }
 import ./playback
 import ./replay_bar { ReplayBar }
 import ./result { Result }
+import ./saved { SavedBall }
 import ./scene { Scene }
 import ./speech { Speech }
 import ./stage { Stage }
@@ -19,6 +21,10 @@ import ./truth_chart { TruthChart }
 import ./wager_bar { WagerBar }
 import ./wager_list { WagerList }
 import ./words
+
+// No handler or task deals the masks but by way of the host. A save is read back as it was dealt.
+claim never uses Ball.new except [host.new_ball, SavedBall.restore]
+claim never uses Ball.begin_next_dance except [host.deal_next_dance, SavedBall.restore]
 
 view Page() {
   <div class="page" on.keydown={commands.hear_key(event)}>

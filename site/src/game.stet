@@ -3,7 +3,8 @@ import storage
 import ./ball { Ball }
 import ./betting { Wager }
 import ./dance { player }
-import ./masks { Deal, Mask, Seat, all_masks, seat_count }
+import ./host
+import ./masks { Mask, Seat }
 import ./minds
 import ./saved { SavedBall }
 
@@ -12,7 +13,7 @@ pub type Phase = invitation | betting | unmasked
 live slot = storage.slot("ball", SavedBall {})
 
 // This one stands in until there's a ball to restore.
-var unsaved_ball = Ball(shuffled_deal())
+var unsaved_ball = host.new_ball()
 
 live restored = @slot.value.restore()
 pub live ball = @restored else @unsaved_ball
@@ -43,7 +44,12 @@ task let_rivals_wager {
 
 pub fn begin() { save(@ball) }
 
-pub fn start_over() { save(Ball(shuffled_deal())) }
+pub fn start_over() {
+  claim host.new_ball.calls.size == 1
+  claim before save(saved) { host.new_ball returned saved }
+
+  save(host.new_ball())
+}
 
 pub fn wager(choice: Wager) { play(player, choice) }
 
@@ -60,14 +66,13 @@ pub fn try_on(mask: Mask) {
 }
 
 pub fn next_dance() {
+  claim host.deal_next_dance.calls.size == 1
+  claim before save(saved) {
+    any host.deal_next_dance(dealt) returned true { saved == dealt }
+  }
+
   var changed = copy @ball
-  if changed.begin_next_dance(shuffled_deal()) { save(changed) }
+  if host.deal_next_dance(edit changed) { save(changed) }
 }
 
 fn save(changed: Ball) { @slot.set(SavedBall.from(changed)) }
-
-fn shuffled_deal() -> Deal {
-  var box = copy all_masks
-  ranks = List.filled_by(seat_count, _ => box.remove(Random.below(box.size)).rank)
-  Deal.from_ranks(ranks) else panic("a mask was drawn twice")
-}

@@ -20,3 +20,9 @@ pub fn open_ball(take dances: List<SavedDance>) -> BrowserTab {
 pub fn open_dance(take ranks: List<Int>, letters: Str) -> BrowserTab {
   open_ball([danced(ranks, letters)])
 }
+
+// What the page has saved, which includes the masks that it doesn't show.
+pub fn saved_dances(tab: BrowserTab) -> List<SavedDance> {
+  text = tab.stored(:local, "ball") else return []
+  (json.try_decode<SavedBall>(text) else panic("the save can't be read")).dances
+}
