@@ -26,6 +26,11 @@ import ./words
 claim never uses Ball.new except [host.new_ball, SavedBall.restore]
 claim never uses Ball.begin_next_dance except [host.deal_next_dance, SavedBall.restore]
 
+// Nor does any wager for a rival, but by the host's one roll on her turn.
+claim never uses Ball.play except [host.wager_for_rival, host.wager_for_player, SavedBall.restore]
+claim never uses host.wager_for_rival except [game.take_rival_turn]
+claim never uses game.take_rival_turn except [game.let_rivals_wager]
+
 view Page() {
   <div class="page" on.keydown={commands.hear_key(event)}>
     <Masthead/>

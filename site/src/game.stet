@@ -4,8 +4,7 @@ import ./ball { Ball }
 import ./betting { Wager }
 import ./dance { player }
 import ./host
-import ./masks { Mask, Seat }
-import ./minds
+import ./masks { Mask }
 import ./saved { SavedBall }
 
 pub type Phase = invitation | betting | unmasked
@@ -33,16 +32,37 @@ task let_rivals_wager {
   run while @phase == :betting
   restart on @betting
 
+  // A wager can't be taken back and rolled again.
+  claim take_rival_turn.calls.size <= 1
+
   seat = @betting.turn else return
   if seat == player { return }
 
   // The pauses are for the player to read the wagers by, so they shorten once the player is out.
   await sleep(if @betting.is_in[player] { 1300ms } else { 750ms })
-  roll = F64(Random.below(1_000_000)) / 1_000_000.0
-  play(seat, minds.decide(@dance, seat, roll))
+  take_rival_turn()
 }
 
-pub fn begin() { save(@ball) }
+// The host is asked once, about the ball as it stands, and the answer is what's saved.
+fn take_rival_turn() {
+  claim host.wager_for_rival.calls.size == 1
+  claim before host.wager_for_rival(given) { given == old @ball }
+  claim before save(saved) {
+    any host.wager_for_rival(played) returned true { saved == played }
+  }
+
+  claim not host.wager_for_rival returned true or save called
+
+  var changed = copy @ball
+  if host.wager_for_rival(edit changed) { save(changed) }
+}
+
+pub fn begin() {
+  save(@ball)
+
+  // If the save is ever lost, the next invitation mustn't offer masks that have come off already.
+  @unsaved_ball = host.new_ball()
+}
 
 pub fn start_over() {
   claim host.new_ball.calls.size == 1
@@ -51,11 +71,9 @@ pub fn start_over() {
   save(host.new_ball())
 }
 
-pub fn wager(choice: Wager) { play(player, choice) }
-
-fn play(seat: Seat, choice: Wager) {
+pub fn wager(choice: Wager) {
   var changed = copy @ball
-  if changed.play(seat, choice) { save(changed) }
+  if host.wager_for_player(edit changed, choice) { save(changed) }
 }
 
 // Choosing the same mask again takes it off.

@@ -1,8 +1,12 @@
 // A test's random numbers are the same on every run. The limits here are wide enough that a fair
 // page would meet them with almost any others.
 import json
-import test_tabs { BrowserTab, open_tab }
-import ./masks { all_seats }
+import test_tabs { BrowserTab, css, open_tab, wait }
+import ./dance { Dance }
+import ./helpers { betting_after, deal_of }
+import ./masks { Deal, all_masks, all_seats }
+import ./minds
+import ./temperament { temperament_of }
 import ./visits { danced, saved_dances }
 
 with test_tabs
@@ -40,4 +44,54 @@ test "each deal is a fresh one, from the whole box" {
   expect Set.of(deals).size >= 33
   for seat in all_seats { expect Set.of(deals.map(ranks => ranks[seat])).size >= 7 }
   for rank in 1..=9 { expect 6 <= deals.count(ranks => ranks.has(rank)) <= 27 }
+}
+
+test "if the save is lost, the next invitation doesn't bring back a deal that you've seen" {
+  tab = open_tab("/")
+  tab.click("Join the ball")
+  seen = saved_dances(tab)[0].ranks
+  tab.store(:local, "ball", each(none, some(json.encode(SavedBall {
+    dances: [danced([1, 1, 8, 9], "")],
+  }))))
+
+  tab.click("Join the ball")
+  expect saved_dances(tab)[0].ranks != seen
+}
+
+// Sets the dance up, and gives the wager that the next rival makes in it.
+fn next_wager(tab: BrowserTab, deal: Deal, letters: Str) -> Wager {
+  ranks = deal.worn.map(mask => Int(mask.rank))
+  tab.store(:local, "ball", json.encode(SavedBall { dances: [danced(ranks, letters)] }))
+
+  // Her pause would be a tell too, if it varied.
+  wait(1250ms)
+  expect saved_dances(tab)[0].wagers.size == letters.size
+  wait(100ms)
+  expect tab.count(css(".wager-list li")) == letters.size + 1
+  saved_dances(tab)[0].wagers[letters.size]
+}
+
+test "each rival wagers at her temperament's odds, whichever mask she wears" {
+  set_time_limit(3m)
+
+  // In each of these she is torn, so that no wager has odds of over 60%.
+  (seat, ranks, letters) =
+    each((1, [6, 1, 7, 4], "sssr"), (2, [4, 5, 1, 6], "r"), (3, [3, 6, 7, 1], "sr"))
+  torn = Dance { deal: deal_of(ranks), betting: betting_after(letters, opener: 1) }
+  win_chance = minds.belief_of(torn, seat).win_chance(torn.betting.is_in)
+  odds = temperament_of(seat).odds(win_chance, torn.betting, seat)
+
+  tab = open_tab("/")
+  var made = List<Wager>()
+  for deal in all_masks.filter_map(mask => torn.deal.sight(seat).suppose(mask)) {
+    in_this_mask = List.filled_by(16, _ => next_wager(tab, deal, letters))
+    expect Set.of(in_this_mask).size > 1
+    made.extend(in_this_mask)
+  }
+
+  for wager in Wager.all {
+    expected = F64(made.size) * odds.of(wager)
+    deviation = (expected * (1.0 - odds.of(wager))).sqrt()
+    expect (F64(made.count(it => it == wager)) - expected).abs() <= 3.5 * deviation + 1.0
+  }
 }

@@ -1,6 +1,10 @@
-// The host does all that's left to chance. Every belief takes it for granted that this is fair.
+// The host deals the masks and takes the wagers. Every belief assumes a fair deal, and rivals who
+// wager at their temperaments' odds, so all that's left to chance is done here.
 import ./ball { Ball }
+import ./betting { Wager }
+import ./dance { player }
 import ./masks { Deal, Seat, all_masks, seat_count }
+import ./minds
 
 pub fn new_ball() -> Ball {
   claim shuffled_deal.calls.size == 1
@@ -16,6 +20,42 @@ pub fn deal_next_dance(edit ball: Ball) -> Bool {
   claim if result { last shuffled_deal returned deal and ball.dance.deal == deal }
 
   ball.begin_next_dance(shuffled_deal())
+}
+
+// Returns false if it isn't the player's turn, or the wager isn't allowed.
+pub fn wager_for_player(edit ball: Ball, wager: Wager) -> Bool {
+  claim result == (old ball.dance.betting.turn == player and old ball.dance.betting.allows(wager))
+  claim ball.dance.betting == old ball.dance.betting.after(player, wager)
+
+  ball.play(player, wager)
+}
+
+// Makes the wager of the rival whose turn it is. Returns false if it's no rival's turn.
+pub fn wager_for_rival(edit ball: Ball) -> Bool {
+  claim result == (old ball.dance.betting.turn is some(seat) and seat != player)
+  claim result or identical(ball, old ball)
+  claim ball.dance.deal == old ball.dance.deal and ball.past == old ball.past
+
+  // The dice are rolled once, and she wagers just what she decides on that roll.
+  claim if result and old ball.dance.betting.turn is some(seat) {
+    roll_dice.calls.size == 1
+      and last roll_dice returned roll
+      and ball.dance.betting
+        == old ball.dance.betting.after(seat, minds.decide(old ball.dance, seat, roll))
+  }
+
+  seat = ball.dance.betting.turn else return false
+  if seat == player { return false }
+  ball.play(seat, minds.decide(ball.dance, seat, roll_dice()))
+}
+
+// One of a million evenly spaced numbers, each as likely as the next.
+fn roll_dice() -> F64 {
+  claim Random.below.calls.size == 1
+  claim last Random.below(1_000_000) returned drawn and result == F64(drawn) / 1_000_000.0
+  claim 0.0 <= result < 1.0
+
+  F64(Random.below(1_000_000)) / 1_000_000.0
 }
 
 fn shuffled_deal() -> Deal {

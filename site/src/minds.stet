@@ -15,6 +15,10 @@ pub fn decide(dance: Dance, seat: Seat, roll: F64) -> Wager {
   // A wager that the rules refused would leave the game waiting for ever.
   claim if roll >= 0.0 and not dance.betting.is_over() { dance.betting.allows(result) }
 
+  // She goes by her own temperament and her own belief, which is what the others assume of her.
+  spec win_chance = belief_of(dance, seat).win_chance(dance.betting.is_in)
+  claim result == temperament_of(seat).odds(win_chance, dance.betting, seat).pick(roll)
+
   decide_from(dance.deal.sight(seat), dance.betting, roll)
 }
 

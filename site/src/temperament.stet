@@ -60,6 +60,10 @@ pub fn Odds.of(self, wager: Wager) -> F64 {
 
 // `roll` is a random number that's at least 0 and less than 1.
 pub fn Odds.pick(self, roll: F64) -> Wager {
+  // Each wager has a stretch of the rolls that's as long as its odds. Staying has the rest.
+  claim (result == :raise) == (roll < @raise)
+  claim (result == :withdraw) == (not (roll < @raise) and roll < @raise + @withdraw)
+
   if roll < @raise { return :raise }
   if roll < @raise + @withdraw { :withdraw } else { :stay }
 }
