@@ -38,7 +38,7 @@ view Page() {
     match commands.overlay {
       some(:rules) => <HowToPlay on.close={commands.close_overlay()}/>
       some(:standings) => <Standings
-        ball={game.ball}
+        outlook={game.outlook}
         on.close={commands.close_overlay()}
         on.restart={commands.restart()}
       />
@@ -52,7 +52,7 @@ view Page() {
 view Masthead() {
   <header id="masthead">
     <h1>"The Mask You Wear"</h1>
-    <p class="progress">"Dance {game.ball.past.size + 1} of {dance_count}"</p>
+    <p class="progress">"Dance {game.outlook.past.size + 1} of {dance_count}"</p>
     <button class="ghost" aria-label="Standings" on.click={commands.run(:open(:standings))}>
       <Icon name={icons.crown}/><span class="wide-only">"Standings"</span>
     </button>
@@ -64,20 +64,22 @@ view Masthead() {
 
 view Floor() {
   <div class="scene">
-    <Stage scene={Scene(game.ball, playback.move_count)}>
+    <Stage scene={Scene(game.outlook, playback.move_count)}>
       view overhead(seat) {
-        if playback.frame is some(frame) {
-          <ThoughtBubble frame={frame} seat={seat} worn={game.dance.deal.worn[seat]}/>
+        if playback.frame is some(frame) and game.outlook.mask_at(seat) is some(worn) {
+          <ThoughtBubble frame={frame} seat={seat} worn={worn}/>
         } else {
-          <Speech betting={game.dance.betting} seat={seat}/>
+          <Speech betting={game.outlook.betting} seat={seat}/>
         }
       }
     </Stage>
     <div class="controls">
       match game.phase {
         :invitation => <JoinBar on.join={game.begin()}/>
-        :betting => <WagerBar betting={game.dance.betting} on.wager={game.wager(value)}/>
-        :unmasked => <ReplayBar verdict={words.describe_showdown(game.dance)}/>
+        :betting => <WagerBar betting={game.outlook.betting} on.wager={game.wager(value)}/>
+        :unmasked => if game.outlook.unmasked is some(dance) {
+          <ReplayBar verdict={words.describe_showdown(dance)}/>
+        }
       }
     </div>
   </div>
@@ -88,14 +90,14 @@ view Sidebar() {
     match game.phase {
       :invitation => <Invitation/>
       :betting => {
-        <Mirror dance={game.dance} on.guess={game.try_on(value)}/>
-        <WagerList betting={game.dance.betting}/>
+        <Mirror outlook={game.outlook} on.guess={game.try_on(value)}/>
+        <WagerList betting={game.outlook.betting}/>
       }
-      :unmasked => {
-        <Result dance={game.dance} is_last={game.ball.is_over()} on.next={commands.run(:go_on)}/>
+      :unmasked => if game.outlook.unmasked is some(dance) {
+        <Result dance={dance} is_last={game.outlook.is_over} on.next={commands.run(:go_on)}/>
         <TruthChart
           frames={playback.frames}
-          deal={game.dance.deal}
+          deal={dance.deal}
           position={playback.position else 0}
           on.seek={playback.seek(value)}
         />

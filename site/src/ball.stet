@@ -17,6 +17,10 @@ pub type Ball {
   claim @past.size < dance_count
   claim @brought.sum() == seat_count * starting_purse
   claim every seat in 0..seat_count { @brought[seat] >= starting_purse - @past.size * max_stake }
+  // A purse holds what it began with, and all that it has won or lost since.
+  claim every seat in 0..seat_count {
+    @brought[seat] == starting_purse + @past.sum(earlier => earlier.gain(seat))
+  }
   // The standings show the masks of past dances, so none of those may be unfinished.
   claim every earlier in @past { earlier.betting.is_over() }
   // In the course of a dance, no mask changes and no earlier dance is rewritten.

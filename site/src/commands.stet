@@ -40,7 +40,7 @@ pub fn run(request: Request) {
 }
 
 fn go_on() {
-  if game.ball.is_over() {
+  if game.outlook.is_over {
     @overlay = :standings
   } else if game.phase == :unmasked {
     game.next_dance()
@@ -53,7 +53,7 @@ pub fn close_overlay() { @overlay = none }
 pub action restart() {
   skip if running
 
-  if game.phase != :invitation and not game.ball.is_over() {
+  if game.phase != :invitation and not game.outlook.is_over {
     is_sure = await dialog.confirm(
       "Leave this ball?",
       detail: "Everyone's chips go back to where they began.",

@@ -5,6 +5,7 @@ import ./betting { Wager }
 import ./dance { player }
 import ./host
 import ./masks { Mask }
+import ./outlook { Outlook }
 import ./saved { SavedBall }
 
 pub type Phase = invitation | betting | unmasked
@@ -15,18 +16,20 @@ live slot = storage.slot("ball", SavedBall {})
 var unsaved_ball = host.new_ball()
 
 live restored = @slot.value.restore()
-pub live ball = @restored else @unsaved_ball
-pub live dance = @ball.dance
+
+// The ball holds the player's mask, so it stays in this file, and the views get only the outlook.
+live ball = @restored else @unsaved_ball
+pub live outlook = Outlook(@ball)
 
 pub live phase: Phase = if @restored is none {
   :invitation
-} else if @dance.betting.is_over() {
+} else if @betting.is_over() {
   :unmasked
 } else {
   :betting
 }
 
-live betting = @dance.betting
+live betting = @outlook.betting
 
 task let_rivals_wager {
   run while @phase == :betting
@@ -79,7 +82,7 @@ pub fn wager(choice: Wager) {
 // Choosing the same mask again takes it off.
 pub fn try_on(mask: Mask) {
   var changed = copy @ball
-  changed.set_guess(if @dance.guess == mask { none } else { mask })
+  changed.set_guess(if @outlook.guess == mask { none } else { mask })
   save(changed)
 }
 

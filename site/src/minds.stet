@@ -7,7 +7,11 @@ import ./masks { Seat, Sight, seat_count }
 import ./temperament { temperament_of }
 
 pub fn belief_of(dance: Dance, seat: Seat) -> Belief {
-  Evidence.from(dance.betting).belief(dance.deal.sight(seat))
+  belief_from(dance.deal.sight(seat), dance.betting)
+}
+
+pub fn belief_from(sight: Sight, betting: Betting) -> Belief {
+  Evidence.from(betting).belief(sight)
 }
 
 // `roll` is a random number that's at least 0 and less than 1.
@@ -23,7 +27,7 @@ pub fn decide(dance: Dance, seat: Seat, roll: F64) -> Wager {
 }
 
 fn decide_from(sight: Sight, betting: Betting, roll: F64) -> Wager {
-  win_chance = Evidence.from(betting).belief(sight).win_chance(betting.is_in)
+  win_chance = belief_from(sight, betting).win_chance(betting.is_in)
   temperament_of(sight.seat).odds(win_chance, betting, sight.seat).pick(roll)
 }
 

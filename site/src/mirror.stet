@@ -1,20 +1,20 @@
 // The masks that the player might be wearing, to try on and to guess from.
-import ./dance { Dance, player }
+import ./dance { player }
 import ./mask_art { MaskIcon }
 import ./masks { Deal, Mask, all_masks }
-import ./minds
+import ./outlook { Outlook }
 import ./showdown
 import ./words
 
 var shows_odds = false
 
-pub view Mirror(dance: Dance, on.guess: Mask) {
-  live reading = minds.belief_of(dance, player)
+pub view Mirror(outlook: Outlook, on.guess: Mask) {
+  live reading = outlook.belief()
 
   <section class="panel">
     <h2>"Which mask is yours?"</h2>
     <p class="muted hint">
-      if dance.guess is some(guess) {
+      if outlook.guess is some(guess) {
         "Your guess is the {guess.name()}. The scores are shown as if you wore it."
       } else {
         "Try one on to make it your guess. No chips ride on it, only pride."
@@ -25,12 +25,12 @@ pub view Mirror(dance: Dance, on.guess: Mask) {
         if @reading.sight.suppose(mask) is some(deal) {
           <button
             class="plain choice {mask.color().name}"
-            aria-pressed={dance.guess == mask}
+            aria-pressed={outlook.guess == mask}
             on.click={if event.click_count < 2 { on.guess(mask) }}
           >
             <MaskIcon mask={mask}/>
             <span class="sr-only">"Try on the {mask.name()}: "</span>
-            <Prospect deal={deal} is_in={dance.betting.contenders_with(player)}/>
+            <Prospect deal={deal} is_in={outlook.betting.contenders_with(player)}/>
             if @shows_odds {
               <b class="odds">{words.percent(@reading.probability(mask))}</b>
             }

@@ -8,13 +8,13 @@ const frame_time = 3500ms
 pub var position: Int? = none
 pub var is_playing = false
 
-live finished_dance = if game.phase == :unmasked { game.dance } else { none }
+live finished_dance = game.outlook.unmasked
 pub live frames: List<Frame> = @finished_dance.map(frames_of) else []
 pub live frame: Frame? = if @position is some(at) { @frames.get(at) } else { none }
 pub live last_position = max(@frames.size - 1, 0)
 
 // How many of the dance's moves are on show, which is all of them outside a replay.
-pub live move_count = @frame?.move_count else game.dance.betting.moves.size
+pub live move_count = @frame?.move_count else game.outlook.betting.moves.size
 
 task start_after_showdown {
   restart on @finished_dance

@@ -1,8 +1,8 @@
 // What the player is shown of a dance. Until the showdown, it's built from their sight alone.
-import ./ball { Ball }
 import ./betting { Betting }
-import ./dance { Dance, player }
+import ./dance { Dance }
 import ./masks { Deal, Mask, Seat, all_masks, all_seats, color_bonus }
+import ./outlook { Outlook }
 
 pub data Place {
   key seat: Seat,
@@ -16,26 +16,29 @@ pub data Place {
 pub data Scene { betting: Betting, places: List<Place>, is_unmasked: Bool }
 
 // The ball's latest dance, as it stood after this many moves.
-pub fn Scene.new(ball: Ball, move_count: Size) -> Scene {
-  then = Dance { ..ball.dance, betting: ball.dance.betting.rewound(move_count) }
-  deals = deals_to_show(ball.dance)
+pub fn Scene.new(outlook: Outlook, move_count: Size) -> Scene {
+  deals = deals_to_show(outlook)
+
+  // If there are several deals then nothing has been paid out, and any of them gives the same
+  // chips.
+  now = Dance { deal: deals[0], betting: outlook.betting }
+  then = Dance { ..now, betting: outlook.betting.rewound(move_count) }
   places = all_seats.map(seat => Place {
     seat,
     mask: agreed_mask(deals, seat),
     score: describe_score(deals, seat),
-    purse: ball.purse(seat) - ball.dance.gain(seat) + then.gain(seat),
+    purse: outlook.purses[seat] - now.gain(seat) + then.gain(seat),
     chips: if then.betting.is_over() { then.payouts()[seat] } else { then.betting.paid[seat] },
   })
 
-  Scene { betting: then.betting, places, is_unmasked: ball.dance.betting.is_over() }
+  Scene { betting: then.betting, places, is_unmasked: outlook.unmasked is not none }
 }
 
 // The truth once it's out, or else the player's guess, or else all that they can't rule out.
-fn deals_to_show(dance: Dance) -> List<Deal> {
-  if dance.betting.is_over() { return [dance.deal] }
-  sight = dance.deal.sight(player)
-  imagined = all_masks.filter(mask => dance.guess is none or dance.guess == mask)
-  imagined.filter_map(mask => sight.suppose(mask))
+fn deals_to_show(outlook: Outlook) -> List<Deal> {
+  if outlook.unmasked is some(dance) { return [dance.deal] }
+  imagined = all_masks.filter(mask => outlook.guess is none or outlook.guess == mask)
+  imagined.filter_map(mask => outlook.sight.suppose(mask))
 }
 
 fn agreed_mask(deals: [Deal], seat: Seat) -> Mask? {

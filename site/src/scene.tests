@@ -1,10 +1,12 @@
+import ./ball { Ball }
 import ./betting { Wager }
+import ./dance { player }
 
 fn scene_of(deal: Deal, wagers: [Wager], guess: Mask?) -> Scene {
   var ball = Ball(deal)
   ball.set_guess(guess)
   for wager in wagers { _ = ball.play(ball.dance.betting.turn else break, wager) }
-  Scene(ball, ball.dance.betting.moves.size)
+  Scene(Outlook(ball), ball.dance.betting.moves.size)
 }
 
 test "your own mask changes nothing until the showdown" (

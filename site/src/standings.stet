@@ -2,23 +2,23 @@
 import fields
 import extra/data_table
 import widgets/dialog
-import ./ball { Ball }
 import ./cast { Guest, guest_at }
 import ./dance { Dance, player }
 import ./masks { all_seats }
+import ./outlook { Outlook }
 import ./portrait { Portrait }
 import ./words
 
 data LedgerRow { dance: Int, mask: Text, you: Int, contessa: Int, harlequin: Int, doctor: Int }
 pub LedgerRow is fields.Fields
 
-pub view Standings(ball: Ball, on.close, on.restart) {
-  live finished = ball.dances().filter(it => it.betting.is_over())
+pub view Standings(outlook: Outlook, on.close, on.restart) {
+  live finished = outlook.finished_dances()
   live right_guesses = @finished.count(it => it.is_guess_right())
 
   <dialog.Dialog class="standings" aria-label="The standings" on.close={on.close()}>
-    <h2 class="headline" tabindex="-1" autofocus>{headline(ball)}</h2>
-    <Podium ball={ball}/>
+    <h2 class="headline" tabindex="-1" autofocus>{headline(outlook)}</h2>
+    <Podium outlook={outlook}/>
     <Ledger dances={@finished}/>
     if not @finished.is_empty() {
       <p class="guesses">
@@ -27,30 +27,29 @@ pub view Standings(ball: Ball, on.close, on.restart) {
     }
     <footer>
       <button on.click={on.close()}>"Close"</button>
-      <button class.primary={ball.is_over()} on.click={on.restart()}>"Start a new ball"</button>
+      <button class.primary={outlook.is_over} on.click={on.restart()}>"Start a new ball"</button>
     </footer>
   </dialog.Dialog>
 }
 
-fn headline(ball: Ball) -> Text {
-  if not ball.is_over() { return "The night so far" }
-  leaders = ball.leaders()
+fn headline(outlook: Outlook) -> Text {
+  if not outlook.is_over { return "The night so far" }
+  leaders = outlook.winners
   if leaders.size > 1 { return "{words.list_names(leaders)} share the night" }
   "{words.does(leaders[0], "win")} the night"
 }
 
-view Podium(ball: Ball) {
+view Podium(outlook: Outlook) {
   <ol class="podium">
-    for seat in all_seats.sorted_by(it => -ball.purse(it)) {
-      has_won = ball.is_over() and ball.leaders().has(seat)
-      is_hidden = seat == player and not ball.dance.betting.is_over()
+    for seat in all_seats.sorted_by(it => -outlook.purses[it]) {
+      has_won = outlook.winners.has(seat)
       <li class.winner={has_won}>
         <Portrait
           guest={guest_at(seat)}
-          mask={if is_hidden { none } else { ball.dance.deal.worn[seat] }}
+          mask={outlook.mask_at(seat)}
           mood={if has_won { :glad } else { :calm }}
         />
-        <span class="standing">"{guest_at(seat).title} " <b>"{ball.purse(seat)}"</b></span>
+        <span class="standing">"{guest_at(seat).title} " <b>"{outlook.purses[seat]}"</b></span>
       </li>
     }
   </ol>
