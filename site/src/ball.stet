@@ -72,6 +72,11 @@ pub fn Ball.play(edit self, seat: Seat, wager: Wager) -> Bool {
 
 // A guess is ignored once the masks are off, or if the player can see that mask on someone else.
 pub fn Ball.set_guess(edit self, guess: Mask?) {
+  // Whether it's taken goes by sight alone, so trying masks on gives nothing away.
+  spec is_in_sight = guess is some(tried) and old @dance.deal.sight(player).rules_out(tried)
+  claim @dance.guess
+    == if @dance.betting.is_over() or is_in_sight { old @dance.guess } else { guess }
+
   if @dance.betting.is_over() { return }
   if guess is some(mask) and @dance.deal.sight(player).rules_out(mask) { return }
   @dance.guess = guess

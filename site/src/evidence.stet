@@ -62,8 +62,8 @@ fn Evidence.weigh(self, supposed: Deal, thinker: Seat) -> F64 {
   weight
 }
 
-pub fn Evidence.after(self, move: Move, before: Betting) -> Evidence {
-  var heard = copy self
+pub fn Evidence.after(take self, move: Move, before: Betting) -> Evidence {
+  var heard = take self
   heard.hear(move, before)
   heard
 }

@@ -29,7 +29,7 @@ pub fn frames_of(dance: Dance) -> List<Frame> {
     move = dance.betting.moves[..count].last()
     betting_before = dance.betting.rewound(max(count - 1, 0))
     earlier = copy heard
-    if move is some(made) { heard = earlier.after(made, betting_before) }
+    if move is some(made) { heard = heard.after(made, betting_before) }
     thoughts = all_seats.map(seat => {
       sight = dance.deal.sight(seat)
       Thought { before: earlier.belief(sight), after: heard.belief(sight) }
