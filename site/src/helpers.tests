@@ -1,5 +1,7 @@
+import random
+import ./ball { Ball }
 import ./betting { Betting, Wager }
-import ./masks { Deal, Seat }
+import ./masks { Deal, Seat, all_masks }
 
 pub fn deal_of(ranks: [Int]) -> Deal { Deal.from_ranks(ranks) else panic("that isn't a deal") }
 
@@ -16,4 +18,21 @@ pub fn betting_after(letters: Str, opener: Seat = 0) -> Betting {
   }
 
   played
+}
+
+// Plays all seven dances at random, and gives the ball as it stood after each step.
+pub fn moments_of_a_ball(seed: u64) -> List<Ball> {
+  var rng = random.new(seed)
+  deals = List.filled_by(7, _ => deal_of(rng.sample(all_masks, 4).map(mask => mask.rank)))
+  var ball = Ball(deals[0]), moments = List<Ball>()
+  loop {
+    moments.push(ball)
+    if ball.is_over() { return moments }
+    if ball.dance.betting.turn is some(seat) {
+      ball.set_guess(all_masks.get(rng.below(12)))
+      _ = ball.play(seat, Wager.all[rng.below(3)])
+    } else {
+      _ = ball.begin_next_dance(deals[ball.past.size + 1])
+    }
+  }
 }

@@ -1,4 +1,4 @@
-import ./helpers { wagers_of }
+import ./helpers { moments_of_a_ball, wagers_of }
 import ./masks { Mask }
 
 test "any ball comes back as it was" (first: Deal, steps: List<(Wager, Mask?, Deal)>) {
@@ -10,6 +10,13 @@ test "any ball comes back as it was" (first: Deal, steps: List<(Wager, Mask?, De
   }
 
   expect json.decode<SavedBall>(json.encode(SavedBall.from(ball))).restore() == ball
+}
+
+// Generated steps seldom reach the later dances, and the page reads the ball back at every change.
+test "a ball comes back as it was at every moment of the night" (seed: u64) {
+  for ball in moments_of_a_ball(seed) {
+    expect json.decode<SavedBall>(json.encode(SavedBall.from(ball))).restore() == ball
+  }
 }
 
 test "a ball that couldn't have been played isn't restored" {

@@ -1,6 +1,7 @@
 import ./ball { Ball }
 import ./betting { Wager }
 import ./dance { player }
+import ./helpers { moments_of_a_ball }
 
 fn scene_of(deal: Deal, wagers: [Wager], guess: Mask?) -> Scene {
   var ball = Ball(deal)
@@ -21,5 +22,19 @@ test "your own mask changes nothing until the showdown" (
     expect shown.places[player].mask == deal.worn[player]
   } else {
     expect shown == scene_of(swapped, wagers, guess)
+  }
+}
+
+test "the table shows the real masks and purses, and a replay the purses as they were" (seed: u64) {
+  moments = moments_of_a_ball(seed)
+  for then in moments {
+    (betting, deal) = (then.dance.betting, then.dance.deal)
+    finished = moments.last_where(it => it.past.size == then.past.size) else panic("then is one")
+    for ball in [then, finished] {
+      places = Scene(Outlook(ball), betting.moves.size).places
+      expect places.map(place => place.purse) == all_seats.map(seat => then.purse(seat))
+      expect places.sum(place => place.chips) == betting.pot()
+      expect places[1..].all(place => place.mask == deal.worn[place.seat])
+    }
   }
 }
