@@ -48,6 +48,7 @@ pub fn Belief.new(sight: Sight, weights: [F64; 9]) -> Belief {
     chances[i] = share_of(parts[i], whole)
   }
 
+  // Each share is out by at most one, so their sum is out by at most nine.
   prove whole == parts.sum() and whole > 0
   prove (chances.sum() - certain).abs() <= mask_count
   Belief { sight, chances }

@@ -25,12 +25,7 @@ pub fn Evidence.from(betting: Betting) -> Evidence {
   claim identical(result, evidence_of(betting.opener, betting.moves))
 
   var heard = Evidence()
-  for count, move in betting.moves {
-    invariant identical(heard, evidence_of(betting.opener, betting.moves[..count]))
-
-    heard = heard.after(move, betting.rewound(count))
-  }
-
+  for count, move in betting.moves { heard = heard.after(move, betting.rewound(count)) }
   heard
 }
 

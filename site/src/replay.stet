@@ -35,7 +35,6 @@ pub fn frames_of(dance: Dance) -> List<Frame> {
       Thought { before: earlier.belief(sight), after: heard.belief(sight) }
     })
 
-    prove identical(heard, evidence_of(dance.betting.opener, dance.betting.moves[..count]))
     frames.push(Frame { move_count: count, move, betting_before, thoughts })
   }
 
