@@ -8,7 +8,7 @@ It's a page of HTML and SVG, written in Stet. Stet's pages are experimental, and
 tried only in Chromium. Running it needs Node 22.15 or later.
 
     stet run --watch    # serves it at http://127.0.0.1:8080
-    stet test           # runs the tests
+    stet test           # runs the tests, and with --scripts the one in test/, which needs Python 3.10
     stet prove          # proves the claims
     stet release        # writes the site to site/dist
 
@@ -38,38 +38,74 @@ they had learned in turn. `site/src/evidence.stet` explains how one table does t
 
 ## The rules that it keeps
 
-These are proved, for every call that returns:
+### Proved
+
+These hold for every call that returns. The first three are the brief's.
 
 - **No guest's decision uses their own mask.** Swap it for any other, and with the same wagers and the
-  same roll of the dice, they believe the same and decide the same (`minds.stet`).
+  same roll of the dice, they believe the same and decide the same (`minds`). On a rival's turn, the
+  page rolls once, and plays and saves just what she decides on that roll (`host`, `game`).
 - **A mask that a guest can see has zero chance in their beliefs.** Every other mask, including the
-  true one, keeps some chance (`belief.stet`, `minds.stet`).
+  true one, keeps some chance (`belief`, `minds`). The beliefs that are handed to the thought bubbles
+  are the very ones that the guests acted on, and the whispered odds get yours (`replay`, `outlook`).
 - **Chips paid out equal chips wagered, exactly.** They go only to the best score still in, and tied
   winners' shares differ by at most one. The purses and the table always hold 480 chips between them,
-  and no purse goes below zero (`dance.stet`, `ball.stet`).
-- No two guests wear the same mask, and a mask scores its number, plus 4 for a shared color.
-- Nobody wagers out of turn, and all who contest a showdown have paid the same. A rival never chooses
-  a wager that the rules would refuse.
+  no purse goes below zero, and the night goes to the richest (`dance`, `ball`, `outlook`).
+- Until the showdown, what the views are told of the ball is the same whichever mask you wear, even
+  once you have withdrawn. They are told every other mask, on the right face (`outlook`).
+- A new ball and a next dance each get one fresh deal, and each of the 3,024 deals is as likely as any
+  other (`host`, `game`). No two guests wear the same mask, and none changes during a dance.
+- A rival's wager is picked at the odds that her own temperament gives to her own belief, by a roll
+  that's any of a million evenly spaced numbers (`minds`, `temperament`, `host`). It's never one that
+  the rules would refuse.
+- A belief's chances add up to 100%, to within 0.09% (`belief`).
+- A raise doubles the stake, up to 16, and a stay matches it. A guest who withdraws is out, pays no
+  more and never speaks again in that dance. The turn goes round those who are in, and nobody wagers
+  out of turn. The showdown comes just when "How to play" says, and all who contest it have paid the
+  same (`betting`).
+- A mask scores its number, plus 4 for a shared color (`masks`).
 
-These are only tested:
+The compiler also checks that nothing on the page deals or wagers except through `host` or by reading
+a save back (`app`), and that only `game` uses the browser's storage (package.stet).
 
+### Where the proofs stop
+
+- "As likely" takes Stet's `Random` to be fair. The claims in `game` rely on Stet's experimental model
+  of how a page runs.
+- The page reads the ball back from its save after every change, and that isn't proved to give the
+  same ball. Whatever is read back does keep the rules of the chips and the betting. But a save that's
+  edited by hand can choose its own deals and wagers.
+- `game` holds the whole ball, your mask included. No proof stops it from telling the views more than
+  the outlook, or from making a rival's pause depend on her mask.
+- No claim says what a view draws.
+
+### Only tested
+
+- That nothing on the page depends on your mask before the showdown. The text and the styles are
+  compared in all nine masks, and test/hidden_mask.py compares the built page's whole document, at
+  four moments of a dance.
+- That the page takes each rival's turn, after a pause that's the same in any mask while you're in.
+  Her wagers and the deals are sampled on the page too.
+- That a save comes back as it was, at every moment of randomly played balls.
 - The sizes of the chances. They're compared with a slow recursive model, and with figures for one
-  wager that were worked out separately.
-- That the betting ends, which is tried for every sequence of wagers from one opener.
+  wager that were worked out separately. So the chance of winning that comes from them is only tested
+  too, as is that a temperament's odds add up to one.
+- That the betting ends, which is tried for every sequence of wagers from every opener.
+- That rewinding gives the betting as it was, which the guests' reasoning and the replay rely on.
 - That reading the wagers wins more than ignoring them, over 120 seeded dances.
-- That the page hands the rules the right dance and seat, and that a save comes back as it was.
-- All that the page draws, including that nothing on the screen depends on your mask before the
-  showdown.
+- Which masks have which color, and which winner gets an odd chip.
+- All else that the page draws, including the figures in the bubbles and on the table.
 
 ## The code
 
-It's all in `site/src`.
+It's all in `site/src`, but for one test script.
 
 | Part | Files |
 |-|-|
 | The rules | `masks`, `betting`, `showdown`, `dance`, `ball`, `saved` |
 | The reasoning | `belief`, `temperament`, `evidence`, `minds` |
-| What to show, as plain values | `scene`, `replay`, `words`, `cast` |
+| Dealing, and rolling for the rivals | `host` |
+| What to show, as plain values | `outlook`, `scene`, `replay`, `words`, `cast` |
 | The page's state | `game`, `playback`, `commands` |
 | The views | `app`, and the rest |
 
