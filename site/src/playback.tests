@@ -71,6 +71,12 @@ test "after every wager, each bubble draws its own guest's belief, and crosses o
   }
 }
 
+test "a guest who is all but sure of her mask isn't shown as certain" {
+  tab = open_dance([3, 9, 8, 7], "ssssrwww")
+  tab.type("Wager to replay", "8")
+  expect tab.texts(css(".contessa .chance")) == ["<1", "<1", "<1", "<1", "<1", ">99"]
+}
+
 test "stepping pauses the replay, and stays within it" {
   tab = after_showdown()
   tab.click("Previous wager")
