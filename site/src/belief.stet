@@ -15,6 +15,8 @@ type Part = Int where 0 <= it <= all_parts
 pub type Belief { pub readonly sight: Sight, chances: [Chance; 9] }
   // A mask has no chance if the guest can see it on someone else, and some chance otherwise.
   claim every i in 0..mask_count { (@chances[i] == 0) == @sight.rules_out(Mask { rank: i + 1 }) }
+  // Anyone may be bluffing, so no mask is ever certain.
+  claim every i in 0..mask_count { @chances[i] < certain }
   // The chances make a whole, but for rounding each of the nine by at most one.
   claim 9_991 <= @chances.sum() <= 10_009
 
@@ -22,7 +24,7 @@ pub type Belief { pub readonly sight: Sight, chances: [Chance; 9] }
 pub fn Belief.new(sight: Sight, weights: [F64; 9]) -> Belief {
   claim result.sight == sight
 
-  // Anyone may be bluffing, so no wager rules a mask out altogether, and each keeps one part.
+  // No wager rules a mask out altogether, so each keeps one part.
   var total = 0.0, parts: [Part; 9] = [0; 9]
   for i in 0..mask_count {
     if sight.rules_out(Mask { rank: i + 1 }) { continue }
@@ -66,7 +68,7 @@ fn share_of(part: Part, whole: Int) -> Chance {
 pub fn Belief.chance(self, mask: Mask) -> Chance { @chances[mask.rank - 1] }
 
 pub fn Belief.probability(self, mask: Mask) -> F64 {
-  claim if @sight.rules_out(mask) { result == 0.0 } else { 0.0 < result <= 1.0 }
+  claim if @sight.rules_out(mask) { result == 0.0 } else { 0.0 < result < 1.0 }
 
   F64(@chance(mask)) / F64(certain)
 }
