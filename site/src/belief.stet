@@ -56,13 +56,14 @@ pub fn Belief.new(sight: Sight, weights: [F64; 9]) -> Belief {
   Belief { sight, chances }
 }
 
+// Rounding makes nothing impossible, and nothing certain.
 fn share_of(part: Part, whole: Int) -> Chance {
   require 0 < whole, part <= whole
 
   claim (result == 0) == (part == 0)
   claim (result * whole - certain * part).abs() <= whole
 
-  if part == 0 { 0 } else { max(1, (certain * part + whole / 2) / whole) }
+  if part == 0 { 0 } else { ((certain * part + whole / 2) / whole).clamp(1, certain - 1) }
 }
 
 pub fn Belief.chance(self, mask: Mask) -> Chance { @chances[mask.rank - 1] }
