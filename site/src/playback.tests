@@ -89,6 +89,13 @@ test "stepping pauses the replay, and stays within it" {
   expect heading(tab) == "Doctor withdraws"
 }
 
+test "pausing at the showdown keeps the showdown in view" {
+  tab = after_showdown()
+  tab.click("Pause")
+  expect heading(tab) == "The showdown"
+  expect tab.texts(css(".purse")) == ["119", "123", "119", "119"]
+}
+
 test "leaving in mid-replay shows nobody's thoughts in the next dance" {
   tab = after_showdown()
   wait(8s)
