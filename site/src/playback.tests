@@ -96,6 +96,18 @@ test "pausing at the showdown keeps the showdown in view" {
   expect tab.texts(css(".purse")) == ["119", "123", "119", "119"]
 }
 
+test "whenever you pause, the replay holds just what was on show, and can then play to its end" {
+  (tab, uses_key) = (after_showdown(), each(false, true))
+  wait(1s + 3500ms * each(0..5))
+  shown = tab.screen()
+  if uses_key { tab.press("p") } else { tab.click("Pause") }
+  wait(1m)
+  expect tab.screen() == shown.replace("[Pause]", "[Play]")
+  tab.click("Play")
+  wait(1m)
+  expect tab.is_visible("4 of 4")
+}
+
 test "leaving in mid-replay shows nobody's thoughts in the next dance" {
   tab = after_showdown()
   wait(8s)
