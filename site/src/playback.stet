@@ -43,5 +43,5 @@ pub fn step(by: Int) { seek((@position else -1) + by) }
 
 pub fn toggle() {
   @is_playing = not @is_playing
-  if @position is none or @position == @last_position { @position = 0 }
+  if @is_playing and (@position is none or @position == @last_position) { @position = 0 }
 }
