@@ -1,8 +1,8 @@
 // The ball is open in several tabs, which share one save.
 import json
-import test_tabs { css }
+import test_tabs { css, wait }
 import ./saved { SavedBall }
-import ./visits { danced, open_dance, saved_dances }
+import ./visits { danced, open_ball, open_dance, saved_dances }
 
 with test_tabs
 
@@ -12,4 +12,39 @@ test "a tab that has missed four dances doesn't save over them" {
   tab.store(:local, "ball", json.encode(SavedBall { dances: later }), is_heard: false)
   tab.click(css("button.stay"))
   expect saved_dances(tab) == later and tab.is_visible("Dance 5 of 7")
+}
+
+type Change = join | wager | guess | rival | next_dance | new_ball
+
+test "no change is made to a ball that has been replaced, and the tab catches up instead" {
+  (change, finished) = (each(Change.all), danced([2, 7, 4, 6], "www"))
+  tab = open_ball(match change {
+    :join => []
+    :wager | :guess => [danced([2, 7, 4, 6], "sss")]
+    :rival => [danced([2, 7, 4, 6], "s")]
+    :next_dance => [finished]
+    :new_ball => List.filled(7, finished)
+  })
+
+  // It's your turn in each of these, so nothing should happen until you wager.
+  (count, letters) = each((0, "rss"), (1, "rs"))
+  newer = List.filled(count, finished) + [danced([9, 8, 1, 3], letters)]
+  tab.store(:local, "ball", json.encode(SavedBall { dances: newer }), is_heard: false)
+  match change {
+    :join => tab.click("Join the ball")
+    :wager => tab.press("r")
+    :guess => tab.click(css("button.choice", showing: "jade 5"))
+    :rival => {}
+    :next_dance => tab.click("Next dance")
+    :new_ball => {
+      tab.click("See who won the night")
+      tab.click("Start a new ball")
+    }
+  }
+
+  wait(1m)
+  expect saved_dances(tab) == newer
+  expect tab.texts(css(".guest .rank")) == ["?", "8", "1", "3"]
+  tab.click(css("button.withdraw"))
+  expect saved_dances(tab).last()?.wagers.last() == :withdraw
 }
