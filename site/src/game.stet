@@ -1,4 +1,5 @@
 // The ball that's being played, which is saved after every change.
+import json
 import storage
 import ./ball { Ball }
 import ./betting { Wager }
@@ -10,7 +11,9 @@ import ./saved { SavedBall }
 
 pub type Phase = invitation | betting | unmasked
 
-live slot = storage.slot("ball", SavedBall {})
+const save_key = "ball"
+
+live slot = storage.slot(save_key, SavedBall {})
 
 // This one stands in until there's a ball to restore.
 var unsaved_ball = host.new_ball()
@@ -96,4 +99,13 @@ pub fn next_dance() {
   if host.deal_next_dance(edit changed) { save(changed) }
 }
 
-fn save(changed: Ball) { @slot.set(SavedBall.from(changed)) }
+// If another tab has played on unheard, its ball stands, and this tab catches up with it.
+// `slot.change` would do that too, but no claim above can be proved of a function that calls it.
+fn save(changed: Ball) { @slot.set(missed_save() else SavedBall.from(changed)) }
+
+fn missed_save() -> SavedBall? {
+  // After a save that failed, it's the storage that is behind.
+  if @slot.has_failed { return none }
+  stored = try json.try_decode<SavedBall>(try Storage.get(:local, save_key))
+  if stored == @slot.value { none } else { stored }
+}

@@ -48,3 +48,20 @@ test "no change is made to a ball that has been replaced, and the tab catches up
   tab.click(css("button.withdraw"))
   expect saved_dances(tab).last()?.wagers.last() == :withdraw
 }
+
+test "play that couldn't be saved isn't undone by the older save, and is saved once there's room" {
+  tab = open_dance([2, 7, 4, 6], "sss")
+  tab.set_storage_full(true)
+  tab.click(css("button.stay"))
+  wait(1m)
+  expect tab.count(css(".wager-list li")) == 7
+  tab.set_storage_full(false)
+  tab.click(css("button.choice", showing: "jade 5"))
+  expect saved_dances(tab)[0].wagers.size == 7
+
+  // From then on, it takes care over other tabs' play again.
+  newer = [danced([9, 8, 1, 3], "rss")]
+  tab.store(:local, "ball", json.encode(SavedBall { dances: newer }), is_heard: false)
+  tab.click(css("button.withdraw"))
+  expect saved_dances(tab) == newer
+}
