@@ -1,0 +1,97 @@
+"""Serves the built page to Chromium, for the scripts beside this file."""
+import contextlib
+import functools
+import http.server
+import json
+import os
+import shutil
+import signal
+import subprocess
+import sys
+import tempfile
+import threading
+
+
+class Browser:
+    """Chromium, driven over the DevTools pipe, which is its files 3 and 4.
+
+    Calls go to the window that `session` names, which is the last to be opened unless it's set.
+    """
+
+    def __init__(self, program, profile):
+        flags = ["--headless", "--remote-debugging-pipe", f"--user-data-dir={profile}"]
+        if os.environ.get("STET_NO_BROWSER_SANDBOX") == "1":
+            flags.append("--no-sandbox")
+        self.process = subprocess.Popen(
+            ["sh", "-c", 'exec "$@" 3<&0 4>&1 >/dev/null 2>&1', "sh", program, *flags],
+            stdin=subprocess.PIPE,
+            stdout=subprocess.PIPE,
+        )
+        self.unread, self.events, self.session = b"", [], {}
+
+    def open_window(self, first_script):
+        self.session = {}
+        target = self.call("Target.createTarget", url="about:blank", newWindow=True)
+        self.session = self.call("Target.attachToTarget", flatten=True, **target)
+        self.call("Page.enable")
+        self.call("Page.addScriptToEvaluateOnNewDocument", source=first_script)
+        return self.session
+
+    def receive(self):
+        while b"\0" not in self.unread:
+            self.unread += self.process.stdout.read1() or sys.exit("Chromium has stopped")
+        message, self.unread = self.unread.split(b"\0", 1)
+        message = json.loads(message)
+        self.events.append(message.get("method"))
+        return message
+
+    def call(self, method, **params):
+        request = {"id": 1, "method": method, "params": params, **self.session}
+        self.process.stdin.write(json.dumps(request).encode() + b"\0")
+        self.process.stdin.flush()
+        while "id" not in (reply := self.receive()):
+            pass
+        if "error" in reply or "exceptionDetails" in reply["result"]:
+            sys.exit(f"{method} failed: {reply}")
+        return reply["result"]
+
+    def visit(self, url):
+        self.events.clear()
+        self.call("Page.navigate", url=url)
+        while "Page.loadEventFired" not in self.events:
+            self.receive()
+
+    def run(self, function, argument):
+        source = f"({function})({json.dumps(argument)})"
+        reply = self.call("Runtime.evaluate", expression=source, awaitPromise=True, returnByValue=True)
+        return reply["result"].get("value")
+
+    def close(self):
+        self.process.terminate()
+        self.process.wait()
+
+
+class Site(http.server.SimpleHTTPRequestHandler):
+    def log_message(self, *_):
+        pass
+
+
+@contextlib.contextmanager
+def browser_and_site():
+    """Gives a browser with no window yet, and the address of the page."""
+    names = [os.environ.get("CHROME"), os.environ.get("CHROME_PATH"), "chromium", "google-chrome"]
+    program = next((path for name in names if name and (path := shutil.which(name))), None)
+    if program is None:
+        sys.exit("this needs Chromium, on PATH or in CHROME_PATH")
+
+    signal.signal(signal.SIGALRM, lambda *_: sys.exit("timed out"))
+    signal.alarm(300)
+    handler = functools.partial(Site, directory=os.environ["SITE"])
+    server = http.server.ThreadingHTTPServer(("127.0.0.1", 0), handler)
+    threading.Thread(target=server.serve_forever, daemon=True).start()
+    with tempfile.TemporaryDirectory(ignore_cleanup_errors=True) as profile:
+        browser = Browser(program, profile)
+        try:
+            yield browser, f"http://127.0.0.1:{server.server_port}/"
+        finally:
+            browser.close()
