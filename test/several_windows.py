@@ -1,0 +1,62 @@
+#!/usr/bin/env python3
+"""With the ball open in several windows, each wager is made once, and none is taken back.
+
+A window hears of another's save a few milliseconds late, which only a real browser shows.
+"""
+import json
+import sys
+
+from chromium import browser_and_site
+
+# Notes the wagers of each ball that this window saves.
+NOTE_SAVES = """
+window.saves = [];
+const setItem = Storage.prototype.setItem;
+Storage.prototype.setItem = function (key, text) {
+  if (key === "ball") saves.push(JSON.parse(text).dances[0].wagers);
+  setItem.call(this, key, text);
+};
+"""
+
+WAIT_FOR = """async selector => {
+  while (!document.querySelector(selector)) await new Promise(done => setTimeout(done, 20));
+}"""
+
+
+def run_in(window, function, argument=None):
+    browser.session = window
+    return browser.run(function, argument)
+
+
+def set_up(windows):
+    """Opens a dance in which everyone has stayed, and it's the player's turn."""
+    ball = {"dances": [{"ranks": [6, 1, 7, 4], "wagers": ["stay"] * 3}]}
+    run_in(windows[0], "text => localStorage.setItem('ball', text)", json.dumps(ball))
+    for window in windows:
+        browser.session = window
+        browser.visit(url)
+        run_in(window, WAIT_FOR, ".wager-list li:nth-child(3):last-child")
+
+
+def player_raises(window):
+    run_in(window, "() => document.querySelector('button.raise').click()")
+
+
+def check_rivals_answer_once(windows, occasion):
+    for window in windows:
+        run_in(window, WAIT_FOR, ".wager-list li:nth-child(7), .verdict")
+    saves = [wagers for window in windows for wagers in run_in(window, "() => saves")]
+    answers = sorted((wagers for wagers in saves if len(wagers) > 4), key=len)
+    goes_on = all(len(a) < len(b) and a == b[: len(a)] for a, b in zip(answers, answers[1:]))
+    if not answers or not goes_on:
+        sys.exit(f"The rivals didn't each wager once {occasion}. These were saved: {answers}")
+
+
+with browser_and_site() as (browser, url):
+    windows = [browser.open_window(NOTE_SAVES) for _ in range(2)]
+    browser.session = windows[0]
+    browser.visit(url)
+
+    set_up(windows)
+    player_raises(windows[0])
+    check_rivals_answer_once(windows, "after the player's raise")
