@@ -28,13 +28,17 @@ def run_in(window, function, argument=None):
     return browser.run(function, argument)
 
 
+def visit(window, address):
+    browser.session = window
+    browser.visit(address)
+
+
 def set_up(windows):
     """Opens a dance in which everyone has stayed, and it's the player's turn."""
     ball = {"dances": [{"ranks": [6, 1, 7, 4], "wagers": ["stay"] * 3}]}
     run_in(windows[0], "text => localStorage.setItem('ball', text)", json.dumps(ball))
     for window in windows:
-        browser.session = window
-        browser.visit(url)
+        visit(window, url)
         run_in(window, WAIT_FOR, ".wager-list li:nth-child(3):last-child")
 
 
@@ -53,10 +57,21 @@ def check_rivals_answer_once(windows, occasion):
 
 
 with browser_and_site() as (browser, url):
-    windows = [browser.open_window(NOTE_SAVES) for _ in range(2)]
-    browser.session = windows[0]
-    browser.visit(url)
+    windows = [browser.open_window(NOTE_SAVES) for _ in range(3)]
+    visit(windows[0], url)
+
+    for number, window in enumerate(windows):
+        set_up(windows)
+        player_raises(window)
+        check_rivals_answer_once(windows, f"after a raise in window {number}")
 
     set_up(windows)
     player_raises(windows[0])
-    check_rivals_answer_once(windows, "after the player's raise")
+    for window in windows:
+        visit(window, url)
+    check_rivals_answer_once(windows, "after every window was reloaded")
+
+    set_up(windows)
+    player_raises(windows[0])
+    visit(windows[0], "about:blank")
+    check_rivals_answer_once(windows[1:], "after the player's window was left")

@@ -1,6 +1,6 @@
 // The ball is open in several tabs, which share one save.
 import json
-import test_tabs { css, wait }
+import test_tabs { becomes_true, css, open_tab, wait }
 import ./saved { SavedBall }
 import ./visits { danced, open_ball, open_dance, saved_dances }
 
@@ -64,4 +64,24 @@ test "play that couldn't be saved isn't undone by the older save, and is saved o
   tab.store(:local, "ball", json.encode(SavedBall { dances: newer }), is_heard: false)
   tab.click(css("button.withdraw"))
   expect saved_dances(tab) == newer
+}
+
+test "whichever tab is closed, the rivals go on in those that are left" {
+  tabs = [open_dance([2, 7, 4, 6], "sss"), open_tab("/"), open_tab("/")]
+  (played, closed) = (each(0..3), each(0..3))
+  tabs[played].click(css("button.stay"))
+  tabs[closed].close()
+  left = tabs[(closed + 1) % 3]
+  expect becomes_true(10s, () => left.is_visible("Your wager"))
+  expect left.count(css(".wager-list li")) == 7 and left.screen() == tabs[(closed + 2) % 3].screen()
+}
+
+test "a rival takes her usual pause in the tab that you play in, though another is open" {
+  tabs = [open_dance([2, 7, 4, 6], "sss"), open_tab("/")]
+  tab = tabs[each(0..2)]
+  tab.click(css("button.stay"))
+  wait(1250ms)
+  expect tab.count(css(".wager-list li")) == 4
+  wait(100ms)
+  expect tab.count(css(".wager-list li")) == 5
 }
