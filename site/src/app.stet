@@ -32,7 +32,7 @@ claim never uses host.wager_for_rival except [game.take_rival_turn]
 claim never uses game.take_rival_turn except [game.let_rivals_wager]
 
 // There's one way to save, so that every change takes the same care over other tabs' play.
-claim never uses Storage.set except [game.save]
+claim never uses Storage.set except [game.save, game.take_dice]
 
 view Page() {
   <div class="page" on.keydown={commands.hear_key(event)}>

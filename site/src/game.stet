@@ -1,5 +1,6 @@
 // The ball that's being played, which is saved after every change.
 import json
+import page
 import storage
 import ./ball { Ball }
 import ./betting { Wager }
@@ -34,15 +35,35 @@ pub live phase: Phase = if @restored is none {
 
 live betting = @outlook.betting
 
+// If every tab rolled for a rival, each would save its own answer. So only one has the dice, which
+// is the last to have been opened or played in.
+var this_tab = page.uuid()
+live dice_holder = storage.slot("dice_holder", "", shows_notice: false)
+live has_dice = @dice_holder.value == @this_tab
+
+fn take_dice() { @dice_holder.set(@this_tab) }
+
+task take_dice_on_opening { take_dice() }
+
 task let_rivals_wager {
   run while @phase == :betting
-  restart on @betting
+
+  // If two tabs take the dice at once, a whole pause is time enough to hear which has kept them.
+  restart on @betting, @has_dice
 
   // A wager can't be taken back and rolled again.
   claim take_rival_turn.calls.size <= 1
+  claim if take_rival_turn called { old @has_dice }
 
   seat = @betting.turn else return
   if seat == player { return }
+
+  if not @has_dice {
+    // If she hasn't wagered by then, the tab that had them is closed or asleep.
+    await sleep(3s)
+    take_dice()
+    return
+  }
 
   // The pauses are for the player to read the wagers by, so they shorten once the player is out.
   await sleep(if @betting.is_in[player] { 1300ms } else { 750ms })
@@ -101,7 +122,10 @@ pub fn next_dance() {
 
 // If another tab has played on unheard, its ball stands, and this tab catches up with it.
 // `slot.change` would do that too, but no claim above can be proved of a function that calls it.
-fn save(changed: Ball) { @slot.set(missed_save() else SavedBall.from(changed)) }
+fn save(changed: Ball) {
+  take_dice()
+  @slot.set(missed_save() else SavedBall.from(changed))
+}
 
 fn missed_save() -> SavedBall? {
   // After a save that failed, it's the storage that is behind.
