@@ -1,7 +1,7 @@
 // The ball is open in several tabs, which share one save.
 import json
 import test_tabs { becomes_true, css, open_tab, wait }
-import ./saved { SavedBall }
+import ./saved { SavedBall, SavedDance }
 import ./visits { danced, open_ball, open_dance, saved_dances }
 
 with test_tabs
@@ -84,4 +84,12 @@ test "a rival takes her usual pause in the tab that you play in, though another 
   expect tab.count(css(".wager-list li")) == 4
   wait(100ms)
   expect tab.count(css(".wager-list li")) == 5
+}
+
+test "a rival still wagers if the tab catches up with a ball in which it's her turn again" {
+  tab = open_dance([2, 7, 4, 6], "s")
+  newer = each(SavedDance { ..danced([2, 7, 4, 6], "s"), guess: 5 }, danced([9, 8, 1, 3], "s"))
+  tab.store(:local, "ball", json.encode(SavedBall { dances: [newer] }), is_heard: false)
+  expect becomes_true(1m, () => tab.is_visible("Your wager"))
+  expect saved_dances(tab).map(dance => SavedDance { ..dance, wagers: newer.wagers }) == [newer]
 }
