@@ -93,3 +93,25 @@ test "a rival still wagers if the tab catches up with a ball in which it's her t
   expect becomes_true(1m, () => tab.is_visible("Your wager"))
   expect saved_dances(tab).map(dance => SavedDance { ..dance, wagers: newer.wagers }) == [newer]
 }
+
+type Upset = heard_save | missed_save | lost_dice | full_storage | reload | new_tab | hidden
+
+test "whatever upsets a rival's pause, the dance goes on" {
+  // You're out of this one, so it should reach the showdown with no help.
+  tab = open_dance([2, 7, 4, 6], "rssw")
+  same_wagers = json.encode(SavedBall { dances: [danced([9, 8, 1, 3], "rssw")] })
+  wait(each(0ms, 700ms, 1s))
+  match each(Upset.all) {
+    :heard_save => tab.store(:local, "ball", same_wagers)
+    :missed_save => tab.store(:local, "ball", same_wagers, is_heard: false)
+    :lost_dice => tab.store(:local, "dice_holder", none)
+    :full_storage => tab.set_storage_full(true)
+    :reload => tab.reload()
+    :new_tab => open_tab("/").close()
+    :hidden => tab.hide()
+  }
+
+  wait(30s)
+  tab.show()
+  expect tab.is_visible("Next dance")
+}
