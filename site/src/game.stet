@@ -45,11 +45,14 @@ fn take_dice() { @dice_holder.set(@this_tab) }
 
 task take_dice_on_opening { take_dice() }
 
+// Catching up drops a rival's wager, so she has to make it again, even if the betting is the same.
+var times_caught_up = 0
+
 task let_rivals_wager {
   run while @phase == :betting
 
   // If two tabs take the dice at once, a whole pause is time enough to hear which has kept them.
-  restart on @betting, @has_dice
+  restart on @betting, @has_dice, @times_caught_up
 
   // A wager can't be taken back and rolled again.
   claim take_rival_turn.calls.size <= 1
@@ -124,7 +127,12 @@ pub fn next_dance() {
 // `slot.change` would do that too, but no claim above can be proved of a function that calls it.
 fn save(changed: Ball) {
   take_dice()
-  @slot.set(missed_save() else SavedBall.from(changed))
+  if missed_save() is some(newer) {
+    @slot.set(newer)
+    @times_caught_up += 1
+  } else {
+    @slot.set(SavedBall.from(changed))
+  }
 }
 
 fn missed_save() -> SavedBall? {

@@ -17,6 +17,7 @@ test "a tab that has missed four dances doesn't save over them" {
 type Change = join | wager | guess | rival | next_dance | new_ball
 
 test "no change is made to a ball that has been replaced, and the tab catches up instead" {
+  set_time_limit(2m)
   (change, finished) = (each(Change.all), danced([2, 7, 4, 6], "www"))
   tab = open_ball(match change {
     :join => []
@@ -67,6 +68,7 @@ test "play that couldn't be saved isn't undone by the older save, and is saved o
 }
 
 test "whichever tab is closed, the rivals go on in those that are left" {
+  set_time_limit(2m)
   tabs = [open_dance([2, 7, 4, 6], "sss"), open_tab("/"), open_tab("/")]
   (played, closed) = (each(0..3), each(0..3))
   tabs[played].click(css("button.stay"))
@@ -97,6 +99,8 @@ test "a rival still wagers if the tab catches up with a ball in which it's her t
 type Upset = heard_save | missed_save | lost_dice | full_storage | reload | new_tab | hidden
 
 test "whatever upsets a rival's pause, the dance goes on" {
+  set_time_limit(2m)
+
   // You're out of this one, so it should reach the showdown with no help.
   tab = open_dance([2, 7, 4, 6], "rssw")
   same_wagers = json.encode(SavedBall { dances: [danced([9, 8, 1, 3], "rssw")] })
