@@ -56,6 +56,7 @@ pub fn Ball.play(edit self, seat: Seat, wager: Wager) -> Bool {
   claim result == (old @dance.betting.turn == seat and old @dance.betting.allows(wager))
   claim result or identical(self, old self)
   claim @dance.betting == old @dance.betting.after(seat, wager)
+  claim @dance.guess == old @dance.guess
 
   // A purse changes only by what its owner wagers, and by what the showdown pays them.
   claim if result {

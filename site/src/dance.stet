@@ -24,6 +24,13 @@ pub fn Dance.payouts(self) -> [Int; 4] {
     }
   }
 
+  // An odd chip goes to the later seat.
+  claim every seat in 0..seat_count {
+    if showdown.wins(@deal, @betting.is_in, seat) {
+      every earlier in 0..seat { result[earlier] <= result[seat] }
+    }
+  }
+
   if not @betting.is_over() { return [0; 4] }
   showdown.split(@betting.pot(), showdown.winners(@deal, @betting.is_in))
 }

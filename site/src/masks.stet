@@ -17,6 +17,8 @@ pub const all_seats: [Seat; 4] = [0, 1, 2, 3]
 pub const all_masks: List<Mask> = List.filled_by(mask_count, i => Mask { rank: i + 1 })
 
 pub fn Mask.color(self) -> Color {
+  claim (result == :ruby) == (@rank % 3 == 1) and (result == :jade) == (@rank % 3 == 2)
+
   match @rank {
     1 | 4 | 7 => :ruby
     2 | 5 | 8 => :jade
@@ -87,6 +89,7 @@ pub fn Sight.rules_out(self, mask: Mask) -> Bool { @others.has(mask) }
 // The deal as it would be if this guest wore the mask, or none if that can't be.
 pub fn Sight.suppose(self, mask: Mask) -> Deal? {
   claim if result is some(deal) { deal.worn[@seat] == mask and deal.sight(@seat) == self }
+  claim (result is not none) == are_different([mask, @others[0], @others[1], @others[2]])
 
   [a, b, c] = @others
   Deal.of(match @seat {

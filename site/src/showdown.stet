@@ -39,6 +39,10 @@ pub fn split(pot: Size, has_won: [Bool; 4]) -> [Int; 4] {
     }
   }
 
+  claim every later in 0..seat_count {
+    every earlier in 0..later { not has_won[later] or result[earlier] <= result[later] }
+  }
+
   var shares = [0; 4], left = pot, waiting = has_won.count(it => it)
   for seat in 0..seat_count {
     if has_won[seat] {
@@ -54,6 +58,13 @@ pub fn split(pot: Size, has_won: [Bool; 4]) -> [Int; 4] {
 pub type Outcome = win | tie | loss
 
 pub fn outcome(deal: Deal, is_in: [Bool; 4], seat: Seat) -> Outcome {
+  spec is_level = any other in 0..seat_count {
+    other != seat and is_in[other] and deal.score(other) == deal.score(seat)
+  }
+
+  claim (result == :loss) == not wins(deal, is_in, seat)
+  claim (result == :tie) == (wins(deal, is_in, seat) and is_level)
+
   if not wins(deal, is_in, seat) { return :loss }
   if winners(deal, is_in).count(it => it) > 1 { :tie } else { :win }
 }
