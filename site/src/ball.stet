@@ -1,7 +1,7 @@
 // A whole evening: seven dances, and the purses that are carried through them.
 import ./betting { Betting, Wager, ante, max_stake }
 import ./dance { Dance, player }
-import ./masks { Deal, Mask, Seat, all_seats, seat_count }
+import ./masks { Deal, Mask, Seat, all_seats, example_deal, seat_count }
 
 pub const dance_count = 7
 
@@ -111,3 +111,6 @@ pub proof fn chips_are_kept(ball: Ball) {
     == 480
   claim every seat in 0..seat_count { ball.purse(seat) >= 0 }
 }
+
+// The prover needs one ball as an example, to reason about a var that holds one.
+pub spec fn example_ball() -> Ball { Ball(example_deal()) }

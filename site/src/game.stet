@@ -4,7 +4,7 @@ import page
 import storage
 import ./ball { Ball }
 import ./betting { Wager }
-import ./dance { player }
+import ./dance { Dance, player }
 import ./host
 import ./masks { Mask }
 import ./outlook { Outlook }
@@ -88,6 +88,11 @@ fn take_rival_turn() {
 }
 
 pub fn begin() {
+  claim before save(saved) { saved == old @ball }
+  claim save called
+  claim host.new_ball.calls.size == 1
+  claim last host.new_ball returned fresh and @unsaved_ball == fresh
+
   save(@ball)
 
   // If the save is ever lost, the next invitation mustn't offer masks that have come off already.
@@ -97,17 +102,31 @@ pub fn begin() {
 pub fn start_over() {
   claim host.new_ball.calls.size == 1
   claim before save(saved) { host.new_ball returned saved }
+  claim save called
 
   save(host.new_ball())
 }
 
 pub fn wager(choice: Wager) {
+  claim host.wager_for_player.calls.size == 1
+  claim before host.wager_for_player(given, asked) { given == old @ball and asked == choice }
+  claim before save(saved) {
+    any host.wager_for_player(played, _) returned true { saved == played }
+  }
+
+  claim not host.wager_for_player returned true or save called
+
   var changed = copy @ball
   if host.wager_for_player(edit changed, choice) { save(changed) }
 }
 
 // Choosing the same mask again takes it off.
 pub fn try_on(mask: Mask) {
+  claim before save(saved) {
+    saved.past == old @ball.past
+      and saved.dance == Dance { ..old @ball.dance, guess: saved.dance.guess }
+  }
+
   var changed = copy @ball
   changed.set_guess(if @outlook.guess == mask { none } else { mask })
   save(changed)
@@ -115,9 +134,12 @@ pub fn try_on(mask: Mask) {
 
 pub fn next_dance() {
   claim host.deal_next_dance.calls.size == 1
+  claim before host.deal_next_dance(given) { given == old @ball }
   claim before save(saved) {
     any host.deal_next_dance(dealt) returned true { saved == dealt }
   }
+
+  claim not host.deal_next_dance returned true or save called
 
   var changed = copy @ball
   if host.deal_next_dance(edit changed) { save(changed) }

@@ -18,6 +18,7 @@ pub fn deal_next_dance(edit ball: Ball) -> Bool {
   claim result == (old ball.dance.betting.is_over() and not old ball.is_last_dance())
   claim shuffled_deal.calls.size == 1
   claim if result { last shuffled_deal returned deal and ball.dance.deal == deal }
+  claim if result { ball.past == old ball.past + [old ball.dance] }
 
   ball.begin_next_dance(shuffled_deal())
 }
@@ -26,6 +27,7 @@ pub fn deal_next_dance(edit ball: Ball) -> Bool {
 pub fn wager_for_player(edit ball: Ball, wager: Wager) -> Bool {
   claim result == (old ball.dance.betting.turn == player and old ball.dance.betting.allows(wager))
   claim ball.dance.betting == old ball.dance.betting.after(player, wager)
+  claim ball.dance.deal == old ball.dance.deal and ball.past == old ball.past
 
   ball.play(player, wager)
 }

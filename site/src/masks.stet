@@ -47,6 +47,10 @@ pub fn Deal.from_ranks(ranks: [Int]) -> Deal? {
   Deal.of([try mask_of(a), try mask_of(b), try mask_of(c), try mask_of(d)])
 }
 
+pub spec fn example_deal() -> Deal {
+  Deal { worn: [Mask { rank: 1 }, Mask { rank: 2 }, Mask { rank: 3 }, Mask { rank: 4 }] }
+}
+
 pub fn mask_of(rank: Int) -> Mask? { Mask { rank: try Rank.of(rank) } }
 
 pub fn Deal.shares_color(self, seat: Seat) -> Bool {

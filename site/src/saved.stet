@@ -3,12 +3,17 @@
 import json { Json }
 import ./ball { Ball }
 import ./betting { Wager }
-import ./masks { Deal, mask_of }
+import ./dance { Dance }
+import ./masks { Deal, mask_of, seat_count }
 
 pub data SavedDance is Json { ranks: List<Int>, wagers: List<Wager>, guess: Int? = none }
 pub data SavedBall is Json { dances: List<SavedDance> = [] }
 
 pub fn SavedBall.from(ball: Ball) -> SavedBall {
+  claim result.dances.size == ball.past.size + 1
+  claim every i, earlier in ball.past { records(result.dances[i], earlier) }
+  claim records(result.dances[ball.past.size], ball.dance)
+
   dances = ball.dances().map(dance => SavedDance {
     ranks: dance.deal.worn.map(mask => Int(mask.rank)),
     wagers: dance.betting.moves.map(move => move.wager),
@@ -16,6 +21,18 @@ pub fn SavedBall.from(ball: Ball) -> SavedBall {
   })
 
   SavedBall { dances }
+}
+
+spec fn records(saved: SavedDance, dance: Dance) -> Bool {
+  saved.ranks.size == seat_count
+    and every seat in 0..seat_count { saved.ranks[seat] == dance.deal.worn[seat].rank }
+    and saved.wagers.size == dance.betting.moves.size
+    and every i, move in dance.betting.moves { saved.wagers[i] == move.wager }
+    and (if dance.guess is some(mask) {
+      saved.guess == Int(mask.rank)
+    } else {
+      saved.guess is none
+    })
 }
 
 // Returns none if nothing was saved, or if the ball couldn't have been played.
