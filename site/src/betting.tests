@@ -1,4 +1,4 @@
-import ./helpers { betting_after }
+import ./helpers { betting_after, bettings_from }
 
 test "if nobody raises, everyone speaks twice" {
   expect betting_after("ssss sss").turn == 3
@@ -48,6 +48,14 @@ test "any betting rewinds to each state that it passed through" (
   }
 
   for count, state in states { expect played.rewound(count) == state }
+}
+
+// Rewinding reads only the earlier moves, so this covers every shorter count too.
+test "every way of betting is played back as it went" {
+  set_time_limit(2m)
+  for played in bettings_from(Betting(each(0..4))) {
+    expect played.rewound(played.moves.size) == played
+  }
 }
 
 // The most moves that any way of going on from here can end with.

@@ -95,3 +95,18 @@ test "each rival wagers at her temperament's odds, whichever mask she wears" {
     expect (F64(made.count(it => it == wager)) - expected).abs() <= 3.5 * deviation + 1.0
   }
 }
+
+test "once you have withdrawn, a rival's pause is shorter, and still the same in any mask" {
+  set_time_limit(2m)
+
+  // It's the Contessa's turn, and this changes first your mask and then hers.
+  (tab, sight) = (open_tab("/"), deal_of([2, 7, 4, 6]).sight(each(0, 1)))
+  for deal in all_masks.filter_map(mask => sight.suppose(mask)) {
+    ranks = deal.worn.map(mask => Int(mask.rank))
+    tab.store(:local, "ball", json.encode(SavedBall { dances: [danced(ranks, "rssw")] }))
+    wait(700ms)
+    expect saved_dances(tab)[0].wagers.size == 4
+    wait(100ms)
+    expect saved_dances(tab)[0].wagers.size == 5
+  }
+}

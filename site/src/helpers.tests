@@ -20,6 +20,12 @@ pub fn betting_after(letters: Str, opener: Seat = 0) -> Betting {
   played
 }
 
+// This betting, and each that can follow from it.
+pub fn bettings_from(start: Betting) -> List<Betting> {
+  seat = start.turn else return [start]
+  [start] + Wager.all.filter(wager => start.allows(wager)).flat_map(wager => bettings_from(start.after(seat, wager)))
+}
+
 // Plays all seven dances at random, and gives the ball as it stood after each step.
 pub fn moments_of_a_ball(seed: u64) -> List<Ball> {
   var rng = random.new(seed)

@@ -1,4 +1,5 @@
-import ./helpers { moments_of_a_ball, wagers_of }
+import ./betting { Betting }
+import ./helpers { bettings_from, deal_of, moments_of_a_ball, wagers_of }
 import ./masks { Mask }
 
 test "any ball comes back as it was" (first: Deal, steps: List<(Wager, Mask?, Deal)>) {
@@ -16,6 +17,15 @@ test "any ball comes back as it was" (first: Deal, steps: List<(Wager, Mask?, De
 test "a ball comes back as it was at every moment of the night" (seed: u64) {
   for ball in moments_of_a_ball(seed) {
     expect json.decode<SavedBall>(json.encode(SavedBall.from(ball))).restore() == ball
+  }
+}
+
+test "a first dance comes back as it was, however the betting has gone" {
+  set_time_limit(2m)
+  for played in bettings_from(Betting(1)) {
+    var ball = Ball(deal_of([5, 2, 9, 1]))
+    for move in played.moves { expect ball.play(move.seat, move.wager) }
+    expect SavedBall.from(ball).restore() == ball
   }
 }
 
