@@ -8,9 +8,21 @@ It's a page of HTML and SVG, written in Stet. Stet's pages are experimental, and
 tried only in Chromium. Running it needs Node 22.15 or later.
 
     stet run --watch    # serves it at http://127.0.0.1:8080
-    stet test           # runs the tests, and with --scripts the one in test/, which needs Python 3.10
+    stet test           # runs the tests, and with --scripts those in test/, which need Python 3.10
     stet prove          # proves the claims
     stet release        # writes the site to site/dist
+
+## Open questions for the owner
+
+- **Should a replay be recoverable?** It's gone once the next dance begins, and in a wide window "Next
+  dance" appears over the top row of masks. So a click that's meant for a mask, just as a rival ends
+  the dance, skips the replay. The button could ignore its first second, or the standings could open
+  any past replay.
+- **May a player who looks in the browser's storage cheat?** The save has your mask in plain text, and
+  one that's edited by hand can choose its own deals and wagers. Scrambling it would stop a glance,
+  but only a server would stop more.
+- **Should a save that breaks the rules be kept?** It gives the invitation, and joining writes over it
+  with no copy. Today only an edit by hand leads there, but so would a change to the rules.
 
 ## How to play
 
@@ -28,6 +40,9 @@ tried only in Chromium. Running it needs Node 22.15 or later.
 - Everyone starts with 120 chips, and the richest after seven dances wins the night.
 
 The ball is saved in the browser after every change. The save includes your mask, so don't look.
+Several tabs show the same ball. The one that was last opened or played in rolls for the rivals, and
+if it's closed, another takes over after three seconds. A tab that finds a newer ball in the save drops
+its own change and shows that ball.
 
 ## How the guests think
 
@@ -44,13 +59,15 @@ These hold for every call that returns. The first three are the brief's.
 
 - **No guest's decision uses their own mask.** Swap it for any other, and with the same wagers and the
   same roll of the dice, they believe the same and decide the same (`minds`). On a rival's turn, the
-  page rolls once, and plays and saves just what she decides on that roll (`host`, `game`).
+  page rolls once, and hands the save just what she decides on that roll (`host`, `game`).
 - **A mask that a guest can see has zero chance in their beliefs.** Every other mask, including the
-  true one, keeps some chance (`belief`, `minds`). The beliefs that are handed to the thought bubbles
-  are the very ones that the guests acted on, and the whispered odds get yours (`replay`, `outlook`).
+  true one, keeps some chance, and none is ever certain (`belief`, `minds`). The beliefs that are
+  handed to the thought bubbles are the very ones that the guests acted on, and the whispered odds get
+  yours (`replay`, `outlook`).
 - **Chips paid out equal chips wagered, exactly.** They go only to the best score still in, and tied
-  winners' shares differ by at most one. The purses and the table always hold 480 chips between them,
-  no purse goes below zero, and the night goes to the richest (`dance`, `ball`, `outlook`).
+  winners' shares differ by at most one, which goes to the later seat. The purses and the table always
+  hold 480 chips between them, no purse goes below zero, and the night goes to the richest (`dance`,
+  `ball`, `outlook`).
 - Until the showdown, what the views are told of the ball is the same whichever mask you wear, even
   once you have withdrawn. They are told every other mask, on the right face (`outlook`).
 - A new ball and a next dance each get one fresh deal, and each of the 3,024 deals is as likely as any
@@ -63,18 +80,26 @@ These hold for every call that returns. The first three are the brief's.
   more and never speaks again in that dance. The turn goes round those who are in, and nobody wagers
   out of turn. The showdown comes just when "How to play" says, and all who contest it have paid the
   same (`betting`).
-- A mask scores its number, plus 4 for a shared color (`masks`).
+- The masks have the colors above, and each scores its number, plus 4 for a shared color (`masks`).
+  It wins, ties or loses by that score, against those who are in (`showdown`).
+- The wager that `game` is asked to make for you is the one that it hands to the save, and trying on a
+  mask changes only your guess (`game`). A ball is written down with each dance's masks, wagers and
+  guess, in order (`saved`).
+- A tab rolls for a rival only if, as her pause began, it took itself to be the tab that rolls (`game`).
 
 The compiler also checks that nothing on the page deals or wagers except through `host` or by reading
-a save back (`app`), and that only `game` uses the browser's storage (package.stet).
+a save back (`app`), that only `game` uses the browser's storage (package.stet), and that only its
+`save` and `take_dice` write there (`app`).
 
 ### Where the proofs stop
 
 - "As likely" takes Stet's `Random` to be fair. The claims in `game` rely on Stet's experimental model
   of how a page runs.
-- The page reads the ball back from its save after every change, and that isn't proved to give the
-  same ball. Whatever is read back does keep the rules of the chips and the betting. But a save that's
-  edited by hand can choose its own deals and wagers.
+- No claim says that `game.save` stores what it's handed. The page reads the ball back from its save
+  after every change, and that isn't proved to give the same ball. Whatever is read back does keep the
+  rules of the chips and the betting.
+- The claims are about one tab, and a browser has no lock on this storage. If you change the ball in a
+  tab that isn't the one rolling, within a few milliseconds of a rival's wager, one of the two is lost.
 - `game` holds the whole ball, your mask included. No proof stops it from telling the views more than
   the outlook, or from making a rival's pause depend on her mask.
 - No claim says what a view draws.
@@ -84,21 +109,23 @@ a save back (`app`), and that only `game` uses the browser's storage (package.st
 - That nothing on the page depends on your mask before the showdown. The text and the styles are
   compared in all nine masks, and test/hidden_mask.py compares the built page's whole document, at
   four moments of a dance.
-- That the page takes each rival's turn, after a pause that's the same in any mask while you're in.
-  Her wagers and the deals are sampled on the page too.
-- That a save comes back as it was, at every moment of randomly played balls.
+- That the page takes each rival's turn, after a pause that's the same in any mask. Her wagers and the
+  deals are sampled on the page too.
+- That with several tabs, each rival wagers once, the dance goes on, and newer play isn't saved over.
+  test/several_windows.py tries the first two in three real windows.
+- That a save comes back as it was, for every way of betting in the first dance, and at every moment
+  of randomly played balls.
 - The sizes of the chances. They're compared with a slow recursive model, and with figures for one
   wager that were worked out separately. So the chance of winning that comes from them is only tested
   too, as is that a temperament's odds add up to one.
-- That the betting ends, which is tried for every sequence of wagers from every opener.
-- That rewinding gives the betting as it was, which the guests' reasoning and the replay rely on.
+- That the betting ends, and that rewinding gives it as it was, which the guests' reasoning and the
+  replay rely on. Both are tried for every sequence of wagers from every opener.
 - That reading the wagers wins more than ignoring them, over 120 seeded dances.
-- Which masks have which color, and which winner gets an odd chip.
 - All else that the page draws, including the figures in the bubbles and on the table.
 
 ## The code
 
-It's all in `site/src`, but for one test script.
+It's all in `site/src`, but for the test scripts in test/.
 
 | Part | Files |
 |-|-|
