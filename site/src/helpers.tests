@@ -23,7 +23,9 @@ pub fn betting_after(letters: Str, opener: Seat = 0) -> Betting {
 // This betting, and each that can follow from it.
 pub fn bettings_from(start: Betting) -> List<Betting> {
   seat = start.turn else return [start]
-  [start] + Wager.all.filter(wager => start.allows(wager)).flat_map(wager => bettings_from(start.after(seat, wager)))
+  [start] + Wager.all
+    .filter(wager => start.allows(wager))
+    .flat_map(wager => bettings_from(start.after(seat, wager)))
 }
 
 // Plays all seven dances at random, and gives the ball as it stood after each step.
