@@ -12,18 +12,6 @@ tried only in Chromium. Running it needs Node 22.15 or later.
     stet prove          # proves the claims
     stet release        # writes the site to site/dist
 
-## Open questions for the owner
-
-- **Should a replay be recoverable?** It's gone once the next dance begins, and in a wide window "Next
-  dance" appears over the top row of masks. So a click that's meant for a mask, just as a rival ends
-  the dance, skips the replay. The button could ignore its first second, or the standings could open
-  any past replay.
-- **May a player who looks in the browser's storage cheat?** The save has your mask in plain text, and
-  one that's edited by hand can choose its own deals and wagers. Scrambling it would stop a glance,
-  but only a server would stop more.
-- **Should a save that breaks the rules be kept?** It gives the invitation, and joining writes over it
-  with no copy. Today only an edit by hand leads there, but so would a change to the rules.
-
 ## How to play
 
 - There are nine masks: ruby 1, 4 and 7, jade 2, 5 and 8, and azure 3, 6 and 9. A mask scores its
@@ -36,20 +24,30 @@ tried only in Chromium. Running it needs Node 22.15 or later.
 - Try on a mask to see the scores that it would give, and to make it your guess. "Whisper me the odds"
   does the reasoning for you.
 - Step through the replay with the arrow keys, the slider or the chart. Your own bubble shows what you
-  could have worked out. In a "chance of winning", a tie counts as half.
+  could have worked out. In a "chance of winning", a tie counts as half. Once the next dance has
+  begun, an earlier replay can't be reopened.
 - Everyone starts with 120 chips, and the richest after seven dances wins the night.
 
-The ball is saved in the browser after every change. The save includes your mask, so don't look.
-Several tabs show the same ball. The one that was last opened or played in rolls for the rivals, and
-if it's closed, another takes over after three seconds. A tab that finds a newer ball in the save drops
-its own change and shows that ball.
+## The save
+
+The ball is saved in the browser after every change.
+
+- The save is plain text, and includes your mask. If you read or edit it, you cheat only yourself.
+- A save that breaks the rules gives the invitation, and joining writes over it with no copy. So every
+  save that honest play has written must still open, whatever is changed in the program.
+- Several tabs show the same ball. The one that was last opened or played in rolls for the rivals, and
+  if it's closed, another takes over after three seconds. A tab that finds a newer ball in the save
+  drops its own change and shows that ball.
+- A browser has no lock on this storage. If you change the ball in a tab that isn't the one rolling,
+  within a few milliseconds of a rival's wager, one of the two is lost.
 
 ## How the guests think
 
 Each guest has a temperament, known to all, that turns a chance of winning into odds of raising,
-staying or withdrawing. The rivals assume a fixed, rather loose one for you. A guest weighs each mask
-that she can't see by how likely the others' wagers would have been if she wore it, allowing for what
-they had learned in turn. `site/src/evidence.stet` explains how one table does that to any depth.
+staying or withdrawing. The rivals assume one fixed, rather loose temperament for you, however you
+really play. A guest weighs each mask that she can't see by how likely the others' wagers would have
+been if she wore it, allowing for what they had learned in turn. `site/src/evidence.stet` explains how
+one table does that to any depth.
 
 ## The rules that it keeps
 
@@ -98,8 +96,7 @@ a save back (`app`), that only `game` uses the browser's storage (package.stet),
 - No claim says that `game.save` stores what it's handed. The page reads the ball back from its save
   after every change, and that isn't proved to give the same ball. Whatever is read back does keep the
   rules of the chips and the betting.
-- The claims are about one tab, and a browser has no lock on this storage. If you change the ball in a
-  tab that isn't the one rolling, within a few milliseconds of a rival's wager, one of the two is lost.
+- The claims are about one tab. "The save" says what can be lost between two.
 - `game` holds the whole ball, your mask included. No proof stops it from telling the views more than
   the outlook, or from making a rival's pause depend on her mask.
 - No claim says what a view draws.
