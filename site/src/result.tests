@@ -1,22 +1,39 @@
 // The showdown takes the place of the masks, perhaps just as the player reaches for one.
 import test_tabs { BoundingBox, BrowserTab, becomes_true, css, wait }
-import ./visits { open_dance, saved_dances }
+import ./visits { danced, open_ball, open_dance, saved_dances }
 
 with test_tabs
 
-// Clicks at a point of the window, whatever is there by now.
-fn click_at(tab: BrowserTab, x: F64, y: F64) {
+type Pointer = mouse | finger
+
+// Presses where this box was in the window, whatever is there by now.
+fn press_down(tab: BrowserTab, box: BoundingBox, pointer: Pointer) {
   page = tab.bounding_box(css("html"))
-  tab.point_at(css("html"), x - page.x, y - page.y)
-  tab.pointer_down()
-  tab.pointer_up()
+  (x, y) = (box.x + box.width / 2.0 - page.x, box.y + box.height / 2.0 - page.y)
+  match pointer {
+    :mouse => {
+      tab.point_at(css("html"), x, y)
+      tab.pointer_down()
+    }
+    :finger => tab.finger_down(css("html"), x, y)
+  }
 }
 
-fn click_middle(tab: BrowserTab, box: BoundingBox) {
-  click_at(tab, box.x + box.width / 2.0, box.y + box.height / 2.0)
+fn let_go(tab: BrowserTab, pointer: Pointer) {
+  match pointer {
+    :mouse => tab.pointer_up()
+    :finger => tab.finger_up()
+  }
+}
+
+fn click_middle(tab: BrowserTab, box: BoundingBox, pointer: Pointer = :mouse) {
+  press_down(tab, box, pointer)
+  let_go(tab, pointer)
 }
 
 fn wait_for_showdown(tab: BrowserTab) {
+  // A wait in Chromium is much quicker with fewer frames.
+  tab.set_frame_rate(4)
   expect becomes_true(2s, () => tab.is_visible(css(".verdict")))
 }
 
@@ -47,5 +64,98 @@ test "the N key goes on at once" {
   wait_for_showdown(tab)
   wait(each(0ms, 300ms))
   tab.press("n")
+  expect tab.is_visible("Dance 2 of 7")
+}
+
+// In the first dance or the seventh, a rival is about to make the last wager.
+fn open_last_wager(is_seventh: Bool) -> BrowserTab {
+  earlier = List.filled(if is_seventh { 6 } else { 0 }, danced([1, 2, 3, 4], "www"))
+  open_ball(earlier + [danced([2, 7, 4, 6], "rrrrss")])
+}
+
+// The screen shows whether the replay is playing, too.
+fn expect_clicks_do_nothing(tab: BrowserTab, masks: [BoundingBox], pointer: Pointer) {
+  (shown, saved) = (tab.screen(), saved_dances(tab))
+  expect shown.contains("The showdown") and shown.contains("[Pause]")
+  for mask in masks { click_middle(tab, mask, pointer) }
+  expect tab.screen() == shown and saved_dances(tab) == saved
+}
+
+type Scroll = not_at_all | masks_to_foot | masks_to_top | to_the_end
+
+test "at any size, however it's scrolled, a click or a tap where any mask stood does nothing" {
+  set_time_limit(3m)
+  (width, height, scroll, pointer) = each(
+    (1280, 800, Scroll.not_at_all, Pointer.mouse),
+    (1920, 1080, :not_at_all, :finger),
+    (1081, 640, :to_the_end, :mouse),
+    (1080, 800, :masks_to_foot, :mouse),
+    (820, 1100, :masks_to_foot, :finger),
+    (844, 390, :masks_to_top, :finger),
+    (390, 800, :masks_to_foot, :finger),
+    (390, 800, :to_the_end, :mouse),
+    (360, 640, :masks_to_top, :finger),
+  )
+  tab = open_last_wager(is_seventh: each(false, true))
+  tab.resize(width, height)
+  rack = tab.bounding_box(css(".rack"))
+  distance = match scroll {
+    :not_at_all => 0.0
+    :masks_to_foot => rack.y + rack.height - F64(height)
+    :masks_to_top => rack.y
+    :to_the_end => 5000.0
+  }
+
+  if distance > 0.0 { tab.scroll_by(css("h1"), 0.0, distance) }
+  masks = tab.bounding_boxes(css(".choice"))
+  expect masks.size == 9 and masks.all(mask => -1.0 < mask.y < F64(height) - mask.height + 1.0)
+  wait_for_showdown(tab)
+  wait(300ms)
+  expect_clicks_do_nothing(tab, masks, pointer)
+}
+
+test "that holds all through the first second, and when it's your own key that ends the dance" {
+  set_time_limit(2m)
+  tab = open_dance([2, 7, 4, 6], "rssssss")
+  masks = tab.bounding_boxes(css(".choice"))
+  tab.press("s")
+  wait(each(0ms, 950ms))
+  expect_clicks_do_nothing(tab, masks, :mouse)
+}
+
+test "a press that begins in the first second doesn't go on when it's let go" {
+  (tab, pointer) = (open_last_wager(is_seventh: false), each(Pointer.all))
+  jade_2 = tab.bounding_box(css("button.choice", showing: "jade 2"))
+  wait_for_showdown(tab)
+  wait(900ms)
+  press_down(tab, jade_2, pointer)
+  wait(200ms)
+  let_go(tab, pointer)
+  expect tab.is_visible("Dance 1 of 7")
+}
+
+test "as soon as that second is over, one click or tap goes on" {
+  set_time_limit(2m)
+  (is_seventh, pointer) = (each(false, true), each(Pointer.all))
+  tab = open_last_wager(is_seventh)
+  wait_for_showdown(tab)
+  wait(1020ms)
+  click_middle(tab, tab.bounding_box(css("aside button.primary")), pointer)
+  expect tab.is_visible(if is_seventh { "Start a new ball" } else { "Dance 2 of 7" })
+}
+
+test "a tap on the chart in the first second doesn't stop the replay" {
+  tab = open_dance([2, 7, 4, 6], "rww")
+  tab.press("w")
+  click_middle(tab, tab.bounding_box(css(".chart")), :finger)
+  expect tab.is_visible("The showdown") and tab.is_visible("Pause")
+}
+
+test "after a click that came too soon, the button can still be pressed from the keyboard" {
+  tab = open_last_wager(is_seventh: false)
+  wait_for_showdown(tab)
+  click_middle(tab, tab.bounding_box("Next dance"))
+  wait(1020ms)
+  tab.press_in("Next dance", "enter")
   expect tab.is_visible("Dance 2 of 7")
 }
