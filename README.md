@@ -23,6 +23,8 @@ tried only in Chromium. Running it needs Node 22.15 or later.
   odd chip goes to the winner further to the right.
 - Try on a mask to see the scores that it would give, and to make it your guess. "Whisper me the odds"
   does the reasoning for you.
+- The showdown appears where the masks were. So for its first second, the chart and the button that
+  goes on ("Next dance" or "See who won the night") take no clicks or taps. The N key goes on at once.
 - Step through the replay with the arrow keys, the slider or the chart. Your own bubble shows what you
   could have worked out. In a "chance of winning", a tie counts as half. Once the next dance has
   begun, an earlier replay can't be reopened.
@@ -108,6 +110,8 @@ a save back (`app`), that only `game` uses the browser's storage (package.stet),
   four moments of a dance.
 - That the page takes each rival's turn, after a pause that's the same in any mask. Her wagers and the
   deals are sampled on the page too.
+- That a click or tap where a mask stood does nothing in the showdown's first second. All nine places
+  are pressed in Chromium, in windows of eight sizes, in the first dance and the last.
 - That with several tabs, each rival wagers once, the dance goes on, and newer play isn't saved over.
   test/several_windows.py tries the first two in three real windows.
 - That a save comes back as it was, for every way of betting in the first dance, and at every moment
@@ -130,7 +134,7 @@ It's all in `site/src`, but for the test scripts in test/.
 | The reasoning | `belief`, `temperament`, `evidence`, `minds` |
 | Dealing, and rolling for the rivals | `host` |
 | What to show, as plain values | `outlook`, `scene`, `replay`, `words`, `cast` |
-| The page's state | `game`, `playback`, `commands` |
+| The page's state | `game`, `playback`, `late_clicks`, `commands` |
 | The views | `app`, and the rest |
 
 The page uses Stet's look, dialogs, tooltips, shortcuts, icons and data table. The charts are drawn by

@@ -7,6 +7,7 @@ import ./game
 import ./host
 import ./how_to_play { HowToPlay }
 import ./invitation { Invitation, JoinBar }
+import ./late_clicks
 import ./mirror { Mirror }
 import ./playback
 import ./replay_bar { ReplayBar }
@@ -89,7 +90,7 @@ view Floor() {
 }
 
 view Sidebar() {
-  <aside>
+  <aside on.pointerdown={late_clicks.note_press()}>
     match game.phase {
       :invitation => <Invitation/>
       :betting => {

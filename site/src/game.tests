@@ -23,10 +23,12 @@ fn deal_on(tab: BrowserTab, occasion: Occasion) -> List<Int> {
     }
     :next_dance => {
       tab.store(:local, "ball", json.encode(SavedBall { dances: [finished] }))
+      wait(1s)
       tab.click("Next dance")
     }
     :new_ball => {
       tab.store(:local, "ball", json.encode(SavedBall { dances: List.filled(7, finished) }))
+      wait(1s)
       tab.click("See who won the night")
       tab.click("Start a new ball")
     }

@@ -1,4 +1,4 @@
-import test_tabs { css }
+import test_tabs { css, wait }
 import ./visits { open_dance }
 
 with test_tabs
@@ -34,6 +34,7 @@ test "the showdown judges your guess, and the next dance forgets it" {
   tab.click(choice(guess))
   tab.click(css("button.withdraw"))
   expect tab.texts(css(".own-mask")) == [verdict] and tab.texts(css(".portrait .rank"))[0] == "2"
+  wait(1s)
   tab.click("Next dance")
   expect tab.texts(css(".portrait .rank"))[0] == "?"
 }

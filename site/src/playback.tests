@@ -125,6 +125,7 @@ test "the chart follows each guest's chance of the truth, and a click on it seek
   expect (tab.attribute(css(".you polyline"), "points") else "").starts_with(
     "36.0,143.3 99.5,83.3 "
   )
+  wait(1s)
   tab.click(css(".chart"))
   expect heading(tab) == "Harlequin withdraws"
 }

@@ -1,5 +1,6 @@
 // How a dance ended.
 import ./dance { Dance, player }
+import ./late_clicks
 import ./words
 
 pub view Result(dance: Dance, is_last: Bool, on.next) {
@@ -8,7 +9,11 @@ pub view Result(dance: Dance, is_last: Bool, on.next) {
     <p class="own-mask">
       "You wore the " <b>{dance.deal.worn[player].name()}</b> {judge_guess(dance)}
     </p>
-    <button class="primary" on.click={on.next()}>
+    <button
+      class="primary"
+      aria-disabled={late_clicks.are_likely}
+      on.click={if not late_clicks.is_for_a_mask(event) { on.next() }}
+    >
       if is_last { "See who won the night" } else { "Next dance" }
     </button>
   </section>

@@ -1,4 +1,4 @@
-import test_tabs { BrowserTab, becomes_true, css, open_tab }
+import test_tabs { BrowserTab, becomes_true, css, open_tab, wait }
 import ./saved { SavedDance }
 import ./visits { danced, open_ball }
 
@@ -57,6 +57,7 @@ test "a whole ball can be played, and then another begun" {
   for number in 1..=7 {
     stay_to_the_end(tab)
     expect tab.texts(css(".purse")).filter_map(text => text.to_int()).sum() == 480
+    wait(1s)
     tab.click(if number < 7 { "Next dance" } else { "See who won the night" })
   }
 

@@ -1,6 +1,7 @@
 // How much chance each guest gave to the mask that they really wore, wager by wager.
 import ./betting { Wager }
 import ./cast { guest_at }
+import ./late_clicks
 import ./masks { Deal, Seat, all_seats }
 import ./replay { Frame }
 import ./words
@@ -28,7 +29,9 @@ pub view TruthChart(frames: [Frame], deal: Deal, position: Int, on.seek: Int) {
       class="chart"
       viewBox="0 0 {width} 194"
       role="presentation"
-      on.click={on.seek(position_under(event, frames.size - 1))}
+      on.click={
+        if not late_clicks.is_for_a_mask(event) { on.seek(position_under(event, frames.size - 1)) }
+      }
     >
       for level in [0.0, 0.5, 1.0] key words.percent(level) {
         <path class="grid" d="M{left} {height_of(level)}H{right}"/>
