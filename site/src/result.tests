@@ -159,3 +159,22 @@ test "after a click that came too soon, the button can still be pressed from the
   tab.press_in("Next dance", "enter")
   expect tab.is_visible("Dance 2 of 7")
 }
+
+fn is_in_window(box: BoundingBox, width: Int, height: Int) -> Bool {
+  0.0 <= box.x <= F64(width) - box.width and 0.0 <= box.y <= F64(height) - box.height
+}
+
+test "Next dance is in reach, and not on top of the verdict, the controls or the chart" {
+  set_time_limit(2m)
+  (width, height) = each((360, 640), (390, 800), (820, 1100))
+  tab = open_dance([2, 7, 4, 6], "rrrrsss")
+  tab.resize(width, height)
+  button = tab.bounding_box("Next dance")
+  expect is_in_window(button, width, height)
+  for part in [".verdict", ".transport", ".chart", ".panel:has(.chart)"] {
+    expect not button.overlaps(tab.bounding_box(css(part)))
+  }
+
+  click_middle(tab, button)
+  expect tab.is_visible("Dance 2 of 7")
+}
