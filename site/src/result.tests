@@ -178,3 +178,35 @@ test "Next dance is in reach, and not on top of the verdict, the controls or the
   click_middle(tab, button)
   expect tab.is_visible("Dance 2 of 7")
 }
+
+test "in any narrow window, the button covers no word or line, and stays in reach as you scroll" {
+  set_time_limit(3m)
+  (width, height) = each((320, 568), (360, 640), (720, 900), (721, 900), (844, 390), (1080, 800))
+  finished = danced([2, 7, 4, 6], "rrrrsss")
+  tab = open_ball(List.filled(each(0, 6), danced([1, 2, 3, 4], "www")) + [finished])
+  tab.resize(width, height)
+
+  // On a phone, the thought bubbles push everything down.
+  for _ in 0..2 {
+    button = tab.bounding_box(css("aside button"))
+    expect is_in_window(button, width, height)
+    others = tab.bounding_boxes(css("h1, h2, p, li, svg, input, :is(header, .scene) button"))
+    expect not others.any(other => other.overlaps(button))
+    expect not tab.overflows_horizontally(css("html, header, aside button"))
+    tab.press("right")
+  }
+
+  // A step fails if something else is on top of its target.
+  for part in [".transport input", ".verdict", ".chart", ".legend"] {
+    tab.hover(css(part))
+    expect is_in_window(tab.bounding_box(css("aside button")), width, height)
+  }
+}
+
+test "the verdict's panel is no taller than what it holds" {
+  tab = open_dance([2, 7, 4, 6], "rrrrsss")
+  tab.resize(each(390, 820, 1080), 1100)
+  (panel, last) =
+    (tab.bounding_box(css(".panel:has(.verdict)")), tab.bounding_box(css(".own-mask")))
+  expect panel.y + panel.height - (last.y + last.height) < 20.0
+}
