@@ -122,6 +122,8 @@ a save back (`app`), that only `game` uses the browser's storage (package.stet),
 - That the betting ends, and that rewinding gives it as it was, which the guests' reasoning and the
   replay rely on. Both are tried for every sequence of wagers from every opener.
 - That reading the wagers wins more than ignoring them, over 120 seeded dances.
+- That in a window up to 1080 px wide, "Next dance" covers nothing and stays in reach. It stands beside
+  the masthead, and stays at the top of the window while the page scrolls under it.
 - All else that the page draws, including the figures in the bubbles and on the table.
 
 ## The code

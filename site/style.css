@@ -14,6 +14,11 @@
   --dim: #bcaccd;
   --ink: #2a1838;
 
+  /* The masthead shares these with the dock in result.css, which lies beside it. */
+  --gutter: 1rem;
+  --masthead-height: 3.5rem;
+  --dock-width: 12rem;
+
   /* The look's own parts take the ballroom's colors. */
   --background: var(--night);
   --foreground: var(--cream);
@@ -25,6 +30,14 @@
   --muted-foreground: var(--dim);
   --border: var(--line);
   --primary-text: var(--gold);
+}
+
+@media (max-width: 1080px) {
+  :root:has(.dock) { scroll-padding-top: var(--masthead-height) }
+}
+
+@media (max-width: 720px) {
+  :root { --gutter: 0.5rem; --masthead-height: 3rem; --dock-width: 6.25rem }
 }
 
 h1, h2, h3 { font-family: var(--font-heading); font-weight: 600; letter-spacing: 0; color: var(--gold) }

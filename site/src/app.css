@@ -1,5 +1,5 @@
-.page { max-width: 88rem; margin: auto; padding: 0 1rem 1rem }
-header { display: flex; align-items: center; gap: 0.5rem; min-height: 3.5rem }
+.page { max-width: 88rem; margin: auto; padding: 0 var(--gutter) 1rem }
+header { display: flex; align-items: center; gap: 0.5rem; min-height: var(--masthead-height) }
 h1 { margin: 0 auto 0 0; font-size: 1.7rem; font-style: italic }
 main { display: grid; grid-template-columns: minmax(0, 1fr) 21rem; align-items: start; gap: 0.75rem }
 .scene { display: flex; flex-direction: column; min-height: min(100dvh - 4.5rem, 46rem); overflow: hidden; border: 1px solid var(--line); border-radius: 1rem }
@@ -12,15 +12,28 @@ aside { display: grid; gap: 0.75rem }
 }
 
 @media (max-width: 1080px) {
-  .page { padding-bottom: 4.5rem }
   main { grid-template-columns: minmax(0, 1fr) }
   .scene { min-height: 0 }
   aside { grid-template-columns: repeat(auto-fit, minmax(min(19rem, 100%), 1fr)) }
+
+  /* At the showdown, the masthead makes room for the button that goes on. */
+  .beside-dock {
+    position: relative;
+    z-index: 2;
+    display: grid;
+    grid-template-columns: 1fr auto auto;
+    align-content: center;
+    row-gap: 0;
+    margin-right: calc(var(--dock-width) + 0.25rem);
+  }
+
+  .beside-dock h1 { grid-area: 1 / 1; font-size: min(1.4rem, 4.4vw); line-height: 1.1 }
+  .beside-dock .progress { grid-area: 2 / 1; margin: 0 }
+  .beside-dock button { grid-row: 1 / 3 }
 }
 
 @media (max-width: 720px) {
-  .page { padding-inline: 0.5rem }
-  header { gap: 0; min-height: 3rem }
+  header { gap: 0 }
   h1 { font-size: 1.15rem }
   .progress { font-size: 0.9rem }
   .controls { padding: 0.6rem 0.75rem }

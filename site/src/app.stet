@@ -54,7 +54,7 @@ view Page() {
 }
 
 view Masthead() {
-  <header id="masthead">
+  <header id="masthead" class.beside-dock={game.phase == :unmasked}>
     <h1>"The Mask You Wear"</h1>
     <p class="progress">"Dance {game.outlook.past.size + 1} of {dance_count}"</p>
     <button class="ghost" aria-label="Standings" on.click={commands.run(:open(:standings))}>

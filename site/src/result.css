@@ -1,6 +1,22 @@
+.result { align-self: start }
 .verdict { text-wrap: pretty }
+.dock { display: grid }
 
-/* In one column this panel is far down the page, so its button is kept within reach. */
+/* In one column this panel is far down the page. So its button goes beside the masthead, on a strip
+   that stays at the top of the window when the masthead scrolls away. */
 @media (max-width: 1080px) {
-  button { position: fixed; z-index: 1; inset: auto 0.75rem 0.6rem auto; padding-inline: 1.5rem; box-shadow: 0 2px 16px #000 }
+  .dock {
+    position: fixed;
+    z-index: 1;
+    inset: 0 0 auto;
+    grid-template-columns: var(--dock-width);
+    place-content: center end;
+    height: var(--masthead-height);
+    padding-inline: var(--gutter);
+    background: var(--night);
+  }
+}
+
+@media (max-width: 720px) {
+  .dock button.primary { min-height: 2.5rem; padding: 0 0.25rem; font-size: 0.875rem; line-height: 1.15; white-space: normal }
 }

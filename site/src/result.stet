@@ -4,18 +4,20 @@ import ./late_clicks
 import ./words
 
 pub view Result(dance: Dance, is_last: Bool, on.next) {
-  <section class="panel">
+  <section class="panel result">
     <h2 class="verdict" role="status">{words.describe_showdown(dance)}</h2>
     <p class="own-mask">
       "You wore the " <b>{dance.deal.worn[player].name()}</b> {judge_guess(dance)}
     </p>
-    <button
-      class="primary"
-      aria-disabled={late_clicks.are_likely}
-      on.click={if not late_clicks.is_for_a_mask(event) { on.next() }}
-    >
-      if is_last { "See who won the night" } else { "Next dance" }
-    </button>
+    <div class="dock">
+      <button
+        class="primary"
+        aria-disabled={late_clicks.are_likely}
+        on.click={if not late_clicks.is_for_a_mask(event) { on.next() }}
+      >
+        if is_last { "See who won the night" } else { "Next dance" }
+      </button>
+    </div>
   </section>
 }
 
