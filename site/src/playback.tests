@@ -129,3 +129,14 @@ test "the chart follows each guest's chance of the truth, and a click on it seek
   tab.click(css(".chart"))
   expect heading(tab) == "Harlequin withdraws"
 }
+
+test "a 51 stands higher than a 36 that was 61" {
+  tab = open_dance([2, 7, 4, 6], "rrrrsss")
+  tab.type("Wager to replay", "6")
+  expect tab.texts(css(".contessa .chance"))[0] == "61"
+  tab.type("Wager to replay", "7")
+  wait(1s)
+  expect tab.texts(css(".contessa .chance"))[..2] == ["36", "51"]
+  figures = tab.bounding_boxes(css(".contessa .chance"))
+  expect figures[1].y < figures[0].y
+}
