@@ -140,3 +140,17 @@ test "a 51 stands higher than a 36 that was 61" {
   figures = tab.bounding_boxes(css(".contessa .chance"))
   expect figures[1].y < figures[0].y
 }
+
+test "after every wager, each figure stands just on top of its solid bar" {
+  set_time_limit(2m)
+  (ranks, letters) = each(([2, 7, 4, 6], "rrrrsss"), ([3, 9, 8, 7], "ssssrwww"))
+  tab = open_dance(ranks, letters)
+  tab.set_reduced_motion(true)
+  for _ in 0..=letters.size {
+    tab.press("right")
+    figures = tab.bounding_boxes(css(".chance"))
+    bars = tab.bounding_boxes(css("g:not(.seen) > .column"))
+    expect figures.size == 24 and bars.size == 24
+    for i, figure in figures { expect (bars[i].y - (figure.y + figure.height)).abs() < 2.0 }
+  }
+}
