@@ -1,10 +1,11 @@
 .thought {
+  --paper: var(--cream);
   position: relative;
   width: min(94%, 14rem);
   margin: 0.5rem 0 1.1rem;
   padding: 0.55rem 0.6rem 0.45rem;
   border-radius: 2.2rem 2.6rem 2rem 2.3rem / 2.4rem 2rem 2.3rem 2rem;
-  background: var(--cream);
+  background: var(--paper);
   color: var(--ink);
   text-align: center;
   box-shadow: 0 4px 14px #0006;
@@ -16,7 +17,7 @@
 .thought::before { top: calc(100% + 3px); left: 20%; width: 1.2rem; height: 0.9rem }
 .thought::after { top: calc(100% + 1.3rem); left: 27%; width: 0.6rem; height: 0.5rem }
 
-.speaking { background: #f7dc96 }
+.speaking { --paper: #f7dc96 }
 .thinker { position: absolute; opacity: 0 }
 p { margin: 0; line-height: 1.3 }
 .musing { font: italic 600 1rem/1.2 var(--font-heading) }
@@ -28,7 +29,6 @@ svg { display: block; width: 100% }
 text { text-anchor: middle }
 .column { fill: var(--tint) }
 .was { fill: none; stroke: var(--ink); stroke-width: 0.8; stroke-dasharray: 2 2; opacity: 0.7 }
-.chance { font-size: 10px; fill: var(--ink) }
 .cross { stroke: #8d8195; stroke-width: 1.3 }
 .number { font-size: 12.5px; font-weight: 700; fill: var(--shade) }
 .seen .number { opacity: 0.35 }
@@ -36,9 +36,12 @@ circle { fill: none }
 .truth circle { fill: var(--shade) }
 .truth .number { fill: white }
 
+/* The stroke clears the old bar's dashes from behind a figure. */
+.chance { font-size: 10px; fill: var(--ink); stroke: var(--paper); stroke-width: 4; stroke-linejoin: round; paint-order: stroke }
+
 @media (prefers-reduced-motion: no-preference) {
   .column { transition: scale 0.7s ease-in-out }
-  .chance { transition: translate 0.7s ease-in-out }
+  .chance { transition: translate 0.7s ease-in-out, stroke 0.3s }
 }
 
 @media (max-width: 720px) {

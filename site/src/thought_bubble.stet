@@ -48,7 +48,7 @@ view Column(thought: Thought, mask: Mask, is_worn: Bool) {
     />
     if now > 0.0 {
       <path class="was" d="M-8 0v{-was * full_height}h16V0"/>
-      <text class="chance" y="-3" style.translate="0 {-max(was, now) * full_height}px">
+      <text class="chance" y="-3" style.translate="0 {-now * full_height}px">
         {words.percent(now).replace("%", "")}
       </text>
     } else {
