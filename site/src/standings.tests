@@ -65,3 +65,9 @@ test "a whole ball can be played, and then another begun" {
   tab.click("Start a new ball")
   expect tab.is_visible("Dance 1 of 7") and becomes_true(1m, () => tab.is_visible("Your wager"))
 }
+
+test "a player who never guessed is told so" {
+  tab = open_ball([danced([2, 7, 4, 6], "www")])
+  tab.click("Standings")
+  expect tab.texts(css(".guesses")) == ["You made no guesses."]
+}
