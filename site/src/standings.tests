@@ -71,3 +71,27 @@ test "a player who never guessed is told so" {
   tab.click("Standings")
   expect tab.texts(css(".guesses")) == ["You made no guesses."]
 }
+
+test "the line about guesses goes by the finished dances, whichever of them had a guess" {
+  set_time_limit(2m)
+
+  // You wear the 2 each time, and have guessed it in a third dance that isn't over.
+  guesses: [Int?; 2] = [each(none, some(2), some(5)), each(none, some(2), some(5))]
+  finished = guesses.map(guess => SavedDance { ..danced([2, 7, 4, 6], "www"), guess })
+  tab = open_ball(finished + [SavedDance { ..danced([2, 7, 4, 6], "s"), guess: 2 }])
+  tab.click("Standings")
+  said = match guesses {
+    [none, none] => "You made no guesses."
+    [some(2), some(2)] => "You guessed your mask in 2 of 2 dances."
+    [some(2), _] | [_, some(2)] => "You guessed your mask in 1 of 2 dances."
+    else => "You guessed your mask in 0 of 2 dances."
+  }
+
+  expect tab.texts(css(".guesses")) == [said]
+}
+
+test "nothing is said of guesses until a dance has finished" {
+  tab = open_ball([danced([2, 7, 4, 6], "sss")])
+  tab.click("Standings")
+  expect tab.is_visible("No dance has finished yet.") and tab.count(css(".guesses")) == 0
+}
