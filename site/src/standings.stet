@@ -14,17 +14,12 @@ pub LedgerRow is fields.Fields
 
 pub view Standings(outlook: Outlook, on.close, on.restart) {
   live finished = outlook.finished_dances()
-  live right_guesses = @finished.count(it => it.is_guess_right())
 
   <dialog.Dialog class="standings" aria-label="The standings" on.close={on.close()}>
     <h2 class="headline" tabindex="-1" autofocus>{headline(outlook)}</h2>
     <Podium outlook={outlook}/>
     <Ledger dances={@finished}/>
-    if not @finished.is_empty() {
-      <p class="guesses">
-        "You guessed your mask in {@right_guesses} of {@finished.size.with_noun("dance", "dances")}."
-      </p>
-    }
+    if not @finished.is_empty() { <p class="guesses">{describe_guesses(@finished)}</p> }
     <footer>
       <button on.click={on.close()}>"Close"</button>
       <button class.primary={outlook.is_over} on.click={on.restart()}>"Start a new ball"</button>
@@ -37,6 +32,12 @@ fn headline(outlook: Outlook) -> Text {
   leaders = outlook.winners
   if leaders.size > 1 { return "{words.list_names(leaders)} share the night" }
   "{words.does(leaders[0], "win")} the night"
+}
+
+fn describe_guesses(finished: [Dance]) -> Text {
+  if finished.all(dance => dance.guess is none) { return "You made no guesses." }
+  right_guesses = finished.count(dance => dance.is_guess_right())
+  "You guessed your mask in {right_guesses} of {finished.size.with_noun("dance", "dances")}."
 }
 
 view Podium(outlook: Outlook) {
