@@ -68,8 +68,9 @@ These hold for every call that returns. The first three are the brief's.
   winners' shares differ by at most one, which goes to the later seat. The purses and the table always
   hold 480 chips between them, no purse goes below zero, and the night goes to the richest (`dance`,
   `ball`, `outlook`).
-- Until the showdown, what the views are told of the ball is the same whichever mask you wear, even
-  once you have withdrawn. They are told every other mask, on the right face (`outlook`).
+- Until the showdown, the outlook and the phase, which are all that `game` tells the views, are the
+  same whichever mask you wear, at any stake, and even once you have withdrawn. The outlook has every
+  other mask, on the right face (`outlook`, `game`).
 - A new ball and a next dance each get one fresh deal, and each of the 3,024 deals is as likely as any
   other (`host`, `game`). No two guests wear the same mask, and none changes during a dance.
 - A rival's wager is picked at the odds that her own temperament gives to her own belief, by a roll
@@ -99,15 +100,16 @@ a save back (`app`), that only `game` uses the browser's storage (package.stet),
   after every change, and that isn't proved to give the same ball. Whatever is read back does keep the
   rules of the chips and the betting.
 - The claims are about one tab. "The save" says what can be lost between two.
-- `game` holds the whole ball, your mask included. No proof stops it from telling the views more than
-  the outlook, or from making a rival's pause depend on her mask.
+- `game` holds the whole ball, your mask included. No proof stops a change to it from giving the views
+  a third value, or from making a rival's pause depend on her mask.
 - No claim says what a view draws.
 
 ### Only tested
 
-- That nothing on the page depends on your mask before the showdown. The text and the styles are
-  compared in all nine masks, and test/hidden_mask.py compares the built page's whole document, at
-  four moments of a dance.
+- That nothing on the page depends on your mask before the showdown. The text is compared in each mask
+  that you might wear, at every stake of all seven dances, on each guest's turn, with you in and out.
+  The styles are compared at one moment, and test/hidden_mask.py compares the built page's whole
+  document at five.
 - That the page takes each rival's turn, after a pause that's the same in any mask. Her wagers and the
   deals are sampled on the page too.
 - That a click or tap where a mask stood does nothing in the showdown's first second. All nine places

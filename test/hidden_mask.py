@@ -19,6 +19,7 @@ MOMENTS = {
     "on your turn": ["raise", "raise"],
     "once you have stayed": ["raise", "raise", "stay"],
     "once you have withdrawn": ["raise", "raise", "withdraw"],
+    "at 16, once you have withdrawn": ["raise", "raise", "withdraw", "raise", "raise"],
 }
 SHOWDOWN = ["raise", "withdraw", "withdraw", "withdraw"]
 

@@ -35,6 +35,16 @@ pub live phase: Phase = if @restored is none {
 
 live betting = @outlook.betting
 
+// So all that's proved of an Outlook is true of what the page shows. Nothing calls this, which
+// would be a `proof fn` if one could name a live value.
+pub fn the_views_get_just_the_outlook() {
+  claim @ball == (@slot.value.restore() else @unsaved_ball)
+  claim @outlook == Outlook(@ball)
+  claim @betting == @ball.dance.betting
+  claim (@phase == :invitation) == (@slot.value.restore() is none)
+  claim @phase == :invitation or (@phase == :unmasked) == @ball.dance.betting.is_over()
+}
+
 // If every tab rolled for a rival, each would save its own answer. So only one has the dice, which
 // is the last to have been opened or played in.
 var this_tab = page.uuid()

@@ -28,6 +28,12 @@ pub fn bettings_from(start: Betting) -> List<Betting> {
     .flat_map(wager => bettings_from(start.after(seat, wager)))
 }
 
+// One unfinished betting for each stake, with the player in and out, and on each guest's turn.
+pub fn bettings_of_each_kind(opener: Seat) -> List<Betting> {
+  unfinished = bettings_from(Betting(opener)).filter(betting => not betting.is_over())
+  Map.of(unfinished, it => ((it.stake, it.is_in[0], it.turn), it)).values()
+}
+
 // Plays all seven dances at random, and gives the ball as it stood after each step.
 pub fn moments_of_a_ball(seed: u64) -> List<Ball> {
   var rng = random.new(seed)

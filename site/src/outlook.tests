@@ -1,7 +1,9 @@
 // The proof covers what the views are given. These cover what ends up on the screen, and
 // test/hidden_mask.py compares every attribute of the built page as well.
-import test_tabs { BrowserTab, css }
-import ./visits { danced, open_ball }
+import test_tabs { BrowserTab, css, open_tab }
+import ./helpers { bettings_of_each_kind }
+import ./saved { SavedDance }
+import ./visits { danced, open_ball, open_dance, show_dance }
 
 with test_tabs
 
@@ -31,6 +33,37 @@ test "until the showdown, no screen depends on your mask, even once you have wit
   })
 
   expect screens.size == 6 and screens.all(screen => screen == screens[0])
+}
+
+test "your mask stays hidden while the rivals bet on at 16 without you" {
+  screens = [2, 1, 3, 5, 8, 9].map(own => {
+    tab = open_dance([own, 7, 4, 6], "rrrwr")
+    expect tab.is_visible("Harlequin is thinking…")
+    expect tab.texts(css(".portrait .rank")) == ["?", "7", "4", "6"]
+    seen = tab.screen()
+    tab.close()
+    seen
+  })
+
+  expect screens.all(screen => screen == screens[0])
+}
+
+test "at any stake, in any dance and on anyone's turn, the screen is the same in any mask" {
+  set_time_limit(3m)
+  (tab, earlier_count) = (open_tab("/"), each(0..7))
+  tab.click("Join the ball")
+  tab.click("Whisper me the odds")
+  for i, betting in bettings_of_each_kind((earlier_count + 1) % 4) {
+    // The guess of 5 is right in just one of the masks.
+    (rivals, guess) = ([[7, 9, 3], [1, 2, 8]][i % 2], if i % 3 == 0 { some(5) } else { none })
+    wagers = betting.moves.map(move => move.wager)
+    screens = List.filled_by(9, n => n + 1).filter(own => not rivals.has(own)).map(own => {
+      show_dance(tab, earlier_count, SavedDance { ranks: [own] + rivals, wagers, guess })
+      tab.screen()
+    })
+
+    expect screens[0].contains("Stake {betting.stake}") and screens.all(it => it == screens[0])
+  }
 }
 
 // Every style attribute at or below this element, each with its place.

@@ -16,6 +16,12 @@ pub fn open_ball(take dances: List<SavedDance>) -> BrowserTab {
   tab
 }
 
+// Has the tab hear of a ball in which this dance follows so many walkovers.
+pub fn show_dance(tab: BrowserTab, earlier_count: Int, take dance: SavedDance) {
+  dances = List.filled(earlier_count, danced([1, 2, 3, 4], "www")) + [dance]
+  tab.store(:local, "ball", json.encode(SavedBall { dances }))
+}
+
 // Opens the first dance, in which the Contessa speaks first, after these wagers.
 pub fn open_dance(take ranks: List<Int>, letters: Str) -> BrowserTab {
   open_ball([danced(ranks, letters)])
