@@ -2,12 +2,13 @@
 // page would meet them with almost any others.
 import json
 import test_tabs { BrowserTab, css, open_tab, wait }
-import ./dance { Dance }
-import ./helpers { betting_after, deal_of }
+import ./dance { Dance, player }
+import ./helpers { betting_after, bettings_of_each_kind, deal_of }
 import ./masks { Deal, all_masks, all_seats }
 import ./minds
+import ./saved { SavedDance }
 import ./temperament { temperament_of }
-import ./visits { danced, saved_dances }
+import ./visits { danced, open_dance, saved_dances, show_dance }
 
 with test_tabs
 
@@ -110,5 +111,38 @@ test "once you have withdrawn, a rival's pause is shorter, and still the same in
     expect saved_dances(tab)[0].wagers.size == 4
     wait(100ms)
     expect saved_dances(tab)[0].wagers.size == 5
+  }
+}
+
+test "at a stake of 8, the Contessa's pause is the same whether you wear the 2 or the 9" {
+  tab = open_dance([each(2, 9), 7, 4, 6], "rrr")
+  tab.click(css("button.stay"))
+  wait(1250ms)
+  expect saved_dances(tab)[0].wagers.size == 4
+  wait(100ms)
+  expect saved_dances(tab)[0].wagers.size == 5
+}
+
+test "at any stake and in any dance, a rival's pause is the same whoever wears which mask" {
+  set_time_limit(3m)
+  (tab, earlier_count) = (open_tab("/"), each(0..7))
+  rival = earlier_count % 3 + 1
+  bettings = bettings_of_each_kind((earlier_count + 1) % 4).filter(it => it.turn == rival)
+
+  // That's five stakes, with you in and out.
+  expect bettings.size == 10
+  for betting in bettings {
+    (wagers, pause) =
+      (betting.moves.map(move => move.wager), if betting.is_in[player] { 1300ms } else { 750ms })
+
+    // Each guest wears each mask once, and the guess of 5 is right once.
+    for shift in 0..9 {
+      ranks = all_seats.map(seat => (shift + 2 * seat) % 9 + 1)
+      show_dance(tab, earlier_count, SavedDance { ranks, wagers, guess: 5 })
+      wait(pause - 20ms)
+      expect saved_dances(tab)[earlier_count].wagers.size == wagers.size
+      wait(25ms)
+      expect saved_dances(tab)[earlier_count].wagers.size == wagers.size + 1
+    }
   }
 }
