@@ -68,7 +68,7 @@ These hold for every call that returns. The first three are the brief's.
   winners' shares differ by at most one, which goes to the later seat. The purses and the table always
   hold 480 chips between them, no purse goes below zero, and the night goes to the richest (`dance`,
   `ball`, `outlook`).
-- Until the showdown, the outlook and the phase, which are all that `game` tells the views, are the
+- Until the showdown, the outlook and the phase, which are all that `game` tells of the ball, are the
   same whichever mask you wear, at any stake, and even once you have withdrawn. The outlook has every
   other mask, on the right face (`outlook`, `game`).
 - A new ball and a next dance each get one fresh deal, and each of the 3,024 deals is as likely as any
@@ -86,11 +86,12 @@ These hold for every call that returns. The first three are the brief's.
 - The wager that `game` is asked to make for you is the one that it hands to the save, and trying on a
   mask changes only your guess (`game`). A ball is written down with each dance's masks, wagers and
   guess, in order (`saved`).
-- A tab rolls for a rival only if, as her pause began, it took itself to be the tab that rolls (`game`).
+- A tab rolls for a rival only if, as her pause began, it took itself to be the tab that rolls (`rivals`).
 
 The compiler also checks that nothing on the page deals or wagers except through `host` or by reading
 a save back (`app`), that only `game` uses the browser's storage (package.stet), and that only its
-`save` and `take_dice` write there (`app`).
+`save` and `take_dice` write there (`app`). The rivals' pauses are timed in `rivals`, which can't read
+the ball, and knows of it just what the views do.
 
 ### Where the proofs stop
 
@@ -100,8 +101,8 @@ a save back (`app`), that only `game` uses the browser's storage (package.stet),
   after every change, and that isn't proved to give the same ball. Whatever is read back does keep the
   rules of the chips and the betting.
 - The claims are about one tab. "The save" says what can be lost between two.
-- `game` holds the whole ball, your mask included. No proof stops a change to it from giving the views
-  a third value, or from making a rival's pause depend on her mask.
+- `game` holds the whole ball, your mask included. No proof stops a change to it from handing out
+  something more, or from waiting by itself, since no claim can see a `sleep`.
 - No claim says what a view draws.
 
 ### Only tested
@@ -110,8 +111,9 @@ a save back (`app`), that only `game` uses the browser's storage (package.stet),
   that you might wear, at every stake of all seven dances, on each guest's turn, with you in and out.
   The styles are compared at one moment, and test/hidden_mask.py compares the built page's whole
   document at five.
-- That the page takes each rival's turn, after a pause that's the same in any mask. Her wagers and the
-  deals are sampled on the page too.
+- That the page takes each rival's turn, after a pause that's the same in any mask. It's timed at every
+  stake of all seven dances, with you in and out, and each guest in each mask. Her wagers and the deals
+  are sampled on the page too.
 - That a click or tap where a mask stood does nothing in the showdown's first second. All nine places
   are pressed in Chromium, in windows of eight sizes, in the first dance and the last.
 - That with several tabs, each rival wagers once, the dance goes on, and newer play isn't saved over.
@@ -138,7 +140,7 @@ It's all in `site/src`, but for the test scripts in test/.
 | The reasoning | `belief`, `temperament`, `evidence`, `minds` |
 | Dealing, and rolling for the rivals | `host` |
 | What to show, as plain values | `outlook`, `scene`, `replay`, `words`, `cast` |
-| The page's state | `game`, `playback`, `late_clicks`, `commands` |
+| The page's state | `game`, `rivals`, `playback`, `late_clicks`, `commands` |
 | The views | `app`, and the rest |
 
 The page uses Stet's look, dialogs, tooltips, shortcuts, icons and data table. The charts are drawn by

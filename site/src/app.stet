@@ -12,6 +12,7 @@ import ./mirror { Mirror }
 import ./playback
 import ./replay_bar { ReplayBar }
 import ./result { Result }
+import ./rivals
 import ./saved { SavedBall }
 import ./scene { Scene }
 import ./speech { Speech }
@@ -30,7 +31,7 @@ claim never uses Ball.begin_next_dance except [host.deal_next_dance, SavedBall.r
 // Nor does any wager for a rival, but by the host's one roll on her turn.
 claim never uses Ball.play except [host.wager_for_rival, host.wager_for_player, SavedBall.restore]
 claim never uses host.wager_for_rival except [game.take_rival_turn]
-claim never uses game.take_rival_turn except [game.let_rivals_wager]
+claim never uses game.take_rival_turn except [rivals.let_rivals_wager]
 
 // There's one way to save, so that every change takes the same care over other tabs' play.
 claim never uses Storage.set except [game.save, game.take_dice]

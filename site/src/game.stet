@@ -4,7 +4,7 @@ import page
 import storage
 import ./ball { Ball }
 import ./betting { Wager }
-import ./dance { Dance, player }
+import ./dance { Dance }
 import ./host
 import ./masks { Mask }
 import ./outlook { Outlook }
@@ -27,64 +27,37 @@ pub live outlook = Outlook(@ball)
 
 pub live phase: Phase = if @restored is none {
   :invitation
-} else if @betting.is_over() {
+} else if @outlook.betting.is_over() {
   :unmasked
 } else {
   :betting
 }
-
-live betting = @outlook.betting
 
 // So all that's proved of an Outlook is true of what the page shows. Nothing calls this, which
 // would be a `proof fn` if one could name a live value.
 pub fn the_views_get_just_the_outlook() {
   claim @ball == (@slot.value.restore() else @unsaved_ball)
   claim @outlook == Outlook(@ball)
-  claim @betting == @ball.dance.betting
   claim (@phase == :invitation) == (@slot.value.restore() is none)
   claim @phase == :invitation or (@phase == :unmasked) == @ball.dance.betting.is_over()
+  claim @has_dice == (@dice_holder.value == @this_tab)
 }
 
 // If every tab rolled for a rival, each would save its own answer. So only one has the dice, which
 // is the last to have been opened or played in.
 var this_tab = page.uuid()
 live dice_holder = storage.slot("dice_holder", "", shows_notice: false)
-live has_dice = @dice_holder.value == @this_tab
+pub live has_dice = @dice_holder.value == @this_tab
 
-fn take_dice() { @dice_holder.set(@this_tab) }
+pub fn take_dice() { @dice_holder.set(@this_tab) }
 
 task take_dice_on_opening { take_dice() }
 
 // Catching up drops a rival's wager, so she has to make it again, even if the betting is the same.
-var times_caught_up = 0
-
-task let_rivals_wager {
-  run while @phase == :betting
-
-  // If two tabs take the dice at once, a whole pause is time enough to hear which has kept them.
-  restart on @betting, @has_dice, @times_caught_up
-
-  // A wager can't be taken back and rolled again.
-  claim take_rival_turn.calls.size <= 1
-  claim if take_rival_turn called { old @has_dice }
-
-  seat = @betting.turn else return
-  if seat == player { return }
-
-  if not @has_dice {
-    // If she hasn't wagered by then, the tab that had them is closed or asleep.
-    await sleep(3s)
-    take_dice()
-    return
-  }
-
-  // The pauses are for the player to read the wagers by, so they shorten once the player is out.
-  await sleep(if @betting.is_in[player] { 1300ms } else { 750ms })
-  take_rival_turn()
-}
+pub var times_caught_up = 0
 
 // The host is asked once, about the ball as it stands, and the answer is what's saved.
-fn take_rival_turn() {
+pub fn take_rival_turn() {
   claim host.wager_for_rival.calls.size == 1
   claim before host.wager_for_rival(given) { given == old @ball }
   claim before save(saved) {

@@ -1,0 +1,31 @@
+// When each rival wagers. No claim can see a `sleep`, so the pauses are kept here, where the ball
+// can't be read. Like the views, this file knows only what the player does.
+import ./dance { player }
+import ./game
+
+live betting = game.outlook.betting
+
+task let_rivals_wager {
+  run while game.phase == :betting
+
+  // If two tabs take the dice at once, a whole pause is time enough to hear which has kept them.
+  restart on @betting, game.has_dice, game.times_caught_up
+
+  // A wager can't be taken back and rolled again.
+  claim game.take_rival_turn.calls.size <= 1
+  claim if game.take_rival_turn called { old game.has_dice }
+
+  seat = @betting.turn else return
+  if seat == player { return }
+
+  if not game.has_dice {
+    // If she hasn't wagered by then, the tab that had them is closed or asleep.
+    await sleep(3s)
+    game.take_dice()
+    return
+  }
+
+  // The pauses are for the player to read the wagers by, so they shorten once the player is out.
+  await sleep(if @betting.is_in[player] { 1300ms } else { 750ms })
+  game.take_rival_turn()
+}
