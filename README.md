@@ -83,9 +83,12 @@ These hold for every call that returns. The first three are the brief's.
   same (`betting`).
 - The masks have the colors above, and each scores its number, plus 4 for a shared color (`masks`).
   It wins, ties or loses by that score, against those who are in (`showdown`).
-- The wager that `game` is asked to make for you is the one that it hands to the save, and trying on a
-  mask changes only your guess (`game`). A ball is written down with each dance's masks, wagers and
-  guess, in order (`saved`).
+- The wager that `game` is asked to make for you is the one that it hands to the save. No wager changes
+  your guess. Trying on a mask that you might be wearing makes it your guess, or takes it off, and
+  changes nothing else (`game`, `host`).
+- A ball is written down with each dance's masks, wagers and guess, in order (`saved`). Each save hands
+  just that to `game.store`, unless the storage holds a different ball, which it then hands on instead
+  (`game`).
 - A tab rolls for a rival only if, as her pause began, it took itself to be the tab that rolls (`rivals`).
 
 The compiler also checks that nothing on the page deals or wagers except through `host` or by reading
@@ -97,9 +100,9 @@ the ball, and knows of it just what the views do.
 
 - "As likely" takes Stet's `Random` to be fair. The claims in `game` rely on Stet's experimental model
   of how a page runs.
-- No claim says that `game.save` stores what it's handed. The page reads the ball back from its save
-  after every change, and that isn't proved to give the same ball. Whatever is read back does keep the
-  rules of the chips and the betting.
+- No claim sees what `game.store` writes, which is one call of Stet's storage slot. The page reads the
+  ball back from its save after every change, and that isn't proved to give the same ball. Whatever is
+  read back does keep the rules of the chips and the betting.
 - The claims are about one tab. "The save" says what can be lost between two.
 - `game` holds the whole ball, your mask included. No proof stops a change to it from handing out
   something more, or from waiting by itself, since no claim can see a `sleep`.
@@ -118,8 +121,9 @@ the ball, and knows of it just what the views do.
   are pressed in Chromium, in windows of eight sizes, in the first dance and the last.
 - That with several tabs, each rival wagers once, the dance goes on, and newer play isn't saved over.
   test/several_windows.py tries the first two in three real windows.
-- That a save comes back as it was, for every way of betting in the first dance, and at every moment
-  of randomly played balls.
+- That a reload loses no deal, wager or guess. The page's save is read after each change, from every
+  stake of all seven dances. A save comes back as it was for every way of betting in the first dance,
+  and at every moment of randomly played balls. One that's written out by hand pins the format.
 - The sizes of the chances. They're compared with a slow recursive model, and with figures for one
   wager that were worked out separately. So the chance of winning that comes from them is only tested
   too, as is that a temperament's odds add up to one.

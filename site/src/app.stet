@@ -34,7 +34,8 @@ claim never uses host.wager_for_rival except [game.take_rival_turn]
 claim never uses game.take_rival_turn except [rivals.let_rivals_wager]
 
 // There's one way to save, so that every change takes the same care over other tabs' play.
-claim never uses Storage.set except [game.save, game.take_dice]
+claim never uses Storage.set except [game.store, game.take_dice]
+claim never uses game.store except [game.save]
 
 view Page() {
   <div class="page" on.keydown={commands.hear_key(event)}>

@@ -75,3 +75,15 @@ test "the chips slide over to the winner" {
   coins = tab.bounding_boxes(css(".coin"))
   expect coins.size == 5 and coins.all(coin => card.x < coin.x < card.x + card.width)
 }
+
+// The other tests write their saves with today's code, which would hide a change of format.
+test "a save still opens as the page has always written it" {
+  tab = open_tab("/")
+  first = `{"ranks":[2,7,4,6],"wagers":["raise","withdraw","withdraw","withdraw"],"guess":2}`
+  second = `{"ranks":[5,2,9,1],"wagers":["stay","raise"]}`
+  tab.store(:local, "ball", `{"dances":[` + first + "," + second + "]}")
+  tab.reload()
+  expect tab.texts(css(".wager-list li")) == ["Harlequin stays at 1", "Doctor raises to 2"]
+  tab.click("Standings")
+  expect tab.texts(css("tbody :is(th, td)")).join(" ") == "1 jade 2 ✓ -1 +3 -1 -1"
+}

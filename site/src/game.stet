@@ -4,7 +4,7 @@ import page
 import storage
 import ./ball { Ball }
 import ./betting { Wager }
-import ./dance { Dance }
+import ./dance { Dance, player }
 import ./host
 import ./masks { Mask }
 import ./outlook { Outlook }
@@ -110,6 +110,16 @@ pub fn try_on(mask: Mask) {
       and saved.dance == Dance { ..old @ball.dance, guess: saved.dance.guess }
   }
 
+  claim before save(saved) {
+    is_allowed = not old @ball.dance.betting.is_over()
+      and not old @ball.dance.deal.sight(player).rules_out(mask)
+    if is_allowed {
+      saved.dance.guess == if old @ball.dance.guess == mask { none } else { some(mask) }
+    }
+  }
+
+  claim save called
+
   var changed = copy @ball
   changed.set_guess(if @outlook.guess == mask { none } else { mask })
   save(changed)
@@ -131,16 +141,32 @@ pub fn next_dance() {
 // If another tab has played on unheard, its ball stands, and this tab catches up with it.
 // `slot.change` would do that too, but no claim above can be proved of a function that calls it.
 fn save(changed: Ball) {
+  // What's stored is the whole ball, as it was handed over, or else just what another tab stored.
+  claim missed_save.calls.size == 1
+  claim store.calls.size == 1
+  claim before store(stored) {
+    any missed_save() returned newer { stored == (newer else SavedBall.from(changed)) }
+  }
+
   take_dice()
   if missed_save() is some(newer) {
-    @slot.set(newer)
+    store(newer)
     @times_caught_up += 1
   } else {
-    @slot.set(SavedBall.from(changed))
+    store(SavedBall.from(changed))
   }
 }
 
+// A claim doesn't see what a slot writes, so it asks about the calls of this instead.
+fn store(whole: SavedBall) { @slot.set(whole) }
+
 fn missed_save() -> SavedBall? {
+  claim if result is some(newer) {
+    newer != @slot.value
+      and last Storage.get(:local, save_key) returned some(text)
+      and json.try_decode<SavedBall>(text) == newer
+  }
+
   // After a save that failed, it's the storage that is behind.
   if @slot.has_failed { return none }
   stored = try json.try_decode<SavedBall>(try Storage.get(:local, save_key))

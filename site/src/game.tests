@@ -146,3 +146,51 @@ test "at any stake and in any dance, a rival's pause is the same whoever wears w
     }
   }
 }
+
+test "a right guess is still in the standings after the next dance and a reload" {
+  tab = open_dance([2, 7, 4, 6], "rww")
+  tab.click(css("button.choice", showing: "jade 2"))
+  tab.click(css("button.withdraw"))
+  wait(1s)
+  tab.click("Next dance")
+  tab.reload()
+  tab.click("Standings")
+  expect tab.texts(css("tbody :is(th, td)"))[..2] == ["1", "jade 2 ✓"]
+  expect tab.is_visible("You guessed your mask in 1 of 1 dance.")
+}
+
+// Stays, or waits for a rival, and gives the wager that the page then shows.
+fn play_on(tab: BrowserTab) -> Wager {
+  if tab.is_visible("Your wager") { tab.press("s") } else { wait(1301ms) }
+  said = tab.texts(css(".speech:not(.earlier) b"))[0].lower_ascii()
+  Wager.all.first_where(wager => said.starts_with(wager.name)) else panic("nobody wagered")
+}
+
+test "at any stake and in any dance, each change is saved with all before it, and outlasts a reload" {
+  set_time_limit(3m)
+  (tab, earlier_count) = (open_tab("/"), each(0..7))
+  earlier = List.filled_by(earlier_count, i => SavedDance {
+    ..danced([i + 1, 7, 8, 9], ["rrrrsss", "rswssss", "www"][i % 3]),
+    guess: if i % 2 == 0 { i + 1 } else { 1 },
+  })
+
+  bettings = bettings_of_each_kind((earlier_count + 1) % 4).filter(it => it.turn == player)
+  expect bettings.size == 5
+  for betting in bettings {
+    var dance = SavedDance { ranks: [2, 7, 4, 6], wagers: betting.moves.map(move => move.wager) }
+    tab.store(:local, "ball", json.encode(SavedBall { dances: earlier + [dance] }))
+    tab.click(css("button.choice", showing: "jade 5"))
+    dance.guess = 5
+    expect saved_dances(tab) == earlier + [dance]
+    while not tab.is_visible(css(".verdict")) {
+      dance.wagers.push(play_on(tab))
+      expect saved_dances(tab) == earlier + [dance]
+    }
+
+    if earlier_count < 6 { tab.press("n") }
+    (shown, saved) = (tab.screen(), saved_dances(tab))
+    expect saved.size == min(earlier_count + 2, 7) and saved[..=earlier_count] == earlier + [dance]
+    tab.reload()
+    expect tab.screen() == shown and saved_dances(tab) == saved
+  }
+}

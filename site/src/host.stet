@@ -28,6 +28,7 @@ pub fn wager_for_player(edit ball: Ball, wager: Wager) -> Bool {
   claim result == (old ball.dance.betting.turn == player and old ball.dance.betting.allows(wager))
   claim ball.dance.betting == old ball.dance.betting.after(player, wager)
   claim ball.dance.deal == old ball.dance.deal and ball.past == old ball.past
+  claim ball.dance.guess == old ball.dance.guess
 
   ball.play(player, wager)
 }
@@ -37,6 +38,7 @@ pub fn wager_for_rival(edit ball: Ball) -> Bool {
   claim result == (old ball.dance.betting.turn is some(seat) and seat != player)
   claim result or identical(ball, old ball)
   claim ball.dance.deal == old ball.dance.deal and ball.past == old ball.past
+  claim ball.dance.guess == old ball.dance.guess
 
   // The dice are rolled once, and she wagers just what she decides on that roll.
   claim if result and old ball.dance.betting.turn is some(seat) {
