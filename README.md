@@ -87,8 +87,8 @@ These hold for every call that returns. The first three are the brief's.
   your guess. Trying on a mask that you might be wearing makes it your guess, or takes it off, and
   changes nothing else (`game`, `host`).
 - A ball is written down with each dance's masks, wagers and guess, in order (`saved`). Each save hands
-  just that to `game.store`, unless the storage holds a different ball, which it then hands on instead
-  (`game`).
+  `game.store` either just that, or a different ball that it found in the storage (`game`). That it
+  notices another tab's newer ball is only tested.
 - A tab rolls for a rival only if, as her pause began, it took itself to be the tab that rolls (`rivals`).
 
 The compiler also checks that nothing on the page deals or wagers except through `host` or by reading

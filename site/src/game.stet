@@ -40,6 +40,8 @@ pub fn the_views_get_just_the_outlook() {
   claim @outlook == Outlook(@ball)
   claim (@phase == :invitation) == (@slot.value.restore() is none)
   claim @phase == :invitation or (@phase == :unmasked) == @ball.dance.betting.is_over()
+
+  // A rival's pause goes by this too, so no mask may have a say in it.
   claim @has_dice == (@dice_holder.value == @this_tab)
 }
 
