@@ -18,9 +18,9 @@ tried only in Chromium. Running it needs Node 22.15 or later.
   number, plus 4 if another guest wears its color, even one who has withdrawn.
 - Everyone stakes 1 chip. In turn, **raise** (R) to double the stake, up to 16, **stay** (S) to match
   it, or **withdraw** (W).
-- The showdown comes when one guest is left, or when all who are left have matched the stake and have
-  either spoken twice or reached 16. The best score among them takes the pot. A tie splits it, and an
-  odd chip goes to the winner further to the right.
+- The betting ends when one guest is left, or when all who are left have matched the stake and have
+  either spoken twice or reached 16. The naming follows, and then the showdown, where the best score
+  among them takes the pot. A tie splits it, and an odd chip goes to the winner further to the right.
 - Try on a mask to see the scores that it would give, and to make it your guess. "Whisper me the odds"
   does the reasoning for you.
 - The showdown appears where the masks were. So for its first second, the chart and the button that
@@ -30,6 +30,27 @@ tried only in Chromium. Running it needs Node 22.15 or later.
   begun, an earlier replay can't be reopened.
 - Everyone starts with 120 chips, and the richest after seven dances wins the night.
 
+### The naming and the dish
+
+- When the betting ends, the masks stay on and the pot stays on the table. Every guest, withdrawn or
+  not, names the mask that they think they wear, for 4 chips, or passes for free. The choices are
+  secret until the showdown, which comes as soon as you have chosen.
+- **Name** (M) names the mask that you're trying on. **Pass** (X) leaves it as your guess, for pride.
+  Either is final. For the naming's first second, the two buttons take no clicks or taps, since they
+  stand where the wagers did. The keys work at once, and a page that opens at a naming isn't held up.
+- The Doctor always names his likeliest mask. The Contessa names hers if its chance is at least 60%.
+  Harlequin names the highest number to which he gives at least 10%. Each goes by their belief after
+  the last wager, which is kept in hundredths of a percent. Of equally likely masks, the lower number
+  counts as likelier.
+- Nobody may name unless their purse, after paying, would hold 16 chips for each dance still to come.
+  This dance's pot doesn't count, even for a guest who is left alone with it.
+- The chips go into a silver dish. Those who named rightly take equal whole shares of all that's in
+  it, and the rest stays for the next dance. After the seventh dance's shares, what's left is split
+  among all four, with odd chips going one each to those furthest to the right.
+- At the showdown, the figure beside a naming is its share less its 4 chips, and the last split is
+  told apart from it. The standings include both. Before the replay's last step, the table shows the
+  purses and the dish as they were during the betting.
+
 ## The save
 
 The ball is saved in the browser after every change.
@@ -37,6 +58,8 @@ The ball is saved in the browser after every change.
 - The save is plain text, and includes your mask. If you read or edit it, you cheat only yourself.
 - A save that breaks the rules gives the invitation, and joining writes over it with no copy. So every
   save that honest play has written must still open, whatever is changed in the program.
+- In a save from before there were namings, a dance whose betting had ended has none, and costs
+  nothing more. An unfinished one gets a naming.
 - Several tabs show the same ball. The one that was last opened or played in rolls for the rivals, and
   if it's closed, another takes over after three seconds. A tab that finds a newer ball in the save
   drops its own change and shows that ball.
