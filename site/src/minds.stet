@@ -3,7 +3,8 @@ import ./belief { Belief }
 import ./betting { Betting, Wager }
 import ./dance { Dance }
 import ./evidence { Evidence }
-import ./masks { Seat, Sight, seat_count }
+import ./masks { Mask, Seat, Sight, seat_count }
+import ./naming_style { Rival, naming_by }
 import ./temperament { temperament_of }
 
 pub fn belief_of(dance: Dance, seat: Seat) -> Belief {
@@ -31,6 +32,11 @@ fn decide_from(sight: Sight, betting: Betting, roll: F64) -> Wager {
   temperament_of(sight.seat).odds(win_chance, betting, sight.seat).pick(roll)
 }
 
+// The mask that a rival would name after these wagers, if she could afford to.
+pub fn mask_to_name(dance: Dance, rival: Rival) -> Mask? {
+  naming_by(rival, belief_of(dance, rival))
+}
+
 // Swap a guest's own mask for any other, and they believe the same and decide the same.
 pub proof fn own_mask_is_never_used(a: Dance, b: Dance, seat: Seat, roll: F64) {
   require a.betting == b.betting
@@ -38,6 +44,7 @@ pub proof fn own_mask_is_never_used(a: Dance, b: Dance, seat: Seat, roll: F64) {
 
   claim decide(a, seat, roll) == decide(b, seat, roll)
   claim belief_of(a, seat) == belief_of(b, seat)
+  claim if seat > 0 { mask_to_name(a, seat) == mask_to_name(b, seat) }
 }
 
 // Whatever has been wagered, no guest gives any chance to a mask that is on another's face.

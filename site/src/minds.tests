@@ -24,6 +24,16 @@ test "your own wager tells you nothing" {
   expect belief_of(dance_of([9, 4, 2, 3], "rsr"), 3) == belief_of(dance_of([9, 4, 2, 3], "rs"), 3)
 }
 
+test "each rival names by their belief after the last wager, even one who has withdrawn" {
+  (own, letters, named) = each(
+    (2, "rrrrsss", [none, some(4), some(3)]),
+    (1, "rrrrsss", [some(2), some(5), some(2)]),
+    (2, "rwrww", [some(3), some(4), some(6)]),
+  )
+  dance = dance_of([own, 7, 4, 6], letters)
+  expect [1, 2, 3].map(rival => mask_to_name(dance, rival).map(mask => Int(mask.rank))) == named
+}
+
 // A slow model with no table. It asks "what would they have thought?" by plain recursion.
 fn slow_belief(sight: Sight, played: Betting) -> Belief {
   var weights = [0.0; 9]
