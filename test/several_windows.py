@@ -48,7 +48,7 @@ def player_raises(window):
 
 def check_rivals_answer_once(windows, occasion):
     for window in windows:
-        run_in(window, WAIT_FOR, ".wager-list li:nth-child(7), .verdict")
+        run_in(window, WAIT_FOR, ".wager-list li:nth-child(7), button.pass")
     saves = [wagers for window in windows for wagers in run_in(window, "() => saves")]
     answers = sorted((wagers for wagers in saves if len(wagers) > 4), key=len)
     goes_on = all(len(a) < len(b) and a == b[: len(a)] for a, b in zip(answers, answers[1:]))

@@ -9,6 +9,7 @@ import ./how_to_play { HowToPlay }
 import ./invitation { Invitation, JoinBar }
 import ./late_clicks
 import ./mirror { Mirror }
+import ./naming_bar { NamingBar }
 import ./playback
 import ./replay_bar { ReplayBar }
 import ./result { Result }
@@ -32,6 +33,9 @@ claim never uses Ball.begin_next_dance except [host.deal_next_dance, SavedBall.r
 claim never uses Ball.play except [host.wager_for_rival, host.wager_for_player, SavedBall.restore]
 claim never uses host.wager_for_rival except [game.take_rival_turn]
 claim never uses game.take_rival_turn except [rivals.let_rivals_wager]
+
+// Only an old save lets a dance go without its naming.
+claim never uses Ball.skip_naming except [SavedBall.restore]
 
 // There's one way to save, so that every change takes the same care over other tabs' play.
 claim never uses Storage.set except [game.store, game.take_dice]
@@ -83,6 +87,7 @@ view Floor() {
       match game.phase {
         :invitation => <JoinBar on.join={game.begin()}/>
         :betting => <WagerBar betting={game.outlook.betting} on.wager={game.wager(value)}/>
+        :naming => <NamingBar outlook={game.outlook} on.pass={game.pass()}/>
         :unmasked => if game.outlook.unmasked is some(dance) {
           <ReplayBar verdict={words.describe_showdown(dance)}/>
         }
@@ -95,7 +100,7 @@ view Sidebar() {
   <aside on.pointerdown={late_clicks.note_press()}>
     match game.phase {
       :invitation => <Invitation/>
-      :betting => {
+      :betting | :naming => {
         <Mirror outlook={game.outlook} on.guess={game.try_on(value)}/>
         <WagerList betting={game.outlook.betting}/>
       }

@@ -70,6 +70,7 @@ test "on a phone, the next dance brings the guests back into view" {
 test "the chips slide over to the winner" {
   tab = open_dance([2, 7, 4, 6], "rww")
   tab.click(css("button.withdraw"))
+  tab.press("x")
   wait(2s)
   card = tab.bounding_box(css(".place", showing: "Contessa"))
   coins = tab.bounding_boxes(css(".coin"))

@@ -22,13 +22,22 @@ pub type Ball {
     @brought[seat] == starting_purse + @past.sum(earlier => earlier.gain(seat))
   }
   // The standings show the masks of past dances, so none of those may be unfinished.
-  claim every earlier in @past { earlier.betting.is_over() }
+  claim every earlier in @past { earlier.is_over() }
+  // Nobody names until the betting is over, and nobody chooses twice.
+  claim @dance.naming is :awaited or @dance.betting.is_over()
+  claim every method except [begin_next_dance] {
+    old @dance.naming is :awaited or @dance == old @dance
+  }
   // In the course of a dance, no mask changes and no earlier dance is rewritten.
   claim every method except [begin_next_dance] {
     @dance.deal == old @dance.deal and @past == old @past and @brought == old @brought
   }
   // Only a wager changes the betting.
   claim every method except [play, begin_next_dance] { @dance.betting == old @dance.betting }
+  // Nothing else takes the masks off.
+  claim every method except [make_namings, skip_naming, begin_next_dance] {
+    @dance.naming == old @dance.naming
+  }
 
 // The player speaks last in the first dance, so as to have something to read.
 pub fn Ball.new(deal: Deal) -> Ball {
@@ -49,7 +58,7 @@ pub fn Ball.leaders(self) -> List<Seat> {
 }
 
 pub fn Ball.is_last_dance(self) -> Bool { @past.size + 1 == dance_count }
-pub fn Ball.is_over(self) -> Bool { @is_last_dance() and @dance.betting.is_over() }
+pub fn Ball.is_over(self) -> Bool { @is_last_dance() and @dance.is_over() }
 pub fn Ball.dances(self) -> List<Dance> { @past + [@dance] }
 
 pub fn Ball.play(edit self, seat: Seat, wager: Wager) -> Bool {
@@ -58,12 +67,11 @@ pub fn Ball.play(edit self, seat: Seat, wager: Wager) -> Bool {
   claim @dance.betting == old @dance.betting.after(seat, wager)
   claim @dance.guess == old @dance.guess
 
-  // A purse changes only by what its owner wagers, and by what the showdown pays them.
+  // A purse changes only by what its owner wagers. Even the last wager leaves the pot on the table.
   claim if result {
     every guest in 0..seat_count {
       @purse(guest)
         == old @purse(guest)
-          + @dance.payouts()[guest]
           - (if guest == seat { old @dance.betting.cost(seat, wager) } else { 0 })
     }
   }
@@ -75,17 +83,38 @@ pub fn Ball.play(edit self, seat: Seat, wager: Wager) -> Bool {
 pub fn Ball.set_guess(edit self, guess: Mask?) {
   // Whether it's taken goes by sight alone, so trying masks on gives nothing away.
   spec is_in_sight = guess is some(tried) and old @dance.deal.sight(player).rules_out(tried)
-  claim @dance.guess
-    == if @dance.betting.is_over() or is_in_sight { old @dance.guess } else { guess }
+  claim @dance.guess == if @dance.is_over() or is_in_sight { old @dance.guess } else { guess }
 
-  if @dance.betting.is_over() { return }
+  if @dance.is_over() { return }
   if guess is some(mask) and @dance.deal.sight(player).rules_out(mask) { return }
   @dance.guess = guess
 }
 
+// Brings on the showdown. Returns false unless the dance is waiting for its naming.
+pub fn Ball.make_namings(edit self) -> Bool {
+  claim result == old @dance.is_at_naming()
+  claim result or identical(self, old self)
+
+  if not @dance.is_at_naming() { return false }
+  @dance.naming = :made
+  true
+}
+
+// Ends a dance as it ended before there were namings, if its betting is over.
+pub fn Ball.skip_naming(edit self) {
+  claim @dance
+    == if old @dance.is_at_naming() {
+      Dance { ..old @dance, naming: :not_held }
+    } else {
+      old @dance
+    }
+
+  if @dance.is_at_naming() { @dance.naming = :not_held }
+}
+
 // Returns false if this dance isn't over, or is the last.
 pub fn Ball.begin_next_dance(edit self, deal: Deal) -> Bool {
-  claim result == (old @dance.betting.is_over() and not old @is_last_dance())
+  claim result == (old @dance.is_over() and not old @is_last_dance())
   claim result or identical(self, old self)
   claim if result {
     every seat in 0..seat_count { @purse(seat) == old @purse(seat) - ante }
@@ -98,7 +127,7 @@ pub fn Ball.begin_next_dance(edit self, deal: Deal) -> Bool {
 
   claim if result { @past == old @past + [old @dance] }
 
-  if not @dance.betting.is_over() or @is_last_dance() { return false }
+  if not @dance.is_over() or @is_last_dance() { return false }
   opener = (@dance.betting.opener + 1) % seat_count
   @brought = [@purse(0), @purse(1), @purse(2), @purse(3)]
   @past.push(replace(edit @dance, Dance { deal, betting: Betting(opener) }))

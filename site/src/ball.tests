@@ -16,6 +16,8 @@ test "chips leave the purses as they are wagered, and go to the winner" {
   play_out(edit ball, "rwsr")
   expect purses(ball) == [116, 118, 119, 118]
   play_out(edit ball, "sws")
+  expect purses(ball) == [116, 116, 119, 118]
+  expect ball.make_namings()
   expect purses(ball) == [116, 127, 119, 118]
   expect ball.begin_next_dance(deal_of([1, 2, 3, 4]))
   expect purses(ball) == [115, 126, 118, 117]
@@ -27,6 +29,8 @@ test "a ball is seven dances, and the opener moves round" {
   for number in 1..=7 {
     expect not ball.begin_next_dance(deal) and not ball.is_over()
     play_out(edit ball, "www")
+    expect not ball.begin_next_dance(deal) and not ball.is_over()
+    expect ball.make_namings()
     expect ball.begin_next_dance(deal) == (number < 7)
   }
 
@@ -36,9 +40,10 @@ test "a ball is seven dances, and the opener moves round" {
 
 test "a guess has to be possible, and made before the showdown" {
   var ball = Ball(deal_of([1, 7, 8, 9]))
+  play_out(edit ball, "www")
   ball.set_guess(Mask { rank: 2 })
   ball.set_guess(Mask { rank: 7 })
-  play_out(edit ball, "www")
+  expect ball.make_namings()
   ball.set_guess(Mask { rank: 1 })
   expect ball.dance.guess == Mask { rank: 2 } and not ball.dance.is_guess_right()
 }

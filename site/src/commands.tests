@@ -1,5 +1,5 @@
 import test_tabs { css, wait }
-import ./visits { open_dance }
+import ./visits { awaiting, danced, open_ball, open_dance }
 
 with test_tabs
 
@@ -16,7 +16,7 @@ test "the keys step through the replay and go on, but only after the showdown" {
   for key in ["right", "p", "n"] { tab.press(key) }
   wait(10s)
   expect tab.screen() == before
-  for key in ["w", "right", "right", "right", "left"] { tab.press(key) }
+  for key in ["w", "x", "right", "right", "right", "left"] { tab.press(key) }
   expect tab.is_visible("1 of 4")
   tab.press("p")
   wait(4s)
@@ -51,5 +51,10 @@ test "no key wagers while the rules are open" {
 
 test "nothing that a restless player does breaks the page" {
   set_time_limit(2m)
-  open_dance([2, 7, 4, 6], each("rss", "rsrwrss")).run_random_steps(80)
+  dance = each(
+    danced([2, 7, 4, 6], "rss"),
+    danced([2, 7, 4, 6], "rsrwrss"),
+    awaiting([2, 7, 4, 6], "rsrwrss"),
+  )
+  open_ball([dance]).run_random_steps(80)
 }

@@ -10,7 +10,7 @@ import ./masks { Mask }
 import ./outlook { Outlook }
 import ./saved { SavedBall }
 
-pub type Phase = invitation | betting | unmasked
+pub type Phase = invitation | betting | naming | unmasked
 
 const save_key = "ball"
 
@@ -27,8 +27,10 @@ pub live outlook = Outlook(@ball)
 
 pub live phase: Phase = if @restored is none {
   :invitation
-} else if @outlook.betting.is_over() {
+} else if @outlook.unmasked is not none {
   :unmasked
+} else if @outlook.betting.is_over() {
+  :naming
 } else {
   :betting
 }
@@ -39,7 +41,8 @@ pub fn the_views_get_just_the_outlook() {
   claim @ball == (@slot.value.restore() else @unsaved_ball)
   claim @outlook == Outlook(@ball)
   claim (@phase == :invitation) == (@slot.value.restore() is none)
-  claim @phase == :invitation or (@phase == :unmasked) == @ball.dance.betting.is_over()
+  claim @phase == :invitation or (@phase == :naming) == @ball.dance.is_at_naming()
+  claim @phase == :invitation or (@phase == :unmasked) == @ball.dance.is_over()
 
   // A rival's pause goes by this too, so no mask may have a say in it.
   claim @has_dice == (@dice_holder.value == @this_tab)
@@ -113,8 +116,8 @@ pub fn try_on(mask: Mask) {
   }
 
   claim before save(saved) {
-    is_allowed = not old @ball.dance.betting.is_over()
-      and not old @ball.dance.deal.sight(player).rules_out(mask)
+    is_allowed =
+      not old @ball.dance.is_over() and not old @ball.dance.deal.sight(player).rules_out(mask)
     if is_allowed {
       saved.dance.guess == if old @ball.dance.guess == mask { none } else { some(mask) }
     }
@@ -125,6 +128,11 @@ pub fn try_on(mask: Mask) {
   var changed = copy @ball
   changed.set_guess(if @outlook.guess == mask { none } else { mask })
   save(changed)
+}
+
+pub fn pass() {
+  var changed = copy @ball
+  if host.hold_naming(edit changed) { save(changed) }
 }
 
 pub fn next_dance() {

@@ -8,7 +8,7 @@ import ./masks { Deal, all_masks, all_seats }
 import ./minds
 import ./saved { SavedDance }
 import ./temperament { temperament_of }
-import ./visits { danced, open_dance, saved_dances, show_dance }
+import ./visits { danced, is_at_naming, open_dance, saved_dances, show_dance }
 
 with test_tabs
 
@@ -151,6 +151,7 @@ test "a right guess is still in the standings after the next dance and a reload"
   tab = open_dance([2, 7, 4, 6], "rww")
   tab.click(css("button.choice", showing: "jade 2"))
   tab.click(css("button.withdraw"))
+  tab.press("x")
   wait(1s)
   tab.click("Next dance")
   tab.reload()
@@ -177,16 +178,24 @@ test "at any stake and in any dance, each change is saved with all before it, an
   bettings = bettings_of_each_kind((earlier_count + 1) % 4).filter(it => it.turn == player)
   expect bettings.size == 5
   for betting in bettings {
-    var dance = SavedDance { ranks: [2, 7, 4, 6], wagers: betting.moves.map(move => move.wager) }
+    var dance = SavedDance {
+      ranks: [2, 7, 4, 6],
+      wagers: betting.moves.map(move => move.wager),
+      naming: :awaited,
+    }
+
     tab.store(:local, "ball", json.encode(SavedBall { dances: earlier + [dance] }))
     tab.click(css("button.choice", showing: "jade 5"))
     dance.guess = 5
     expect saved_dances(tab) == earlier + [dance]
-    while not tab.is_visible(css(".verdict")) {
+    while not is_at_naming(tab) {
       dance.wagers.push(play_on(tab))
       expect saved_dances(tab) == earlier + [dance]
     }
 
+    tab.press("x")
+    dance.naming = :made
+    expect saved_dances(tab) == earlier + [dance]
     if earlier_count < 6 { tab.press("n") }
     (shown, saved) = (tab.screen(), saved_dances(tab))
     expect saved.size == min(earlier_count + 2, 7) and saved[..=earlier_count] == earlier + [dance]

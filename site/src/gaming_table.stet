@@ -33,7 +33,7 @@ fn describe_chips(scene: Scene, place: Place) -> Text {
   if scene.has_won(place.seat) { return "takes {place.chips}" }
   paid = scene.betting.paid[place.seat]
   if not scene.betting.is_in[place.seat] { return "out for {paid}" }
-  if scene.betting.is_over() { "loses {paid}" } else { "in for {paid}" }
+  if scene.is_paid_out { "loses {paid}" } else { "in for {paid}" }
 }
 
 data Chip { key id: Text, x: Int, y: Int }

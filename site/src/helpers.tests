@@ -28,6 +28,12 @@ pub fn bettings_from(start: Betting) -> List<Betting> {
     .flat_map(wager => bettings_from(start.after(seat, wager)))
 }
 
+// One finished betting for each stake, with the player in and out, and with one guest left or more.
+pub fn endings_of_each_kind(opener: Seat) -> List<Betting> {
+  finished = bettings_from(Betting(opener)).filter(betting => betting.is_over())
+  Map.of(finished, it => ((it.stake, it.is_in[0], it.count_in() == 1), it)).values()
+}
+
 // One unfinished betting for each stake, with the player in and out, and on each guest's turn.
 pub fn bettings_of_each_kind(opener: Seat) -> List<Betting> {
   unfinished = bettings_from(Betting(opener)).filter(betting => not betting.is_over())
@@ -45,6 +51,8 @@ pub fn moments_of_a_ball(seed: u64) -> List<Ball> {
     if ball.dance.betting.turn is some(seat) {
       ball.set_guess(all_masks.get(rng.below(12)))
       _ = ball.play(seat, Wager.all[rng.below(3)])
+    } else if ball.dance.is_at_naming() {
+      _ = ball.make_namings()
     } else {
       _ = ball.begin_next_dance(deals[ball.past.size + 1])
     }

@@ -15,7 +15,7 @@ pub fn new_ball() -> Ball {
 
 // Returns false if this dance isn't over, or is the last.
 pub fn deal_next_dance(edit ball: Ball) -> Bool {
-  claim result == (old ball.dance.betting.is_over() and not old ball.is_last_dance())
+  claim result == (old ball.dance.is_over() and not old ball.is_last_dance())
   claim shuffled_deal.calls.size == 1
   claim if result { last shuffled_deal returned deal and ball.dance.deal == deal }
   claim if result { ball.past == old ball.past + [old ball.dance] }
@@ -52,6 +52,9 @@ pub fn wager_for_rival(edit ball: Ball) -> Bool {
   if seat == player { return false }
   ball.play(seat, minds.decide(ball.dance, seat, roll_dice()))
 }
+
+// Returns false unless the dance is waiting for its naming.
+pub fn hold_naming(edit ball: Ball) -> Bool { ball.make_namings() }
 
 // One of a million evenly spaced numbers, each as likely as the next.
 fn roll_dice() -> F64 {

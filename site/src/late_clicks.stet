@@ -2,7 +2,8 @@
 // first second, whatever stands there takes no clicks.
 import ./game
 
-// This is true through the betting too, so that the showdown is never drawn without it.
+// This is true through the betting and the naming too, so that the showdown is never drawn without
+// it.
 pub var are_likely = false
 
 // A finger that comes down in that second may be lifted after it.
@@ -12,7 +13,7 @@ task allow_for_reaching {
   restart on game.phase
 
   if game.phase == :unmasked { await sleep(1s) }
-  @are_likely = game.phase == :betting
+  @are_likely = game.phase is :betting | :naming
 }
 
 pub fn note_press() { @pressed_too_soon = @are_likely }

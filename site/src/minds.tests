@@ -75,7 +75,7 @@ fn play_dances(style: Style, count: Size) -> List<Dance> {
   List.filled_by(count, number => {
     var rng = random.stream(1, number)
     deal = deal_of(rng.sample(all_masks, 4).map(mask => mask.rank))
-    var dance = Dance { deal, betting: Betting(number % 4) }
+    var dance = Dance { deal, betting: Betting(number % 4), naming: :not_held }
     while dance.betting.turn is some(seat) {
       roll = rng.float()
       wager = if seat == 0 { choose(style, dance) } else { decide(dance, seat, roll) }

@@ -33,6 +33,7 @@ test "the showdown judges your guess, and the next dance forgets it" {
   tab = open_dance([2, 7, 9, 3], "rww")
   tab.click(choice(guess))
   tab.click(css("button.withdraw"))
+  tab.press("x")
   expect tab.texts(css(".own-mask")) == [verdict] and tab.texts(css(".portrait .rank"))[0] == "2"
   wait(1s)
   tab.click("Next dance")

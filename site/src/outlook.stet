@@ -23,9 +23,9 @@ pub data Outlook {
 pub fn Outlook.new(ball: Ball) -> Outlook {
   claim result.past == ball.past and result.sight == ball.dance.deal.sight(player)
   claim result.betting == ball.dance.betting and result.guess == ball.dance.guess
-  claim result.unmasked == if ball.dance.betting.is_over() { some(ball.dance) } else { none }
+  claim result.unmasked == if ball.dance.is_over() { some(ball.dance) } else { none }
   claim every seat in 0..seat_count { result.purses[seat] == ball.purse(seat) }
-  claim result.is_over == (ball.past.size == 6 and ball.dance.betting.is_over())
+  claim result.is_over == (ball.past.size == 6 and ball.dance.is_over())
   claim every seat in 0..seat_count {
     result.winners.has(seat)
       == (result.is_over and every purse in result.purses { purse <= result.purses[seat] })
@@ -36,7 +36,7 @@ pub fn Outlook.new(ball: Ball) -> Outlook {
     sight: ball.dance.deal.sight(player),
     betting: ball.dance.betting,
     guess: ball.dance.guess,
-    unmasked: if ball.dance.betting.is_over() { ball.dance } else { none },
+    unmasked: if ball.dance.is_over() { ball.dance } else { none },
     purses: [ball.purse(0), ball.purse(1), ball.purse(2), ball.purse(3)],
     winners: if ball.is_over() { ball.leaders() } else { [] },
     is_over: ball.is_over(),
@@ -57,19 +57,19 @@ pub fn Outlook.mask_at(self, seat: Seat) -> Mask? {
 pub fn Outlook.belief(self) -> Belief { minds.belief_from(@sight, @betting) }
 
 // Swap the player's mask for any other, and nothing changes until the showdown, even if they have
-// withdrawn.
+// withdrawn, or the betting is over.
 pub proof fn your_mask_is_hidden(a: Ball, b: Ball) {
   require a.past == b.past
   require a.dance.betting == b.dance.betting and a.dance.guess == b.dance.guess
   require every rival in 1..seat_count { a.dance.deal.worn[rival] == b.dance.deal.worn[rival] }
-  require not a.dance.betting.is_over()
+  require not a.dance.is_over() and not b.dance.is_over()
 
   claim Outlook(a) == Outlook(b)
 }
 
 // Every other mask shows on the right face, and so does the player's at the showdown.
 pub proof fn the_rest_is_shown(ball: Ball, seat: Seat) {
-  claim if seat != player or ball.dance.betting.is_over() {
+  claim if seat != player or ball.dance.is_over() {
     Outlook(ball).mask_at(seat) == ball.dance.deal.worn[seat]
   }
 }

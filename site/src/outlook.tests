@@ -1,16 +1,16 @@
 // The proof covers what the views are given. These cover what ends up on the screen, and
 // test/hidden_mask.py compares every attribute of the built page as well.
 import test_tabs { BrowserTab, css, open_tab }
-import ./helpers { bettings_of_each_kind }
+import ./helpers { bettings_of_each_kind, endings_of_each_kind }
 import ./saved { SavedDance }
-import ./visits { danced, open_ball, open_dance, show_dance }
+import ./visits { awaiting, danced, open_ball, open_dance, show_dance }
 
 with test_tabs
 
 // Opens the second dance, in which Harlequin speaks first, once in each mask that you might wear.
 fn in_each_mask(rivals: [Int], letters: Str, look: fn(BrowserTab) -> Text) -> List<Text> {
   List.filled_by(9, i => i + 1).filter(own => not rivals.has(own)).map(own => {
-    tab = open_ball([danced([1, 2, 3, 4], "www"), danced([own] + rivals, letters)])
+    tab = open_ball([danced([1, 2, 3, 4], "www"), awaiting([own] + rivals, letters)])
     seen = look(tab)
     tab.close()
     seen
@@ -21,7 +21,7 @@ test "until the showdown, no screen depends on your mask, even once you have wit
   set_time_limit(2m)
 
   // Between them, the two sets of rivals leave you each of the nine masks.
-  (rivals, letters) = (each([7, 9, 3], [1, 2, 8]), each("rr", "rrw"))
+  (rivals, letters) = (each([7, 9, 3], [1, 2, 8]), each("rr", "rrw", "rrrrsss"))
   screens = in_each_mask(rivals, letters, tab => {
     plain = tab.screen()
     tab.click("Whisper me the odds")
@@ -66,6 +66,29 @@ test "at any stake, in any dance and on anyone's turn, the screen is the same in
   }
 }
 
+test "however the betting has ended, in any dance, the naming's screen is the same in any mask" {
+  set_time_limit(3m)
+  (tab, earlier_count) = (open_tab("/"), each(0..7))
+  tab.click("Join the ball")
+  tab.click("Whisper me the odds")
+  for i, betting in endings_of_each_kind((earlier_count + 1) % 4) {
+    (rivals, guess) = ([[7, 9, 3], [1, 2, 8]][i % 2], if i % 3 == 0 { some(5) } else { none })
+    wagers = betting.moves.map(move => move.wager)
+    screens = List.filled_by(9, n => n + 1).filter(own => not rivals.has(own)).map(own => {
+      show_dance(tab, earlier_count, SavedDance {
+        ranks: [own] + rivals,
+        wagers,
+        guess,
+        naming: :awaited,
+      })
+
+      tab.screen()
+    })
+
+    expect screens[0].contains("The naming") and screens.all(it => it == screens[0])
+  }
+}
+
 // Every style attribute at or below this element, each with its place.
 fn styles_within(tab: BrowserTab, path: Str) -> Text {
   var styles = "{path} {tab.attribute(css(path), "style") else ""}\n"
@@ -82,6 +105,10 @@ fn styles_within(tab: BrowserTab, path: Str) -> Text {
 
 test "nor does any style" {
   set_time_limit(2m)
-  styles = in_each_mask(each([7, 9, 3], [1, 2, 8]), "rr", tab => styles_within(tab, "body"))
+  styles = in_each_mask(
+    each([7, 9, 3], [1, 2, 8]),
+    each("rr", "rrrrsss"),
+    tab => styles_within(tab, "body"),
+  )
   expect styles[0].contains("translate") and styles.all(it => it == styles[0])
 }

@@ -13,6 +13,7 @@ with test_tabs
 fn after_showdown() -> BrowserTab {
   tab = open_dance([2, 7, 4, 6], "rww")
   tab.click(css("button.withdraw"))
+  tab.press("x")
   tab
 }
 

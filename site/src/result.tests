@@ -1,6 +1,6 @@
 // The showdown takes the place of the masks, perhaps just as the player reaches for one.
-import test_tabs { BoundingBox, BrowserTab, becomes_true, css, wait }
-import ./visits { danced, open_ball, open_dance, saved_dances }
+import test_tabs { BoundingBox, BrowserTab, css, wait }
+import ./visits { awaiting, danced, open_ball, open_dance, open_naming, saved_dances }
 
 with test_tabs
 
@@ -31,16 +31,17 @@ fn click_middle(tab: BrowserTab, box: BoundingBox, pointer: Pointer = :mouse) {
   let_go(tab, pointer)
 }
 
-fn wait_for_showdown(tab: BrowserTab) {
+fn pass_to_showdown(tab: BrowserTab) {
   // A wait in Chromium is much quicker with fewer frames.
   tab.set_frame_rate(4)
-  expect becomes_true(2s, () => tab.is_visible(css(".verdict")))
+  tab.press("x")
+  expect tab.is_visible(css(".verdict"))
 }
 
-test "a click that's meant for the jade 2, just after the Doctor ends the dance, skips nothing" {
-  tab = open_dance([2, 7, 4, 6], "rrrrss")
+test "a click that's meant for the jade 2, just after the showdown has come, skips nothing" {
+  tab = open_naming([2, 7, 4, 6], "rrrrsss")
   jade_2 = tab.bounding_box(css("button.choice", showing: "jade 2"))
-  wait_for_showdown(tab)
+  pass_to_showdown(tab)
   wait(300ms)
   click_middle(tab, jade_2)
   expect tab.is_visible("Dance 1 of 7") and saved_dances(tab).size == 1
@@ -49,9 +50,9 @@ test "a click that's meant for the jade 2, just after the Doctor ends the dance,
 }
 
 test "two seconds after the showdown, one click goes on, even after one that came too soon" {
-  tab = open_dance([2, 7, 4, 6], "rrrrss")
+  tab = open_naming([2, 7, 4, 6], "rrrrsss")
   jade_2 = tab.bounding_box(css("button.choice", showing: "jade 2"))
-  wait_for_showdown(tab)
+  pass_to_showdown(tab)
   wait(300ms)
   click_middle(tab, jade_2)
   wait(1700ms)
@@ -60,17 +61,17 @@ test "two seconds after the showdown, one click goes on, even after one that cam
 }
 
 test "the N key goes on at once" {
-  tab = open_dance([2, 7, 4, 6], "rrrrss")
-  wait_for_showdown(tab)
+  tab = open_naming([2, 7, 4, 6], "rrrrsss")
+  pass_to_showdown(tab)
   wait(each(0ms, 300ms))
   tab.press("n")
   expect tab.is_visible("Dance 2 of 7")
 }
 
-// In the first dance or the seventh, a rival is about to make the last wager.
-fn open_last_wager(is_seventh: Bool) -> BrowserTab {
+// In the first dance or the seventh, the player is about to choose.
+fn open_choice(is_seventh: Bool) -> BrowserTab {
   earlier = List.filled(if is_seventh { 6 } else { 0 }, danced([1, 2, 3, 4], "www"))
-  open_ball(earlier + [danced([2, 7, 4, 6], "rrrrss")])
+  open_ball(earlier + [awaiting([2, 7, 4, 6], "rrrrsss")])
 }
 
 // The screen shows whether the replay is playing, too.
@@ -96,7 +97,7 @@ test "at any size, however it's scrolled, a click or a tap where any mask stood 
     (390, 800, :to_the_end, :mouse),
     (360, 640, :masks_to_top, :finger),
   )
-  tab = open_last_wager(is_seventh: each(false, true))
+  tab = open_choice(is_seventh: each(false, true))
   tab.resize(width, height)
   rack = tab.bounding_box(css(".rack"))
   distance = match scroll {
@@ -109,24 +110,26 @@ test "at any size, however it's scrolled, a click or a tap where any mask stood 
   if distance > 0.0 { tab.scroll_by(css("h1"), 0.0, distance) }
   masks = tab.bounding_boxes(css(".choice"))
   expect masks.size == 9 and masks.all(mask => -1.0 < mask.y < F64(height) - mask.height + 1.0)
-  wait_for_showdown(tab)
+  pass_to_showdown(tab)
   wait(300ms)
   expect_clicks_do_nothing(tab, masks, pointer)
 }
 
-test "that holds all through the first second, and when it's your own key that ends the dance" {
+test "that holds all through the first second, however soon or late you chose" {
   set_time_limit(2m)
   tab = open_dance([2, 7, 4, 6], "rssssss")
   masks = tab.bounding_boxes(css(".choice"))
   tab.press("s")
+  wait(each(0ms, 500ms, 1100ms))
+  tab.press("x")
   wait(each(0ms, 950ms))
   expect_clicks_do_nothing(tab, masks, :mouse)
 }
 
 test "a press that begins in the first second doesn't go on when it's let go" {
-  (tab, pointer) = (open_last_wager(is_seventh: false), each(Pointer.all))
+  (tab, pointer) = (open_choice(is_seventh: false), each(Pointer.all))
   jade_2 = tab.bounding_box(css("button.choice", showing: "jade 2"))
-  wait_for_showdown(tab)
+  pass_to_showdown(tab)
   wait(900ms)
   press_down(tab, jade_2, pointer)
   wait(200ms)
@@ -137,8 +140,8 @@ test "a press that begins in the first second doesn't go on when it's let go" {
 test "as soon as that second is over, one click or tap goes on" {
   set_time_limit(2m)
   (is_seventh, pointer) = (each(false, true), each(Pointer.all))
-  tab = open_last_wager(is_seventh)
-  wait_for_showdown(tab)
+  tab = open_choice(is_seventh)
+  pass_to_showdown(tab)
   wait(1020ms)
   click_middle(tab, tab.bounding_box(css("aside button.primary")), pointer)
   expect tab.is_visible(if is_seventh { "Start a new ball" } else { "Dance 2 of 7" })
@@ -147,13 +150,14 @@ test "as soon as that second is over, one click or tap goes on" {
 test "a tap on the chart in the first second doesn't stop the replay" {
   tab = open_dance([2, 7, 4, 6], "rww")
   tab.press("w")
+  tab.press("x")
   click_middle(tab, tab.bounding_box(css(".chart")), :finger)
   expect tab.is_visible("The showdown") and tab.is_visible("Pause")
 }
 
 test "after a click that came too soon, the button can still be pressed from the keyboard" {
-  tab = open_last_wager(is_seventh: false)
-  wait_for_showdown(tab)
+  tab = open_choice(is_seventh: false)
+  pass_to_showdown(tab)
   click_middle(tab, tab.bounding_box("Next dance"))
   wait(1020ms)
   tab.press_in("Next dance", "enter")

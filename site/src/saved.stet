@@ -6,7 +6,17 @@ import ./betting { Wager }
 import ./dance { Dance }
 import ./masks { Deal, mask_of, seat_count }
 
-pub data SavedDance is Json { ranks: List<Int>, wagers: List<Wager>, guess: Int? = none }
+pub type SavedNaming = awaited | made | not_held
+pub SavedNaming is Json
+
+pub data SavedDance is Json {
+  ranks: List<Int>,
+  wagers: List<Wager>,
+  guess: Int? = none,
+  // A save from before there were namings lacks this. Its unfinished dance still gets one.
+  naming: SavedNaming = :not_held,
+}
+
 pub data SavedBall is Json { dances: List<SavedDance> = [] }
 
 pub fn SavedBall.from(ball: Ball) -> SavedBall {
@@ -18,6 +28,11 @@ pub fn SavedBall.from(ball: Ball) -> SavedBall {
     ranks: dance.deal.worn.map(mask => Int(mask.rank)),
     wagers: dance.betting.moves.map(move => move.wager),
     guess: dance.guess.map(mask => Int(mask.rank)),
+    naming: match dance.naming {
+      :awaited => SavedNaming.awaited
+      :made => :made
+      :not_held => :not_held
+    },
   })
 
   SavedBall { dances }
@@ -44,6 +59,12 @@ pub fn SavedBall.restore(self) -> Ball? {
     if dance.guess is some(rank) { ball.set_guess(mask_of(rank)) }
     for wager in dance.wagers {
       if not ball.play(try ball.dance.betting.turn, wager) { return none }
+    }
+
+    match dance.naming {
+      :awaited => {}
+      :made => if not ball.make_namings() { return none }
+      :not_held => ball.skip_naming()
     }
   }
 

@@ -7,6 +7,7 @@ test "any ball comes back as it was" (first: Deal, steps: List<(Wager, Mask?, De
   for (wager, guess, deal) in steps {
     ball.set_guess(guess)
     _ = ball.begin_next_dance(deal)
+    _ = ball.make_namings()
     if ball.dance.betting.turn is some(seat) { _ = ball.play(seat, wager) }
   }
 
@@ -39,6 +40,7 @@ test "a ball that couldn't have been played isn't restored" {
     SavedDance { ..finished, wagers: wagers_of("ww") },
     SavedDance { ..finished, wagers: wagers_of("wwws") },
     SavedDance { ..finished, wagers: wagers_of("rrrrr") },
+    SavedDance { ..finished, naming: :awaited },
   )
   expect SavedBall { dances: [flawed, finished] }.restore() is none
 }

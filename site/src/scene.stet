@@ -1,6 +1,6 @@
 // What the player is shown of a dance. Until the showdown, it's built from their sight alone.
 import ./betting { Betting }
-import ./dance { Dance }
+import ./dance { Dance, player }
 import ./masks { Deal, Mask, Seat, all_masks, all_seats, color_bonus }
 import ./outlook { Outlook }
 
@@ -13,25 +13,30 @@ pub data Place {
   chips: Int,
 }
 
-pub data Scene { betting: Betting, places: List<Place>, is_unmasked: Bool }
+// A replay is unmasked throughout, and is paid out only at its last step.
+pub data Scene { betting: Betting, places: List<Place>, is_unmasked: Bool, is_paid_out: Bool }
 
 // The ball's latest dance, as it stood after this many moves.
 pub fn Scene.new(outlook: Outlook, move_count: Size) -> Scene {
   deals = deals_to_show(outlook)
 
-  // If there are several deals then nothing has been paid out, and any of them gives the same
-  // chips.
-  now = Dance { deal: deals[0], betting: outlook.betting }
+  // Until the showdown nothing has been paid out, so any of the deals gives the same chips.
+  now = outlook.unmasked else Dance { deal: deals[0], betting: outlook.betting }
   then = Dance { ..now, betting: outlook.betting.rewound(move_count) }
   places = all_seats.map(seat => Place {
     seat,
     mask: agreed_mask(deals, seat),
     score: describe_score(deals, seat),
     purse: outlook.purses[seat] - now.gain(seat) + then.gain(seat),
-    chips: if then.betting.is_over() { then.payouts()[seat] } else { then.betting.paid[seat] },
+    chips: if then.is_over() { then.payouts()[seat] } else { then.betting.paid[seat] },
   })
 
-  Scene { betting: then.betting, places, is_unmasked: outlook.unmasked is not none }
+  Scene {
+    betting: then.betting,
+    places,
+    is_unmasked: outlook.unmasked is not none,
+    is_paid_out: then.is_over(),
+  }
 }
 
 // The truth once it's out, or else the player's guess, or else all that they can't rule out.
@@ -54,13 +59,13 @@ fn describe_score(deals: [Deal], seat: Seat) -> Text {
   "{mask.rank} + {color_bonus} = {deals[0].score(seat)}"
 }
 
-pub fn Scene.has_won(self, seat: Seat) -> Bool { @betting.is_over() and @places[seat].chips > 0 }
+pub fn Scene.has_won(self, seat: Seat) -> Bool { @is_paid_out and @places[seat].chips > 0 }
 
-// Everyone watches the guest who is about to wager, or in a replay, the one who just has.
+// Everyone watches the guest who is being waited for, or in a replay, the one who has just wagered.
 pub fn Scene.watched(self) -> Seat? {
-  if @is_unmasked { @betting.moves.last()?.seat } else { @betting.turn }
+  if @is_unmasked { @betting.moves.last()?.seat } else { @betting.turn else player }
 }
 
 pub fn Scene.is_lit(self, seat: Seat) -> Bool {
-  if @betting.is_over() { @has_won(seat) } else { @watched() == seat }
+  if @is_paid_out { @has_won(seat) } else { @watched() == seat }
 }

@@ -3,10 +3,11 @@ import ./betting { Wager }
 import ./dance { player }
 import ./helpers { moments_of_a_ball }
 
-fn scene_of(deal: Deal, wagers: [Wager], guess: Mask?) -> Scene {
+fn scene_of(deal: Deal, wagers: [Wager], guess: Mask?, has_chosen: Bool) -> Scene {
   var ball = Ball(deal)
   ball.set_guess(guess)
   for wager in wagers { _ = ball.play(ball.dance.betting.turn else break, wager) }
+  if has_chosen { _ = ball.make_namings() }
   Scene(Outlook(ball), ball.dance.betting.moves.size)
 }
 
@@ -15,13 +16,14 @@ test "your own mask changes nothing until the showdown" (
   other: Mask,
   wagers: List<Wager>,
   guess: Mask?,
+  has_chosen: Bool,
 ) {
   swapped = deal.sight(player).suppose(other) else return
-  shown = scene_of(deal, wagers, guess)
+  shown = scene_of(deal, wagers, guess, has_chosen)
   if shown.is_unmasked {
     expect shown.places[player].mask == deal.worn[player]
   } else {
-    expect shown == scene_of(swapped, wagers, guess)
+    expect shown == scene_of(swapped, wagers, guess, has_chosen)
   }
 }
 
@@ -30,7 +32,9 @@ test "the table shows the real masks and purses, and a replay the purses as they
   for then in moments {
     (betting, deal) = (then.dance.betting, then.dance.deal)
     finished = moments.last_where(it => it.past.size == then.past.size) else panic("then is one")
-    for ball in [then, finished] {
+
+    // The replay has no step for the naming, since its last step is the showdown.
+    for ball in [then, if then.dance.is_at_naming() { then } else { finished }] {
       places = Scene(Outlook(ball), betting.moves.size).places
       expect places.map(place => place.purse) == all_seats.map(seat => then.purse(seat))
       expect places.sum(place => place.chips) == betting.pot()

@@ -38,6 +38,6 @@ pub view Stage(scene: Scene, overhead: view(Seat)) {
 // A face gives away no more than the wagers do.
 fn mood_of(scene: Scene, seat: Seat) -> Mood {
   if scene.has_won(seat) { return :glad }
-  if scene.betting.is_over() or not scene.betting.is_in[seat] { return :glum }
+  if scene.is_paid_out or not scene.betting.is_in[seat] { return :glum }
   if scene.betting.last_move_by(seat)?.wager == :raise { :sly } else { :calm }
 }

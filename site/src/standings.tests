@@ -1,6 +1,6 @@
 import test_tabs { BrowserTab, becomes_true, css, open_tab, wait }
 import ./saved { SavedDance }
-import ./visits { danced, open_ball }
+import ./visits { danced, is_at_naming, open_ball }
 
 with test_tabs
 
@@ -44,8 +44,8 @@ test "the richest win the night, together if they are level" {
 
 fn stay_to_the_end(tab: BrowserTab) {
   loop {
-    expect becomes_true(1m, () => tab.is_visible("Your wager") or tab.is_visible(css(".verdict")))
-    if tab.is_visible(css(".verdict")) { return }
+    expect becomes_true(1m, () => tab.is_visible("Your wager") or is_at_naming(tab))
+    if is_at_naming(tab) { return }
     tab.click(css("button.stay"))
   }
 }
@@ -56,6 +56,7 @@ test "a whole ball can be played, and then another begun" {
   tab.click("Join the ball")
   for number in 1..=7 {
     stay_to_the_end(tab)
+    tab.press("x")
     expect tab.texts(css(".purse")).filter_map(text => text.to_int()).sum() == 480
     wait(1s)
     tab.click(if number < 7 { "Next dance" } else { "See who won the night" })

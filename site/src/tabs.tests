@@ -2,7 +2,7 @@
 import json
 import test_tabs { becomes_true, css, open_tab, wait }
 import ./saved { SavedBall, SavedDance }
-import ./visits { danced, open_ball, open_dance, saved_dances }
+import ./visits { awaiting, danced, is_at_naming, open_ball, open_dance, saved_dances }
 
 with test_tabs
 
@@ -14,7 +14,7 @@ test "a tab that has missed four dances doesn't save over them" {
   expect saved_dances(tab) == later and tab.is_visible("Dance 5 of 7")
 }
 
-type Change = join | wager | guess | rival | next_dance | new_ball
+type Change = join | wager | guess | rival | pass | next_dance | new_ball
 
 test "no change is made to a ball that has been replaced, and the tab catches up instead" {
   set_time_limit(2m)
@@ -23,6 +23,7 @@ test "no change is made to a ball that has been replaced, and the tab catches up
     :join => []
     :wager | :guess => [danced([2, 7, 4, 6], "sss")]
     :rival => [danced([2, 7, 4, 6], "s")]
+    :pass => [awaiting([2, 7, 4, 6], "www")]
     :next_dance => [finished]
     :new_ball => List.filled(7, finished)
   })
@@ -36,6 +37,7 @@ test "no change is made to a ball that has been replaced, and the tab catches up
     :wager => tab.press("r")
     :guess => tab.click(css("button.choice", showing: "jade 5"))
     :rival => {}
+    :pass => tab.press("x")
     :next_dance => tab.click("Next dance")
     :new_ball => {
       tab.click("See who won the night")
@@ -90,7 +92,7 @@ test "a rival takes her usual pause in the tab that you play in, though another 
 
 test "a rival still wagers if the tab catches up with a ball in which it's her turn again" {
   tab = open_dance([2, 7, 4, 6], "s")
-  newer = each(SavedDance { ..danced([2, 7, 4, 6], "s"), guess: 5 }, danced([9, 8, 1, 3], "s"))
+  newer = each(SavedDance { ..awaiting([2, 7, 4, 6], "s"), guess: 5 }, awaiting([9, 8, 1, 3], "s"))
   tab.store(:local, "ball", json.encode(SavedBall { dances: [newer] }), is_heard: false)
   expect becomes_true(1m, () => tab.is_visible("Your wager"))
   expect saved_dances(tab).map(dance => SavedDance { ..dance, wagers: newer.wagers }) == [newer]
@@ -101,7 +103,7 @@ type Upset = heard_save | missed_save | lost_dice | full_storage | reload | new_
 test "whatever upsets a rival's pause, the dance goes on" {
   set_time_limit(2m)
 
-  // You're out of this one, so it should reach the showdown with no help.
+  // You're out of this one, so it should reach the naming with no help.
   tab = open_dance([2, 7, 4, 6], "rssw")
   same_wagers = json.encode(SavedBall { dances: [danced([9, 8, 1, 3], "rssw")] })
   wait(each(0ms, 700ms, 1s))
@@ -117,5 +119,5 @@ test "whatever upsets a rival's pause, the dance goes on" {
 
   wait(30s)
   tab.show()
-  expect tab.is_visible("Next dance")
+  expect is_at_naming(tab)
 }

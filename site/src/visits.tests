@@ -1,12 +1,18 @@
 // Helpers for the page tests.
 import json
-import test_tabs { BrowserTab, open_tab }
+import test_tabs { BrowserTab, css, open_tab }
 import ./helpers { wagers_of }
 import ./saved { SavedBall, SavedDance }
 
-// The ranks are in the order of the seats: you, the Contessa, Harlequin and the Doctor.
+// The ranks are in the order of the seats: you, the Contessa, Harlequin and the Doctor. It's as an
+// old save has it, so if these wagers end the betting, it had no naming.
 pub fn danced(take ranks: List<Int>, letters: Str) -> SavedDance {
   SavedDance { ranks, wagers: wagers_of(letters) }
+}
+
+// If these wagers end the betting, this one waits for the player to name or pass.
+pub fn awaiting(take ranks: List<Int>, letters: Str) -> SavedDance {
+  SavedDance { ..danced(ranks, letters), naming: :awaited }
 }
 
 pub fn open_ball(take dances: List<SavedDance>) -> BrowserTab {
@@ -26,6 +32,12 @@ pub fn show_dance(tab: BrowserTab, earlier_count: Int, take dance: SavedDance) {
 pub fn open_dance(take ranks: List<Int>, letters: Str) -> BrowserTab {
   open_ball([danced(ranks, letters)])
 }
+
+pub fn open_naming(take ranks: List<Int>, letters: Str) -> BrowserTab {
+  open_ball([awaiting(ranks, letters)])
+}
+
+pub fn is_at_naming(tab: BrowserTab) -> Bool { tab.is_visible(css("button.pass")) }
 
 // What the page has saved, which includes the masks that it doesn't show.
 pub fn saved_dances(tab: BrowserTab) -> List<SavedDance> {

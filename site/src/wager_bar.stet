@@ -1,15 +1,12 @@
 // The player's three choices.
 import ./betting { Betting, Wager }
 import ./cast { guest_at }
+import ./choice_bar { ChoiceBar }
 import ./dance { player }
 import ./words
 
 pub view WagerBar(betting: Betting, on.wager: Wager) {
-  <div class="bar">
-    <div class="situation">
-      <p class="prompt" role="status">{prompt(betting)}</p>
-      <p class="tally">"Pot " <b>"{betting.pot()}"</b> " · Stake " <b>"{betting.stake}"</b></p>
-    </div>
+  <ChoiceBar prompt={prompt(betting)} betting={betting}>
     <div class="wagers">
       for wager in Wager.all {
         // A button that was really disabled would lose the focus between turns.
@@ -23,7 +20,7 @@ pub view WagerBar(betting: Betting, on.wager: Wager) {
         </button>
       }
     </div>
-  </div>
+  </ChoiceBar>
 }
 
 fn prompt(betting: Betting) -> Text {

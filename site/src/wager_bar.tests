@@ -1,5 +1,5 @@
 import test_tabs { becomes_true, css, open_tab, wait }
-import ./visits { open_dance }
+import ./visits { is_at_naming, open_dance }
 
 with test_tabs
 
@@ -41,6 +41,7 @@ test "there is no raising at the limit" {
 test "the showdown pays the winner, and the next dance takes one ante" {
   tab = open_dance([8, 2, 4, 9], "rssssss")
   tab.click(css("button.stay"))
+  tab.press("x")
   expect tab.texts(css(".verdict")) == ["You take 8 chips with a score of 12"]
   expect tab.texts(css(".purse")) == ["126", "118", "118", "118"]
   tab.reload()
@@ -62,7 +63,9 @@ test "the others play on after you withdraw, even across a reload" {
   tab = open_dance([2, 7, 4, 9], "rss")
   tab.click(css("button.withdraw"))
   tab.reload()
-  expect becomes_true(1m, () => tab.is_visible("Next dance"))
+  expect becomes_true(1m, () => is_at_naming(tab))
+  tab.press("x")
+  expect tab.is_visible("Next dance")
   expect tab.texts(css(".purse"))[0] == "119"
 }
 
@@ -73,6 +76,8 @@ test "two tabs play the same ball, and no rival speaks twice" {
   expect first.count(css(".speech")) == 3 and first.screen() == second.screen()
   second.click(css("button.withdraw"))
   wait(1m)
+  expect is_at_naming(first) and first.screen() == second.screen()
+  first.press("x")
   expect first.is_visible("Next dance") and first.screen() == second.screen()
 }
 
@@ -82,7 +87,9 @@ test "the game goes on when the browser won't save it" {
   tab.click("Join the ball")
   expect becomes_true(1m, () => tab.is_visible("Your wager"))
   tab.click(css("button.withdraw"))
-  expect becomes_true(1m, () => tab.is_visible("Next dance"))
+  expect becomes_true(1m, () => is_at_naming(tab))
+  tab.press("x")
+  expect tab.is_visible("Next dance")
 }
 
 test "a rival goes by what she sees, and flees a mask that she can't beat" {
