@@ -34,7 +34,8 @@ claim never uses Ball.play except [host.wager_for_rival, host.wager_for_player, 
 claim never uses host.wager_for_rival except [game.take_rival_turn]
 claim never uses game.take_rival_turn except [rivals.let_rivals_wager]
 
-// Only an old save lets a dance go without its naming.
+// Nor names for anyone, but by way of the host. Only an old save lets a dance go without a naming.
+claim never uses Ball.make_namings except [host.hold_naming, SavedBall.restore]
 claim never uses Ball.skip_naming except [SavedBall.restore]
 
 // There's one way to save, so that every change takes the same care over other tabs' play.
@@ -87,7 +88,7 @@ view Floor() {
       match game.phase {
         :invitation => <JoinBar on.join={game.begin()}/>
         :betting => <WagerBar betting={game.outlook.betting} on.wager={game.wager(value)}/>
-        :naming => <NamingBar outlook={game.outlook} on.pass={game.pass()}/>
+        :naming => <NamingBar outlook={game.outlook} on.choose={game.choose(value)}/>
         :unmasked => if game.outlook.unmasked is some(dance) {
           <ReplayBar verdict={words.describe_showdown(dance)}/>
         }

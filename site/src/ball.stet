@@ -1,11 +1,13 @@
 // A whole evening: seven dances, and the purses that are carried through them.
 import ./betting { Betting, Wager, ante, max_stake }
 import ./dance { Dance, player }
+import ./dish { naming_cost }
 import ./masks { Deal, Mask, Seat, all_seats, example_deal, seat_count }
 
 pub const dance_count = 7
 
-// This covers the highest stake in every dance, so nobody is ever short and there are no side pots.
+// This covers the highest stake in every dance, and no naming may eat into what's needed for that.
+// So nobody is ever short of a wager, and there are no side pots.
 pub const starting_purse = 120
 
 pub type Ball {
@@ -15,8 +17,14 @@ pub type Ball {
   brought: [Int; 4] = [starting_purse; 4],
 }
   claim @past.size < dance_count
-  claim @brought.sum() == seat_count * starting_purse
-  claim every seat in 0..seat_count { @brought[seat] >= starting_purse - @past.size * max_stake }
+  claim @dance.is_last == (@past.size + 1 == dance_count)
+  claim @brought.sum() + @dance.dish == seat_count * starting_purse
+  claim every seat in 0..seat_count { @brought[seat] >= (dance_count - @past.size) * max_stake }
+  // Whoever has named could afford to, without the pot.
+  claim every seat in 0..seat_count {
+    @dance.named_by(seat) is none
+      or @brought[seat] - @dance.betting.paid[seat] - 4 >= 16 * (6 - @past.size)
+  }
   // A purse holds what it began with, and all that it has won or lost since.
   claim every seat in 0..seat_count {
     @brought[seat] == starting_purse + @past.sum(earlier => earlier.gain(seat))
@@ -57,9 +65,19 @@ pub fn Ball.leaders(self) -> List<Seat> {
   all_seats.filter(seat => all_seats.all(other => @purse(other) <= @purse(seat)))
 }
 
-pub fn Ball.is_last_dance(self) -> Bool { @past.size + 1 == dance_count }
+pub fn Ball.is_last_dance(self) -> Bool { @dance.is_last }
 pub fn Ball.is_over(self) -> Bool { @is_last_dance() and @dance.is_over() }
 pub fn Ball.dances(self) -> List<Dance> { @past + [@dance] }
+
+// What a purse must still hold once a naming is paid for.
+pub fn Ball.reserve(self) -> Int { (dance_count - @past.size - 1) * max_stake }
+
+// The pot doesn't count, since who takes it depends on their own mask.
+pub fn Ball.can_afford_naming(self, seat: Seat) -> Bool {
+  claim if not @dance.is_over() { result == (@purse(seat) - 4 >= 16 * (6 - @past.size)) }
+
+  @brought[seat] - @dance.betting.paid[seat] - naming_cost >= @reserve()
+}
 
 pub fn Ball.play(edit self, seat: Seat, wager: Wager) -> Bool {
   claim result == (old @dance.betting.turn == seat and old @dance.betting.allows(wager))
@@ -90,13 +108,32 @@ pub fn Ball.set_guess(edit self, guess: Mask?) {
   @dance.guess = guess
 }
 
-// Brings on the showdown. Returns false unless the dance is waiting for its naming.
-pub fn Ball.make_namings(edit self) -> Bool {
-  claim result == old @dance.is_at_naming()
+// Takes everyone's choice at once, which brings on the showdown. Returns false if the dance isn't
+// waiting for that, or someone can't afford their naming, or the player's isn't their guess.
+pub fn Ball.make_namings(edit self, named: [Mask?; 4]) -> Bool {
+  spec is_affordable = every seat in 0..seat_count {
+    named[seat] is none or old @can_afford_naming(seat)
+  }
+
+  spec is_tried_on = named[player] is none or named[player] == old @dance.guess
+  claim result == (old @dance.is_at_naming() and is_affordable and is_tried_on)
   claim result or identical(self, old self)
+  claim if result { @dance == Dance { ..old @dance, naming: :made(named) } }
+
+  // A purse changes only by what the pot pays it, and by what its owner gains or loses by the dish.
+  claim if result {
+    every seat in 0..seat_count {
+      @purse(seat) == old @purse(seat) + @dance.payouts()[seat] + @dance.sharing().gain(seat)
+    }
+  }
 
   if not @dance.is_at_naming() { return false }
-  @dance.naming = :made
+  if all_seats.any(seat => named[seat] is not none and not @can_afford_naming(seat)) {
+    return false
+  }
+
+  if named[player] is not none and named[player] != @dance.guess { return false }
+  @dance.naming = :made(named)
   true
 }
 
@@ -120,9 +157,14 @@ pub fn Ball.begin_next_dance(edit self, deal: Deal) -> Bool {
     every seat in 0..seat_count { @purse(seat) == old @purse(seat) - ante }
   }
 
-  // The new dance has the deal that was given, and nothing left over from the last.
+  // The new dance has the deal that was given, and nothing left over from the last but the dish.
   claim if result {
-    @dance == Dance { deal, betting: Betting((old @dance.betting.opener + 1) % seat_count) }
+    @dance == Dance {
+      deal,
+      betting: Betting((old @dance.betting.opener + 1) % seat_count),
+      dish: old @dance.chips_in_dish(),
+      is_last: @past.size == 6,
+    }
   }
 
   claim if result { @past == old @past + [old @dance] }
@@ -130,15 +172,23 @@ pub fn Ball.begin_next_dance(edit self, deal: Deal) -> Bool {
   if not @dance.is_over() or @is_last_dance() { return false }
   opener = (@dance.betting.opener + 1) % seat_count
   @brought = [@purse(0), @purse(1), @purse(2), @purse(3)]
-  @past.push(replace(edit @dance, Dance { deal, betting: Betting(opener) }))
+  next = Dance {
+    deal,
+    betting: Betting(opener),
+    dish: @dance.chips_in_dish(),
+    is_last: @past.size + 2 == dance_count,
+  }
+
+  @past.push(replace(edit @dance, next))
   true
 }
 
-// At any moment of any ball, every chip is in a purse or on the table, and nobody is in debt.
+// At any moment of any ball, every chip is in a purse, the pot or the dish, and nobody is in debt.
 pub proof fn chips_are_kept(ball: Ball) {
-  claim ball.purse(0) + ball.purse(1) + ball.purse(2) + ball.purse(3) + ball.dance.chips_on_table()
-    == 480
+  spec in_purses = ball.purse(0) + ball.purse(1) + ball.purse(2) + ball.purse(3)
+  claim in_purses + ball.dance.chips_on_table() + ball.dance.chips_in_dish() == 480
   claim every seat in 0..seat_count { ball.purse(seat) >= 0 }
+  claim if ball.is_over() { ball.dance.chips_in_dish() == 0 and in_purses == 480 }
 }
 
 // The prover needs one ball as an example, to reason about a var that holds one.

@@ -17,7 +17,7 @@ test "chips leave the purses as they are wagered, and go to the winner" {
   expect purses(ball) == [116, 118, 119, 118]
   play_out(edit ball, "sws")
   expect purses(ball) == [116, 116, 119, 118]
-  expect ball.make_namings()
+  expect ball.make_namings([none; 4])
   expect purses(ball) == [116, 127, 119, 118]
   expect ball.begin_next_dance(deal_of([1, 2, 3, 4]))
   expect purses(ball) == [115, 126, 118, 117]
@@ -30,7 +30,7 @@ test "a ball is seven dances, and the opener moves round" {
     expect not ball.begin_next_dance(deal) and not ball.is_over()
     play_out(edit ball, "www")
     expect not ball.begin_next_dance(deal) and not ball.is_over()
-    expect ball.make_namings()
+    expect ball.make_namings([none; 4])
     expect ball.begin_next_dance(deal) == (number < 7)
   }
 
@@ -43,7 +43,7 @@ test "a guess has to be possible, and made before the showdown" {
   play_out(edit ball, "www")
   ball.set_guess(Mask { rank: 2 })
   ball.set_guess(Mask { rank: 7 })
-  expect ball.make_namings()
+  expect ball.make_namings([none; 4])
   ball.set_guess(Mask { rank: 1 })
   expect ball.dance.guess == Mask { rank: 2 } and not ball.dance.is_guess_right()
 }

@@ -3,16 +3,18 @@ import widgets/dialog
 import widgets/shortcuts { Command }
 import ./betting { Wager }
 import ./game
+import ./host { Choice }
 import ./playback
 
 pub type Overlay = rules | standings
-pub type Request = wager(Wager) | pass | step(Int) | play_or_pause | go_on | open(Overlay)
+pub type Request = wager(Wager) | choose(Choice) | step(Int) | play_or_pause | go_on | open(Overlay)
 
 pub const all: List<Command<Request>> = [
   Command { id: Request.wager(:raise), label: "Raise", keys: "r" },
   Command { id: Request.wager(:stay), label: "Stay", keys: "s" },
   Command { id: Request.wager(:withdraw), label: "Withdraw", keys: "w" },
-  Command { id: Request.pass, label: "Pass the naming", keys: "x" },
+  Command { id: Request.choose(:name), label: "Name the mask you're trying on", keys: "m" },
+  Command { id: Request.choose(:pass), label: "Pass the naming", keys: "x" },
   Command { id: Request.step(-1), label: "Replay the previous wager", keys: "left" },
   Command { id: Request.step(1), label: "Replay the next wager", keys: "right" },
   Command { id: Request.play_or_pause, label: "Play or pause the replay", keys: "p" },
@@ -33,7 +35,7 @@ pub fn hear_key(key: KeyEvent) {
 pub fn run(request: Request) {
   match request {
     :wager(choice) => game.wager(choice)
-    :pass => game.pass()
+    :choose(choice) => game.choose(choice)
     :step(by) => if game.phase == :unmasked { playback.step(by) }
     :play_or_pause => if game.phase == :unmasked { playback.toggle() }
     :go_on => go_on()

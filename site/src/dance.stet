@@ -1,15 +1,25 @@
 // One hand of the game: a deal, the betting on it, and the naming.
 import ./betting { Betting }
+import ./dish { Call, Sharing }
 import ./masks { Deal, Mask, Seat, seat_count }
 import ./showdown
 
 pub const player: Seat = 0
 
-// It's `not_held` only in a dance that was finished before there were namings.
-pub type Naming = awaited | made | not_held
+// `made` has the mask that each guest named, or none for a pass. It's `not_held` only in a dance
+// that was finished before there were namings.
+pub type Naming = awaited | made([Mask?; 4]) | not_held
 
-// `guess` is the mask that the player thinks they are wearing. No chips ride on it.
-pub data Dance { deal: Deal, betting: Betting, guess: Mask? = none, naming: Naming = :awaited }
+pub data Dance {
+  deal: Deal,
+  betting: Betting,
+  // The mask that the player thinks they are wearing. No chips ride on it unless they name it.
+  guess: Mask? = none,
+  naming: Naming = :awaited,
+  // What the earlier dances left in the dish.
+  dish: Size = 0,
+  is_last: Bool = false,
+}
 
 pub fn Dance.is_at_naming(self) -> Bool { @betting.is_over() and @naming is :awaited }
 
@@ -43,7 +53,30 @@ pub fn Dance.payouts(self) -> [Int; 4] {
   showdown.split(@betting.pot(), showdown.winners(@deal, @betting.is_in))
 }
 
-pub fn Dance.gain(self, seat: Seat) -> Int { @payouts()[seat] - @betting.paid[seat] }
+pub fn Dance.named_by(self, seat: Seat) -> Mask? {
+  if @naming is :made(named) { named[seat] } else { none }
+}
+
+pub fn Dance.call_of(self, seat: Seat) -> Call {
+  claim (result == :passed) == (@named_by(seat) is none)
+  claim (result == :right) == (@named_by(seat) == @deal.worn[seat])
+
+  named = @named_by(seat) else return :passed
+  if named == @deal.worn[seat] { :right } else { :wrong }
+}
+
+// Nothing goes into the dish or comes out until the showdown.
+pub fn Dance.sharing(self) -> Sharing {
+  if not @is_over() { return Sharing(@dish, [:passed; 4], false) }
+  Sharing(@dish, [@call_of(0), @call_of(1), @call_of(2), @call_of(3)], @is_last)
+}
+
+// What a guest has won or lost so far, by the pot and the dish together.
+pub fn Dance.gain(self, seat: Seat) -> Int {
+  @payouts()[seat] - @betting.paid[seat] + @sharing().gain(seat)
+}
+
+pub fn Dance.chips_in_dish(self) -> Size { @sharing().kept }
 
 pub fn Dance.chips_on_table(self) -> Int {
   if @is_over() { 0 } else { @betting.pot() }

@@ -5,7 +5,7 @@ import storage
 import ./ball { Ball }
 import ./betting { Wager }
 import ./dance { Dance, player }
-import ./host
+import ./host { Choice }
 import ./masks { Mask }
 import ./outlook { Outlook }
 import ./saved { SavedBall }
@@ -130,9 +130,17 @@ pub fn try_on(mask: Mask) {
   save(changed)
 }
 
-pub fn pass() {
+pub fn choose(choice: Choice) {
+  claim host.hold_naming.calls.size == 1
+  claim before host.hold_naming(given, asked) { given == old @ball and asked == choice }
+  claim before save(saved) {
+    any host.hold_naming(named, _) returned true { saved == named }
+  }
+
+  claim not host.hold_naming returned true or save called
+
   var changed = copy @ball
-  if host.hold_naming(edit changed) { save(changed) }
+  if host.hold_naming(edit changed, choice) { save(changed) }
 }
 
 pub fn next_dance() {

@@ -194,7 +194,8 @@ test "at any stake and in any dance, each change is saved with all before it, an
     }
 
     tab.press("x")
-    dance.naming = :made
+    dance.naming = saved_dances(tab)[earlier_count].naming
+    expect dance.naming is :made([none, _, _, _])
     expect saved_dances(tab) == earlier + [dance]
     if earlier_count < 6 { tab.press("n") }
     (shown, saved) = (tab.screen(), saved_dances(tab))

@@ -1,6 +1,6 @@
 .cloth {
   position: relative;
-  padding-bottom: 0.6rem;
+  padding-bottom: 0.35rem;
   border-top: 4px solid #b08a45;
   background: radial-gradient(ellipse at top, #6d2048, #3a1130 85%);
   box-shadow: 0 -6px 18px #0007;
@@ -28,6 +28,9 @@ h2 { margin: 0; font-size: 1.3rem; color: var(--cream) }
 .figures { display: flex; flex-wrap: wrap; gap: 0 0.8rem; justify-content: center; margin-top: 0.2rem; font-size: 0.875rem; color: #dcc0d2 }
 .figures b { color: var(--cream) }
 .purse { margin-left: 0.25rem }
+.dish { display: flex; gap: 0.5rem; align-items: center; justify-content: center; height: 1.5rem; margin: 0.25rem 0 0; font-size: 0.875rem; color: #dcc0d2 }
+.dish svg { height: 100% }
+.dish b { color: var(--cream) }
 
 @media (prefers-reduced-motion: no-preference) {
   .coin { transition: translate 0.9s ease-in-out; animation: drop 0.35s ease-out }
@@ -43,4 +46,5 @@ h2 { margin: 0; font-size: 1.3rem; color: var(--cream) }
   .wagered { font-size: 0.68rem; letter-spacing: 0.02em }
   .habit { font-size: 0.68rem }
   .figures { flex-direction: column; font-size: 0.78rem }
+  .dish { height: 1.25rem; margin-top: 0.1rem; font-size: 0.78rem }
 }

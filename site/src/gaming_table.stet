@@ -1,4 +1,4 @@
-// The table in front of the guests, with its chips and place cards.
+// The table in front of the guests, with its chips, its place cards and the dish.
 import icons { Icon }
 import ./cast { guest_at }
 import ./masks { Seat }
@@ -10,7 +10,23 @@ pub view GamingTable(scene: Scene) {
     <div class="cards">
       for place in scene.places { <PlaceCard scene={scene} place={place}/> }
     </div>
+    <Dish chips={scene.dish}/>
   </div>
+}
+
+view Dish(chips: Size) {
+  <p class="dish">
+    <svg viewBox="-42 -14 84 28" aria-hidden="true">
+      <path d="M-40 0q4 13 40 13T40 0Z" fill="#8d93a3"/>
+      <ellipse rx="40" ry="9" fill="#e4e7ef"/>
+      <ellipse rx="33" ry="6" fill="#aab0bf"/>
+      // A heap of nine stands for any more.
+      for i in 0..min(chips, 9) {
+        <ellipse cx={(i * 4 + 2) % 9 * 5 - 20} cy={1 - i / 3 * 4} rx="9" ry="3.5" fill="#f0cd73" stroke="#a67c22"/>
+      }
+    </svg>
+    <span>"Silver dish " <b>{chips}</b></span>
+  </p>
 }
 
 view PlaceCard(scene: Scene, place: Place) {

@@ -1,7 +1,7 @@
 import random
 import ./ball { Ball }
 import ./betting { Betting, Wager }
-import ./masks { Deal, Seat, all_masks }
+import ./masks { Deal, Mask, Seat, all_masks }
 
 pub fn deal_of(ranks: [Int]) -> Deal { Deal.from_ranks(ranks) else panic("that isn't a deal") }
 
@@ -52,7 +52,14 @@ pub fn moments_of_a_ball(seed: u64) -> List<Ball> {
       ball.set_guess(all_masks.get(rng.below(12)))
       _ = ball.play(seat, Wager.all[rng.below(3)])
     } else if ball.dance.is_at_naming() {
-      _ = ball.make_namings()
+      // These namings are right half the time. If any can't be afforded, they're drawn again.
+      var named: [Mask?; 4] = [none; 4]
+      for seat, worn in ball.dance.deal.worn {
+        named[seat] = if rng.below(2) == 0 { worn } else { all_masks.get(rng.below(36)) }
+      }
+
+      ball.set_guess(named[0] else ball.dance.guess)
+      _ = ball.make_namings(named)
     } else {
       _ = ball.begin_next_dance(deals[ball.past.size + 1])
     }

@@ -1,10 +1,11 @@
-// The host deals the masks and takes the wagers. Every belief assumes a fair deal, and rivals who
-// wager at their temperaments' odds, so all that's left to chance is done here.
+// The host deals the masks, and takes the wagers and the namings. Every belief assumes a fair deal,
+// and rivals who wager at their temperaments' odds, so all that's left to chance is done here.
 import ./ball { Ball }
 import ./betting { Wager }
-import ./dance { player }
-import ./masks { Deal, Seat, all_masks, seat_count }
+import ./dance { Dance, player }
+import ./masks { Deal, Mask, Seat, all_masks, seat_count }
 import ./minds
+import ./naming_style { Rival, naming_by }
 
 pub fn new_ball() -> Ball {
   claim shuffled_deal.calls.size == 1
@@ -53,8 +54,53 @@ pub fn wager_for_rival(edit ball: Ball) -> Bool {
   ball.play(seat, minds.decide(ball.dance, seat, roll_dice()))
 }
 
-// Returns false unless the dance is waiting for its naming.
-pub fn hold_naming(edit ball: Ball) -> Bool { ball.make_namings() }
+pub type Choice = name | pass
+
+// The rivals choose only now, so until the player has, there is nothing of theirs to give away.
+// Returns false if it isn't the naming, or the player can't name as they ask to.
+pub fn hold_naming(edit ball: Ball, choice: Choice) -> Bool {
+  spec can_name = old ball.dance.guess is not none and old ball.can_afford_naming(player)
+  claim result == (old ball.dance.is_at_naming() and (choice == :pass or can_name))
+  claim result or identical(ball, old ball)
+  claim ball.past == old ball.past
+  claim ball.dance == Dance { ..old ball.dance, naming: ball.dance.naming }
+  claim if result { ball.dance.naming is :made(_) }
+  claim if result {
+    ball.dance.named_by(player) == if choice == :name { old ball.dance.guess } else { none }
+  }
+
+  // Each rival's naming comes from the ball as it stood before anyone chose.
+  claim if result {
+    every rival in 1..seat_count { ball.dance.named_by(rival) == naming_of(old ball, rival) }
+  }
+
+  if not ball.dance.is_at_naming() { return false }
+  own = if choice == :name { some(ball.dance.guess else return false) } else { none }
+  ball.make_namings([own, naming_of(ball, 1), naming_of(ball, 2), naming_of(ball, 3)])
+}
+
+fn naming_of(ball: Ball, rival: Rival) -> Mask? {
+  claim result
+    == if ball.can_afford_naming(rival) {
+      naming_by(rival, minds.belief_of(ball.dance, rival))
+    } else {
+      none
+    }
+
+  if ball.can_afford_naming(rival) { minds.mask_to_name(ball.dance, rival) } else { none }
+}
+
+// Given the same wagers, swap a guest's own mask for any other, and the player's guess too. They
+// have the same right to name, and a rival names the same.
+pub proof fn namings_are_blind(a: Ball, b: Ball, seat: Seat) {
+  require a.past == b.past and a.dance.betting == b.dance.betting
+  require every other in 0..seat_count {
+    other == seat or a.dance.deal.worn[other] == b.dance.deal.worn[other]
+  }
+
+  claim a.can_afford_naming(seat) == b.can_afford_naming(seat)
+  claim if seat != player { naming_of(a, seat) == naming_of(b, seat) }
+}
 
 // One of a million evenly spaced numbers, each as likely as the next.
 fn roll_dice() -> F64 {

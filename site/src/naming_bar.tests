@@ -13,6 +13,7 @@ test "when the betting ends, the masks stay on, the pot stays on the table, and 
   expect tab.texts(css(".portrait .rank")) == ["?", "7", "4", "6"]
   expect tab.texts(css(".tally")) == ["Pot 64 · Stake 16"] and purses(tab) == "104 104 104 104"
   expect tab.texts(css(".wagered")) == List.filled(4, "in for 16")
+  expect tab.texts(css(".dish")) == ["Silver dish 0"]
   (shown, saved) = (tab.screen(), saved_dances(tab))
   wait(1m)
   for key in ["r", "s", "w", "n", "p", "right"] { tab.press(key) }

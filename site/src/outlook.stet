@@ -15,6 +15,7 @@ pub data Outlook {
   // The present dance in full, once the masks are off.
   unmasked: Dance?,
   purses: [Int; 4],
+  dish: Size,
   // Nobody has won until the ball is over.
   winners: List<Seat>,
   is_over: Bool,
@@ -25,6 +26,7 @@ pub fn Outlook.new(ball: Ball) -> Outlook {
   claim result.betting == ball.dance.betting and result.guess == ball.dance.guess
   claim result.unmasked == if ball.dance.is_over() { some(ball.dance) } else { none }
   claim every seat in 0..seat_count { result.purses[seat] == ball.purse(seat) }
+  claim result.dish == ball.dance.chips_in_dish()
   claim result.is_over == (ball.past.size == 6 and ball.dance.is_over())
   claim every seat in 0..seat_count {
     result.winners.has(seat)
@@ -38,6 +40,7 @@ pub fn Outlook.new(ball: Ball) -> Outlook {
     guess: ball.dance.guess,
     unmasked: if ball.dance.is_over() { ball.dance } else { none },
     purses: [ball.purse(0), ball.purse(1), ball.purse(2), ball.purse(3)],
+    dish: ball.dance.chips_in_dish(),
     winners: if ball.is_over() { ball.leaders() } else { [] },
     is_over: ball.is_over(),
   }

@@ -4,9 +4,10 @@ import json { Json }
 import ./ball { Ball }
 import ./betting { Wager }
 import ./dance { Dance }
-import ./masks { Deal, mask_of, seat_count }
+import ./masks { Deal, Mask, mask_of, seat_count }
 
-pub type SavedNaming = awaited | made | not_held
+// The rivals' namings are kept as their wagers are, so reading them back takes no reasoning.
+pub type SavedNaming = awaited | made(List<Int?>) | not_held
 pub SavedNaming is Json
 
 pub data SavedDance is Json {
@@ -27,10 +28,10 @@ pub fn SavedBall.from(ball: Ball) -> SavedBall {
   dances = ball.dances().map(dance => SavedDance {
     ranks: dance.deal.worn.map(mask => Int(mask.rank)),
     wagers: dance.betting.moves.map(move => move.wager),
-    guess: dance.guess.map(mask => Int(mask.rank)),
+    guess: rank_of(dance.guess),
     naming: match dance.naming {
       :awaited => SavedNaming.awaited
-      :made => :made
+      :made(named) => :made(named.map(rank_of))
       :not_held => :not_held
     },
   })
@@ -38,16 +39,25 @@ pub fn SavedBall.from(ball: Ball) -> SavedBall {
   SavedBall { dances }
 }
 
+fn rank_of(choice: Mask?) -> Int? { choice.map(mask => Int(mask.rank)) }
+
 spec fn records(saved: SavedDance, dance: Dance) -> Bool {
   saved.ranks.size == seat_count
     and every seat in 0..seat_count { saved.ranks[seat] == dance.deal.worn[seat].rank }
     and saved.wagers.size == dance.betting.moves.size
     and every i, move in dance.betting.moves { saved.wagers[i] == move.wager }
-    and (if dance.guess is some(mask) {
-      saved.guess == Int(mask.rank)
-    } else {
-      saved.guess is none
-    })
+    and records_choice(saved.guess, dance.guess)
+    and match dance.naming {
+      :awaited => saved.naming is :awaited
+      :not_held => saved.naming is :not_held
+      :made(named) => saved.naming is :made(ranks)
+        and ranks.size == seat_count
+        and every seat in 0..seat_count { records_choice(ranks[seat], named[seat]) }
+    }
+}
+
+spec fn records_choice(rank: Int?, choice: Mask?) -> Bool {
+  if choice is some(mask) { rank == Int(mask.rank) } else { rank is none }
 }
 
 // Returns none if nothing was saved, or if the ball couldn't have been played.
@@ -63,10 +73,20 @@ pub fn SavedBall.restore(self) -> Ball? {
 
     match dance.naming {
       :awaited => {}
-      :made => if not ball.make_namings() { return none }
+      :made(ranks) => if not ball.make_namings(try read_namings(ranks)) { return none }
       :not_held => ball.skip_naming()
     }
   }
 
   ball
+}
+
+fn read_namings(ranks: [Int?]) -> [Mask?; 4]? {
+  if ranks.size != seat_count { return none }
+  var named: [Mask?; 4] = [none; 4]
+  for seat, choice in ranks {
+    if choice is some(rank) { named[seat] = try mask_of(rank) }
+  }
+
+  named
 }

@@ -2,12 +2,12 @@ import ./betting { Betting }
 import ./helpers { bettings_from, deal_of, moments_of_a_ball, wagers_of }
 import ./masks { Mask }
 
-test "any ball comes back as it was" (first: Deal, steps: List<(Wager, Mask?, Deal)>) {
+test "any ball comes back as it was" (first: Deal, steps: List<(Wager, Mask?, [Mask?; 4], Deal)>) {
   var ball = Ball(first)
-  for (wager, guess, deal) in steps {
+  for (wager, guess, named, deal) in steps {
     ball.set_guess(guess)
     _ = ball.begin_next_dance(deal)
-    _ = ball.make_namings()
+    _ = ball.make_namings(named)
     if ball.dance.betting.turn is some(seat) { _ = ball.play(seat, wager) }
   }
 
@@ -41,6 +41,21 @@ test "a ball that couldn't have been played isn't restored" {
     SavedDance { ..finished, wagers: wagers_of("wwws") },
     SavedDance { ..finished, wagers: wagers_of("rrrrr") },
     SavedDance { ..finished, naming: :awaited },
+    SavedDance { ..finished, naming: :made([none, none, none]) },
+    SavedDance { ..finished, naming: :made([none, some(10), none, none]) },
+    SavedDance { ..finished, guess: 5, naming: :made([some(1), none, none, none]) },
   )
   expect SavedBall { dances: [flawed, finished] }.restore() is none
+}
+
+test "nor is one with a naming that came too soon, or couldn't be afforded" {
+  named = SavedDance {
+    ranks: [2, 7, 4, 6],
+    wagers: wagers_of("rrrrsss"),
+    naming: :made([none, none, none, some(3)]),
+  }
+
+  expect SavedBall { dances: [SavedDance { ..named, wagers: wagers_of("rrrr") }] }.restore() is none
+  expect SavedBall { dances: [named, named] }.restore() is not none
+  expect SavedBall { dances: [named, named, named] }.restore() is none
 }

@@ -14,14 +14,20 @@ pub data Place {
 }
 
 // A replay is unmasked throughout, and is paid out only at its last step.
-pub data Scene { betting: Betting, places: List<Place>, is_unmasked: Bool, is_paid_out: Bool }
+pub data Scene {
+  betting: Betting,
+  places: List<Place>,
+  dish: Size,
+  is_unmasked: Bool,
+  is_paid_out: Bool,
+}
 
 // The ball's latest dance, as it stood after this many moves.
 pub fn Scene.new(outlook: Outlook, move_count: Size) -> Scene {
   deals = deals_to_show(outlook)
 
   // Until the showdown nothing has been paid out, so any of the deals gives the same chips.
-  now = outlook.unmasked else Dance { deal: deals[0], betting: outlook.betting }
+  now = outlook.unmasked else Dance { deal: deals[0], betting: outlook.betting, dish: outlook.dish }
   then = Dance { ..now, betting: outlook.betting.rewound(move_count) }
   places = all_seats.map(seat => Place {
     seat,
@@ -34,6 +40,7 @@ pub fn Scene.new(outlook: Outlook, move_count: Size) -> Scene {
   Scene {
     betting: then.betting,
     places,
+    dish: then.chips_in_dish(),
     is_unmasked: outlook.unmasked is not none,
     is_paid_out: then.is_over(),
   }

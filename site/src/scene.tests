@@ -7,7 +7,7 @@ fn scene_of(deal: Deal, wagers: [Wager], guess: Mask?, has_chosen: Bool) -> Scen
   var ball = Ball(deal)
   ball.set_guess(guess)
   for wager in wagers { _ = ball.play(ball.dance.betting.turn else break, wager) }
-  if has_chosen { _ = ball.make_namings() }
+  if has_chosen { _ = ball.make_namings([none; 4]) }
   Scene(Outlook(ball), ball.dance.betting.moves.size)
 }
 
@@ -27,7 +27,9 @@ test "your own mask changes nothing until the showdown" (
   }
 }
 
-test "the table shows the real masks and purses, and a replay the purses as they were" (seed: u64) {
+test "the table shows the real masks, purses and dish, and a replay shows them as they were" (
+  seed: u64,
+) {
   moments = moments_of_a_ball(seed)
   for then in moments {
     (betting, deal) = (then.dance.betting, then.dance.deal)
@@ -35,7 +37,9 @@ test "the table shows the real masks and purses, and a replay the purses as they
 
     // The replay has no step for the naming, since its last step is the showdown.
     for ball in [then, if then.dance.is_at_naming() { then } else { finished }] {
-      places = Scene(Outlook(ball), betting.moves.size).places
+      scene = Scene(Outlook(ball), betting.moves.size)
+      places = scene.places
+      expect scene.dish == then.dance.chips_in_dish()
       expect places.map(place => place.purse) == all_seats.map(seat => then.purse(seat))
       expect places.sum(place => place.chips) == betting.pot()
       expect places[1..].all(place => place.mask == deal.worn[place.seat])

@@ -1,4 +1,4 @@
-.room { position: relative; isolation: isolate; display: grid; align-content: end; flex: 1; min-height: 26rem }
+.room { position: relative; isolation: isolate; display: grid; align-content: end; flex: 1; min-height: 24.5rem }
 .overheads > div { display: grid; align-items: end; justify-items: center; width: 100% }
 .overheads, .guests { display: grid; grid-template-columns: repeat(4, minmax(0, 1fr)); justify-items: center }
 .guest { position: relative; width: min(94%, 12rem); transition: translate 0.5s, filter 0.5s }
@@ -19,12 +19,12 @@
 .lit::before { opacity: 1 }
 
 @media (max-height: 760px) {
-  .room { min-height: 21rem }
+  .room { min-height: 19.5rem }
   .guest { width: min(94%, 8rem) }
 }
 
 @media (max-width: 720px) {
-  .room { min-height: 13rem }
+  .room { min-height: 11.9rem }
 
   /* Four thoughts won't fit side by side. */
   .overheads:has(:global(.thought)) { grid-template-columns: repeat(2, minmax(0, 1fr)) }

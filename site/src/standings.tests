@@ -57,12 +57,12 @@ test "a whole ball can be played, and then another begun" {
   for number in 1..=7 {
     stay_to_the_end(tab)
     tab.press("x")
-    expect tab.texts(css(".purse")).filter_map(text => text.to_int()).sum() == 480
+    expect tab.texts(css(".purse, .dish b")).filter_map(text => text.to_int()).sum() == 480
     wait(1s)
     tab.click(if number < 7 { "Next dance" } else { "See who won the night" })
   }
 
-  expect tab.count(css("tbody tr")) == 7
+  expect tab.count(css("dialog tbody tr")) == 7 and tab.texts(css(".dish b")) == ["0"]
   tab.click("Start a new ball")
   expect tab.is_visible("Dance 1 of 7") and becomes_true(1m, () => tab.is_visible("Your wager"))
 }
