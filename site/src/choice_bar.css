@@ -1,7 +1,9 @@
 .bar { display: flex; flex-wrap: wrap; gap: 0.6rem 1rem; align-items: center; justify-content: space-between }
 p { margin: 0 }
 .prompt { font: italic 1.6rem/1.2 var(--font-heading); color: var(--gold) }
-.tally { color: var(--dim); font-size: 1rem }
+.prompt.wordy { font: 0.95rem/1.25 var(--font-sans) }
+.situation { flex: 1 1 12rem }
+.tally { color: var(--dim); font-size: 1rem; white-space: nowrap }
 .tally b { color: var(--cream) }
 .buttons { flex: 0 1 28rem }
 
@@ -23,7 +25,8 @@ p { margin: 0 }
 
 @media (max-width: 720px) {
   .bar > div { flex: 1 1 100% }
-  .situation { display: flex; align-items: baseline; justify-content: space-between }
+  .situation { display: flex; gap: 0.5rem; align-items: baseline; justify-content: space-between }
   .prompt { font-size: 1.15rem }
+  .prompt.wordy { font-size: 0.75rem }
   .tally { font-size: 0.85rem }
 }

@@ -22,7 +22,14 @@ view Dish(chips: Size) {
       <ellipse rx="33" ry="6" fill="#aab0bf"/>
       // A heap of nine stands for any more.
       for i in 0..min(chips, 9) {
-        <ellipse cx={(i * 4 + 2) % 9 * 5 - 20} cy={1 - i / 3 * 4} rx="9" ry="3.5" fill="#f0cd73" stroke="#a67c22"/>
+        <ellipse
+          cx={(i * 4 + 2) % 9 * 5 - 20}
+          cy={1 - i / 3 * 4}
+          rx="9"
+          ry="3.5"
+          fill="#f0cd73"
+          stroke="#a67c22"
+        />
       }
     </svg>
     <span>"Silver dish " <b>{chips}</b></span>

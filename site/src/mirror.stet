@@ -17,7 +17,7 @@ pub view Mirror(outlook: Outlook, on.guess: Mask) {
       if outlook.guess is some(guess) {
         "Your guess is the {guess.name()}. The scores are shown as if you wore it."
       } else {
-        "Try one on to make it your guess. No chips ride on it, only pride."
+        "Try one on to make it your guess. No chips ride on it unless you name it."
       }
     </p>
     <div class="rack">

@@ -16,6 +16,9 @@ pub data Outlook {
   unmasked: Dance?,
   purses: [Int; 4],
   dish: Size,
+  can_afford_naming: Bool,
+  // What the player must keep for the dances to come.
+  reserve: Int,
   // Nobody has won until the ball is over.
   winners: List<Seat>,
   is_over: Bool,
@@ -27,6 +30,8 @@ pub fn Outlook.new(ball: Ball) -> Outlook {
   claim result.unmasked == if ball.dance.is_over() { some(ball.dance) } else { none }
   claim every seat in 0..seat_count { result.purses[seat] == ball.purse(seat) }
   claim result.dish == ball.dance.chips_in_dish()
+  claim result.can_afford_naming == ball.can_afford_naming(player)
+  claim result.reserve == 16 * (6 - ball.past.size)
   claim result.is_over == (ball.past.size == 6 and ball.dance.is_over())
   claim every seat in 0..seat_count {
     result.winners.has(seat)
@@ -41,6 +46,8 @@ pub fn Outlook.new(ball: Ball) -> Outlook {
     unmasked: if ball.dance.is_over() { ball.dance } else { none },
     purses: [ball.purse(0), ball.purse(1), ball.purse(2), ball.purse(3)],
     dish: ball.dance.chips_in_dish(),
+    can_afford_naming: ball.can_afford_naming(player),
+    reserve: ball.reserve(),
     winners: if ball.is_over() { ball.leaders() } else { [] },
     is_over: ball.is_over(),
   }

@@ -85,7 +85,7 @@ test "however the betting has ended, in any dance, the naming's screen is the sa
       tab.screen()
     })
 
-    expect screens[0].contains("The naming") and screens.all(it => it == screens[0])
+    expect screens[0].contains("Name your mask") and screens.all(it => it == screens[0])
   }
 }
 

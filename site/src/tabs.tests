@@ -2,7 +2,10 @@
 import json
 import test_tabs { becomes_true, css, open_tab, wait }
 import ./saved { SavedBall, SavedDance }
-import ./visits { awaiting, danced, is_at_naming, open_ball, open_dance, saved_dances }
+import ./visits {
+  awaiting, choose_in, danced, is_at_naming, open_ball, open_dance, open_naming, purses,
+  saved_dances,
+}
 
 with test_tabs
 
@@ -50,6 +53,33 @@ test "no change is made to a ball that has been replaced, and the tab catches up
   expect tab.texts(css(".guest .rank")) == ["?", "8", "1", "3"]
   tab.click(css("button.withdraw"))
   expect saved_dances(tab).last()?.wagers.last() == :withdraw
+}
+
+test "a second tab shows your naming, and can't choose again" {
+  (first, second) = (open_naming([2, 7, 4, 6], "rrrrsss"), open_tab("/"))
+  choose_in(first, "jade 2", "m")
+  saved = saved_dances(first)
+  for key in ["x", "m"] { second.press(key) }
+  expect saved_dances(first) == saved and first.screen() == second.screen()
+  expect purses(second) == "106 168 106 100"
+}
+
+test "nor can a tab that hasn't heard of the naming, whatever it tries" {
+  tab = open_ball([SavedDance { ..awaiting([2, 7, 4, 6], "rrrrsss"), guess: 5 }])
+  named = SavedDance {
+    ..danced([2, 7, 4, 6], "rrrrsss"),
+    guess: 2,
+    naming: :made([some(2), none, some(4), some(3)]),
+  }
+
+  tab.store(:local, "ball", json.encode(SavedBall { dances: [named] }), is_heard: false)
+  if each(none, some("m"), some("x")) is some(key) {
+    tab.press(key)
+  } else {
+    tab.click(css("button.choice", showing: "jade 8"))
+  }
+
+  expect saved_dances(tab) == [named] and purses(tab) == "106 168 106 100"
 }
 
 test "play that couldn't be saved isn't undone by the older save, and is saved once there's room" {

@@ -37,6 +37,21 @@ pub fn open_naming(take ranks: List<Int>, letters: Str) -> BrowserTab {
   open_ball([awaiting(ranks, letters)])
 }
 
+// Has the tab hear of its own ball, with one more dance, which waits for its naming.
+pub fn add_dance(tab: BrowserTab, take ranks: List<Int>, letters: Str) {
+  dances = saved_dances(tab) + [awaiting(ranks, letters)]
+  tab.store(:local, "ball", json.encode(SavedBall { dances }))
+}
+
+// Tries on a mask such as the "jade 2", and presses M to name it or X to pass.
+pub fn choose_in(tab: BrowserTab, mask: Str, key: Str) {
+  tab.click(css("button.choice", showing: mask))
+  tab.press(key)
+}
+
+pub fn purses(tab: BrowserTab) -> Text { tab.texts(css(".purse")).join(" ") }
+pub fn dish(tab: BrowserTab) -> Text { tab.texts(css(".dish b")).join(" ") }
+
 pub fn is_at_naming(tab: BrowserTab) -> Bool { tab.is_visible(css("button.pass")) }
 
 // What the page has saved, which includes the masks that it doesn't show.
