@@ -1,6 +1,7 @@
 // How a dance ended.
 import ./dance { Dance, player }
 import ./late_clicks
+import ./naming_result { NamingResult }
 import ./words
 
 pub view Result(dance: Dance, is_last: Bool, on.next) {
@@ -18,6 +19,7 @@ pub view Result(dance: Dance, is_last: Bool, on.next) {
         if is_last { "See who won the night" } else { "Next dance" }
       </button>
     </div>
+    if dance.naming is :made(_) { <NamingResult dance={dance}/> }
   </section>
 }
 

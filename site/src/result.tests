@@ -1,5 +1,6 @@
 // The showdown takes the place of the masks, perhaps just as the player reaches for one.
 import test_tabs { BoundingBox, BrowserTab, css, wait }
+import ./saved { SavedDance }
 import ./visits { awaiting, danced, open_ball, open_dance, open_naming, saved_dances }
 
 with test_tabs
@@ -186,7 +187,11 @@ test "Next dance is in reach, and not on top of the verdict, the controls or the
 test "in any narrow window, the button covers no word or line, and stays in reach as you scroll" {
   set_time_limit(3m)
   (width, height) = each((320, 568), (360, 640), (720, 900), (721, 900), (844, 390), (1080, 800))
-  finished = danced([2, 7, 4, 6], "rrrrsss")
+  finished = SavedDance {
+    ..danced([2, 7, 4, 6], "rrrrsss"),
+    naming: :made([none, none, some(4), some(3)]),
+  }
+
   tab = open_ball(List.filled(each(0, 6), danced([1, 2, 3, 4], "www")) + [finished])
   tab.resize(width, height)
 
@@ -201,7 +206,7 @@ test "in any narrow window, the button covers no word or line, and stays in reac
   }
 
   // A step fails if something else is on top of its target.
-  for part in [".transport input", ".verdict", ".chart", ".legend"] {
+  for part in [".transport input", ".verdict", ".shares", ".chart", ".legend"] {
     tab.hover(css(part))
     expect is_in_window(tab.bounding_box(css("aside button")), width, height)
   }
