@@ -58,6 +58,16 @@ test "the wagers can be reached without scrolling" {
   expect buttons.y + buttons.height <= F64(height)
 }
 
+test "so can the replay's controls, and the dish is in view too" {
+  (width, height) = each((360, 640), (1366, 650))
+  tab = open_dance([2, 7, 4, 6], "rrrrsss")
+  tab.resize(width, height)
+  for _ in 0..2 { tab.press("right") }
+  controls = tab.bounding_box(css(".transport"))
+  expect controls.y + controls.height <= F64(height)
+  expect 0.0 < tab.bounding_box(css(".dish")).y < controls.y
+}
+
 test "on a phone, the next dance brings the guests back into view" {
   tab = open_dance([2, 7, 4, 6], "rwww")
   tab.resize(360, 640)

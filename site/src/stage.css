@@ -21,10 +21,14 @@
 @media (max-height: 760px) {
   .room { min-height: 19.5rem }
   .guest { width: min(94%, 8rem) }
+
+  /* The guests sit lower by the dish's row, so that it doesn't push the replay's controls away. */
+  .guests { margin-bottom: -1.5rem }
 }
 
 @media (max-width: 720px) {
   .room { min-height: 11.9rem }
+  .guests { margin-bottom: -1.1rem }
 
   /* Four thoughts won't fit side by side. */
   .overheads:has(:global(.thought)) { grid-template-columns: repeat(2, minmax(0, 1fr)) }
