@@ -45,7 +45,7 @@ claim never uses game.store except [game.save]
 view Page() {
   <div class="page" on.keydown={commands.hear_key(event)}>
     <Masthead/>
-    <main><Floor/><Sidebar/></main>
+    <main on.pointerdown={late_clicks.note_press()}><Floor/><Sidebar/></main>
     match commands.overlay {
       some(:rules) => <HowToPlay on.close={commands.close_overlay()}/>
       some(:standings) => <Standings
@@ -98,7 +98,7 @@ view Floor() {
 }
 
 view Sidebar() {
-  <aside on.pointerdown={late_clicks.note_press()}>
+  <aside>
     match game.phase {
       :invitation => <Invitation/>
       :betting | :naming => {

@@ -1,24 +1,29 @@
-// The showdown takes the place of the masks, often just as the player reaches for one. So for its
-// first second, whatever stands there takes no clicks.
-import ./game
+// The naming's buttons take the place of the wagers, and the showdown takes the place of the masks,
+// often just as the player reaches for one. So for the first second of each, whatever stands there
+// takes no clicks.
+import ./game { Phase }
 
-// This is true through the betting and the naming too, so that the showdown is never drawn without
-// it.
-pub var are_likely = false
+// The phase, once it has been on show for a second, or if the page opened at it.
+var settled_phase: Phase? = game.phase
 
-// A finger that comes down in that second may be lifted after it.
+// This is derived, so that a new phase is never drawn without it.
+pub live are_likely = game.phase == :betting or @settled_phase != game.phase
+
+// A finger that comes down in that second, or during the betting, may be lifted after it.
 var pressed_too_soon = false
 
 task allow_for_reaching {
   restart on game.phase
 
-  if game.phase == :unmasked { await sleep(1s) }
-  @are_likely = game.phase is :betting | :naming
+  if @settled_phase == game.phase { return }
+  @settled_phase = none
+  await sleep(1s)
+  @settled_phase = game.phase
 }
 
 pub fn note_press() { @pressed_too_soon = @are_likely }
 
 // A click from the keyboard has a count of 0, and no press of its own.
-pub fn is_for_a_mask(click: PointerEvent) -> Bool {
+pub fn is_stray(click: PointerEvent) -> Bool {
   @are_likely or (@pressed_too_soon and click.click_count > 0)
 }

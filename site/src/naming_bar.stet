@@ -3,6 +3,7 @@ import ./choice_bar { ChoiceBar }
 import ./dance { player }
 import ./dish { naming_cost }
 import ./host { Choice }
+import ./late_clicks
 import ./outlook { Outlook }
 
 pub view NamingBar(outlook: Outlook, on.choose: Choice) {
@@ -14,13 +15,19 @@ pub view NamingBar(outlook: Outlook, on.choose: Choice) {
     <div class="namings">
       <button
         class="name"
-        aria-disabled={outlook.guess is none or not outlook.can_afford_naming}
-        on.click={on.choose(:name)}
+        aria-disabled={
+          late_clicks.are_likely or outlook.guess is none or not outlook.can_afford_naming
+        }
+        on.click={if not late_clicks.is_stray(event) { on.choose(:name) }}
       >
         <b>"Name"</b>
         <small>{describe_naming(outlook)}</small>
       </button>
-      <button class="pass" on.click={on.choose(:pass)}>
+      <button
+        class="pass"
+        aria-disabled={late_clicks.are_likely}
+        on.click={if not late_clicks.is_stray(event) { on.choose(:pass) }}
+      >
         <b>"Pass"</b><small>"for free"</small>
       </button>
     </div>

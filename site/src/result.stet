@@ -14,7 +14,7 @@ pub view Result(dance: Dance, is_last: Bool, on.next) {
       <button
         class="primary"
         aria-disabled={late_clicks.are_likely}
-        on.click={if not late_clicks.is_for_a_mask(event) { on.next() }}
+        on.click={if not late_clicks.is_stray(event) { on.next() }}
       >
         if is_last { "See who won the night" } else { "Next dance" }
       </button>

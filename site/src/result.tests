@@ -1,36 +1,10 @@
 // The showdown takes the place of the masks, perhaps just as the player reaches for one.
 import test_tabs { BoundingBox, BrowserTab, css, wait }
+import ./pointers { Pointer, click_middle, is_in_window, let_go, press_down }
 import ./saved { SavedDance }
 import ./visits { awaiting, danced, open_ball, open_dance, open_naming, saved_dances }
 
 with test_tabs
-
-type Pointer = mouse | finger
-
-// Presses where this box was in the window, whatever is there by now.
-fn press_down(tab: BrowserTab, box: BoundingBox, pointer: Pointer) {
-  page = tab.bounding_box(css("html"))
-  (x, y) = (box.x + box.width / 2.0 - page.x, box.y + box.height / 2.0 - page.y)
-  match pointer {
-    :mouse => {
-      tab.point_at(css("html"), x, y)
-      tab.pointer_down()
-    }
-    :finger => tab.finger_down(css("html"), x, y)
-  }
-}
-
-fn let_go(tab: BrowserTab, pointer: Pointer) {
-  match pointer {
-    :mouse => tab.pointer_up()
-    :finger => tab.finger_up()
-  }
-}
-
-fn click_middle(tab: BrowserTab, box: BoundingBox, pointer: Pointer = :mouse) {
-  press_down(tab, box, pointer)
-  let_go(tab, pointer)
-}
 
 fn pass_to_showdown(tab: BrowserTab) {
   // A wait in Chromium is much quicker with fewer frames.
@@ -163,10 +137,6 @@ test "after a click that came too soon, the button can still be pressed from the
   wait(1020ms)
   tab.press_in("Next dance", "enter")
   expect tab.is_visible("Dance 2 of 7")
-}
-
-fn is_in_window(box: BoundingBox, width: Int, height: Int) -> Bool {
-  0.0 <= box.x <= F64(width) - box.width and 0.0 <= box.y <= F64(height) - box.height
 }
 
 test "Next dance is in reach, and not on top of the verdict, the controls or the chart" {

@@ -30,7 +30,7 @@ pub view TruthChart(frames: [Frame], deal: Deal, position: Int, on.seek: Int) {
       viewBox="0 0 {width} 194"
       role="presentation"
       on.click={
-        if not late_clicks.is_for_a_mask(event) { on.seek(position_under(event, frames.size - 1)) }
+        if not late_clicks.is_stray(event) { on.seek(position_under(event, frames.size - 1)) }
       }
     >
       for level in [0.0, 0.5, 1.0] key words.percent(level) {
