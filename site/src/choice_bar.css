@@ -27,6 +27,6 @@ p { margin: 0 }
   .bar > div { flex: 1 1 100% }
   .situation { display: flex; gap: 0.5rem; align-items: baseline; justify-content: space-between }
   .prompt { font-size: 1.15rem }
-  .prompt.wordy { font-size: 0.75rem }
+  .prompt.wordy { font-size: 0.75rem; line-height: 1.15 }
   .tally { font-size: 0.85rem }
 }

@@ -34,3 +34,15 @@ button.choice[aria-pressed="true"] { border-color: var(--gold); background: #523
   font-size: 0.72rem;
   line-height: 1.5;
 }
+
+/* At the naming, a phone has the masks in two rows, just under the buttons that they're for. */
+@media (max-width: 720px) {
+  .panel.at-naming { gap: 0.5rem; padding: 0.4rem }
+  .at-naming h2 { position: absolute; clip-path: inset(50%) }
+  .at-naming .hint { order: 1 }
+  .at-naming > :is(.hint, label) { padding-inline: 0.6rem }
+  .at-naming .rack { grid-template-columns: repeat(5, minmax(0, 1fr)); gap: 0.25rem }
+  .at-naming .choice { grid-template-columns: minmax(0, 4rem); padding: 0.15rem 0 0 }
+  .at-naming .prospect { font-size: 0.625rem; letter-spacing: -0.02em }
+  .at-naming .odds { right: 0; padding: 0 0.2rem; font-size: 0.625rem }
+}

@@ -11,7 +11,7 @@ var shows_odds = false
 pub view Mirror(outlook: Outlook, on.guess: Mask) {
   live reading = outlook.belief()
 
-  <section class="panel">
+  <section class="panel" class.at-naming={outlook.betting.is_over()}>
     <h2>"Which mask is yours?"</h2>
     <p class="muted hint">
       if outlook.guess is some(guess) {

@@ -1,8 +1,11 @@
 // Unless a test says otherwise, you wear the 2, the Contessa the 7, Harlequin the 4 and the Doctor
 // the 6.
 import test_tabs { BrowserTab, css, open_tab, wait }
+import ./pointers { is_in_window }
+import ./saved { SavedDance }
 import ./visits {
-  add_dance, choose_in, dish, is_at_naming, open_dance, open_naming, purses, saved_dances,
+  add_dance, awaiting, open_ball, choose_in, dish, is_at_naming, open_dance, open_naming, purses,
+  saved_dances,
 }
 
 with test_tabs
@@ -118,6 +121,28 @@ test "in the last dance, you're short only if you haven't the 4 chips" {
   }
 
   expect tab.texts(css(".prompt")) == ["You can only pass. Naming costs 4, and you have only 0."]
+}
+
+test "at 360×640, all nine masks and both buttons are in view at once, with no scrolling" {
+  set_time_limit(2m)
+
+  // After two namings you're short, and the page has to say so as well.
+  named = SavedDance {
+    ..awaiting([2, 7, 4, 6], "rrrrsss"),
+    guess: 5,
+    naming: :made([some(5), none, none, none]),
+  }
+
+  tab = open_ball(List.filled(each(0, 2), named) + [awaiting([2, 7, 4, 6], "rrrrsss")])
+  tab.click("Whisper me the odds")
+  tab.resize(360, 640)
+  for _ in 0..2 {
+    boxes = tab.bounding_boxes(css(".choice, .namings button"))
+    expect boxes.size == 11 and boxes.all(box => is_in_window(box, 360, 640) and box.height >= 44.0)
+    expect tab.bounding_box(css("h1")).y >= 0.0
+      and not tab.overflows_horizontally(css("html, .choice"))
+    tab.click(css("button.choice", showing: "azure 9"))
+  }
 }
 
 fn open_old_save(wagers: Str) -> BrowserTab {

@@ -33,3 +33,9 @@
   /* Four thoughts won't fit side by side. */
   .overheads:has(:global(.thought)) { grid-template-columns: repeat(2, minmax(0, 1fr)) }
 }
+
+/* This leaves room for the masks at the naming. It's the same in the betting, so that the naming's
+   buttons come up just where the wagers stood, and no mask does. */
+@media (max-width: 720px) and (max-height: 760px) {
+  .room { min-height: 9rem }
+}
