@@ -49,6 +49,25 @@ test "no key wagers while the rules are open" {
   expect tab.is_visible("Your wager") and not tab.is_visible("The rules of the ball")
 }
 
+test "the rules give the naming, the dish and each rival's way, and no key chooses behind them" {
+  tab = open_ball([awaiting([2, 7, 4, 6], "www")])
+  tab.click("How to play")
+  for phrase in [
+    "for 4 chips",
+    "at least 16 chips for each dance still to come",
+    "take equal whole shares",
+    "The Doctor always names his likeliest mask.",
+    "The Contessa names her likeliest if its chance is at least 60%",
+    "the highest number to which he gives at least 10%",
+  ] {
+    expect tab.has_text(css("dialog"), phrase)
+  }
+
+  tab.press("x")
+  tab.click("Back to the ball")
+  expect tab.is_visible("Name your mask, or pass")
+}
+
 test "nothing that a restless player does breaks the page" {
   set_time_limit(2m)
   dance = each(

@@ -3,8 +3,10 @@ import widgets/shortcuts
 import ./ball { dance_count, starting_purse }
 import ./betting { ante, max_stake }
 import ./commands
+import ./dish { naming_cost }
 import ./invitation { MaskSet }
 import ./masks { color_bonus }
+import ./naming_style { hopeful_percent, sure_percent }
 
 pub view HowToPlay(on.close) {
   <dialog.Dialog class="rules" aria-label="The rules" on.close={on.close()}>
@@ -27,12 +29,13 @@ pub view HowToPlay(on.close) {
           <li><b>"Withdraw"</b> " and give up what you've put in."</li>
         </ul>
         <p>
-          "The showdown comes once all who remain have matched the stake, and have either spoken "
-          "twice or reached {max_stake}. The best score takes the pot, as does a guest who's left "
-          "alone, and a tie splits it. You start with {starting_purse} chips, and the richest "
-          "after {dance_count} dances wins the night."
+          "The betting ends once all who remain have matched the stake, and have either spoken "
+          "twice or reached {max_stake}. After the naming comes the showdown. The best score takes "
+          "the pot, as does a guest who's left alone, and a tie splits it. You start with "
+          "{starting_purse} chips, and the richest after {dance_count} dances wins the night."
         </p>
       </section>
+      <NamingRules/>
       <section>
         <h3>"Reading the room"</h3>
         <p>
@@ -44,8 +47,56 @@ pub view HowToPlay(on.close) {
           "persuade the finest mask in the room that it's worthless."
         </p>
       </section>
-      <section class="wide-only"><h3>"Keys"</h3><shortcuts.Sheet commands={commands.all}/></section>
+      <section class="keys wide-only">
+        <h3>"Keys"</h3><shortcuts.Sheet commands={commands.all}/>
+      </section>
     </div>
     <footer><button class="primary" on.click={on.close()}>"Back to the ball"</button></footer>
   </dialog.Dialog>
+}
+
+view NamingRules() {
+  <section>
+    <h3>"The naming"</h3>
+    <p>
+      "However the betting ends, the masks stay on. Every guest, withdrawn or not, then makes one "
+      "secret and final choice:"
+    </p>
+    <ul>
+      <li><b>"Name"</b> " the mask that you're trying on, for {naming_cost} chips."</li>
+      <li><b>"Pass"</b> " for free, and keep it as your guess, for pride."</li>
+    </ul>
+    <p>
+      "Nobody may name unless their purse, after paying, would hold at least {max_stake} chips for "
+      "each dance still to come. This dance's pot doesn't count."
+    </p>
+  </section>
+  <section>
+    <h3>"The silver dish"</h3>
+    <p>
+      "The namings' chips go into the dish, apart from the pot. Those who named rightly take equal "
+      "whole shares of all that's in it. Odd chips stay for the next dance, and so does the whole "
+      "dish if nobody is right."
+    </p>
+    <p>
+      "After the last dance's shares, what's left is split equally among all four guests, and odd "
+      "chips go one each to those furthest to the right. Only then is the night decided."
+    </p>
+  </section>
+  <section>
+    <h3>"How your rivals name"</h3>
+    <ul>
+      <li>"The Doctor always names his likeliest mask."</li>
+      <li>
+        "The Contessa names her likeliest if its chance is at least {sure_percent}%, and otherwise passes."
+      </li>
+      <li>
+        "Harlequin flatters himself, and names the highest number to which he gives at least {hopeful_percent}%."
+      </li>
+    </ul>
+    <p>
+      "Each goes by their belief after the last wager, before it's rounded. Of equally likely masks, "
+      "the lower number counts as likelier. A rival who is short of chips passes."
+    </p>
+  </section>
 }
