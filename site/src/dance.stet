@@ -1,6 +1,6 @@
 // One hand of the game: a deal, the betting on it, and the naming.
 import ./betting { Betting }
-import ./dish { Call, Sharing }
+import ./dish { Call, Held, Sharing }
 import ./masks { Deal, Mask, Seat, seat_count }
 import ./showdown
 
@@ -17,7 +17,7 @@ pub data Dance {
   guess: Mask? = none,
   naming: Naming = :awaited,
   // What the earlier dances left in the dish.
-  dish: Size = 0,
+  dish: Held = 0,
   is_last: Bool = false,
 }
 

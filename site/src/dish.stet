@@ -4,6 +4,9 @@ import ./showdown
 
 pub const naming_cost = 4
 
+// There are only 480 chips at the ball.
+pub type Held = Int where 0 <= it <= 480
+
 // How a guest's naming turned out.
 pub type Call = passed | wrong | right
 
@@ -20,7 +23,7 @@ pub data Sharing {
 }
 
 // `held` is what the earlier dances left in the dish.
-pub fn Sharing.new(held: Size, calls: [Call; 4], is_last: Bool) -> Sharing {
+pub fn Sharing.new(held: Held, calls: [Call; 4], is_last: Bool) -> Sharing {
   spec right = calls.count(call => call == :right)
   claim result.calls == calls and result.total == held + 4 * calls.count(call => call != :passed)
 
@@ -58,7 +61,7 @@ pub fn Sharing.naming_gain(self, seat: Seat) -> Int {
 pub fn Sharing.gain(self, seat: Seat) -> Int { @naming_gain(seat) + @last_split[seat] }
 
 // The dish makes no chips and loses none. A pass is free, and a right naming never costs anything.
-pub proof fn the_dish_is_fair(held: u16, calls: [Call; 4], is_last: Bool) {
+pub proof fn the_dish_is_fair(held: Held, calls: [Call; 4], is_last: Bool) {
   spec shared = Sharing(held, calls, is_last)
   claim shared.gain(0) + shared.gain(1) + shared.gain(2) + shared.gain(3) + shared.kept == held
   claim every seat in 0..seat_count {
