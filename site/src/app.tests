@@ -98,3 +98,14 @@ test "a save still opens as the page has always written it" {
   tab.click("Standings")
   expect tab.texts(css("tbody :is(th, td)")).join(" ") == "1 jade 2 ✓ -1 +3 -1 -1"
 }
+
+test "so does a save with namings, and it's written with a version that an older page won't touch" {
+  tab = open_tab("/")
+  dance = `{"ranks":[2,7,4,6],"wagers":["withdraw","withdraw","withdraw"],"guess":2,"naming":`
+  start = `{"stet_version":2,"dances":[` + dance + `{"made":[2,null,9,1]}},`
+  tab.store(:local, "ball", start + dance + `"awaited"}]}`)
+  tab.reload()
+  expect tab.texts(css(".purse")) == ["130", "118", "114", "114"]
+  tab.press("x")
+  expect tab.stored(:local, "ball") == start + dance + `{"made":[null,null,9,1]}}]}`
+}

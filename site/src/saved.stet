@@ -18,7 +18,18 @@ pub data SavedDance is Json {
   naming: SavedNaming = :not_held,
 }
 
-pub data SavedBall is Json { dances: List<SavedDance> = [] }
+pub data SavedBall { dances: List<SavedDance> = [] }
+
+// A tab that has been open since before there were namings would save the ball again without them.
+// It can't read this version, so it leaves the ball alone.
+pub SavedBall is Json {
+  is_saved = true
+  version = 2
+  fn upgrade(take old: SavedBallV1) -> SavedBall { SavedBall { dances: old.dances } }
+}
+
+data SavedBallV1 { dances: List<SavedDance> = [] }
+pub SavedBallV1 is Json
 
 pub fn SavedBall.from(ball: Ball) -> SavedBall {
   claim result.dances.size == ball.past.size + 1
