@@ -67,6 +67,12 @@ pub fn Dance.call_of(self, seat: Seat) -> Call {
 
 // Nothing goes into the dish or comes out until the showdown.
 pub fn Dance.sharing(self) -> Sharing {
+  claim every seat in 0..seat_count {
+    result.calls[seat] == if @is_over() { @call_of(seat) } else { :passed }
+  }
+
+  claim result == Sharing(@dish, result.calls, @is_last and @is_over())
+
   if not @is_over() { return Sharing(@dish, [:passed; 4], false) }
   Sharing(@dish, [@call_of(0), @call_of(1), @call_of(2), @call_of(3)], @is_last)
 }

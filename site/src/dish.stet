@@ -65,6 +65,10 @@ pub proof fn the_dish_is_fair(held: Held, calls: [Call; 4], is_last: Bool) {
   spec shared = Sharing(held, calls, is_last)
   claim shared.gain(0) + shared.gain(1) + shared.gain(2) + shared.gain(3) + shared.kept == held
   claim every seat in 0..seat_count {
+    shared.gain(seat) == shared.naming_gain(seat) + shared.last_split[seat]
+  }
+
+  claim every seat in 0..seat_count {
     match calls[seat] {
       :passed => shared.naming_gain(seat) == 0
       :wrong => shared.naming_gain(seat) == -4

@@ -84,6 +84,13 @@ pub proof fn the_rest_is_shown(ball: Ball, seat: Seat) {
   }
 }
 
+// The finished dances add up to all that a guest has won or lost, but for what's now in the pot.
+pub proof fn the_standings_add_up(ball: Ball, seat: Seat) {
+  spec in_the_pot = if ball.dance.is_over() { 0 } else { ball.dance.betting.paid[seat] }
+  claim Outlook(ball).finished_dances().sum(dance => dance.gain(seat))
+    == ball.purse(seat) + in_the_pot - 120
+}
+
 // So all that is proved of a guest's belief is true of the whispered odds too.
 pub proof fn the_whisper_is_your_belief(ball: Ball) {
   claim Outlook(ball).belief() == minds.belief_of(ball.dance, player)
