@@ -10,6 +10,7 @@ import ./words
 
 with test_tabs
 
+// The Contessa takes the pot of 5. Harlequin names rightly, and so wins the Doctor's 4 chips.
 fn after_showdown() -> BrowserTab {
   tab = open_dance([2, 7, 4, 6], "rww")
   tab.click(css("button.withdraw"))
@@ -28,7 +29,7 @@ test "the replay plays by itself after the showdown, and stops at the end" {
   expect tab.texts(css(".purse")) == ["119", "119", "119", "119"]
   wait(1m)
   expect heading(tab) == "You withdraw" and tab.is_visible("4 of 4")
-  expect tab.texts(css(".purse")) == ["119", "123", "119", "119"]
+  expect tab.texts(css(".purse")) == ["119", "123", "123", "115"]
   tab.click("Play")
   expect heading(tab) == "Before any wager"
 }
@@ -94,7 +95,7 @@ test "pausing at the showdown keeps the showdown in view" {
   tab = after_showdown()
   tab.click("Pause")
   expect heading(tab) == "The showdown"
-  expect tab.texts(css(".purse")) == ["119", "123", "119", "119"]
+  expect tab.texts(css(".purse")) == ["119", "123", "123", "115"]
 }
 
 test "whenever you pause, the replay holds just what was on show, and can then play to its end" {

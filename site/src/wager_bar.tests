@@ -1,5 +1,5 @@
 import test_tabs { becomes_true, css, open_tab, wait }
-import ./visits { is_at_naming, open_dance }
+import ./visits { dish, is_at_naming, open_dance }
 
 with test_tabs
 
@@ -43,11 +43,13 @@ test "the showdown pays the winner, and the next dance takes one ante" {
   tab.click(css("button.stay"))
   tab.press("x")
   expect tab.texts(css(".verdict")) == ["You take 8 chips with a score of 12"]
-  expect tab.texts(css(".purse")) == ["126", "118", "118", "118"]
+
+  // Harlequin and the Doctor have each lost 4 more, by naming wrongly.
+  expect tab.texts(css(".purse")) == ["126", "118", "114", "114"] and dish(tab) == "8"
   tab.reload()
   tab.click("Next dance")
   expect tab.is_visible("Dance 2 of 7") and tab.is_visible("Harlequin is thinking…")
-  expect tab.texts(css(".purse")) == ["125", "117", "117", "117"]
+  expect tab.texts(css(".purse")) == ["125", "117", "113", "113"]
   expect tab.texts(css(".portrait .rank"))[0] == "?"
 }
 
