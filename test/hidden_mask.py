@@ -20,6 +20,8 @@ MOMENTS = {
     "once you have stayed": ["raise", "raise", "stay"],
     "once you have withdrawn": ["raise", "raise", "withdraw"],
     "at 16, once you have withdrawn": ["raise", "raise", "withdraw", "raise", "raise"],
+    "at the naming": ["raise"] * 4 + ["stay"] * 3,
+    "at the naming, with one guest left": ["raise", "withdraw", "withdraw", "withdraw"],
 }
 SHOWDOWN = ["raise", "withdraw", "withdraw", "withdraw"]
 
@@ -57,9 +59,9 @@ CLICKS = [
 ]
 
 
-def tour(browser, url, ranks, wagers, clicks):
+def tour(browser, url, ranks, wagers, clicks, naming="awaited"):
     first = {"ranks": [1, 2, 3, 4], "wagers": ["withdraw"] * 3}
-    ball = {"dances": [first, {"ranks": ranks, "wagers": wagers}]}
+    ball = {"stet_version": 2, "dances": [first, {"ranks": ranks, "wagers": wagers, "naming": naming}]}
     browser.run("text => localStorage.setItem('ball', text)", json.dumps(ball))
     browser.visit(url)
     documents = browser.run(TOUR, clicks)
@@ -84,7 +86,8 @@ def compare(browser, url):
                     )
 
     # This shows that the comparison can see a mask.
-    if len({tour(browser, url, [own, 7, 9, 3], SHOWDOWN, [OPENING]) for own in [1, 8]}) == 1:
+    showdowns = {tour(browser, url, [own, 7, 9, 3], SHOWDOWN, [OPENING], "not_held") for own in [1, 8]}
+    if len(showdowns) == 1:
         sys.exit("the page is the same in either mask, even after the showdown")
 
 

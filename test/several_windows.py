@@ -1,5 +1,5 @@
 #!/usr/bin/env python3
-"""With the ball open in several windows, each wager is made once, and none is taken back.
+"""With the ball open in several windows, each wager and naming is made once, and never taken back.
 
 A window hears of another's save a few milliseconds late, which only a real browser shows.
 """
@@ -20,6 +20,14 @@ Storage.prototype.setItem = function (key, text) {
 
 WAIT_FOR = """async selector => {
   while (!document.querySelector(selector)) await new Promise(done => setTimeout(done, 20));
+}"""
+
+WAIT_FOR_NAMING = """async () => {
+  while (!localStorage.getItem("ball").includes("made")) await new Promise(done => setTimeout(done));
+}"""
+
+PRESS = """key => {
+  document.querySelector("main").dispatchEvent(new KeyboardEvent("keydown", { key, bubbles: true }));
 }"""
 
 
@@ -56,6 +64,26 @@ def check_rivals_answer_once(windows, occasion):
         sys.exit(f"The rivals didn't each wager once {occasion}. These were saved: {answers}")
 
 
+def check_first_choice_stands(windows):
+    """Names the jade 2 in one window, and passes in each of the others as soon as that's stored."""
+    dance = {"ranks": [2, 7, 4, 6], "wagers": ["raise"] * 4 + ["stay"] * 3, "guess": 2, "naming": "awaited"}
+    ball = {"stet_version": 2, "dances": [dance]}
+    run_in(windows[0], "text => localStorage.setItem('ball', text)", json.dumps(ball))
+    for window in windows:
+        visit(window, url)
+        run_in(window, WAIT_FOR, "button.pass")
+    run_in(windows[0], PRESS, "m")
+    for window in windows[1:]:
+        run_in(window, WAIT_FOR_NAMING)
+        run_in(window, PRESS, "x")
+    for window in windows:
+        visit(window, url)
+        run_in(window, WAIT_FOR, ".verdict")
+        purses = run_in(window, "() => [...document.querySelectorAll('.purse')].map(it => it.textContent)")
+        if purses != ["106", "168", "106", "100"]:
+            sys.exit(f"The first window's naming didn't stand. The purses are {purses}")
+
+
 with browser_and_site() as (browser, url):
     windows = [browser.open_window(NOTE_SAVES) for _ in range(3)]
     visit(windows[0], url)
@@ -75,3 +103,5 @@ with browser_and_site() as (browser, url):
     player_raises(windows[0])
     visit(windows[0], "about:blank")
     check_rivals_answer_once(windows[1:], "after the player's window was left")
+
+    check_first_choice_stands(windows)
