@@ -2,7 +2,8 @@
 
 A wagering game at a masked ball. You see everyone's mask but your own, and have to read yours from
 how the others bet. Your three rivals are reading theirs in the same way, so they can be bluffed.
-After each showdown, a replay in thought bubbles shows how every wager moved every guest's guess.
+When the betting ends, anyone may stake chips on naming their own mask. After each showdown, a replay
+in thought bubbles shows how every wager moved every guest's guess.
 
 It's a page of HTML and SVG, written in Stet. Stet's pages are experimental, and this one has been
 tried only in Chromium. Running it needs Node 22.15 or later.
@@ -59,7 +60,11 @@ The ball is saved in the browser after every change.
 - A save that breaks the rules gives the invitation, and joining writes over it with no copy. So every
   save that honest play has written must still open, whatever is changed in the program.
 - In a save from before there were namings, a dance whose betting had ended has none, and costs
-  nothing more. An unfinished one gets a naming.
+  nothing more. An unfinished one gets a naming. A page from that time can't read today's save, and
+  gives the invitation, so that a tab that's been left open doesn't save the ball without its namings.
+- The rivals choose at the moment that you do, and all four choices are saved together.
+- If the browser won't save, the page says so and the game goes on. A reload then goes back to the
+  last save, even if that was before a naming.
 - Several tabs show the same ball. The one that was last opened or played in rolls for the rivals, and
   if it's closed, another takes over after three seconds. A tab that finds a newer ball in the save
   drops its own change and shows that ball.
@@ -87,13 +92,23 @@ These hold for every call that returns. The first three are the brief's.
   true one, keeps some chance, and none is ever certain (`belief`, `minds`). The beliefs that are
   handed to the thought bubbles are the very ones that the guests acted on, and the whispered odds get
   yours (`replay`, `outlook`).
-- **Chips paid out equal chips wagered, exactly.** They go only to the best score still in, and tied
-  winners' shares differ by at most one, which goes to the later seat. The purses and the table always
-  hold 480 chips between them, no purse goes below zero, and the night goes to the richest (`dance`,
-  `ball`, `outlook`).
+- **Chips paid out equal chips wagered, exactly.** The pot goes only to the best score still in, and
+  tied winners' shares differ by at most one, which goes to the later seat. The purses, the pot and the
+  dish always hold 480 chips between them, no purse goes below zero, and the night goes to the richest
+  (`dance`, `ball`, `outlook`).
+- **No naming, or right to name, depends on its maker's own mask** or on another's choice in that
+  dance. A guest may name just if they can afford it without the pot. Each rival who can names as "How
+  to play" says, from her own belief, and never a mask that she can see. Yours is the mask that you're
+  trying on, and what `game` hands to the save is the host's answer to the choice that it was asked to
+  make (`host`, `naming_style`, `ball`, `game`).
+- **The dish is shared as "How to play" says,** and ends the night empty. A pass is free, a wrong
+  naming loses 4, and a right one loses nothing. The finished dances' gains, which the standings are
+  drawn from, add up to what each guest has won or lost in them (`dish`, `dance`, `ball`, `outlook`).
+- Nobody names before the betting is over, and once the choices are made, nothing about that dance
+  changes (`ball`). That a reload or another tab keeps them is only tested.
 - Until the showdown, the outlook and the phase, which are all that `game` tells of the ball, are the
-  same whichever mask you wear, at any stake, and even once you have withdrawn. The outlook has every
-  other mask, on the right face (`outlook`, `game`).
+  same whichever mask you wear, at any stake, once you have withdrawn, and at the naming. The outlook
+  has every other mask, on the right face (`outlook`, `game`).
 - A new ball and a next dance each get one fresh deal, and each of the 3,024 deals is as likely as any
   other (`host`, `game`). No two guests wear the same mask, and none changes during a dance.
 - A rival's wager is picked at the odds that her own temperament gives to her own belief, by a roll
@@ -102,22 +117,22 @@ These hold for every call that returns. The first three are the brief's.
 - A belief's chances add up to 100%, to within 0.09% (`belief`).
 - A raise doubles the stake, up to 16, and a stay matches it. A guest who withdraws is out, pays no
   more and never speaks again in that dance. The turn goes round those who are in, and nobody wagers
-  out of turn. The showdown comes just when "How to play" says, and all who contest it have paid the
-  same (`betting`).
+  out of turn. The betting ends just when "How to play" says, and all who contest the pot have paid
+  the same (`betting`).
 - The masks have the colors above, and each scores its number, plus 4 for a shared color (`masks`).
   It wins, ties or loses by that score, against those who are in (`showdown`).
 - The wager that `game` is asked to make for you is the one that it hands to the save. No wager changes
   your guess. Trying on a mask that you might be wearing makes it your guess, or takes it off, and
   changes nothing else (`game`, `host`).
-- A ball is written down with each dance's masks, wagers and guess, in order (`saved`). Each save hands
-  `game.store` either just that, or a different ball that it found in the storage (`game`). That it
-  notices another tab's newer ball is only tested.
+- A ball is written down with each dance's masks, wagers, guess and namings, in order (`saved`). Each
+  save hands `game.store` either just that, or a different ball that it found in the storage (`game`).
+  That it notices another tab's newer ball is only tested.
 - A tab rolls for a rival only if, as her pause began, it took itself to be the tab that rolls (`rivals`).
 
-The compiler also checks that nothing on the page deals or wagers except through `host` or by reading
-a save back (`app`), that only `game` uses the browser's storage (package.stet), and that only its
-`save` and `take_dice` write there (`app`). The rivals' pauses are timed in `rivals`, which can't read
-the ball, and knows of it just what the views do.
+The compiler also checks that nothing on the page deals, wagers or names except through `host` or by
+reading a save back (`app`), that only `game` uses the browser's storage (package.stet), and that only
+its `save` and `take_dice` write there (`app`). The rivals' pauses are timed in `rivals`, which can't
+read the ball, and knows of it just what the views do.
 
 ### Where the proofs stop
 
@@ -125,7 +140,7 @@ the ball, and knows of it just what the views do.
   of how a page runs.
 - No claim sees what `game.store` writes, which is one call of Stet's storage slot. The page reads the
   ball back from its save after every change, and that isn't proved to give the same ball. Whatever is
-  read back does keep the rules of the chips and the betting.
+  read back does keep the rules of the chips, the betting and who may name.
 - The claims are about one tab. "The save" says what can be lost between two.
 - `game` holds the whole ball, your mask included. No proof stops a change to it from handing out
   something more, or from waiting by itself, since no claim can see a `sleep`.
@@ -134,19 +149,23 @@ the ball, and knows of it just what the views do.
 ### Only tested
 
 - That nothing on the page depends on your mask before the showdown. The text is compared in each mask
-  that you might wear, at every stake of all seven dances, on each guest's turn, with you in and out.
-  The styles are compared at one moment, and test/hidden_mask.py compares the built page's whole
-  document at five.
+  that you might wear, at every stake of all seven dances, on each guest's turn, with you in and out,
+  and at the naming that follows each stake. The styles are compared at two moments, and
+  test/hidden_mask.py compares the built page's whole document at seven.
 - That the page takes each rival's turn, after a pause that's the same in any mask. It's timed at every
   stake of all seven dances, with you in and out, and each guest in each mask. Her wagers and the deals
   are sampled on the page too.
 - That a click or tap where a mask stood does nothing in the showdown's first second. All nine places
   are pressed in Chromium, in windows of eight sizes, in the first dance and the last.
-- That with several tabs, each rival wagers once, the dance goes on, and newer play isn't saved over.
-  test/several_windows.py tries the first two in three real windows.
-- That a reload loses no deal, wager or guess. The page's save is read after each change, from every
-  stake of all seven dances. A save comes back as it was for every way of betting in the first dance,
-  and at every moment of randomly played balls. One that's written out by hand pins the format.
+- That a click or tap on Name or Pass, or where a wager stood, does nothing in the naming's first
+  second. It's tried in Chromium, in windows of three sizes.
+- That with several tabs, each rival wagers once, the dance goes on, your first choice at a naming
+  stands, and newer play isn't saved over. test/several_windows.py tries the first three in three real
+  windows.
+- That a reload loses no deal, wager, guess or naming. The page's save is read after each change, from
+  every stake of all seven dances. A save comes back as it was for every way of betting in the first
+  dance, and at every moment of randomly played balls. Saves that are written out by hand pin the
+  format, as it was before namings and as it is now.
 - The sizes of the chances. They're compared with a slow recursive model, and with figures for one
   wager that were worked out separately. So the chance of winning that comes from them is only tested
   too, as is that a temperament's odds add up to one.
@@ -155,6 +174,8 @@ the ball, and knows of it just what the views do.
 - That reading the wagers wins more than ignoring them, over 120 seeded dances.
 - That in a window up to 1080 px wide, "Next dance" covers nothing and stays in reach. It stands beside
   the masthead, and stays at the top of the window while the page scrolls under it.
+- That at 360×640 the naming shows all nine masks and both buttons, with no scrolling. On a phone, the
+  masks close up into two rows for it.
 - All else that the page draws, including the figures in the bubbles and on the table.
 
 ## The code
@@ -163,9 +184,9 @@ It's all in `site/src`, but for the test scripts in test/.
 
 | Part | Files |
 |-|-|
-| The rules | `masks`, `betting`, `showdown`, `dance`, `ball`, `saved` |
-| The reasoning | `belief`, `temperament`, `evidence`, `minds` |
-| Dealing, and rolling for the rivals | `host` |
+| The rules | `masks`, `betting`, `showdown`, `dish`, `dance`, `ball`, `saved` |
+| The reasoning | `belief`, `temperament`, `evidence`, `naming_style`, `minds` |
+| Dealing, and rolling and naming for the rivals | `host` |
 | What to show, as plain values | `outlook`, `scene`, `replay`, `words`, `cast` |
 | The page's state | `game`, `rivals`, `playback`, `late_clicks`, `commands` |
 | The views | `app`, and the rest |
