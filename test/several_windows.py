@@ -87,6 +87,7 @@ def check_first_choice_stands(windows):
 with browser_and_site() as (browser, url):
     windows = [browser.open_window(NOTE_SAVES) for _ in range(3)]
     visit(windows[0], url)
+    check_first_choice_stands(windows)
 
     for number, window in enumerate(windows):
         set_up(windows)
@@ -103,5 +104,3 @@ with browser_and_site() as (browser, url):
     player_raises(windows[0])
     visit(windows[0], "about:blank")
     check_rivals_answer_once(windows[1:], "after the player's window was left")
-
-    check_first_choice_stands(windows)
