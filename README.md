@@ -23,7 +23,7 @@ tried only in Chromium. Running it needs Node 22.15 or later.
   either spoken twice or reached 16. The naming follows, and then the showdown, where the best score
   among them takes the pot. A tie splits it, and an odd chip goes to the winner further to the right.
 - Try on a mask to see the scores that it would give, and to make it your guess. "Whisper me the odds"
-  does the reasoning for you.
+  does the reasoning for you, at a price.
 - The showdown appears where the masks were. So for its first second, the chart and the button that
   goes on ("Next dance" or "See who won the night") take no clicks or taps. The N key goes on at once.
 - Step through the replay with the arrow keys, the slider or the chart. Your own bubble shows what you
@@ -51,6 +51,24 @@ tried only in Chromium. Running it needs Node 22.15 or later.
 - At the showdown, the figure beside a naming is its share less its 4 chips, and the last split is
   told apart from it. The standings include both. Before the replay's last step, the table shows the
   purses and the dish as they were during the betting.
+- On a phone, a line under the table says how your own naming went, and stays through the replay.
+
+### The whisper
+
+- The whisper costs 2 chips for one dance, and every dance begins with it off. Switching it on buys it,
+  in the betting or at the naming, on anyone's turn, and whether or not you have withdrawn. The rivals
+  never buy one, and take no notice of yours.
+- The chips go at once from your purse into the dish, and aren't part of the pot or the stake. So you
+  have 2 fewer when it comes to affording a naming.
+- Once it's bought, you can hide and show the odds for free. Hiding them isn't saved, so a reload or
+  another tab shows them.
+- **You can't buy it with chips that a wager may still need,** or a purse could go below zero. After
+  paying, yours must hold 16 for each dance still to come, and while you're still betting, enough to
+  match a stake of 16 in this one. As with a naming, the pot doesn't count. If you're short, the switch
+  says so, and you may be able to buy it once you have withdrawn or the betting has ended.
+- Like Name and Pass, the switch takes no clicks or taps in the naming's first second.
+- The showdown says that you paid for it, and the standings include it. The replay is free, and counts
+  the whisper as paid before the first wager.
 
 ## The save
 
@@ -62,6 +80,8 @@ The ball is saved in the browser after every change.
 - In a save from before there were namings, a dance whose betting had ended has none, and costs
   nothing more. An unfinished one gets a naming. A page from that time can't read today's save, and
   gives the invitation, so that a tab that's been left open doesn't save the ball without its namings.
+- A save from before the whisper had a price opens with none bought. A page from that time can't read
+  today's save either, so it can't hand back the 2 chips and have you pay again.
 - The rivals choose at the moment that you do, and all four choices are saved together.
 - If the browser won't save, the page says so and the game goes on. A reload then goes back to the
   last save, even if that was before a naming.
