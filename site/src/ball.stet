@@ -1,13 +1,13 @@
 // A whole evening: seven dances, and the purses that are carried through them.
 import ./betting { Betting, Wager, ante, max_stake }
 import ./dance { Dance, player }
-import ./dish { naming_cost }
+import ./dish { naming_cost, whisper_cost }
 import ./masks { Deal, Mask, Seat, all_seats, example_deal, seat_count }
 
 pub const dance_count = 7
 
-// This covers the highest stake in every dance, and no naming may eat into what's needed for that.
-// So nobody is ever short of a wager, and there are no side pots.
+// This covers the highest stake in every dance, and no naming or whisper may eat into what's needed
+// for that. So nobody is ever short of a wager, and there are no side pots.
 pub const starting_purse = 120
 
 pub type Ball {
@@ -23,8 +23,12 @@ pub type Ball {
   // Whoever has named could afford to, without the pot.
   claim every seat in 0..seat_count {
     @dance.named_by(seat) is none
-      or @brought[seat] - @dance.betting.paid[seat] - 4 >= 16 * (6 - @past.size)
+      or @brought[seat] - @dance.betting.paid[seat] - @dance.paid_for_whisper(seat) - 4
+        >= 16 * (6 - @past.size)
   }
+  // Nor has the whisper taken a chip that any wager could need.
+  claim not @dance.has_whisper
+    or @brought[player] - @dance.betting.most_paid_by(player) - 2 >= 16 * (6 - @past.size)
   // A purse holds what it began with, and all that it has won or lost since.
   claim every seat in 0..seat_count {
     @brought[seat] == starting_purse + @past.sum(earlier => earlier.gain(seat))
@@ -42,6 +46,10 @@ pub type Ball {
   }
   // Only a wager changes the betting.
   claim every method except [play, begin_next_dance] { @dance.betting == old @dance.betting }
+  // Only buying the whisper charges for it, and nothing in a dance takes it back.
+  claim every method except [buy_whisper, begin_next_dance] {
+    @dance.has_whisper == old @dance.has_whisper
+  }
   // Nothing else takes the masks off.
   claim every method except [make_namings, skip_naming, begin_next_dance] {
     @dance.naming == old @dance.naming
@@ -76,7 +84,45 @@ pub fn Ball.reserve(self) -> Int { (dance_count - @past.size - 1) * max_stake }
 pub fn Ball.can_afford_naming(self, seat: Seat) -> Bool {
   claim if not @dance.is_over() { result == (@purse(seat) - 4 >= 16 * (6 - @past.size)) }
 
-  @brought[seat] - @dance.betting.paid[seat] - naming_cost >= @reserve()
+  spent = @dance.betting.paid[seat] + @dance.paid_for_whisper(seat)
+  @brought[seat] - spent - naming_cost >= @reserve()
+}
+
+// What the player's purse must still hold once the whisper is paid for.
+pub fn Ball.whisper_reserve(self) -> Int {
+  @reserve() + @dance.betting.most_paid_by(player) - @dance.betting.paid[player]
+}
+
+// As for a naming, the pot doesn't count.
+pub fn Ball.can_buy_whisper(self) -> Bool {
+  spec betting = @dance.betting
+  spec to_match = if betting.is_in[player] and not betting.is_over() {
+    16 - betting.paid[player]
+  } else {
+    0
+  }
+
+  spec is_affordable = @purse(player) - 2 >= to_match + 16 * (6 - @past.size)
+  claim result == (not @dance.has_whisper and not @dance.is_over() and is_affordable)
+
+  if @dance.has_whisper or @dance.is_over() { return false }
+  @purse(player) - whisper_cost >= @whisper_reserve()
+}
+
+// Returns false if it's been bought already, or the masks are off, or the player is too short.
+pub fn Ball.buy_whisper(edit self) -> Bool {
+  claim result == old @can_buy_whisper()
+  claim result or identical(self, old self)
+  claim if result { @dance == Dance { ..old @dance, has_whisper: true } }
+
+  // The 2 chips go at once from the player's purse into the dish, and no other chip moves.
+  claim if result { @dance.chips_in_dish() == old @dance.chips_in_dish() + 2 }
+  claim if result { @purse(player) == old @purse(player) - 2 }
+  claim every rival in 1..seat_count { @purse(rival) == old @purse(rival) }
+
+  if not @can_buy_whisper() { return false }
+  @dance.has_whisper = true
+  true
 }
 
 pub fn Ball.play(edit self, seat: Seat, wager: Wager) -> Bool {

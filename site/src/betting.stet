@@ -83,6 +83,11 @@ pub fn Betting.cost(self, seat: Seat, wager: Wager) -> Int {
   }
 }
 
+// The most that this guest can have in the pot by the time that the betting ends.
+pub fn Betting.most_paid_by(self, seat: Seat) -> Stake {
+  if @is_in[seat] and not @is_over() { max_stake } else { @paid[seat] }
+}
+
 // Returns false if it isn't that guest's turn, or the wager isn't allowed.
 pub fn Betting.play(edit self, seat: Seat, wager: Wager) -> Bool {
   claim result == (old @turn == seat and old @allows(wager))

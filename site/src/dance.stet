@@ -1,6 +1,6 @@
 // One hand of the game: a deal, the betting on it, and the naming.
 import ./betting { Betting }
-import ./dish { Call, Held, Sharing }
+import ./dish { Call, Held, Sharing, whisper_cost }
 import ./masks { Deal, Mask, Seat, seat_count }
 import ./showdown
 
@@ -15,6 +15,8 @@ pub data Dance {
   betting: Betting,
   // The mask that the player thinks they are wearing. No chips ride on it unless they name it.
   guess: Mask? = none,
+  // Whether the player has paid to be told the odds.
+  has_whisper: Bool = false,
   naming: Naming = :awaited,
   // What the earlier dances left in the dish.
   dish: Held = 0,
@@ -65,21 +67,28 @@ pub fn Dance.call_of(self, seat: Seat) -> Call {
   if named == @deal.worn[seat] { :right } else { :wrong }
 }
 
-// Nothing goes into the dish or comes out until the showdown.
+pub fn Dance.paid_for_whisper(self, seat: Seat) -> Int {
+  claim result == if @has_whisper and seat == 0 { 2 } else { 0 }
+
+  if @has_whisper and seat == player { whisper_cost } else { 0 }
+}
+
+// Until the showdown, only the whisper's price goes into the dish, and nothing comes out.
 pub fn Dance.sharing(self) -> Sharing {
   claim every seat in 0..seat_count {
     result.calls[seat] == if @is_over() { @call_of(seat) } else { :passed }
   }
 
-  claim result == Sharing(@dish, result.calls, @is_last and @is_over())
+  claim result == Sharing(@dish + @paid_for_whisper(player), result.calls, @is_last and @is_over())
 
-  if not @is_over() { return Sharing(@dish, [:passed; 4], false) }
-  Sharing(@dish, [@call_of(0), @call_of(1), @call_of(2), @call_of(3)], @is_last)
+  held = @dish + @paid_for_whisper(player)
+  if not @is_over() { return Sharing(held, [:passed; 4], false) }
+  Sharing(held, [@call_of(0), @call_of(1), @call_of(2), @call_of(3)], @is_last)
 }
 
-// What a guest has won or lost so far, by the pot and the dish together.
+// What a guest has won or lost so far, by the pot, the whisper and the dish together.
 pub fn Dance.gain(self, seat: Seat) -> Int {
-  @payouts()[seat] - @betting.paid[seat] + @sharing().gain(seat)
+  @payouts()[seat] - @betting.paid[seat] - @paid_for_whisper(seat) + @sharing().gain(seat)
 }
 
 pub fn Dance.chips_in_dish(self) -> Size { @sharing().kept }

@@ -1,11 +1,15 @@
-// The silver dish, which takes the chips that are staked on namings, and pays those who were right.
+// The silver dish, which takes what namings and whispers cost, and pays those who named rightly.
 import ./masks { Seat, seat_count }
 import ./showdown
 
 pub const naming_cost = 4
+pub const whisper_cost = 2
 
 // There are only 480 chips at the ball.
 pub type Held = Int where 0 <= it <= 480
+
+// What the earlier dances left in the dish, and the price of this dance's whisper if it was bought.
+pub type BeforeNamings = Int where 0 <= it <= 480 + whisper_cost
 
 // How a guest's naming turned out.
 pub type Call = passed | wrong | right
@@ -22,8 +26,7 @@ pub data Sharing {
   kept: Size,
 }
 
-// `held` is what the earlier dances left in the dish.
-pub fn Sharing.new(held: Held, calls: [Call; 4], is_last: Bool) -> Sharing {
+pub fn Sharing.new(held: BeforeNamings, calls: [Call; 4], is_last: Bool) -> Sharing {
   spec right = calls.count(call => call == :right)
   claim result.calls == calls and result.total == held + 4 * calls.count(call => call != :passed)
 
@@ -61,7 +64,7 @@ pub fn Sharing.naming_gain(self, seat: Seat) -> Int {
 pub fn Sharing.gain(self, seat: Seat) -> Int { @naming_gain(seat) + @last_split[seat] }
 
 // The dish makes no chips and loses none. A pass is free, and a right naming never costs anything.
-pub proof fn the_dish_is_fair(held: Held, calls: [Call; 4], is_last: Bool) {
+pub proof fn the_dish_is_fair(held: BeforeNamings, calls: [Call; 4], is_last: Bool) {
   spec shared = Sharing(held, calls, is_last)
   claim shared.gain(0) + shared.gain(1) + shared.gain(2) + shared.gain(3) + shared.kept == held
   claim every seat in 0..seat_count {
