@@ -99,13 +99,26 @@ test "a save still opens as the page has always written it" {
   expect tab.texts(css("tbody :is(th, td)")).join(" ") == "1 jade 2 ✓ -1 +3 -1 -1"
 }
 
+const walkover = `{"ranks":[2,7,4,6],"wagers":["withdraw","withdraw","withdraw"],"guess":2,`
+
 test "so does a save with namings, and it's written with a version that an older page won't touch" {
   tab = open_tab("/")
-  dance = `{"ranks":[2,7,4,6],"wagers":["withdraw","withdraw","withdraw"],"guess":2,"naming":`
-  start = `{"stet_version":2,"dances":[` + dance + `{"made":[2,null,9,1]}},`
-  tab.store(:local, "ball", start + dance + `"awaited"}]}`)
+  (named, awaited) = (`"naming":{"made":[2,null,9,1]}},`, `"naming":"awaited"}]}`)
+  tab.store(:local, "ball", `{"stet_version":2,"dances":[` + walkover + named + walkover + awaited)
   tab.reload()
   expect tab.texts(css(".purse")) == ["130", "118", "114", "114"]
   tab.press("x")
-  expect tab.stored(:local, "ball") == start + dance + `{"made":[null,null,9,1]}}]}`
+  (dance, passed) = (walkover + `"has_whisper":false,`, `"naming":{"made":[null,null,9,1]}}]}`)
+  expect tab.stored(:local, "ball")
+    == `{"stet_version":3,"dances":[` + dance + named + dance + passed
+}
+
+test "so does a save with a whisper" {
+  tab = open_tab("/")
+  start = `{"stet_version":3,"dances":[` + walkover + `"has_whisper":true,"naming":`
+  tab.store(:local, "ball", start + `"awaited"}]}`)
+  tab.reload()
+  expect tab.texts(css(".purse, .dish b")) == ["117", "119", "119", "119", "2"]
+  tab.press("x")
+  expect tab.stored(:local, "ball") == start + `{"made":[null,null,9,1]}}]}`
 }

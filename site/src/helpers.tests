@@ -48,6 +48,7 @@ pub fn moments_of_a_ball(seed: u64) -> List<Ball> {
   loop {
     moments.push(ball)
     if ball.is_over() { return moments }
+    if rng.below(8) == 0 and ball.buy_whisper() { continue }
     if ball.dance.betting.turn is some(seat) {
       ball.set_guess(all_masks.get(rng.below(12)))
       _ = ball.play(seat, Wager.all[rng.below(3)])

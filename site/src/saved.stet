@@ -14,18 +14,26 @@ pub data SavedDance is Json {
   ranks: List<Int>,
   wagers: List<Wager>,
   guess: Int? = none,
+  has_whisper: Bool = false,
   // A save from before there were namings lacks this. Its unfinished dance still gets one.
   naming: SavedNaming = :not_held,
 }
 
 pub data SavedBall { dances: List<SavedDance> = [] }
 
-// A tab that has been open since before there were namings would save the ball again without them.
-// It can't read this version, so it leaves the ball alone.
+// A tab that has been open since before there were namings, or paid whispers, would save the ball
+// again without them. It can't read this version, so it leaves the ball alone.
 pub SavedBall is Json {
   is_saved = true
+  version = 3
+  fn upgrade(take old: SavedBallV2) -> SavedBall { SavedBall { dances: old.dances } }
+}
+
+data SavedBallV2 { dances: List<SavedDance> = [] }
+
+pub SavedBallV2 is Json {
   version = 2
-  fn upgrade(take old: SavedBallV1) -> SavedBall { SavedBall { dances: old.dances } }
+  fn upgrade(take old: SavedBallV1) -> SavedBallV2 { SavedBallV2 { dances: old.dances } }
 }
 
 data SavedBallV1 { dances: List<SavedDance> = [] }
@@ -40,6 +48,7 @@ pub fn SavedBall.from(ball: Ball) -> SavedBall {
     ranks: dance.deal.worn.map(mask => Int(mask.rank)),
     wagers: dance.betting.moves.map(move => move.wager),
     guess: rank_of(dance.guess),
+    has_whisper: dance.has_whisper,
     naming: match dance.naming {
       :awaited => SavedNaming.awaited
       :made(named) => :made(named.map(rank_of))
@@ -58,6 +67,7 @@ spec fn records(saved: SavedDance, dance: Dance) -> Bool {
     and saved.wagers.size == dance.betting.moves.size
     and every i, move in dance.betting.moves { saved.wagers[i] == move.wager }
     and records_choice(saved.guess, dance.guess)
+    and saved.has_whisper == dance.has_whisper
     and match dance.naming {
       :awaited => saved.naming is :awaited
       :not_held => saved.naming is :not_held
@@ -82,6 +92,8 @@ pub fn SavedBall.restore(self) -> Ball? {
       if not ball.play(try ball.dance.betting.turn, wager) { return none }
     }
 
+    // It may have been bought sooner, but no wager makes it harder to afford.
+    if dance.has_whisper and not ball.buy_whisper() { return none }
     match dance.naming {
       :awaited => {}
       :made(ranks) => if not ball.make_namings(try read_namings(ranks)) { return none }

@@ -2,10 +2,14 @@ import ./betting { Betting }
 import ./helpers { bettings_from, deal_of, moments_of_a_ball, wagers_of }
 import ./masks { Mask }
 
-test "any ball comes back as it was" (first: Deal, steps: List<(Wager, Mask?, [Mask?; 4], Deal)>) {
+test "any ball comes back as it was" (
+  first: Deal,
+  steps: List<(Wager, Mask?, Bool, [Mask?; 4], Deal)>,
+) {
   var ball = Ball(first)
-  for (wager, guess, named, deal) in steps {
+  for (wager, guess, wants_whisper, named, deal) in steps {
     ball.set_guess(guess)
+    if wants_whisper { _ = ball.buy_whisper() }
     _ = ball.begin_next_dance(deal)
     _ = ball.make_namings(named)
     if ball.dance.betting.turn is some(seat) { _ = ball.play(seat, wager) }
@@ -58,4 +62,18 @@ test "nor is one with a naming that came too soon, or couldn't be afforded" {
   expect SavedBall { dances: [SavedDance { ..named, wagers: wagers_of("rrrr") }] }.restore() is none
   expect SavedBall { dances: [named, named] }.restore() is not none
   expect SavedBall { dances: [named, named, named] }.restore() is none
+}
+
+test "a whisper that could be afforded only after withdrawing is restored, and one that couldn't isn't" {
+  costly = SavedDance {
+    ranks: [2, 7, 4, 6],
+    wagers: wagers_of("rrrrsss"),
+    has_whisper: true,
+    naming: :made([none, none, none, none]),
+  }
+
+  (letters, is_restored) = each(("rrrw", true), ("rrr", false), ("rrrrsss", false))
+  fifth = SavedDance { ..costly, wagers: wagers_of(letters), naming: :awaited }
+  restored = SavedBall { dances: List.filled(4, costly) + [fifth] }.restore()
+  expect (restored is not none) == is_restored
 }

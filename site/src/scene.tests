@@ -39,8 +39,12 @@ test "the table shows the real masks, purses and dish, and a replay shows them a
     for ball in [then, if then.dance.is_at_naming() { then } else { finished }] {
       scene = Scene(Outlook(ball), betting.moves.size)
       places = scene.places
-      expect scene.dish == then.dance.chips_in_dish()
-      expect places.map(place => place.purse) == all_seats.map(seat => then.purse(seat))
+
+      // A replay counts the whisper as paid before the first wager.
+      early = if ball.dance.has_whisper and not then.dance.has_whisper { 2 } else { 0 }
+      expect scene.dish == then.dance.chips_in_dish() + early
+      expect places.map(place => place.purse)
+        == [then.purse(0) - early, then.purse(1), then.purse(2), then.purse(3)]
       expect places.sum(place => place.chips) == betting.pot()
       expect places[1..].all(place => place.mask == deal.worn[place.seat])
     }
