@@ -102,7 +102,7 @@ view Sidebar() {
     match game.phase {
       :invitation => <Invitation/>
       :betting | :naming => {
-        <Mirror outlook={game.outlook} on.guess={game.try_on(value)}/>
+        <Mirror outlook={game.outlook} on.guess={game.try_on(value)} on.buy={game.buy_whisper()}/>
         <WagerList betting={game.outlook.betting}/>
       }
       :unmasked => if game.outlook.unmasked is some(dance) {

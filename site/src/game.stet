@@ -130,6 +130,17 @@ pub fn try_on(mask: Mask) {
   save(changed)
 }
 
+pub fn buy_whisper() {
+  claim before save(saved) {
+    saved.past == old @ball.past and saved.dance == Dance { ..old @ball.dance, has_whisper: true }
+  }
+
+  claim save called == old @ball.can_buy_whisper()
+
+  var changed = copy @ball
+  if changed.buy_whisper() { save(changed) }
+}
+
 pub fn choose(choice: Choice) {
   claim host.hold_naming.calls.size == 1
   claim before host.hold_naming(given, asked) { given == old @ball and asked == choice }

@@ -94,6 +94,7 @@ fn naming_of(ball: Ball, rival: Rival) -> Mask? {
 // have the same right to name, and a rival names the same.
 pub proof fn namings_are_blind(a: Ball, b: Ball, seat: Seat) {
   require a.past == b.past and a.dance.betting == b.dance.betting
+  require seat != player or a.dance.has_whisper == b.dance.has_whisper
   require every other in 0..seat_count {
     other == seat or a.dance.deal.worn[other] == b.dance.deal.worn[other]
   }

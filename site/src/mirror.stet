@@ -1,15 +1,23 @@
 // The masks that the player might be wearing, to try on and to guess from.
 import ./dance { player }
+import ./dish { whisper_cost }
 import ./mask_art { MaskIcon }
 import ./masks { Deal, Mask, all_masks }
 import ./outlook { Outlook }
 import ./showdown
 import ./words
 
-var shows_odds = false
+pub view Mirror(outlook: Outlook, on.guess: Mask, on.buy) {
+  // This isn't saved, so a reload or another tab shows the odds that were paid for.
+  var hides_odds = false
+  live odds = if @hides_odds { none } else { outlook.whisper() }
 
-pub view Mirror(outlook: Outlook, on.guess: Mask) {
-  live reading = outlook.belief()
+  // Another tab may begin the next dance, or a new ball, and this one never sees a showdown.
+  task show_each_new_whisper {
+    restart on outlook.has_whisper, outlook.past.size, outlook.sight
+
+    @hides_odds = false
+  }
 
   <section class="panel" class.at-naming={outlook.betting.is_over()}>
     <h2>"Which mask is yours?"</h2>
@@ -22,7 +30,7 @@ pub view Mirror(outlook: Outlook, on.guess: Mask) {
     </p>
     <div class="rack">
       for mask in all_masks {
-        if @reading.sight.suppose(mask) is some(deal) {
+        if outlook.sight.suppose(mask) is some(deal) {
           <button
             class="plain choice {mask.color().name}"
             aria-pressed={outlook.guess == mask}
@@ -31,8 +39,8 @@ pub view Mirror(outlook: Outlook, on.guess: Mask) {
             <MaskIcon mask={mask}/>
             <span class="sr-only">"Try on the {mask.name()}: "</span>
             <Prospect deal={deal} is_in={outlook.betting.contenders_with(player)}/>
-            if @shows_odds {
-              <b class="odds">{words.percent(@reading.probability(mask))}</b>
+            if @odds is some(odds) {
+              <b class="odds">{words.percent(odds.probability(mask))}</b>
             }
           </button>
         } else {
@@ -44,10 +52,37 @@ pub view Mirror(outlook: Outlook, on.guess: Mask) {
         }
       }
     </div>
-    <label>
-      <input type="checkbox" role="switch" checked={edit @shows_odds}/>"Whisper me the odds"
-    </label>
+    <WhisperSwitch
+      outlook={outlook}
+      is_on={@odds is not none}
+      on.flip={if outlook.has_whisper { @hides_odds = not @hides_odds } else { on.buy() }}
+    />
   </section>
+}
+
+view WhisperSwitch(outlook: Outlook, is_on: Bool, on.flip) {
+  live is_short = not outlook.has_whisper and not outlook.can_buy_whisper
+
+  <label>
+    <input
+      type="checkbox"
+      role="switch"
+      checked={is_on}
+      aria-disabled={@is_short}
+      on.change={on.flip()}
+    />
+    if outlook.has_whisper {
+      "Whisper me the odds (paid)"
+    } else {
+      "Whisper me the odds for {whisper_cost} chips"
+    }
+    if @is_short { <small>{describe_shortage(outlook)}</small> }
+  </label>
+}
+
+fn describe_shortage(outlook: Outlook) -> Text {
+  if outlook.whisper_reserve == 0 { return "You have only {outlook.purses[player]}." }
+  "You must keep {outlook.whisper_reserve} for the wagers to come."
 }
 
 view Prospect(deal: Deal, is_in: [Bool; 4]) {

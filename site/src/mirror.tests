@@ -1,5 +1,5 @@
 import test_tabs { css, wait }
-import ./visits { open_dance }
+import ./visits { open_dance, whisper_switch }
 
 with test_tabs
 
@@ -43,14 +43,14 @@ test "the showdown judges your guess, and the next dance forgets it" {
 test "the odds are whispered only if you ask" {
   tab = open_dance([2, 7, 9, 3], "")
   expect tab.count(css(".odds")) == 0
-  tab.click("Whisper me the odds")
+  tab.click(whisper_switch())
   expect tab.texts(css(".odds")) == List.filled(6, "17%")
 }
 
 test "the screen is the same whichever mask you wear" {
   screens = [1, 8].map(own => {
     tab = open_dance([own, 7, 9, 3], "rsr")
-    tab.click("Whisper me the odds")
+    tab.click(whisper_switch())
     tab.click(choice("jade 8"))
     tab.screen()
   })
@@ -73,7 +73,7 @@ test "a double click on Next dance doesn't guess the mask that takes its place" 
 test "the whispered odds follow the wagers" {
   // These were worked out apart from this program, by Bayes' rule.
   tab = open_dance([2, 7, 4, 6], "r")
-  tab.click("Whisper me the odds")
+  tab.click(whisper_switch())
   expect tab.texts(css(".odds")) == ["10%", "54%", "3%", "29%", "3%", "1%"]
 }
 

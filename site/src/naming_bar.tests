@@ -126,15 +126,18 @@ test "in the last dance, you're short only if you haven't the 4 chips" {
 test "at 360×640, all nine masks and both buttons are in view at once, with no scrolling" {
   set_time_limit(2m)
 
-  // After two namings you're short, and the page has to say so as well.
+  // After one naming, the whisper leaves you short, and the page has to say so as well. After two,
+  // you're too short for the whisper.
   named = SavedDance {
     ..awaiting([2, 7, 4, 6], "rrrrsss"),
     guess: 5,
     naming: :made([some(5), none, none, none]),
   }
 
-  tab = open_ball(List.filled(each(0, 2), named) + [awaiting([2, 7, 4, 6], "rrrrsss")])
-  tab.click("Whisper me the odds")
+  earlier_count = each(0, 1, 2)
+  tab = open_ball(List.filled(earlier_count, named) + [awaiting([2, 7, 4, 6], "rrrrsss")])
+  tab.click(css("label"))
+  expect tab.count(css(".odds")) == if earlier_count < 2 { 6 } else { 0 }
   tab.resize(360, 640)
   for _ in 0..2 {
     boxes = tab.bounding_boxes(css(".choice, .namings button"))

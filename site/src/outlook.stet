@@ -12,6 +12,7 @@ pub data Outlook {
   sight: Sight,
   betting: Betting,
   guess: Mask?,
+  has_whisper: Bool,
   // The present dance in full, once the masks are off.
   unmasked: Dance?,
   purses: [Int; 4],
@@ -19,6 +20,9 @@ pub data Outlook {
   can_afford_naming: Bool,
   // What the player must keep for the dances to come.
   reserve: Int,
+  can_buy_whisper: Bool,
+  // What they must keep for those, and for the wagers that may be left in this one.
+  whisper_reserve: Int,
   // Nobody has won until the ball is over.
   winners: List<Seat>,
   is_over: Bool,
@@ -32,6 +36,9 @@ pub fn Outlook.new(ball: Ball) -> Outlook {
   claim result.dish == ball.dance.chips_in_dish()
   claim result.can_afford_naming == ball.can_afford_naming(player)
   claim result.reserve == 16 * (6 - ball.past.size)
+  claim result.has_whisper == ball.dance.has_whisper
+  claim result.can_buy_whisper == ball.can_buy_whisper()
+  claim result.whisper_reserve == ball.whisper_reserve()
   claim result.is_over == (ball.past.size == 6 and ball.dance.is_over())
   claim every seat in 0..seat_count {
     result.winners.has(seat)
@@ -43,11 +50,14 @@ pub fn Outlook.new(ball: Ball) -> Outlook {
     sight: ball.dance.deal.sight(player),
     betting: ball.dance.betting,
     guess: ball.dance.guess,
+    has_whisper: ball.dance.has_whisper,
     unmasked: if ball.dance.is_over() { ball.dance } else { none },
     purses: [ball.purse(0), ball.purse(1), ball.purse(2), ball.purse(3)],
     dish: ball.dance.chips_in_dish(),
     can_afford_naming: ball.can_afford_naming(player),
     reserve: ball.reserve(),
+    can_buy_whisper: ball.can_buy_whisper(),
+    whisper_reserve: ball.whisper_reserve(),
     winners: if ball.is_over() { ball.leaders() } else { [] },
     is_over: ball.is_over(),
   }
@@ -63,13 +73,15 @@ pub fn Outlook.mask_at(self, seat: Seat) -> Mask? {
   if seat == player { none } else { @sight.others[seat - 1] }
 }
 
-// What the wagers suggest about the player's mask.
-pub fn Outlook.belief(self) -> Belief { minds.belief_from(@sight, @betting) }
+// What the wagers suggest about the player's mask, which is none until they have paid for it.
+pub fn Outlook.whisper(self) -> Belief? {
+  if @has_whisper { minds.belief_from(@sight, @betting) } else { none }
+}
 
 // Swap the player's mask for any other, and nothing changes until the showdown, even if they have
 // withdrawn, or the betting is over.
 pub proof fn your_mask_is_hidden(a: Ball, b: Ball) {
-  require a.past == b.past
+  require a.past == b.past and a.dance.has_whisper == b.dance.has_whisper
   require a.dance.betting == b.dance.betting and a.dance.guess == b.dance.guess
   require every rival in 1..seat_count { a.dance.deal.worn[rival] == b.dance.deal.worn[rival] }
   require not a.dance.is_over() and not b.dance.is_over()
@@ -84,14 +96,15 @@ pub proof fn the_rest_is_shown(ball: Ball, seat: Seat) {
   }
 }
 
-// The finished dances add up to all that a guest has won or lost, but for what's now in the pot.
+// The finished dances add up to all that a guest has won or lost, but for what this one has cost.
 pub proof fn the_standings_add_up(ball: Ball, seat: Seat) {
-  spec in_the_pot = if ball.dance.is_over() { 0 } else { ball.dance.betting.paid[seat] }
+  spec spent = ball.dance.betting.paid[seat] + ball.dance.paid_for_whisper(seat)
   claim Outlook(ball).finished_dances().sum(dance => dance.gain(seat))
-    == ball.purse(seat) + in_the_pot - 120
+    == ball.purse(seat) + (if ball.dance.is_over() { 0 } else { spent }) - 120
 }
 
 // So all that is proved of a guest's belief is true of the whispered odds too.
 pub proof fn the_whisper_is_your_belief(ball: Ball) {
-  claim Outlook(ball).belief() == minds.belief_of(ball.dance, player)
+  claim Outlook(ball).whisper()
+    == if ball.dance.has_whisper { some(minds.belief_of(ball.dance, player)) } else { none }
 }

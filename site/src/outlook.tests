@@ -3,7 +3,7 @@
 import test_tabs { BrowserTab, css, open_tab }
 import ./helpers { bettings_of_each_kind, endings_of_each_kind }
 import ./saved { SavedDance }
-import ./visits { awaiting, danced, open_ball, open_dance, show_dance }
+import ./visits { awaiting, danced, open_ball, open_dance, show_dance, whisper_switch }
 
 with test_tabs
 
@@ -24,7 +24,7 @@ test "until the showdown, no screen depends on your mask, even once you have wit
   (rivals, letters) = (each([7, 9, 3], [1, 2, 8]), each("rr", "rrw", "rrrrsss"))
   screens = in_each_mask(rivals, letters, tab => {
     plain = tab.screen()
-    tab.click("Whisper me the odds")
+    tab.click(whisper_switch())
     tab.click(css("button.choice", showing: "jade 5"))
     guessing = tab.screen()
     tab.click("Standings")
@@ -51,26 +51,29 @@ test "your mask stays hidden while the rivals bet on at 16 without you" {
 test "at any stake, in any dance and on anyone's turn, the screen is the same in any mask" {
   set_time_limit(3m)
   (tab, earlier_count) = (open_tab("/"), each(0..7))
-  tab.click("Join the ball")
-  tab.click("Whisper me the odds")
   for i, betting in bettings_of_each_kind((earlier_count + 1) % 4) {
     // The guess of 5 is right in just one of the masks.
     (rivals, guess) = ([[7, 9, 3], [1, 2, 8]][i % 2], if i % 3 == 0 { some(5) } else { none })
     wagers = betting.moves.map(move => move.wager)
     screens = List.filled_by(9, n => n + 1).filter(own => not rivals.has(own)).map(own => {
-      show_dance(tab, earlier_count, SavedDance { ranks: [own] + rivals, wagers, guess })
+      show_dance(tab, earlier_count, SavedDance {
+        ranks: [own] + rivals,
+        wagers,
+        guess,
+        has_whisper: true,
+      })
+
       tab.screen()
     })
 
     expect screens[0].contains("Stake {betting.stake}") and screens.all(it => it == screens[0])
+    expect tab.count(css(".odds")) == 6
   }
 }
 
 test "however the betting has ended, in any dance, the naming's screen is the same in any mask" {
   set_time_limit(3m)
   (tab, earlier_count) = (open_tab("/"), each(0..7))
-  tab.click("Join the ball")
-  tab.click("Whisper me the odds")
   for i, betting in endings_of_each_kind((earlier_count + 1) % 4) {
     (rivals, guess) = ([[7, 9, 3], [1, 2, 8]][i % 2], if i % 3 == 0 { some(5) } else { none })
     wagers = betting.moves.map(move => move.wager)
@@ -79,6 +82,7 @@ test "however the betting has ended, in any dance, the naming's screen is the sa
         ranks: [own] + rivals,
         wagers,
         guess,
+        has_whisper: true,
         naming: :awaited,
       })
 
@@ -86,6 +90,7 @@ test "however the betting has ended, in any dance, the naming's screen is the sa
     })
 
     expect screens[0].contains("Name your mask") and screens.all(it => it == screens[0])
+    expect tab.count(css(".odds")) == 6
   }
 }
 

@@ -59,3 +59,6 @@ pub fn saved_dances(tab: BrowserTab) -> List<SavedDance> {
   text = tab.stored(:local, "ball") else return []
   (json.try_decode<SavedBall>(text) else panic("the save can't be read")).dances
 }
+
+pub fn whisper_switch() -> Text { css("input[role=switch]") }
+pub fn odds(tab: BrowserTab) -> Text { tab.texts(css(".odds")).join(" ") }

@@ -1,0 +1,128 @@
+// Unless a test says otherwise, you wear the 2, the Contessa the 7, Harlequin the 4 and the Doctor
+// the 6.
+import json
+import test_tabs { BrowserTab, css, open_tab, wait }
+import ./saved { SavedBall, SavedDance }
+import ./visits {
+  awaiting, danced, dish, odds, open_ball, open_dance, open_naming, purses, saved_dances,
+  whisper_switch,
+}
+
+with test_tabs
+
+const after_three_raises = "10% 55% 3% 28% 3% 1%"
+
+fn is_off(tab: BrowserTab) -> Bool { not tab.is_checked(whisper_switch()) and odds(tab) == "" }
+
+fn with_whisper(letters: Str) -> SavedDance {
+  SavedDance { ..awaiting([2, 7, 4, 6], letters), has_whisper: true }
+}
+
+test "the switch gives its price, and you pay it once, however often you hide the odds or reload" {
+  tab = open_dance([2, 7, 4, 6], "rrr")
+  expect is_off(tab) and purses(tab) == "119 118 116 112"
+  tab.click("Whisper me the odds for 2 chips")
+  expect purses(tab) == "117 118 116 112" and dish(tab) == "2" and odds(tab) == after_three_raises
+  expect tab.texts(css(".tally, .stay small")) == ["Pot 15 · Stake 8", "pay 7"]
+
+  tab.click("Whisper me the odds (paid)")
+  expect is_off(tab) and purses(tab) == "117 118 116 112"
+  if each(true, false) {
+    tab.click(whisper_switch())
+    expect odds(tab) == after_three_raises
+  }
+
+  tab.reload()
+  for it in [tab, open_tab("/")] {
+    expect it.is_checked(whisper_switch()) and odds(it) == after_three_raises
+    expect purses(it) == "117 118 116 112" and dish(it) == "2"
+  }
+}
+
+test "it can be bought on a rival's turn, once you have withdrawn, and at the naming" {
+  (letters, left) = each(("", "117"), ("rr", "117"), ("rrrw", "117"), ("rrrrsss", "102"))
+  tab = open_naming([2, 7, 4, 6], letters)
+  tab.click(whisper_switch())
+  expect purses(tab).starts_with(left) and dish(tab) == "2" and tab.count(css(".odds")) == 6
+}
+
+test "hidden odds stay hidden as the dance goes on, and have followed the wagers" {
+  tab = open_ball([with_whisper("rrrrss")])
+  tab.click(whisper_switch())
+  wait(3s)
+  tab.click(css("button.choice", showing: "jade 2"))
+  expect tab.is_visible("Name your mask, or pass") and is_off(tab)
+  tab.click(whisper_switch())
+  expect odds(tab) == "<1% 86% <1% 12% <1% <1%" and dish(tab) == "2"
+}
+
+test "odds that you hid don't hide those that another tab buys in a later dance, or a new ball" {
+  tab = open_ball([with_whisper("rrr")])
+  tab.click(whisper_switch())
+  later: List<SavedDance> = each(
+    [danced([2, 7, 4, 6], "www"), with_whisper("rr")],
+    [SavedDance { ..with_whisper("rrr"), ranks: [9, 8, 1, 3] }],
+  )
+  tab.store(:local, "ball", json.encode(SavedBall { dances: later }))
+  expect tab.is_checked(whisper_switch()) and tab.count(css(".odds")) == 6
+}
+
+test "a tab that hasn't heard of the purchase doesn't pay again" {
+  tab = open_naming([2, 7, 4, 6], "rrr")
+  tab.store(
+    :local,
+    "ball",
+    json.encode(SavedBall { dances: [with_whisper("rrr")] }),
+    is_heard: false,
+  )
+  tab.click(whisper_switch())
+  expect purses(tab) == "117 118 116 112" and dish(tab) == "2" and odds(tab) == after_three_raises
+}
+
+test "a tab that has missed the next dance buys nothing in it, and shows no odds" {
+  tab = open_naming([2, 7, 4, 6], "rrr")
+  later = [danced([2, 7, 4, 6], "www"), awaiting([2, 7, 4, 6], "rr")]
+  tab.store(:local, "ball", json.encode(SavedBall { dances: later }), is_heard: false)
+  tab.click(whisper_switch())
+  expect saved_dances(tab) == later and is_off(tab)
+}
+
+test "buying it doesn't put off a rival's wager" {
+  tab = open_dance([2, 7, 4, 6], "r")
+  wait(1s)
+  tab.click(whisper_switch())
+  wait(250ms)
+  expect saved_dances(tab)[0].wagers.size == 1
+  wait(100ms)
+  expect saved_dances(tab)[0].wagers.size == 2 and saved_dances(tab)[0].has_whisper
+}
+
+// Four of these leave you just 16 for each dance to come.
+fn costly_dances() -> List<SavedDance> {
+  List.filled(4, SavedDance { ..with_whisper("rrrrsss"), naming: :made([none, none, none, none]) })
+}
+
+test "if a wager may need the 2 chips, the switch says so and sells nothing, until you withdraw" {
+  tab = open_ball(costly_dances() + [awaiting([2, 7, 4, 6], "rrr")])
+  expect tab.texts(css("label small")) == ["You must keep 47 for the wagers to come."]
+  tab.click(css("label"))
+  expect tab.is_disabled(whisper_switch()) and is_off(tab) and purses(tab).starts_with("47 ")
+  tab.press("w")
+  tab.click("Whisper me the odds for 2 chips")
+  expect tab.count(css(".odds")) == 6 and purses(tab).starts_with("45 ")
+}
+
+test "at the last naming, you're short of a whisper only if you haven't the 2 chips" {
+  lost = List.filled(2, danced([2, 7, 4, 6], "rrrrsss"))
+  tab = open_ball(costly_dances() + lost + [awaiting([2, 7, 4, 6], "rrrrsss")])
+  tab.click(css("label"))
+  expect tab.texts(css("label small")) == ["You have only 0."] and is_off(tab)
+}
+
+test "an earlier save that stopped after three raises opens with no whisper" {
+  tab = open_tab("/")
+  dance = `{"ranks":[2,7,4,6],"wagers":["raise","raise","raise"],"guess":null,"naming":"awaited"}`
+  tab.store(:local, "ball", `{"stet_version":2,"dances":[` + dance + "]}")
+  tab.reload()
+  expect is_off(tab) and purses(tab) == "119 118 116 112" and dish(tab) == "0"
+}
