@@ -1,8 +1,10 @@
 // The naming's buttons take the place of the wagers. result.tests has the showdown's first second.
 import test_tabs { BrowserTab, becomes_true, css, wait }
-import ./pointers { Pointer, click_middle, let_go, press_down }
+import ./pointers { Pointer, click_middle, is_in_window, let_go, press_down }
 import ./saved { SavedDance }
-import ./visits { awaiting, is_at_naming, open_ball, saved_dances }
+import ./visits {
+  awaiting, is_at_naming, odds, open_ball, open_naming, purses, saved_dances, whisper_switch,
+}
 
 with test_tabs
 
@@ -81,4 +83,48 @@ test "a mask can be tried on in that second" {
   wait(600ms)
   tab.click(css("button.choice", showing: "jade 5"))
   expect tab.texts(css(".portrait .rank"))[0] == "5?"
+}
+
+test "at 360×640, a tap on the whisper's switch buys nothing in that second, and buys it later" {
+  set_time_limit(2m)
+  tab = open_naming([2, 7, 4, 6], "rrrrss")
+  tab.resize(360, 640)
+  tab.set_frame_rate(4)
+  expect becomes_true(2s, () => is_at_naming(tab))
+  target = tab.bounding_box(each(whisper_switch(), css("label")))
+  wait(300ms)
+  click_middle(tab, target, :finger)
+  expect purses(tab).starts_with("104 ") and odds(tab) == ""
+  expect not tab.is_checked(whisper_switch())
+  wait(1700ms)
+  click_middle(tab, target, :finger)
+  expect purses(tab).starts_with("102 ") and tab.count(css(".odds")) == 6
+  boxes = tab.bounding_boxes(css(".choice, .namings button, input[role=switch]"))
+  expect boxes.size == 12 and boxes.all(box => is_in_window(box, 360, 640))
+}
+
+test "a press on the switch that begins in that second buys nothing when it's let go" {
+  set_time_limit(2m)
+  (tab, pointer) = (open_with_guess("rww"), each(Pointer.all))
+  tab.set_frame_rate(4)
+  tab.press("w")
+  wait(900ms)
+  press_down(tab, tab.bounding_box(each(whisper_switch(), css("label"))), pointer)
+  wait(200ms)
+  let_go(tab, pointer)
+  expect not saved_dances(tab)[0].has_whisper
+  tab.press_in(whisper_switch(), "space")
+  expect saved_dances(tab)[0].has_whisper
+}
+
+test "nor does a click in that second hide the odds that you've bought" {
+  tab = open_with_guess("rww")
+  tab.click(whisper_switch())
+  tab.press("w")
+  wait(950ms)
+  tab.click(css("label"))
+  expect tab.is_checked(whisper_switch()) and tab.count(css(".odds")) == 6
+  wait(70ms)
+  tab.click(css("label"))
+  expect odds(tab) == ""
 }

@@ -40,7 +40,7 @@ button.choice[aria-pressed="true"] { border-color: var(--gold); background: #523
   .panel.at-naming { gap: 0.5rem; padding: 0.4rem }
   .at-naming h2 { position: absolute; clip-path: inset(50%) }
   .at-naming .hint { order: 1 }
-  .at-naming > :is(.hint, label) { padding-inline: 0.6rem }
+  .at-naming > :is(.hint, .whisper) { padding-inline: 0.6rem }
   .at-naming .rack { grid-template-columns: repeat(5, minmax(0, 1fr)); gap: 0.25rem }
   .at-naming .choice { grid-template-columns: minmax(0, 4rem); padding: 0.15rem 0 0 }
   .at-naming .prospect { font-size: 0.625rem; letter-spacing: -0.02em }

@@ -1,6 +1,7 @@
 // The masks that the player might be wearing, to try on and to guess from.
 import ./dance { player }
 import ./dish { whisper_cost }
+import ./late_clicks
 import ./mask_art { MaskIcon }
 import ./masks { Deal, Mask, all_masks }
 import ./outlook { Outlook }
@@ -62,22 +63,30 @@ pub view Mirror(outlook: Outlook, on.guess: Mask, on.buy) {
 
 view WhisperSwitch(outlook: Outlook, is_on: Bool, on.flip) {
   live is_short = not outlook.has_whisper and not outlook.can_buy_whisper
+  live is_at_naming = outlook.betting.is_over()
 
-  <label>
-    <input
-      type="checkbox"
-      role="switch"
-      checked={is_on}
-      aria-disabled={@is_short}
-      on.change={on.flip()}
-    />
-    if outlook.has_whisper {
-      "Whisper me the odds (paid)"
-    } else {
-      "Whisper me the odds for {whisper_cost} chips"
-    }
-    if @is_short { <small>{describe_shortage(outlook)}</small> }
-  </label>
+  // On a phone, the naming moves this to where a mask stood. A click on its words counts too.
+  <div
+    class="whisper"
+    role="presentation"
+    on.click={if @is_at_naming and late_clicks.is_stray(event) { event.prevent_default() }}
+  >
+    <label>
+      <input
+        type="checkbox"
+        role="switch"
+        checked={is_on}
+        aria-disabled={@is_short or (@is_at_naming and late_clicks.are_likely)}
+        on.change={on.flip()}
+      />
+      if outlook.has_whisper {
+        "Whisper me the odds (paid)"
+      } else {
+        "Whisper me the odds for {whisper_cost} chips"
+      }
+      if @is_short { <small>{describe_shortage(outlook)}</small> }
+    </label>
+  </div>
 }
 
 fn describe_shortage(outlook: Outlook) -> Text {
