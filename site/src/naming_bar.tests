@@ -4,16 +4,11 @@ import test_tabs { BrowserTab, css, open_tab, wait }
 import ./pointers { is_in_window }
 import ./saved { SavedDance }
 import ./visits {
-  add_dance, awaiting, open_ball, choose_in, dish, is_at_naming, open_dance, open_naming, purses,
+  add_dance, awaiting, open_ball, choose_in, dish, is_at_naming, ledger, open_dance, open_naming, purses,
   saved_dances,
 }
 
 with test_tabs
-
-fn ledger(tab: BrowserTab) -> List<Text> {
-  tab.click("Standings")
-  tab.texts(css("dialog tbody :is(th, td)"))
-}
 
 test "when the betting ends, the masks stay on, the pot stays on the table, and the page waits" {
   set_time_limit(2m)

@@ -1,5 +1,6 @@
 // How a dance ended.
 import ./dance { Dance, player }
+import ./dish { whisper_cost }
 import ./late_clicks
 import ./naming_result { NamingResult }
 import ./words
@@ -20,6 +21,7 @@ pub view Result(dance: Dance, is_last: Bool, on.next) {
       </button>
     </div>
     if dance.naming is :made(_) { <NamingResult dance={dance}/> }
+    if dance.has_whisper { <p>"You paid {whisper_cost} chips into the dish for the whisper."</p> }
   </section>
 }
 

@@ -62,3 +62,9 @@ pub fn saved_dances(tab: BrowserTab) -> List<SavedDance> {
 
 pub fn whisper_switch() -> Text { css("input[role=switch]") }
 pub fn odds(tab: BrowserTab) -> Text { tab.texts(css(".odds")).join(" ") }
+
+// Opens the standings, and gives each cell of their table.
+pub fn ledger(tab: BrowserTab) -> List<Text> {
+  tab.click("Standings")
+  tab.texts(css("dialog tbody :is(th, td)"))
+}

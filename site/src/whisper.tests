@@ -4,8 +4,8 @@ import json
 import test_tabs { BrowserTab, css, open_tab, wait }
 import ./saved { SavedBall, SavedDance }
 import ./visits {
-  awaiting, danced, dish, odds, open_ball, open_dance, open_naming, purses, saved_dances,
-  whisper_switch,
+  add_dance, awaiting, choose_in, danced, dish, ledger, odds, open_ball, open_dance, open_naming,
+  purses, saved_dances, whisper_switch,
 }
 
 with test_tabs
@@ -117,6 +117,65 @@ test "at the last naming, you're short of a whisper only if you haven't the 2 ch
   tab = open_ball(costly_dances() + lost + [awaiting([2, 7, 4, 6], "rrrrsss")])
   tab.click(css("label"))
   expect tab.texts(css("label small")) == ["You have only 0."] and is_off(tab)
+}
+
+const receipt = "You paid 2 chips into the dish for the whisper."
+
+test "the whisper's chips are shared out with the dish, and the next dance begins without it" {
+  (tab, other) = (open_ball([with_whisper("rrrrsss")]), open_tab("/"))
+  expect purses(tab) == "102 104 104 104" and odds(tab) == "<1% 86% <1% 12% <1% <1%"
+  choose_in(tab, "jade 2", "m")
+  expect purses(tab) == "105 168 107 100" and tab.is_visible(receipt)
+  expect tab.has_text(css(".shares"), "You and Harlequin take 7 each from the dish of 14.")
+  tab.press("right")
+  expect tab.is_visible("Before any wager")
+    and purses(tab) == "117 119 119 119"
+    and dish(tab) == "2"
+  tab.press("n")
+  for it in [tab, other] {
+    expect is_off(it) and it.is_visible("Whisper me the odds for 2 chips")
+    expect purses(it).starts_with("104 ") and dish(it) == "0"
+  }
+
+  expect ledger(tab) == ["1", "jade 2 ✓", "-15", "+48", "-13", "-20"]
+}
+
+test "if you withdraw, buy it at the naming and pass, the rivals who are right share its chips" {
+  tab = open_naming([2, 7, 4, 6], "rwrww")
+  tab.click(whisper_switch())
+  expect tab.texts(css(".odds"))[1] == "44%"
+  tab.press("x")
+  expect purses(tab) == "117 114 122 127" and tab.is_visible(receipt)
+  expect tab.has_text(css(".shares"), "Harlequin and Doctor take 7 each from the dish of 14.")
+}
+
+test "seven whispers stay in the dish until its last split, if nobody names rightly" {
+  set_time_limit(2m)
+  tab = open_naming([2, 7, 4, 6], "www")
+  for number in 1..=7 {
+    if number > 1 {
+      expect dish(tab) == "{10 * (number - 1)}"
+      add_dance(tab, [2, 7, 4, 6], "www")
+    }
+
+    wait(1020ms)
+    tab.click("Whisper me the odds for 2 chips")
+    tab.press("x")
+  }
+
+  expect tab.texts(css(".shares")) == [
+    "Nobody named rightly. The dish's last 70 chips are split: You 17, Contessa 17, Harlequin 18, Doctor 18.",
+  ]
+  expect purses(tab) == "124 138 111 107" and dish(tab) == "0"
+}
+
+test "an earlier save's showdown is as it stood, and says nothing of a whisper" {
+  tab = open_tab("/")
+  wagers = `"wagers":["raise","raise","raise","raise","stay","stay","stay"]`
+  dance = `{"ranks":[2,7,4,6],` + wagers + `,"guess":2,"naming":{"made":[2,null,4,3]}}`
+  tab.store(:local, "ball", `{"stet_version":2,"dances":[` + dance + "]}")
+  tab.reload()
+  expect purses(tab) == "106 168 106 100" and not tab.screen().lower_ascii().contains("whisper")
 }
 
 test "an earlier save that stopped after three raises opens with no whisper" {
