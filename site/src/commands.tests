@@ -49,7 +49,7 @@ test "no key wagers while the rules are open" {
   expect tab.is_visible("Your wager") and not tab.is_visible("The rules of the ball")
 }
 
-test "the rules give the naming, the dish and each rival's way, and no key chooses behind them" {
+test "the rules give the naming, the dish, each rival's way and the whisper, and no key chooses behind them" {
   tab = open_ball([awaiting([2, 7, 4, 6], "www")])
   tab.click("How to play")
   for phrase in [
@@ -59,6 +59,7 @@ test "the rules give the naming, the dish and each rival's way, and no key choos
     "The Doctor always names his likeliest mask.",
     "The Contessa names her likeliest if its chance is at least 60%",
     "the highest number to which he gives at least 10%",
+    "For 2 chips, the whisper gives you the odds",
   ] {
     expect tab.has_text(css("dialog"), phrase)
   }

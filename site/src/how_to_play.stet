@@ -3,7 +3,7 @@ import widgets/shortcuts
 import ./ball { dance_count, starting_purse }
 import ./betting { ante, max_stake }
 import ./commands
-import ./dish { naming_cost }
+import ./dish { naming_cost, whisper_cost }
 import ./invitation { MaskSet }
 import ./masks { color_bonus }
 import ./naming_style { hopeful_percent, sure_percent }
@@ -47,6 +47,7 @@ pub view HowToPlay(on.close) {
           "persuade the finest mask in the room that it's worthless."
         </p>
       </section>
+      <WhisperRules/>
       <section class="keys wide-only">
         <h3>"Keys"</h3><shortcuts.Sheet commands={commands.all}/>
       </section>
@@ -97,6 +98,21 @@ view NamingRules() {
     <p>
       "Each goes by their belief after the last wager, before it's rounded. Of equally likely masks, "
       "the lower number counts as likelier. A rival who is short of chips passes."
+    </p>
+  </section>
+}
+
+view WhisperRules() {
+  <section>
+    <h3>"The whisper"</h3>
+    <p>
+      "For {whisper_cost} chips, the whisper gives you the odds of each mask for one dance. Switch it "
+      "on at any time before the showdown, and the chips go into the silver dish. After that, you "
+      "can hide and show the odds for free. Your rivals never buy one."
+    </p>
+    <p>
+      "You can't buy it with chips that a wager may still need, in this dance or a later one. If "
+      "you're nearly that short, buying it may leave you too few to name."
     </p>
   </section>
 }
