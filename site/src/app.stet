@@ -10,6 +10,7 @@ import ./invitation { Invitation, JoinBar }
 import ./late_clicks
 import ./mirror { Mirror }
 import ./naming_bar { NamingBar }
+import ./naming_result { OwnNaming }
 import ./playback
 import ./replay_bar { ReplayBar }
 import ./result { Result }
@@ -82,6 +83,9 @@ view Floor() {
         } else {
           <Speech betting={game.outlook.betting} seat={seat}/>
         }
+      }
+      view beside_dish() {
+        if game.outlook.unmasked is some(dance) { <OwnNaming dance={dance}/> }
       }
     </Stage>
     <div class="controls">

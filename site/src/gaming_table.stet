@@ -4,17 +4,18 @@ import ./cast { guest_at }
 import ./masks { Seat }
 import ./scene { Place, Scene }
 
-pub view GamingTable(scene: Scene) {
+// The children stand beside the dish.
+pub view GamingTable(scene: Scene, children: view()) {
   <div class="cloth">
     <Chips scene={scene}/>
     <div class="cards">
       for place in scene.places { <PlaceCard scene={scene} place={place}/> }
     </div>
-    <Dish chips={scene.dish}/>
+    <Dish chips={scene.dish}>children()</Dish>
   </div>
 }
 
-view Dish(chips: Size) {
+view Dish(chips: Size, children: view()) {
   <p class="dish">
     <svg viewBox="-42 -14 84 28" aria-hidden="true">
       <path d="M-40 0q4 13 40 13T40 0Z" fill="#8d93a3"/>
@@ -33,6 +34,7 @@ view Dish(chips: Size) {
       }
     </svg>
     <span>"Silver dish " <b>{chips}</b></span>
+    children()
   </p>
 }
 

@@ -3,3 +3,8 @@
 .naming-result :global(:is(td, th)) { height: auto; padding: 0.2rem 0.4rem }
 .gain { color: var(--gold) }
 .shares { margin: 0.5rem 0 0 }
+.own-naming { display: none; margin-left: 0.25rem; font: 600 min(0.95rem, 3.8vw)/1 var(--font-heading); color: var(--gold) }
+
+@media (max-width: 720px) {
+  .own-naming { display: block }
+}

@@ -2,7 +2,7 @@
 import fields
 import extra/data_table
 import ./cast { guest_at }
-import ./dance { Dance }
+import ./dance { Dance, player }
 import ./dish { Sharing }
 import ./masks { Seat, all_seats }
 import ./words
@@ -23,6 +23,20 @@ pub view NamingResult(dance: Dance) {
     </data_table.Table>
     <p class="shares">"{describe_shares(dance.sharing())} {describe_rest(dance.sharing())}"</p>
   </div>
+}
+
+// On a phone the table of namings is far down the page, so this gives the player's beside the dish.
+pub view OwnNaming(dance: Dance) {
+  if dance.naming is :made(_) {
+    <strong class="own-naming">{describe_own_naming(dance)}</strong>
+  }
+}
+
+fn describe_own_naming(dance: Dance) -> Text {
+  call = dance.call_of(player)
+  if call == :passed { return "You passed the naming" }
+  gain = dance.sharing().naming_gain(player)
+  "Your naming was {call.name}: {if gain > 0 { "+" } else { "" }}{gain}"
 }
 
 fn naming_columns() -> List<data_table.Column> {

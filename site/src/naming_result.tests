@@ -1,6 +1,9 @@
 import test_tabs { BrowserTab, css }
+import ./pointers { is_in_window }
 import ./saved { SavedDance }
-import ./visits { add_dance, choose_in, danced, dish, open_ball, open_dance, open_naming, purses }
+import ./visits {
+  add_dance, choose_in, danced, dish, open_ball, open_dance, open_naming, purses, whisper_switch,
+}
 
 with test_tabs
 
@@ -105,6 +108,29 @@ test "the pot's chips are told apart from the dish's, and the replay has the sam
 test "a dance from before there were namings shows none, and an empty dish" {
   tab = open_dance([2, 7, 4, 6], "rrrrsss")
   expect tab.is_visible(css(".verdict"))
-    and tab.count(css(".naming-result")) == 0
+    and tab.count(css(".naming-result, .own-naming")) == 0
     and dish(tab) == "0"
+}
+
+test "at 360×640, you can read how your naming went with no scrolling, all through the replay" {
+  set_time_limit(3m)
+  (mask, key, said) = each(
+    ("jade 2", "m", "Your naming was right: +3"),
+    ("azure 9", "m", "Your naming was wrong: -4"),
+    ("jade 2", "x", "You passed the naming"),
+  )
+  tab = open_naming([2, 7, 4, 6], "rrrrsss")
+  tab.resize(360, 640)
+  tab.click(whisper_switch())
+  row = tab.bounding_box(css(".dish"))
+  choose_in(tab, mask, key)
+  for _ in 0..=8 {
+    expect tab.texts(css(".own-naming")) == [said] and tab.bounding_box(css("h1")).y >= 0.0
+    expect is_in_window(tab.bounding_box(css(".own-naming")), 360, 640)
+
+    // It fits in the dish's row, so it doesn't push the replay's controls down.
+    expect tab.bounding_box(css(".dish")).height == row.height
+    expect tab.bounding_box(css(".own-naming")).height <= row.height
+    tab.press("right")
+  }
 }

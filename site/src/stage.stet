@@ -8,7 +8,7 @@ import ./portrait { Mood, Portrait }
 import ./scene { Scene }
 
 // `overhead` draws what a guest is saying or thinking.
-pub view Stage(scene: Scene, overhead: view(Seat)) {
+pub view Stage(scene: Scene, overhead: view(Seat), beside_dish: view()) {
   <div class="room">
     <Ballroom/>
     <div class="overheads">
@@ -32,7 +32,7 @@ pub view Stage(scene: Scene, overhead: view(Seat)) {
       }
     </div>
   </div>
-  <GamingTable scene={scene}/>
+  <GamingTable scene={scene}>beside_dish()</GamingTable>
 }
 
 // A face gives away no more than the wagers do.
