@@ -3,6 +3,7 @@ import widgets/dialog
 import widgets/tooltips
 import ./ball { Ball, dance_count }
 import ./commands
+import ./evidence { Evidence }
 import ./game
 import ./host
 import ./how_to_play { HowToPlay }
@@ -11,7 +12,9 @@ import ./late_clicks
 import ./mirror { Mirror }
 import ./naming_bar { NamingBar }
 import ./naming_result { OwnNaming }
+import ./outlook { Outlook }
 import ./playback
+import ./replay
 import ./replay_bar { ReplayBar }
 import ./result { Result }
 import ./rivals
@@ -38,6 +41,17 @@ claim never uses game.take_rival_turn except [rivals.let_rivals_wager]
 // Nor names for anyone, but by way of the host. Only an old save lets a dance go without a naming.
 claim never uses Ball.make_namings except [host.hold_naming, SavedBall.restore]
 claim never uses Ball.skip_naming except [SavedBall.restore]
+
+// Nothing else charges for a whisper. And no belief is worked out but for a whisper that was paid
+// for, a rival's own choice, or the replay.
+claim never uses Ball.buy_whisper except [game.buy_whisper, SavedBall.restore]
+
+claim never uses Evidence.belief except [
+  Outlook.whisper,
+  host.wager_for_rival,
+  host.hold_naming,
+  replay.frames_of,
+]
 
 // There's one way to save, so that every change takes the same care over other tabs' play.
 claim never uses Storage.set except [game.store, game.take_dice]

@@ -237,5 +237,22 @@ pub proof fn chips_are_kept(ball: Ball) {
   claim if ball.is_over() { ball.dance.chips_in_dish() == 0 and in_purses == 480 }
 }
 
+// Whatever the player has spent on whispers, every guest can pay for any wager that the rules
+// allow, and then for the highest stake in each dance to come.
+pub proof fn nobody_is_short_of_a_wager(ball: Ball, seat: Seat, wager: Wager) {
+  require ball.dance.betting.turn == seat and ball.dance.betting.allows(wager)
+
+  claim ball.purse(seat) - ball.dance.betting.cost(seat, wager) >= 16 * (6 - ball.past.size)
+}
+
+// No wager puts the whisper out of reach, so a save needn't say when in the dance it was bought.
+pub proof fn the_whisper_stays_affordable(earlier: Ball, later: Ball, seat: Seat, wager: Wager) {
+  require later.past == earlier.past and earlier.can_buy_whisper()
+  require later.dance
+    == Dance { ..earlier.dance, betting: earlier.dance.betting.after(seat, wager) }
+
+  claim later.can_buy_whisper()
+}
+
 // The prover needs one ball as an example, to reason about a var that holds one.
 pub spec fn example_ball() -> Ball { Ball(example_deal()) }

@@ -103,6 +103,17 @@ pub proof fn namings_are_blind(a: Ball, b: Ball, seat: Seat) {
   claim if seat != player { naming_of(a, seat) == naming_of(b, seat) }
 }
 
+// With the whisper or without it, everyone believes the same, and a rival wagers and names the
+// same.
+pub proof fn the_whisper_sways_nobody(bought: Ball, unbought: Ball, seat: Seat, roll: F64) {
+  require bought.past == unbought.past
+  require bought.dance == Dance { ..unbought.dance, has_whisper: true }
+
+  claim minds.belief_of(bought.dance, seat) == minds.belief_of(unbought.dance, seat)
+  claim minds.decide(bought.dance, seat, roll) == minds.decide(unbought.dance, seat, roll)
+  claim if seat != player { naming_of(bought, seat) == naming_of(unbought, seat) }
+}
+
 // One of a million evenly spaced numbers, each as likely as the next.
 fn roll_dice() -> F64 {
   claim Random.below.calls.size == 1

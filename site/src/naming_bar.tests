@@ -4,8 +4,8 @@ import test_tabs { BrowserTab, css, open_tab, wait }
 import ./pointers { is_in_window }
 import ./saved { SavedDance }
 import ./visits {
-  add_dance, awaiting, open_ball, choose_in, dish, is_at_naming, ledger, open_dance, open_naming, purses,
-  saved_dances,
+  add_dance, awaiting, open_ball, choose_in, dish, is_at_naming, ledger, open_dance, open_naming,
+  purses, saved_dances,
 }
 
 with test_tabs

@@ -21,7 +21,9 @@ pub view Result(dance: Dance, is_last: Bool, on.next) {
       </button>
     </div>
     if dance.naming is :made(_) { <NamingResult dance={dance}/> }
-    if dance.has_whisper { <p>"You paid {whisper_cost} chips into the dish for the whisper."</p> }
+    if dance.has_whisper {
+      <p>"You paid {whisper_cost} chips into the dish for the whisper."</p>
+    }
   </section>
 }
 
