@@ -1,10 +1,11 @@
 #!/usr/bin/env python3
-"""With the ball open in several windows, each wager and naming is made once, and never taken back.
+"""With the ball open in several windows, each wager, whisper and naming is made once, and stands.
 
 A window hears of another's save a few milliseconds late, which only a real browser shows.
 """
 import json
 import sys
+import time
 
 from chromium import browser_and_site
 
@@ -24,6 +25,11 @@ WAIT_FOR = """async selector => {
 
 WAIT_FOR_NAMING = """async () => {
   while (!localStorage.getItem("ball").includes("made")) await new Promise(done => setTimeout(done));
+}"""
+
+# Switches the whisper on at a given time, unless this window has heard by then that it's on.
+SWITCH_ON_AT = """time => {
+  setTimeout(() => document.querySelector("input[role=switch]:not(:checked)")?.click(), time - Date.now());
 }"""
 
 PRESS = """key => {
@@ -84,10 +90,27 @@ def check_first_choice_stands(windows):
             sys.exit(f"The first window's naming didn't stand. The purses are {purses}")
 
 
+def check_whisper_is_paid_once(windows):
+    """Switches it on in every window at the same moment."""
+    set_up(windows)
+    moment = time.time() * 1000 + 1000
+    for window in windows:
+        run_in(window, SWITCH_ON_AT, moment)
+    for window in windows:
+        run_in(window, WAIT_FOR, ".odds")
+    for window in windows:
+        visit(window, url)
+        run_in(window, WAIT_FOR, ".odds")
+        chips = run_in(window, "() => [...document.querySelectorAll('.purse, .dish b')].map(it => it.textContent)")
+        if chips != ["117", "119", "119", "119", "2"]:
+            sys.exit(f"The whisper wasn't paid for just once. The purses and the dish are {chips}")
+
+
 with browser_and_site() as (browser, url):
     windows = [browser.open_window(NOTE_SAVES) for _ in range(3)]
     visit(windows[0], url)
     check_first_choice_stands(windows)
+    check_whisper_is_paid_once(windows)
 
     for number, window in enumerate(windows):
         set_up(windows)
