@@ -51,7 +51,7 @@ tried only in Chromium. Running it needs Node 22.15 or later.
 - At the showdown, the figure beside a naming is its share less its 4 chips, and the last split is
   told apart from it. The standings include both. Before the replay's last step, the table shows the
   purses and the dish as they were during the betting.
-- On a phone, a line under the table says how your own naming went, and stays through the replay.
+- On a phone, a line beside the dish says how your own naming went, and stays through the replay.
 
 ### The whisper
 
@@ -124,6 +124,14 @@ These hold for every call that returns. The first three are the brief's.
 - **The dish is shared as "How to play" says,** and ends the night empty. A pass is free, a wrong
   naming loses 4, and a right one loses nothing. The finished dances' gains, which the standings are
   drawn from, add up to what each guest has won or lost in them (`dish`, `dance`, `ball`, `outlook`).
+- **The whisper is paid for at most once in a dance.** It's sold just when "How to play" says, moves 2
+  chips from your purse to the dish and no others, and is off in each new dance. Whatever you've
+  bought, whoever's turn it is can pay for any wager, and still have 16 for each dance to come (`ball`,
+  `dance`, `game`). That a reload or another tab doesn't charge again is only tested.
+- **The whisper sways nobody.** With it or without, each guest believes the same, and a rival makes the
+  same wager on the same roll, and the same naming (`host`).
+- The outlook gives the odds just if the whisper has been paid for (`outlook`). That the page draws no
+  others is only tested.
 - Nobody names before the betting is over, and once the choices are made, nothing about that dance
   changes (`ball`). That a reload or another tab keeps them is only tested.
 - Until the showdown, the outlook and the phase, which are all that `game` tells of the ball, are the
@@ -144,15 +152,17 @@ These hold for every call that returns. The first three are the brief's.
 - The wager that `game` is asked to make for you is the one that it hands to the save. No wager changes
   your guess. Trying on a mask that you might be wearing makes it your guess, or takes it off, and
   changes nothing else (`game`, `host`).
-- A ball is written down with each dance's masks, wagers, guess and namings, in order (`saved`). Each
-  save hands `game.store` either just that, or a different ball that it found in the storage (`game`).
-  That it notices another tab's newer ball is only tested.
-- A tab rolls for a rival only if, as her pause began, it took itself to be the tab that rolls (`rivals`).
+- A ball is written down with each dance's masks, wagers, guess, whisper and namings, in order
+  (`saved`). Each save hands `game.store` either just that, or a different ball that it found in the
+  storage (`game`). That it notices another tab's newer ball is only tested.
+- A tab rolls for a rival only if, as her pause began, it took itself to be the tab that rolls
+  (`rivals`).
 
 The compiler also checks that nothing on the page deals, wagers or names except through `host` or by
 reading a save back (`app`), that only `game` uses the browser's storage (package.stet), and that only
-its `save` and `take_dice` write there (`app`). The rivals' pauses are timed in `rivals`, which can't
-read the ball, and knows of it just what the views do.
+its `save` and `take_dice` write there (`app`). It checks that only `game` buys a whisper, and that no
+belief is worked out but for the whisper, a rival's choice or the replay (`app`). The rivals' pauses are
+timed in `rivals`, which can't read the ball, and knows of it just what the views do.
 
 ### Where the proofs stop
 
@@ -160,7 +170,7 @@ read the ball, and knows of it just what the views do.
   of how a page runs.
 - No claim sees what `game.store` writes, which is one call of Stet's storage slot. The page reads the
   ball back from its save after every change, and that isn't proved to give the same ball. Whatever is
-  read back does keep the rules of the chips, the betting and who may name.
+  read back does keep the rules of the chips, the betting, and who may name or buy a whisper.
 - The claims are about one tab. "The save" says what can be lost between two.
 - `game` holds the whole ball, your mask included. No proof stops a change to it from handing out
   something more, or from waiting by itself, since no claim can see a `sleep`.
@@ -178,14 +188,16 @@ read the ball, and knows of it just what the views do.
 - That a click or tap where a mask stood does nothing in the showdown's first second. All nine places
   are pressed in Chromium, in windows of eight sizes, in the first dance and the last.
 - That a click or tap on Name or Pass, or where a wager stood, does nothing in the naming's first
-  second. It's tried in Chromium, in windows of three sizes.
+  second. It's tried in Chromium, in windows of three sizes. The whisper's switch is tried in two.
+- That no odds show until you've paid, that hiding them is free, and that buying them in the tab that
+  rolls doesn't put off a rival's wager.
 - That with several tabs, each rival wagers once, the dance goes on, your first choice at a naming
-  stands, and newer play isn't saved over. test/several_windows.py tries the first three in three real
-  windows.
-- That a reload loses no deal, wager, guess or naming. The page's save is read after each change, from
-  every stake of all seven dances. A save comes back as it was for every way of betting in the first
-  dance, and at every moment of randomly played balls. Saves that are written out by hand pin the
-  format, as it was before namings and as it is now.
+  stands, a whisper is paid for once, and newer play isn't saved over. test/several_windows.py tries
+  the first four in three real windows.
+- That a reload loses no deal, wager, guess, whisper or naming. The page's save is read after each
+  change, from every stake of all seven dances. A save comes back as it was for every way of betting in
+  the first dance, and at every moment of randomly played balls. Saves that are written out by hand pin
+  the format, in each of its three versions.
 - The sizes of the chances. They're compared with a slow recursive model, and with figures for one
   wager that were worked out separately. So the chance of winning that comes from them is only tested
   too, as is that a temperament's odds add up to one.
@@ -195,7 +207,7 @@ read the ball, and knows of it just what the views do.
 - That in a window up to 1080 px wide, "Next dance" covers nothing and stays in reach. It stands beside
   the masthead, and stays at the top of the window while the page scrolls under it.
 - That at 360×640 the naming shows all nine masks and both buttons, with no scrolling. On a phone, the
-  masks close up into two rows for it.
+  masks close up into two rows for it. The showdown tells how your naming went with no scrolling too.
 - All else that the page draws, including the figures in the bubbles and on the table.
 
 ## The code
