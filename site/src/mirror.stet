@@ -11,7 +11,10 @@ import ./words
 pub view Mirror(outlook: Outlook, on.guess: Mask, on.buy) {
   // This isn't saved, so a reload or another tab shows the odds that were paid for.
   var hides_odds = false
-  live odds = if @hides_odds { none } else { outlook.whisper() }
+
+  // This is kept while it's hidden, since it's slow to work out.
+  live whisper = outlook.whisper()
+  live odds = if @hides_odds { none } else { @whisper }
 
   // Another tab may begin the next dance, or a new ball, and this one never sees a showdown.
   task show_each_new_whisper {
