@@ -81,7 +81,8 @@ The ball is saved in the browser after every change.
   nothing more. An unfinished one gets a naming. A page from that time can't read today's save, and
   gives the invitation, so that a tab that's been left open doesn't save the ball without its namings.
 - A save from before the whisper had a price opens with none bought. A page from that time can't read
-  today's save either, so it can't hand back the 2 chips and have you pay again.
+  today's save either, so it can't hand back the 2 chips and have you pay again. A tab that's been
+  left open since then says that it can't save, and keeps its free whisper until it's reloaded.
 - The rivals choose at the moment that you do, and all four choices are saved together.
 - If the browser won't save, the page says so and the game goes on. A reload then goes back to the
   last save, even if that was before a naming.
