@@ -104,78 +104,88 @@ one table does that to any depth.
 
 ### Proved
 
-These hold for every call that returns. The first three are the brief's.
+The first three rules are the brief's. The files that hold each rule's claims are in parentheses.
+"Where the proofs stop", below, applies to all of them.
 
 - **No guest's decision uses their own mask.** Swap it for any other, and with the same wagers and the
   same roll of the dice, they believe the same and decide the same (`minds`). On a rival's turn, the
-  page rolls once, and hands the save just what she decides on that roll (`host`, `game`).
-- **A mask that a guest can see has zero chance in their beliefs.** Every other mask, including the
-  true one, keeps some chance, and none is ever certain (`belief`, `minds`). The beliefs that are
-  handed to the thought bubbles are the very ones that the guests acted on, and the whispered odds get
-  yours (`replay`, `outlook`).
-- **Chips paid out equal chips wagered, exactly.** The pot goes only to the best score still in, and
-  tied winners' shares differ by at most one, which goes to the later seat. The purses, the pot and the
+  dice are rolled once, and she wagers just what she decides on that roll (`host`, `game`).
+- **A mask that a guest can see has zero chance in their beliefs.** Every other mask keeps some chance,
+  none is ever certain, and the chances add up to 100%, to within 0.09% (`belief`, `minds`). That they
+  are the right chances for the wagers is only tested.
+- **Chips paid out equal chips wagered, exactly.** The pot goes only to the best score still in. Tied
+  winners share it equally, and odd chips go to those further to the right. The purses, the pot and the
   dish always hold 480 chips between them, no purse goes below zero, and the night goes to the richest
   (`dance`, `ball`, `outlook`).
-- **No naming, or right to name, depends on its maker's own mask** or on another's choice in that
-  dance. A guest may name just if they can afford it without the pot. Each rival who can names as "How
-  to play" says, from her own belief, and never a mask that she can see. Yours is the mask that you're
-  trying on, and what `game` hands to the save is the host's answer to the choice that it was asked to
-  make (`host`, `naming_style`, `ball`, `game`).
-- **The dish is shared as "How to play" says,** and ends the night empty. A pass is free, a wrong
-  naming loses 4, and a right one loses nothing. The finished dances' gains, which the standings are
-  drawn from, add up to what each guest has won or lost in them (`dish`, `dance`, `ball`, `outlook`).
-- **The whisper is paid for at most once in a dance.** It's sold just when "How to play" says, moves 2
-  chips from your purse to the dish and no others, and is off in each new dance. Whatever you've
-  bought, whoever's turn it is can pay for any wager, and still have 16 for each dance to come (`ball`,
-  `dance`, `game`). That a reload or another tab doesn't charge again is only tested.
-- **The whisper sways nobody.** With it or without, each guest believes the same, and a rival makes the
-  same wager on the same roll, and the same naming (`host`).
-- The outlook gives the odds just if the whisper has been paid for (`outlook`). That the page draws no
-  others is only tested.
-- Nobody names before the betting is over, and once the choices are made, nothing about that dance
-  changes (`ball`). That a reload or another tab keeps them is only tested.
-- Until the showdown, the outlook and the phase, which are all that `game` tells of the ball, are the
-  same whichever mask you wear, at any stake, once you have withdrawn, and at the naming. The outlook
-  has every other mask, on the right face (`outlook`, `game`).
-- A new ball and a next dance each get one fresh deal, and each of the 3,024 deals is as likely as any
-  other (`host`, `game`). No two guests wear the same mask, and none changes during a dance.
-- A rival's wager is picked at the odds that her own temperament gives to her own belief, by a roll
-  that's any of a million evenly spaced numbers (`minds`, `temperament`, `host`). It's never one that
-  the rules would refuse.
-- A belief's chances add up to 100%, to within 0.09% (`belief`).
-- A raise doubles the stake, up to 16, and a stay matches it. A guest who withdraws is out, pays no
-  more and never speaks again in that dance. The turn goes round those who are in, and nobody wagers
-  out of turn. The betting ends just when "How to play" says, and all who contest the pot have paid
-  the same (`betting`).
-- The masks have the colors above, and each scores its number, plus 4 for a shared color (`masks`).
-  It wins, ties or loses by that score, against those who are in (`showdown`).
-- The wager that `game` is asked to make for you is the one that it hands to the save. No wager changes
-  your guess. Trying on a mask that you might be wearing makes it your guess, or takes it off, and
-  changes nothing else (`game`, `host`).
-- A ball is written down with each dance's masks, wagers, guess, whisper and namings, in order
-  (`saved`). Each save hands `game.store` either just that, or a different ball that it found in the
-  storage (`game`). That it notices another tab's newer ball is only tested.
-- A tab rolls for a rival only if, as her pause began, it took itself to be the tab that rolls
-  (`rivals`).
 
-The compiler also checks that nothing on the page deals, wagers or names except through `host` or by
-reading a save back (`app`), that only `game` uses the browser's storage (package.stet), and that only
-its `save` and `take_dice` write there (`app`). It checks that only `game` buys a whisper, and that no
-belief is worked out but for the whisper, a rival's choice or the replay (`app`). The rivals' pauses are
-timed in `rivals`, which can't read the ball, and knows of it just what the views do.
+The masks and the wagers:
+
+- Each new ball and each next dance gets one fresh deal, and all 3,024 deals are equally likely. No two
+  guests wear the same mask, and none changes during a dance (`host`, `game`, `masks`, `ball`).
+- The masks have the colors and scores given in "How to play", and win, tie or lose by those scores
+  (`masks`, `showdown`).
+- Given the same wagers, what the page is told before the showdown is the same whichever mask you wear,
+  even once you have withdrawn. It's told the other three masks, each on the right face (`outlook`, `game`).
+- A raise doubles the stake, up to 16, and a stay matches it. A guest who withdraws pays no more, and
+  never speaks again in that dance. The turn goes round those who are in, and nobody wagers out of turn.
+  The betting ends just when "How to play" says, and all who contest the pot have paid the same (`betting`).
+- A rival picks her wager by a fair roll, at the odds that her own temperament gives to her own belief.
+  It's never one that the rules would refuse (`minds`, `temperament`, `host`).
+- Your wager is made as you chose it, and no wager changes your guess. Trying on a mask that you might be
+  wearing makes it your guess, or takes it off, and changes nothing else (`game`, `host`).
+- Each step of the replay holds the very beliefs that the guests had at that moment (`replay`).
+
+The naming and the dish:
+
+- Given the same wagers, nobody's right to name, and no rival's naming, depends on their own mask or on
+  another's choice in that dance. A guest may name just if they can afford it without the pot (`host`,
+  `ball`).
+- Each rival who can afford it names as "How to play" says, and never a mask that she can see. If you
+  name, it's the mask that you're trying on (`naming_style`, `host`, `game`).
+- Nobody names before the betting is over. Once the choices are made, nothing about that dance changes
+  (`ball`).
+- The dish is shared as "How to play" says, and ends the night empty. A pass is free, a wrong naming
+  loses 4, and a right one loses nothing (`dish`, `dance`, `ball`).
+- A guest's gains and losses, dance by dance, add up to all that they have won or lost (`outlook`).
+
+The whisper:
+
+- You pay for it at most once in a dance, and it's off in each new one. It's sold just when "How to play"
+  says, and moves 2 chips from your purse to the dish, and no others (`ball`, `dance`, `game`).
+- Whatever you've bought, whoever's turn it is can pay for any wager, and still have 16 for each dance to
+  come (`ball`).
+- It gives odds just if you've paid. They are worked out from what you can see, just as a rival's belief
+  is (`outlook`). That the page shows no odds in any other way before the showdown is only tested.
+- It sways nobody in the dance that it's bought for. Everyone believes the same, and a rival makes the
+  same wager on the same roll, and the same naming (`host`). Its 2 chips may go to a rival by way of the
+  dish, and so let her afford a naming in a later dance.
+
+The save:
+
+- What's sent to be saved has every dance's masks, wagers, guess, whisper and namings, in order (`saved`).
+  If a tab has found a different ball in the storage, it sends that one back unchanged instead (`game`).
+- A tab rolls for a rival only if, as her pause began, it took itself to be the tab that rolls (`rivals`).
+
+The compiler also checks which files may do what (`app`, package.stet). Apart from reading a save back,
+only `host` deals, wagers or names, and only `game` buys a whisper. Only `game` uses the browser's
+storage. Beliefs are worked out from the wagers only for the whisper, a rival's choice or the replay. The
+rivals' pauses are timed in `rivals`, which is told no more than the rest of the page.
 
 ### Where the proofs stop
 
-- "As likely" takes Stet's `Random` to be fair. The claims in `game` rely on Stet's experimental model
-  of how a page runs.
-- No claim sees what `game.store` writes, which is one call of Stet's storage slot. The page reads the
-  ball back from its save after every change, and that isn't proved to give the same ball. Whatever is
-  read back does keep the rules of the chips, the betting, and who may name or buy a whisper.
-- The claims are about one tab. "The save" says what can be lost between two.
-- `game` holds the whole ball, your mask included. No proof stops a change to it from handing out
-  something more, or from waiting by itself, since no claim can see a `sleep`.
-- No claim says what a view draws.
+- **Writing the save and reading it back are only tested.** The page does both after every change, and not
+  just at a reload. So each rule about what lasts rests on that: a whisper stays paid for, a naming
+  stands, and the masks stay the same. Whatever is read back is proved to keep the rules of the chips,
+  the betting, and who may name or buy a whisper.
+- **What the page draws is only tested, and so is what each button and key asks for.** That includes which
+  step of the replay is in the bubbles, and that only the whisper's switch buys a whisper.
+- **The proofs are about one tab.** That a tab notices another's newer ball is only tested, and "The save"
+  says what can be lost between two.
+- `game` holds the whole ball, your mask included. No proof stops a change to it from telling the page
+  something more, or from giving a mask away by how long it waits.
+- The proofs say what's true once the code has answered. They don't rule out an error or a hang.
+- A fair deal and a fair roll take Stet's `Random` to be fair. The claims in `game` rely on Stet's
+  experimental model of how a page runs.
 
 ### Only tested
 
