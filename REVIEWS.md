@@ -1,5 +1,45 @@
 # Reviews
 
+## 2027-01-08, at c936a3b (a second look at the paid whisper)
+
+**No bug was found.** One gap and two flaws in the look are listed below for the owner to decide. The four
+gaps in the review before this one weren't tried again, and no code has changed since.
+
+### What was tried
+
+All of it was on the built page, in Chromium, and on what that review left out.
+
+- Quitting the browser and killing it, and then opening it again on the same profile.
+- About 1,500 random actions, nearly all by keyboard, in two windows at once, with reloads, and with one
+  window frozen and woken about 150 times. No saved wager, whisper or naming was lost or changed. Before each
+  showdown, the chips came to 480 in both windows, and no odds showed unpaid.
+- Going Back to a page that has to load again, in case the browser put the switch back on and bought a whisper.
+- Where the dialogs' buttons lie, at 25 sizes in all seven dances. "Leave" is never under "Start a new ball".
+  "Close" and "Back to the ball" often lie over a wager, but in the six cases tried, a double click or tap
+  didn't reach it. Also a held Enter, keys behind the dialogs, and keys on the switch and the slider.
+- 420 steps of 40 replays, at four sizes. Who gains or loses "the most heart" always agreed with the bubbles.
+  Also clicks on the chart's signs, and naming on a phone that's scrolled down.
+- Six other languages in the browser, forced colors, larger text, a phone on its side, and the site in a subfolder.
+
+### For the owner to decide
+
+1. **If the browser crashes or is killed, play can be undone with no warning, a naming included.** Pass at a
+   naming, read "You wore the jade 2", and kill the browser 2 s later. It opens again at that same naming,
+   where you can now name the 2. A kill after 10 s lost nothing, nor did quitting at once. In longer play it
+   can lose more: a kill after 100 s went back 42 s, from the end of the night to the fifth dance. This is
+   how the browser keeps its storage (`stet doc storage.slot` warns of up to a minute), and the tickets speak
+   only of reloads and tabs. But README.md says "saved in the browser after every change", and doesn't give
+   this limit. Is it acceptable?
+2. **On a phone, the replay's controls move out from under your finger.** You wear the 2, the Contessa the 7,
+   Harlequin the 4 and the Doctor the 6. At 360×640, play four raises and three stays, and name the 2. At the
+   showdown, tap "Next wager". It drops 203 px (179 px at 390×800), as Pause does when the replay starts by
+   itself. Tap the middle of it there, and keep tapping that spot. The replay stops at "2 of 7", since the
+   button has dropped another 33 px. At that size, it moved by over half its height between steps in 14 of
+   the 40 replays. Nothing is lost.
+3. **Larger text cuts off the wagers on a phone.** At 360×640, set the browser's font size to 24 px in place of
+   16. After three raises, about half of Withdraw and all of "Stake 8" are past the table's edge, and the page
+   doesn't scroll sideways. At 20 px, it loses only 4 px.
+
 ## 2027-01-08, at 2289896 (the paid whisper)
 
 **No bug was found.** Four known gaps are listed below for the owner to decide.
