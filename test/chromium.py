@@ -22,14 +22,22 @@ class Browser:
         flags = ["--headless", "--remote-debugging-pipe", f"--user-data-dir={profile}"]
         if os.environ.get("STET_NO_BROWSER_SANDBOX") == "1":
             flags.append("--no-sandbox")
+        self.command = ["sh", "-c", 'exec "$@" 3<&0 4>&1 >/dev/null 2>&1', "sh", program, *flags]
+        self.start()
+
+    def start(self):
         self.process = subprocess.Popen(
-            ["sh", "-c", 'exec "$@" 3<&0 4>&1 >/dev/null 2>&1', "sh", program, *flags],
-            stdin=subprocess.PIPE,
-            stdout=subprocess.PIPE,
+            self.command, stdin=subprocess.PIPE, stdout=subprocess.PIPE, start_new_session=True
         )
         self.unread, self.events, self.session = b"", [], {}
 
-    def open_window(self, first_script):
+    def crash(self):
+        """Kills all of the browser's processes at once, and starts it again with no window."""
+        os.killpg(self.process.pid, signal.SIGKILL)
+        self.process.wait()
+        self.start()
+
+    def open_window(self, first_script=""):
         self.session = {}
         target = self.call("Target.createTarget", url="about:blank", newWindow=True)
         self.session = self.call("Target.attachToTarget", flatten=True, **target)
@@ -61,7 +69,7 @@ class Browser:
         while "Page.loadEventFired" not in self.events:
             self.receive()
 
-    def run(self, function, argument):
+    def run(self, function, argument=None):
         source = f"({function})({json.dumps(argument)})"
         reply = self.call("Runtime.evaluate", expression=source, awaitPromise=True, returnByValue=True)
         return reply["result"].get("value")
