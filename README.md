@@ -74,15 +74,23 @@ tried only in Chromium. Running it needs Node 22.15 or later.
 
 The ball is saved in the browser after every change.
 
+- **If the browser crashes or is killed, all that was played two seconds or more before is there when it
+  opens again.** Play from those last two seconds may be lost, a naming included. The page stays blank
+  for the moment that it takes to read the disk, so that nothing can be played on an older ball.
+- That needs the browser's IndexedDB. If it's refused or full, a crash can undo about a minute's play,
+  with no warning. The same goes if it takes over ten seconds to answer, when the page opens without it.
+  A power cut hasn't been tried.
 - The save is plain text, and includes your mask. If you read or edit it, you cheat only yourself.
 - A save that breaks the rules gives the invitation, and joining writes over it with no copy. So every
   save that honest play has written must still open, whatever is changed in the program.
 - In a save from before there were namings, a dance whose betting had ended has none, and costs
-  nothing more. An unfinished one gets a naming. A page from that time can't read today's save, and
-  gives the invitation, so that a tab that's been left open doesn't save the ball without its namings.
-- A save from before the whisper had a price opens with none bought. A page from that time can't read
-  today's save either, so it can't hand back the 2 chips and have you pay again. A tab that's been
-  left open since then says that it can't save, and keeps its free whisper until it's reloaded.
+  nothing more. An unfinished one gets a naming.
+- A save from before the whisper had a price opens with none bought. A tab that's been left open
+  since then keeps its free whisper until it's reloaded.
+- Earlier releases saved the ball in another place, where a crash can undo a minute's play. The page
+  opens that save, and follows it, until it first saves a change itself. After that, a tab that's been left
+  open from any of them plays on with a copy of its own, perhaps with no warning. What's played there
+  is gone when it's reloaded, and can't undo anything.
 - The rivals choose at the moment that you do, and all four choices are saved together.
 - If the browser won't save, the page says so and the game goes on. A reload then goes back to the
   last save, even if that was before a naming.
@@ -90,7 +98,8 @@ The ball is saved in the browser after every change.
   if it's closed, another takes over after three seconds. A tab that finds a newer ball in the save
   drops its own change and shows that ball.
 - A browser has no lock on this storage. If you change the ball in a tab that isn't the one rolling,
-  within a few milliseconds of a rival's wager, one of the two is lost.
+  within about 50 milliseconds of a rival's wager, one of the two is lost. That may be a whisper. The
+  time is what she takes to work her wager out, so it's longer on a slower device.
 
 ## How the guests think
 
@@ -164,6 +173,7 @@ The save:
 
 - What's sent to be saved has every dance's masks, wagers, guess, whisper and namings, in order (`saved`).
   If a tab has found a different ball in the storage, it sends that one back unchanged instead (`game`).
+- While the page has a save of its own, an earlier release's is neither shown nor sent to be saved (`game`).
 - A tab rolls for a rival only if, as her pause began, it took itself to be the tab that rolls (`rivals`).
 
 The compiler also checks which files may do what (`app`, package.stet). Apart from reading a save back,
@@ -209,6 +219,8 @@ rivals' pauses are timed in `rivals`, which is told no more than the rest of the
   change, from every stake of all seven dances. A save comes back as it was for every way of betting in
   the first dance, and at every moment of randomly played balls. Saves that are written out by hand pin
   the format, in each of its three versions.
+- That play outlasts a crash. test/killed_browser.py kills Chromium two seconds after each kind of change.
+  test/slow_disk.py has the disk answer late or never, and plays on as soon as anything is drawn.
 - The sizes of the chances. They're compared with a slow recursive model, and with figures for one
   wager that were worked out separately. So the chance of winning that comes from them is only tested
   too, as is that a temperament's odds add up to one.

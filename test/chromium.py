@@ -11,6 +11,9 @@ import sys
 import tempfile
 import threading
 
+# What the browser's own storage calls the page's save. Earlier releases kept theirs under "ball".
+SAVE_KEY = "stet-account/:unsent/ball"
+
 
 class Browser:
     """Chromium, driven over the DevTools pipe, which is its files 3 and 4.
@@ -73,6 +76,9 @@ class Browser:
         source = f"({function})({json.dumps(argument)})"
         reply = self.call("Runtime.evaluate", expression=source, awaitPromise=True, returnByValue=True)
         return reply["result"].get("value")
+
+    def store_ball(self, ball, key=SAVE_KEY):
+        self.run("([key, text]) => localStorage.setItem(key, text)", [key, json.dumps(ball)])
 
     def close(self):
         self.process.terminate()

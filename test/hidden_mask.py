@@ -3,7 +3,6 @@
 
 A page test can only ask for attributes by name. This compares the whole document, in Chromium.
 """
-import json
 import os
 import re
 import sys
@@ -62,7 +61,7 @@ CLICKS = [
 def tour(browser, url, ranks, wagers, clicks, naming="awaited"):
     first = {"ranks": [1, 2, 3, 4], "wagers": ["withdraw"] * 3}
     ball = {"stet_version": 2, "dances": [first, {"ranks": ranks, "wagers": wagers, "naming": naming}]}
-    browser.run("text => localStorage.setItem('ball', text)", json.dumps(ball))
+    browser.store_ball(ball)
     browser.visit(url)
     documents = browser.run(TOUR, clicks)
     if "Dance 2 of 7" not in documents[0]:

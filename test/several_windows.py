@@ -3,28 +3,18 @@
 
 A window hears of another's save a few milliseconds late, which only a real browser shows.
 """
-import json
 import sys
 import time
 
-from chromium import browser_and_site
-
-# Notes the wagers of each ball that this window saves.
-NOTE_SAVES = """
-window.saves = [];
-const setItem = Storage.prototype.setItem;
-Storage.prototype.setItem = function (key, text) {
-  if (key === "ball") saves.push(JSON.parse(text).dances[0].wagers);
-  setItem.call(this, key, text);
-};
-"""
+from chromium import SAVE_KEY, browser_and_site
+from player import NOTE_SAVES, PRESS
 
 WAIT_FOR = """async selector => {
   while (!document.querySelector(selector)) await new Promise(done => setTimeout(done, 20));
 }"""
 
-WAIT_FOR_NAMING = """async () => {
-  while (!localStorage.getItem("ball").includes("made")) await new Promise(done => setTimeout(done));
+WAIT_FOR_NAMING = """async key => {
+  while (!localStorage.getItem(key).includes("made")) await new Promise(done => setTimeout(done));
 }"""
 
 # Switches the whisper on at a given time, unless this window has heard by then that it's on.
@@ -32,14 +22,15 @@ SWITCH_ON_AT = """time => {
   setTimeout(() => document.querySelector("input[role=switch]:not(:checked)")?.click(), time - Date.now());
 }"""
 
-PRESS = """key => {
-  document.querySelector("main").dispatchEvent(new KeyboardEvent("keydown", { key, bubbles: true }));
-}"""
-
 
 def run_in(window, function, argument=None):
     browser.session = window
     return browser.run(function, argument)
+
+
+def store_in(window, ball):
+    browser.session = window
+    browser.store_ball(ball)
 
 
 def visit(window, address):
@@ -50,7 +41,7 @@ def visit(window, address):
 def set_up(windows):
     """Opens a dance in which everyone has stayed, and it's the player's turn."""
     ball = {"dances": [{"ranks": [6, 1, 7, 4], "wagers": ["stay"] * 3}]}
-    run_in(windows[0], "text => localStorage.setItem('ball', text)", json.dumps(ball))
+    store_in(windows[0], ball)
     for window in windows:
         visit(window, url)
         run_in(window, WAIT_FOR, ".wager-list li:nth-child(3):last-child")
@@ -63,7 +54,7 @@ def player_raises(window):
 def check_rivals_answer_once(windows, occasion):
     for window in windows:
         run_in(window, WAIT_FOR, ".wager-list li:nth-child(7), button.pass")
-    saves = [wagers for window in windows for wagers in run_in(window, "() => saves")]
+    saves = [dance["wagers"] for window in windows for dance in run_in(window, "() => saves")]
     answers = sorted((wagers for wagers in saves if len(wagers) > 4), key=len)
     goes_on = all(len(a) < len(b) and a == b[: len(a)] for a, b in zip(answers, answers[1:]))
     if not answers or not goes_on:
@@ -74,13 +65,13 @@ def check_first_choice_stands(windows):
     """Names the jade 2 in one window, and passes in each of the others as soon as that's stored."""
     dance = {"ranks": [2, 7, 4, 6], "wagers": ["raise"] * 4 + ["stay"] * 3, "guess": 2, "naming": "awaited"}
     ball = {"stet_version": 2, "dances": [dance]}
-    run_in(windows[0], "text => localStorage.setItem('ball', text)", json.dumps(ball))
+    store_in(windows[0], ball)
     for window in windows:
         visit(window, url)
         run_in(window, WAIT_FOR, "button.pass")
     run_in(windows[0], PRESS, "m")
     for window in windows[1:]:
-        run_in(window, WAIT_FOR_NAMING)
+        run_in(window, WAIT_FOR_NAMING, SAVE_KEY)
         run_in(window, PRESS, "x")
     for window in windows:
         visit(window, url)

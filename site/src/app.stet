@@ -58,6 +58,8 @@ claim never uses Storage.set except [game.store, game.take_dice]
 claim never uses game.store except [game.save]
 
 view Page() {
+  if game.is_loading { return }
+
   <div class="page" on.keydown={commands.hear_key(event)}>
     <Masthead/>
     <main on.pointerdown={late_clicks.note_press()}><Floor/><Sidebar/></main>

@@ -1,4 +1,4 @@
-import test_tabs { css, open_tab, wait }
+import test_tabs { TabStorageArea, css, open_tab, wait }
 import ./visits { open_dance }
 
 with test_tabs
@@ -18,7 +18,7 @@ test "joining the ball keeps the masks, and so does a reload" {
 test "a damaged save gives a fresh invitation" {
   tab = open_dance([1, 1, 8, 9], "")
   expect tab.is_visible("Join the ball")
-  tab.store(:local, "ball", "not JSON")
+  tab.store(:unsent, "ball", "not JSON")
   tab.reload()
   expect tab.is_visible("Join the ball")
 }
@@ -109,16 +109,16 @@ test "so does a save with namings, and it's written with a version that an older
   expect tab.texts(css(".purse")) == ["130", "118", "114", "114"]
   tab.press("x")
   (dance, passed) = (walkover + `"has_whisper":false,`, `"naming":{"made":[null,null,9,1]}}]}`)
-  expect tab.stored(:local, "ball")
+  expect tab.stored(:unsent, "ball")
     == `{"stet_version":3,"dances":[` + dance + named + dance + passed
 }
 
-test "so does a save with a whisper" {
+test "so does a save with a whisper, in either place that it has been kept" {
   tab = open_tab("/")
   start = `{"stet_version":3,"dances":[` + walkover + `"has_whisper":true,"naming":`
-  tab.store(:local, "ball", start + `"awaited"}]}`)
+  tab.store(each(TabStorageArea.local, :unsent), "ball", start + `"awaited"}]}`)
   tab.reload()
   expect tab.texts(css(".purse, .dish b")) == ["117", "119", "119", "119", "2"]
   tab.press("x")
-  expect tab.stored(:local, "ball") == start + `{"made":[null,null,9,1]}}]}`
+  expect tab.stored(:unsent, "ball") == start + `{"made":[null,null,9,1]}}]}`
 }

@@ -14,12 +14,39 @@ pub type Phase = invitation | betting | naming | unmasked
 
 const save_key = "ball"
 
-live slot = storage.slot(save_key, SavedBall {})
+// Only this area outlasts a crash.
+live slot = storage.slot(save_key, SavedBall {}, area: :unsent)
+
+// Earlier releases saved here, and their tabs still may. It counts only until this one has saved,
+// even if that save can no longer be read.
+live earlier_slot = storage.slot(save_key, SavedBall {})
+var save_at_opening = Storage.get(:unsent, save_key)
+
+live saved_ball = @slot.found
+  else if @save_at_opening is none { @earlier_slot.value } else { SavedBall {} }
+
+// What a crash has taken comes back a moment after the page opens, unless it's saved over first. So
+// nothing is shown or played until then.
+pub var is_loading = true
+
+task wait_for_the_save {
+  // There's no such file, but the answer waits its turn behind what's being put back.
+  _ = await Storage.get_file(save_key)
+  @is_loading = false
+}
+
+// A browser whose disk never answers mustn't leave the page blank.
+task give_up_waiting {
+  run while @is_loading
+
+  await sleep(10s)
+  @is_loading = false
+}
 
 // This one stands in until there's a ball to restore.
 var unsaved_ball = host.new_ball()
 
-live restored = @slot.value.restore()
+live restored = @saved_ball.restore()
 
 // The ball holds the player's mask, so it stays in this file, and the views get only the outlook.
 live ball = @restored else @unsaved_ball
@@ -38,9 +65,11 @@ pub live phase: Phase = if @restored is none {
 // So all that's proved of an Outlook is true of what the page shows. Nothing calls this, which
 // would be a `proof fn` if one could name a live value.
 pub fn the_views_get_just_the_outlook() {
-  claim @ball == (@slot.value.restore() else @unsaved_ball)
+  claim @saved_ball
+    == (@slot.found else if @save_at_opening is none { @earlier_slot.value } else { SavedBall {} })
+  claim @ball == (@saved_ball.restore() else @unsaved_ball)
   claim @outlook == Outlook(@ball)
-  claim (@phase == :invitation) == (@slot.value.restore() is none)
+  claim (@phase == :invitation) == (@saved_ball.restore() is none)
   claim @phase == :invitation or (@phase == :naming) == @ball.dance.is_at_naming()
   claim @phase == :invitation or (@phase == :unmasked) == @ball.dance.is_over()
 
@@ -191,13 +220,19 @@ fn store(whole: SavedBall) { @slot.set(whole) }
 
 fn missed_save() -> SavedBall? {
   claim if result is some(newer) {
-    newer != @slot.value
-      and last Storage.get(:local, save_key) returned some(text)
+    newer != @saved_ball
+      and last Storage.get(_, save_key) returned some(text)
       and json.try_decode<SavedBall>(text) == newer
+  }
+
+  // An earlier release's tab can't undo what this one has saved.
+  claim before Storage.get(area, _) {
+    area == :unsent or (area == :local and Storage.get(:unsent, save_key) returned none)
   }
 
   // After a save that failed, it's the storage that is behind.
   if @slot.has_failed { return none }
-  stored = try json.try_decode<SavedBall>(try Storage.get(:local, save_key))
-  if stored == @slot.value { none } else { stored }
+  text = try (Storage.get(:unsent, save_key) else Storage.get(:local, save_key))
+  stored = try json.try_decode<SavedBall>(text)
+  if stored == @saved_ball { none } else { stored }
 }

@@ -18,17 +18,17 @@ fn deal_on(tab: BrowserTab, occasion: Occasion) -> List<Int> {
   finished = danced([1, 2, 3, 4], "www")
   match occasion {
     :first_visit => {
-      tab.store(:local, "ball", none)
+      tab.store(:unsent, "ball", none)
       tab.reload()
       tab.click("Join the ball")
     }
     :next_dance => {
-      tab.store(:local, "ball", json.encode(SavedBall { dances: [finished] }))
+      tab.store(:unsent, "ball", json.encode(SavedBall { dances: [finished] }))
       wait(1s)
       tab.click("Next dance")
     }
     :new_ball => {
-      tab.store(:local, "ball", json.encode(SavedBall { dances: List.filled(7, finished) }))
+      tab.store(:unsent, "ball", json.encode(SavedBall { dances: List.filled(7, finished) }))
       wait(1s)
       tab.click("See who won the night")
       tab.click("Start a new ball")
@@ -53,7 +53,7 @@ test "if the save is lost, the next invitation doesn't bring back a deal that yo
   tab = open_tab("/")
   tab.click("Join the ball")
   seen = saved_dances(tab)[0].ranks
-  tab.store(:local, "ball", each(none, some(json.encode(SavedBall {
+  tab.store(:unsent, "ball", each(none, some(json.encode(SavedBall {
     dances: [danced([1, 1, 8, 9], "")],
   }))))
 
@@ -64,7 +64,7 @@ test "if the save is lost, the next invitation doesn't bring back a deal that yo
 // Sets the dance up, and gives the wager that the next rival makes in it.
 fn next_wager(tab: BrowserTab, deal: Deal, letters: Str) -> Wager {
   ranks = deal.worn.map(mask => Int(mask.rank))
-  tab.store(:local, "ball", json.encode(SavedBall { dances: [danced(ranks, letters)] }))
+  tab.store(:unsent, "ball", json.encode(SavedBall { dances: [danced(ranks, letters)] }))
 
   // Her pause would be a tell too, if it varied.
   wait(1250ms)
@@ -106,7 +106,7 @@ test "once you have withdrawn, a rival's pause is shorter, and still the same in
   (tab, sight) = (open_tab("/"), deal_of([2, 7, 4, 6]).sight(each(0, 1)))
   for deal in all_masks.filter_map(mask => sight.suppose(mask)) {
     ranks = deal.worn.map(mask => Int(mask.rank))
-    tab.store(:local, "ball", json.encode(SavedBall { dances: [danced(ranks, "rssw")] }))
+    tab.store(:unsent, "ball", json.encode(SavedBall { dances: [danced(ranks, "rssw")] }))
     wait(700ms)
     expect saved_dances(tab)[0].wagers.size == 4
     wait(100ms)
@@ -184,7 +184,7 @@ test "at any stake and in any dance, each change is saved with all before it, an
       naming: :awaited,
     }
 
-    tab.store(:local, "ball", json.encode(SavedBall { dances: earlier + [dance] }))
+    tab.store(:unsent, "ball", json.encode(SavedBall { dances: earlier + [dance] }))
     tab.click(css("button.choice", showing: "jade 5"))
     dance.guess = 5
     expect saved_dances(tab) == earlier + [dance]

@@ -15,6 +15,7 @@ var pressed_too_soon = false
 task allow_for_reaching {
   restart on game.phase
 
+  if game.is_loading { @settled_phase = game.phase }
   if @settled_phase == game.phase { return }
   @settled_phase = none
   await sleep(1s)

@@ -6,7 +6,7 @@ import ./game
 live betting = game.outlook.betting
 
 task let_rivals_wager {
-  run while game.phase == :betting
+  run while game.phase == :betting and not game.is_loading
 
   // If two tabs take the dice at once, a whole pause is time enough to hear which has kept them.
   restart on @betting, game.has_dice, game.times_caught_up

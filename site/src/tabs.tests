@@ -12,7 +12,7 @@ with test_tabs
 test "a tab that has missed four dances doesn't save over them" {
   tab = open_dance([2, 7, 4, 6], "sss")
   later = List.filled(4, danced([2, 7, 4, 6], "www")) + [danced([1, 7, 4, 6], "sss")]
-  tab.store(:local, "ball", json.encode(SavedBall { dances: later }), is_heard: false)
+  tab.store(:unsent, "ball", json.encode(SavedBall { dances: later }), is_heard: false)
   tab.click(css("button.stay"))
   expect saved_dances(tab) == later and tab.is_visible("Dance 5 of 7")
 }
@@ -34,7 +34,7 @@ test "no change is made to a ball that has been replaced, and the tab catches up
   // It's your turn in each of these, so nothing should happen until you wager.
   (count, letters) = each((0, "rss"), (1, "rs"))
   newer = List.filled(count, finished) + [danced([9, 8, 1, 3], letters)]
-  tab.store(:local, "ball", json.encode(SavedBall { dances: newer }), is_heard: false)
+  tab.store(:unsent, "ball", json.encode(SavedBall { dances: newer }), is_heard: false)
   match change {
     :join => tab.click("Join the ball")
     :wager => tab.press("r")
@@ -72,7 +72,7 @@ test "nor can a tab that hasn't heard of the naming, whatever it tries" {
     naming: :made([some(2), none, some(4), some(3)]),
   }
 
-  tab.store(:local, "ball", json.encode(SavedBall { dances: [named] }), is_heard: false)
+  tab.store(:unsent, "ball", json.encode(SavedBall { dances: [named] }), is_heard: false)
   if each(none, some("m"), some("x")) is some(key) {
     tab.press(key)
   } else {
@@ -94,7 +94,7 @@ test "play that couldn't be saved isn't undone by the older save, and is saved o
 
   // From then on, it takes care over other tabs' play again.
   newer = [danced([9, 8, 1, 3], "rss")]
-  tab.store(:local, "ball", json.encode(SavedBall { dances: newer }), is_heard: false)
+  tab.store(:unsent, "ball", json.encode(SavedBall { dances: newer }), is_heard: false)
   tab.click(css("button.withdraw"))
   expect saved_dances(tab) == newer
 }
@@ -123,7 +123,7 @@ test "a rival takes her usual pause in the tab that you play in, though another 
 test "a rival still wagers if the tab catches up with a ball in which it's her turn again" {
   tab = open_dance([2, 7, 4, 6], "s")
   newer = each(SavedDance { ..awaiting([2, 7, 4, 6], "s"), guess: 5 }, awaiting([9, 8, 1, 3], "s"))
-  tab.store(:local, "ball", json.encode(SavedBall { dances: [newer] }), is_heard: false)
+  tab.store(:unsent, "ball", json.encode(SavedBall { dances: [newer] }), is_heard: false)
   expect becomes_true(1m, () => tab.is_visible("Your wager"))
   expect saved_dances(tab).map(dance => SavedDance { ..dance, wagers: newer.wagers }) == [newer]
 }
@@ -138,8 +138,8 @@ test "whatever upsets a rival's pause, the dance goes on" {
   same_wagers = json.encode(SavedBall { dances: [danced([9, 8, 1, 3], "rssw")] })
   wait(each(0ms, 700ms, 1s))
   match each(Upset.all) {
-    :heard_save => tab.store(:local, "ball", same_wagers)
-    :missed_save => tab.store(:local, "ball", same_wagers, is_heard: false)
+    :heard_save => tab.store(:unsent, "ball", same_wagers)
+    :missed_save => tab.store(:unsent, "ball", same_wagers, is_heard: false)
     :lost_dice => tab.store(:local, "dice_holder", none)
     :full_storage => tab.set_storage_full(true)
     :reload => tab.reload()

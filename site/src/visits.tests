@@ -17,7 +17,7 @@ pub fn awaiting(take ranks: List<Int>, letters: Str) -> SavedDance {
 
 pub fn open_ball(take dances: List<SavedDance>) -> BrowserTab {
   tab = open_tab("/")
-  tab.store(:local, "ball", json.encode(SavedBall { dances }))
+  tab.store(:unsent, "ball", json.encode(SavedBall { dances }))
   tab.reload()
   tab
 }
@@ -25,7 +25,7 @@ pub fn open_ball(take dances: List<SavedDance>) -> BrowserTab {
 // Has the tab hear of a ball in which this dance follows so many walkovers.
 pub fn show_dance(tab: BrowserTab, earlier_count: Int, take dance: SavedDance) {
   dances = List.filled(earlier_count, danced([1, 2, 3, 4], "www")) + [dance]
-  tab.store(:local, "ball", json.encode(SavedBall { dances }))
+  tab.store(:unsent, "ball", json.encode(SavedBall { dances }))
 }
 
 // Opens the first dance, in which the Contessa speaks first, after these wagers.
@@ -40,7 +40,7 @@ pub fn open_naming(take ranks: List<Int>, letters: Str) -> BrowserTab {
 // Has the tab hear of its own ball, with one more dance, which waits for its naming.
 pub fn add_dance(tab: BrowserTab, take ranks: List<Int>, letters: Str) {
   dances = saved_dances(tab) + [awaiting(ranks, letters)]
-  tab.store(:local, "ball", json.encode(SavedBall { dances }))
+  tab.store(:unsent, "ball", json.encode(SavedBall { dances }))
 }
 
 // Tries on a mask such as the "jade 2", and presses M to name it or X to pass.
@@ -56,7 +56,7 @@ pub fn is_at_naming(tab: BrowserTab) -> Bool { tab.is_visible(css("button.pass")
 
 // What the page has saved, which includes the masks that it doesn't show.
 pub fn saved_dances(tab: BrowserTab) -> List<SavedDance> {
-  text = tab.stored(:local, "ball") else return []
+  text = tab.stored(:unsent, "ball") else return []
   (json.try_decode<SavedBall>(text) else panic("the save can't be read")).dances
 }
 

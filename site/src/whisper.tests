@@ -63,14 +63,14 @@ test "odds that you hid don't hide those that another tab buys in a later dance,
     [danced([2, 7, 4, 6], "www"), with_whisper("rr")],
     [SavedDance { ..with_whisper("rrr"), ranks: [9, 8, 1, 3] }],
   )
-  tab.store(:local, "ball", json.encode(SavedBall { dances: later }))
+  tab.store(:unsent, "ball", json.encode(SavedBall { dances: later }))
   expect tab.is_checked(whisper_switch()) and tab.count(css(".odds")) == 6
 }
 
 test "a tab that hasn't heard of the purchase doesn't pay again" {
   tab = open_naming([2, 7, 4, 6], "rrr")
   tab.store(
-    :local,
+    :unsent,
     "ball",
     json.encode(SavedBall { dances: [with_whisper("rrr")] }),
     is_heard: false,
@@ -82,7 +82,7 @@ test "a tab that hasn't heard of the purchase doesn't pay again" {
 test "a tab that has missed the next dance buys nothing in it, and shows no odds" {
   tab = open_naming([2, 7, 4, 6], "rrr")
   later = [danced([2, 7, 4, 6], "www"), awaiting([2, 7, 4, 6], "rr")]
-  tab.store(:local, "ball", json.encode(SavedBall { dances: later }), is_heard: false)
+  tab.store(:unsent, "ball", json.encode(SavedBall { dances: later }), is_heard: false)
   tab.click(whisper_switch())
   expect saved_dances(tab) == later and is_off(tab)
 }

@@ -1,0 +1,80 @@
+#!/usr/bin/env python3
+"""What a crash has taken comes back from the disk a moment late, and nothing saves over it first."""
+import sys
+
+from chromium import browser_and_site
+from player import CHIPS, NOTE_SAVES, PRESS, USUAL_WAGERS, Player
+
+# Plays on as soon as anything is drawn, which may be before the page has all of its save.
+HASTY_PLAYER = f"""
+new MutationObserver((_, observer) => {{
+  if (!document.querySelector("main")) return;
+  observer.disconnect();
+  document.querySelector(".join button, button.choice")?.click();
+  ({PRESS})("m");
+}}).observe(document, {{ subtree: true, childList: true }});
+"""
+
+# Holds up the browser's answer each time that the page opens its storage on disk.
+SLOW_DISK = """
+const openDatabase = IDBFactory.prototype.open;
+IDBFactory.prototype.open = function (...details) {
+  const request = openDatabase.apply(this, details);
+  request.addEventListener("success", event => {
+    event.stopImmediatePropagation();
+    setTimeout(() => request.dispatchEvent(new Event("success")), %d);
+  }, { once: true });
+  return request;
+};
+"""
+BROKEN_DISKS = {
+    "is refused": "IDBFactory.prototype.open = () => { throw new DOMException('', 'SecurityError') }",
+    "never answers": SLOW_DISK % 1_000_000,
+}
+
+
+def check_haste_undoes_nothing():
+    player.open_dance(USUAL_WAGERS)
+    player.click("button.pass")
+    in_haste = SLOW_DISK % 500 + HASTY_PLAYER
+    for first_script, occasion in [(in_haste, "After a hasty naming"), ("", "After a second crash")]:
+        player.crash_and_reopen(first_script)
+        player.expect(".own-mask", "You wore the jade 2.", occasion)
+        player.expect(CHIPS, "104 168 108 100 0", occasion)
+
+
+def check_rivals_wait_for_the_save():
+    """The earlier save stops on the Contessa's turn, and her pause is shorter than the disk's."""
+    player.open_dance([])
+
+    # Quitting puts that save on disk.
+    browser.visit("about:blank")
+    browser.call("Browser.close")
+    browser.process.wait()
+    browser.start()
+    player.open_window()
+    player.expect(".guest .rank", "? 7 4 6", "After quitting")
+
+    player.click("input[role=switch]")
+    player.crash_and_reopen(SLOW_DISK % 2000 + NOTE_SAVES)
+    player.expect(".dish b", "2", "After a crash, with a slow disk")
+    if not all(dance["has_whisper"] for dance in browser.run("() => saves")):
+        sys.exit("A rival wagered in the ball as it was before the whisper")
+
+
+def check_page_needs_no_disk():
+    for trouble, first_script in BROKEN_DISKS.items():
+        browser.crash()
+        browser.open_window()
+        player.open_dance(USUAL_WAGERS)
+        player.open_window(first_script)
+        player.expect("button.pass b", "Pass", f"If the disk {trouble}")
+        player.click("button.pass")
+        player.expect(CHIPS, "104 168 108 100 0", f"If the disk {trouble}")
+
+
+with browser_and_site() as (browser, url):
+    player = Player(browser, url)
+    check_haste_undoes_nothing()
+    check_rivals_wait_for_the_save()
+    check_page_needs_no_disk()
