@@ -1,7 +1,8 @@
 // The replay's controls keep their places, so that a finger can stay on one.
 import test_tabs { BoundingBox, BrowserTab, css, wait }
 import ./pointers { click_middle, is_in_window }
-import ./visits { choose_in, open_naming }
+import ./saved { SavedDance }
+import ./visits { choose_in, danced, open_ball, open_naming }
 
 with test_tabs
 
@@ -38,4 +39,46 @@ test "if the replay starts by itself, Pause is still where it was" {
   pause = tab.bounding_box("Pause")
   wait(4s)
   expect tab.is_visible("Before any wager") and tab.bounding_box("Pause") == pause
+}
+
+// The second has eleven wagers, and purses that fall below 100 on the way.
+fn dances_to_replay() -> List<List<SavedDance>> {
+  usual = danced([2, 7, 4, 6], "rrrrsss")
+  [[usual], [usual, danced([9, 8, 1, 3], "srsrsrsrwss")]]
+}
+
+test "in any window, no step of a replay moves a control, the table or anything below them" {
+  set_time_limit(3m)
+  (width, height) = each(
+    (360, 640),
+    (375, 667),
+    (412, 915),
+    (560, 760),
+    (720, 900),
+    (721, 640),
+    (820, 1100),
+    (960, 700),
+    (1081, 640),
+    (1180, 820),
+    (1366, 650),
+    (1920, 1080),
+  )
+  dances = dances_to_replay()[each(0..2)]
+  tab = open_ball(dances)
+  tab.resize(width, height)
+  parts = css(".transport :is(button, input), .cloth, .controls, .panel")
+  places = tab.bounding_boxes(parts)
+  last = dances[dances.size - 1].wagers.size
+  for count in 0..=last {
+    tab.press("right")
+    expect tab.is_visible("{count} of {last}") and tab.bounding_boxes(parts) == places
+
+    // Nor is that done by cutting a bubble off.
+    room = tab.bounding_box(css(".room"))
+    boxes = tab.bounding_boxes(css(".thought"))
+    expect boxes.all(box => box.y >= room.y and boxes.count(other => other.overlaps(box)) == 1)
+    if width == 360 {
+      expect (boxes + controls(tab)).all(box => is_in_window(box, 360, 640))
+    }
+  }
 }
