@@ -29,6 +29,7 @@ tried only in Chromium. Running it needs Node 22.15 or later.
 - Step through the replay with the arrow keys, the slider or the chart. Your own bubble shows what you
   could have worked out. In a "chance of winning", a tie counts as half. Once the next dance has
   begun, an earlier replay can't be reopened.
+- The replay's buttons and slider keep their places from the showdown through every step.
 - Everyone starts with 120 chips, and the richest after seven dances wins the night.
 
 ### The naming and the dish
@@ -231,6 +232,8 @@ rivals' pauses are timed in `rivals`, which is told no more than the rest of the
   the masthead, and stays at the top of the window while the page scrolls under it.
 - That at 360×640 the naming shows all nine masks and both buttons, with no scrolling. On a phone, the
   masks close up into two rows for it. The showdown tells how your naming went with no scrolling too.
+- That no step of a replay moves its controls, the table or the panels, in windows of twelve sizes from
+  360×640 up. On a phone, the controls are in view together with the four bubbles.
 - All else that the page draws, including the figures in the bubbles and on the table.
 
 ## The code

@@ -23,11 +23,14 @@
 
 .lit { border-color: var(--gold); background: #0004 }
 h2 { margin: 0; font-size: 1.3rem; color: var(--cream) }
-.wagered { font-size: 0.75rem; font-weight: 700; letter-spacing: 0.08em; text-transform: uppercase; color: var(--gold) }
+.wagered { font-size: 0.75rem; font-weight: 700; letter-spacing: 0.08em; text-transform: uppercase; white-space: nowrap; color: var(--gold) }
 .habit { font-size: 0.8rem; font-style: italic; color: #dcc0d2 }
 .figures { display: flex; flex-wrap: wrap; gap: 0 0.8rem; justify-content: center; margin-top: 0.2rem; font-size: 0.875rem; color: #dcc0d2 }
 .figures b { color: var(--cream) }
-.purse { margin-left: 0.25rem }
+
+/* It's as wide with two digits as with three, so that the replay doesn't make a card wrap. */
+.purse { display: inline-block; min-width: 3ch; margin-left: 0.25rem; font-variant-numeric: tabular-nums; text-align: left }
+
 .dish { display: flex; gap: 0.5rem; align-items: center; justify-content: center; height: 1.5rem; margin: 0.25rem 0 0; font-size: 0.875rem; color: #dcc0d2 }
 .dish svg { height: 100% }
 .dish b { color: var(--cream) }

@@ -1,24 +1,38 @@
 // The replay's commentary and controls.
 import icons { Icon }
 import ./playback
+import ./replay { Frame }
 import ./words
 
 pub view ReplayBar(verdict: Str) {
+  // The showdown's caption comes first, and then each frame's.
+  live headings = ["The showdown"] + playback.frames.map(heading_of)
+  live comments = ["{verdict}. But what was everyone thinking?"]
+    + playback.frames.map(frame => frame.commentary())
+  live shown = (playback.position else -1) + 1
+
   <div class="bar">
     <div class="caption" aria-live={if playback.is_playing { "off" } else { "polite" }}>
-      if playback.frame is some(frame) {
-        <h2>{frame.move.map(words.describe_move) else "Before any wager"}</h2>
-        <p>{frame.commentary()}</p>
-      } else {
-        <h2>"The showdown"</h2>
-        <p>"{verdict}. But what was everyone thinking?"</p>
-      }
+      <h2><OneOf texts={@headings} shown={@shown}/></h2>
+      <p><OneOf texts={@comments} shown={@shown}/></p>
     </div>
     <Transport position={playback.position else 0}/>
   </div>
 }
 
+fn heading_of(frame: Frame) -> Text { frame.move.map(words.describe_move) else "Before any wager" }
+
+// Shows one of the texts, in room enough for any of them, so that nothing moves when it changes.
+view OneOf(texts: [Text], shown: Int) {
+  <span class="one-of">
+    if texts.get(shown) is some(text) { <span>{text}</span> }
+    for i, text in texts key i { <span class="spacer" data-text={text}></span> }
+  </span>
+}
+
 view Transport(position: Int) {
+  live counts = List.filled_by(playback.last_position + 1, i => "{i} of {playback.last_position}")
+
   <div class="transport">
     <button
       class="icon"
@@ -38,7 +52,7 @@ view Transport(position: Int) {
     <button class="icon" aria-label="Next wager" data-tip="Next wager" on.click={playback.step(1)}>
       <Icon name={icons.chevron_right}/>
     </button>
-    <span class="count">"{position} of {playback.last_position}"</span>
+    <span class="count"><OneOf texts={@counts} shown={position}/></span>
     <input
       type="range"
       aria-label="Wager to replay"

@@ -51,7 +51,7 @@ test "in any window, no step of a replay moves a control, the table or anything 
   set_time_limit(3m)
   (width, height) = each(
     (360, 640),
-    (375, 667),
+    (412, 640),
     (412, 915),
     (560, 760),
     (720, 900),
@@ -66,6 +66,7 @@ test "in any window, no step of a replay moves a control, the table or anything 
   dances = dances_to_replay()[each(0..2)]
   tab = open_ball(dances)
   tab.resize(width, height)
+  tab.set_frame_rate(4)
   parts = css(".transport :is(button, input), .cloth, .controls, .panel")
   places = tab.bounding_boxes(parts)
   last = dances[dances.size - 1].wagers.size
@@ -77,8 +78,8 @@ test "in any window, no step of a replay moves a control, the table or anything 
     room = tab.bounding_box(css(".room"))
     boxes = tab.bounding_boxes(css(".thought"))
     expect boxes.all(box => box.y >= room.y and boxes.count(other => other.overlaps(box)) == 1)
-    if width == 360 {
-      expect (boxes + controls(tab)).all(box => is_in_window(box, 360, 640))
+    if width <= 412 {
+      expect (boxes + controls(tab)).all(box => is_in_window(box, width, height))
     }
   }
 }

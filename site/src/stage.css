@@ -1,7 +1,15 @@
-.room { position: relative; isolation: isolate; display: grid; align-content: end; flex: 1; min-height: 24.5rem }
-.overheads > div { display: grid; align-items: end; justify-items: center; width: 100% }
+.room { container-type: inline-size; position: relative; isolation: isolate; display: grid; align-content: end; flex: 1; min-height: 24.5rem }
+.overheads > div { display: flex; flex-direction: column; align-items: center; justify-content: end; width: 100% }
 .overheads, .guests { display: grid; grid-template-columns: repeat(4, minmax(0, 1fr)); justify-items: center }
 .guest { position: relative; width: min(94%, 12rem); transition: translate 0.5s, filter 0.5s }
+
+/* From the showdown on, the thoughts' room is kept for them, so that no step of the replay moves the
+   table or the controls. A bubble whose words take more lines than this allows for shrinks its bars. */
+.for-thoughts { grid-auto-rows: minmax(0, 1fr); height: 10.6rem }
+
+@container (max-width: 54rem) {
+  .for-thoughts { height: 11.4rem }
+}
 
 /* A withdrawn guest sinks back, but keeps enough color for the mask to be read. */
 .withdrawn { translate: 0 10%; filter: brightness(0.68) }
@@ -30,7 +38,9 @@
   .room { min-height: 11.9rem }
   .guests { margin-bottom: -1.1rem }
 
-  /* Four thoughts won't fit side by side. */
+  /* Four thoughts won't fit side by side, so they take two rows. In a short window they give way to
+     the rest of the scene, which needs 22.25rem down to the replay's controls. */
+  .for-thoughts { height: clamp(17.75rem, 100svh - 22.25rem, min(46cqi, 13rem) + 10rem) }
   .overheads:has(:global(.thought)) { grid-template-columns: repeat(2, minmax(0, 1fr)) }
 }
 

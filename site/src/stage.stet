@@ -11,7 +11,7 @@ import ./scene { Scene }
 pub view Stage(scene: Scene, overhead: view(Seat), beside_dish: view()) {
   <div class="room">
     <Ballroom/>
-    <div class="overheads">
+    <div class="overheads" class.for-thoughts={scene.is_unmasked}>
       for place in scene.places { <div>overhead(place.seat)</div> }
     </div>
     <div class="guests">

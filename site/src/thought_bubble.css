@@ -1,6 +1,10 @@
 .thought {
   --paper: var(--cream);
   position: relative;
+  display: flex;
+  flex-direction: column;
+  justify-content: space-between;
+  min-height: 0;
   width: min(94%, 14rem);
   margin: 0.5rem 0 1.1rem;
   padding: 0.55rem 0.6rem 0.45rem;
@@ -25,7 +29,7 @@ p { margin: 0; line-height: 1.3 }
 .up { color: #09693f }
 .down { color: #b01c3c }
 
-svg { display: block; width: 100% }
+svg { display: block; width: 100%; min-height: 0 }
 text { text-anchor: middle }
 .column { fill: var(--tint) }
 .was { fill: none; stroke: var(--ink); stroke-width: 0.8; stroke-dasharray: 2 2; opacity: 0.7 }
@@ -45,7 +49,7 @@ circle { fill: none }
 }
 
 @media (max-width: 720px) {
-  .thought { margin: 0.35rem 0 0; padding: 0.3rem 0.5rem; border-radius: 1.6rem }
+  .thought { flex: 1; margin: 0.3rem 0 0; padding: 0.3rem 0.5rem; border-radius: 1.6rem }
   .thought::before, .thought::after { display: none }
   .thinker { position: static; display: block; opacity: 1; font-size: 0.7rem; line-height: 1.2 }
   .musing { font-size: 0.85rem }
