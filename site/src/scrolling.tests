@@ -1,7 +1,9 @@
 // Each showdown comes with the page at its top, and after that only the player scrolls it.
+import json
 import test_tabs { BrowserTab, becomes_true, css, wait }
 import ./pointers { is_in_window }
-import ./visits { is_at_naming, open_naming, whisper_switch }
+import ./saved { SavedBall, SavedDance }
+import ./visits { awaiting, danced, is_at_naming, open_ball, open_naming, whisper_switch }
 
 with test_tabs
 
@@ -34,4 +36,44 @@ test "after you scroll down to buy the whisper, the showdown and the replay are 
     expect tab.is_visible("{count} of 7") and scrolled_by(tab) == distance
     expect is_in_window(chart, 360, 640) and tab.bounding_box(css(".chart")) == chart
   }
+}
+
+type Cause = name_button | pass_button | key | other_tab | catching_up | reload
+
+test "however a showdown comes, in any dance and window, the page goes to its top, and just once" {
+  set_time_limit(3m)
+  cause = each(Cause.all)
+  (width, height, earlier_count) = each((360, 640, 0), (844, 390, 3), (1280, 500, 6))
+  earlier = List.filled(earlier_count, danced([1, 2, 3, 4], "www"))
+  waiting = SavedDance { ..awaiting([2, 7, 4, 6], "www"), guess: 2 }
+  passed = SavedDance { ..waiting, naming: :made([none, none, none, none]) }
+  finished = json.encode(SavedBall { dances: earlier + [passed] })
+  tab = open_ball(earlier + [waiting])
+  tab.resize(width, height)
+  tab.set_frame_rate(4)
+  tab.scroll_by(css("h1"), 0.0, 300.0)
+  expect scrolled_by(tab) > 100.0
+  match cause {
+    :name_button => tab.click(css("button.name"))
+    :pass_button => tab.click(css("button.pass"))
+    :key => tab.press("x")
+    :other_tab => tab.store(:unsent, "ball", finished)
+    :catching_up => {
+      tab.store(:unsent, "ball", finished, is_heard: false)
+      tab.press("m")
+    }
+    :reload => {
+      tab.store(:unsent, "ball", finished, is_heard: false)
+      tab.reload()
+    }
+  }
+
+  expect tab.is_visible("The showdown") and scrolled_by(tab) == 0.0
+
+  // Neither the replay nor hearing of the same ball again is a new showdown.
+  tab.scroll_by(css("h1"), 0.0, 200.0)
+  tab.store(:unsent, "ball", tab.stored(:unsent, "ball"))
+  wait(4s)
+  for key in ["right", "p"] { tab.press(key) }
+  expect tab.is_visible("1 of 3") and scrolled_by(tab) == 200.0
 }
