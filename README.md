@@ -24,8 +24,11 @@ tried only in Chromium. Running it needs Node 22.15 or later.
   among them takes the pot. A tie splits it, and an odd chip goes to the winner further to the right.
 - Try on a mask to see the scores that it would give, and to make it your guess. "Whisper me the odds"
   does the reasoning for you, at a price.
+- Each showdown comes with the page at its top, even after a reload or a choice in another tab. From
+  then until the next dance, only you scroll it.
 - The showdown appears where the masks were. So for its first second, the chart and the button that
-  goes on ("Next dance" or "See who won the night") take no clicks or taps. The N key goes on at once.
+  goes on ("Next dance" or "See who won the night") take no clicks or taps. If the page has scrolled in
+  that second, nor do the replay's controls or the masthead's. The keys, such as N to go on, work at once.
 - Step through the replay with the arrow keys, the slider or the chart. Your own bubble shows what you
   could have worked out. In a "chance of winning", a tie counts as half. Once the next dance has
   begun, an earlier replay can't be reopened.
@@ -232,6 +235,7 @@ rivals' pauses are timed in `rivals`, which is told no more than the rest of the
   the masthead, and stays at the top of the window while the page scrolls under it.
 - That at 360×640 the naming shows all nine masks and both buttons, with no scrolling. On a phone, the
   masks close up into two rows for it. The showdown tells how your naming went with no scrolling too.
+- That the page goes to its top however a showdown comes, and then stays where you put it.
 - That no step of a replay moves its controls, the table or the panels, in windows of twelve sizes from
   360×640 up. On a phone, the controls are in view together with the four bubbles.
 - All else that the page draws, including the figures in the bubbles and on the table.

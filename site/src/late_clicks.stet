@@ -22,6 +22,18 @@ task allow_for_reaching {
   @settled_phase = game.phase
 }
 
+// If the showdown has had to scroll the page, any control may have come to stand where a mask did.
+var has_scrolled = false
+pub live may_land_anywhere = game.phase == :unmasked and @are_likely and @has_scrolled
+
+task notice_scrolling {
+  run while game.phase == :unmasked
+
+  @has_scrolled = false
+  await Window.wait_for(["scroll"])
+  @has_scrolled = true
+}
+
 pub fn note_press() { @pressed_too_soon = @are_likely }
 
 // A click from the keyboard has a count of 0, and no press of its own.

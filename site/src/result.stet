@@ -6,6 +6,13 @@ import ./naming_result { NamingResult }
 import ./words
 
 pub view Result(dance: Dance, is_last: Bool, on.next) {
+  // The faces and the replay are at the top of the page, and the masks may have been far below.
+  task show_the_unmasking {
+    restart on dance
+
+    Window.scroll("html", 0, 0)
+  }
+
   <section class="panel result">
     <h2 class="verdict" role="status">{words.describe_showdown(dance)}</h2>
     <p class="own-mask">
