@@ -67,8 +67,14 @@ class Browser:
         return reply["result"]
 
     def visit(self, url):
+        self.load("Page.navigate", url=url)
+
+    def reload(self):
+        self.load("Page.reload")
+
+    def load(self, method, **params):
         self.events.clear()
-        self.call("Page.navigate", url=url)
+        self.call(method, **params)
         while "Page.loadEventFired" not in self.events:
             self.receive()
 

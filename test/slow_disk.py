@@ -32,6 +32,8 @@ BROKEN_DISKS = {
     "never answers": SLOW_DISK % 1_000_000,
 }
 
+SCROLLED_BY = "() => new Promise(done => setTimeout(() => done(scrollY), 300))"
+
 
 def check_haste_undoes_nothing():
     player.open_dance(USUAL_WAGERS)
@@ -62,6 +64,22 @@ def check_rivals_wait_for_the_save():
         sys.exit("A rival wagered in the ball as it was before the whisper")
 
 
+def check_reload_keeps_your_place():
+    """But for a showdown, which comes with the page at its top."""
+    browser.open_window(SLOW_DISK % 300)
+    browser.call("Emulation.setDeviceMetricsOverride", width=360, height=640, deviceScaleFactor=1, mobile=True)
+    player.open_dance(USUAL_WAGERS)
+    for moment, part, wanted in [("naming", "button.pass b", 200), ("showdown", ".caption h2", 0)]:
+        shown = player.read(part)
+        browser.run("() => scrollTo(0, 200)")
+        browser.reload()
+        player.expect(part, shown, f"After a reload at the {moment}")
+        if (found := browser.run(SCROLLED_BY)) != wanted:
+            sys.exit(f"After a reload at the {moment}, the page is scrolled by {found}, and not {wanted}")
+        player.press("x")
+        player.expect(".caption h2", "The showdown", "After a pass")
+
+
 def check_page_needs_no_disk():
     for trouble, first_script in BROKEN_DISKS.items():
         browser.crash()
@@ -77,4 +95,5 @@ with browser_and_site() as (browser, url):
     player = Player(browser, url)
     check_haste_undoes_nothing()
     check_rivals_wait_for_the_save()
+    check_reload_keeps_your_place()
     check_page_needs_no_disk()

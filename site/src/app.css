@@ -8,6 +8,9 @@ main { display: grid; grid-template-columns: minmax(0, 1fr) 21rem; align-items: 
 aside { display: grid; gap: 0.75rem }
 .just-scrolled :is(header button, .controls) { pointer-events: none }
 
+/* This is taller than the page to come, so that a reload can go back to where you had scrolled. */
+.blank { height: 300rem }
+
 @media (max-height: 760px) {
   .controls { min-height: 6rem; padding-block: 0.4rem }
 }

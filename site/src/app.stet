@@ -58,9 +58,16 @@ claim never uses Storage.set except [game.store, game.take_dice]
 claim never uses game.store except [game.save]
 
 view Page() {
-  if game.is_loading { return }
+  if game.is_loading {
+    <div class="blank"></div>
+    return
+  }
 
-  <div class="page" class.just-scrolled={late_clicks.may_land_anywhere} on.keydown={commands.hear_key(event)}>
+  <div
+    class="page"
+    class.just-scrolled={late_clicks.may_land_anywhere}
+    on.keydown={commands.hear_key(event)}
+  >
     <Masthead/>
     <main on.pointerdown={late_clicks.note_press()}><Floor/><Sidebar/></main>
     match commands.overlay {
