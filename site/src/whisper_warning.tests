@@ -1,8 +1,13 @@
 // The switch says beforehand if the whisper would leave you too few chips to name. You wear the 2,
 // the Contessa the 7, Harlequin the 4 and the Doctor the 6.
-import test_tabs { BrowserTab, css }
+import json
+import test_tabs { BrowserTab, css, open_tab }
+import ./betting { Betting }
+import ./dance { player }
+import ./helpers { bettings_from, bettings_of_each_kind, endings_of_each_kind }
 import ./pointers { is_in_window }
-import ./visits { add_dance, choose_in, odds, open_naming, purses, whisper_switch }
+import ./saved { SavedBall, SavedDance }
+import ./visits { add_dance, choose_in, danced, odds, open_naming, purses, whisper_switch }
 
 with test_tabs
 
@@ -48,4 +53,54 @@ test "there's no warning if you can name either way, or can't either way" {
   expect purses(tab).starts_with(before) and note(tab) == ""
   tab.click(whisper_switch())
   expect purses(tab).starts_with(after) and tab.texts(css(".prompt"))[0].starts_with(prompt)
+}
+
+// Plays on in every way, to find whether you could end up able to name only without the whisper.
+fn could_cost_the_naming(earlier: [SavedDance], betting: Betting) -> Bool {
+  endings = bettings_from(betting).filter(it => it.is_over())
+  Map.of(endings, it => (it.paid[player], it)).values().any(ending => {
+    can_name = [false, true].map(has_whisper => {
+      saved = SavedBall { dances: earlier + [SavedDance { ..at(ending), has_whisper }] }
+      saved.restore()?.can_afford_naming(player) else false
+    })
+
+    can_name[0] and not can_name[1]
+  })
+}
+
+fn at(betting: Betting) -> SavedDance {
+  SavedDance {
+    ranks: [2, 7, 4, 6],
+    wagers: betting.moves.map(move => move.wager),
+    naming: :awaited,
+  }
+}
+
+test "whatever you have to spare, and at any stake, it warns just if it could cost you the naming" {
+  set_time_limit(3m)
+  usual = danced([2, 7, 4, 6], "rrrrsss")
+  right = SavedDance {
+    ..usual,
+    guess: 2,
+    has_whisper: true,
+    naming: :made([some(2), none, some(4), some(3)]),
+  }
+
+  // Between them, these leave you from 2 to 9 more than the highest stakes would take.
+  first = each(usual, right)
+  second = SavedDance {
+    ..usual,
+    guess: 5,
+    has_whisper: each(false, true),
+    naming: :made([each(none, some(5)), none, none, none]),
+  }
+
+  earlier = [first, second] + List.filled(each(0, 4), usual)
+
+  (tab, opener) = (open_tab("/"), (earlier.size + 1) % 4)
+  for betting in bettings_of_each_kind(opener) + endings_of_each_kind(opener) {
+    tab.store(:unsent, "ball", json.encode(SavedBall { dances: earlier + [at(betting)] }))
+    warning = if betting.is_in[player] and not betting.is_over() { may } else { will }
+    expect note(tab) == if could_cost_the_naming(earlier, betting) { warning } else { "" }
+  }
 }
