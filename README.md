@@ -70,6 +70,10 @@ tried only in Chromium. Running it needs Node 22.15 or later.
   paying, yours must hold 16 for each dance still to come, and while you're still betting, enough to
   match a stake of 16 in this one. As with a naming, the pot doesn't count. If you're short, the switch
   says so, and you may be able to buy it once you have withdrawn or the betting has ended.
+- **The switch warns you if the whisper would cost you the naming,** and still sells it. That's just when
+  it's for sale, and you could afford this dance's naming without it but not with it. While you're still
+  betting, it counts your stake as 16, and says that this may happen. Once you have withdrawn or the
+  betting has ended, it counts what you paid, and says that it will.
 - Like Name and Pass, the switch takes no clicks or taps in the naming's first second.
 - The showdown says that you paid for it, and the standings include it. The replay is free, and counts
   the whisper as paid before the first wager.
@@ -167,6 +171,9 @@ The whisper:
   says, and moves 2 chips from your purse to the dish, and no others (`ball`, `dance`, `game`).
 - Whatever you've bought, whoever's turn it is can pay for any wager, and still have 16 for each dance to
   come (`ball`).
+- The page is told to warn just when "How to play" says, and the same in any mask. If a whisper costs you
+  its dance's naming, however the betting goes on, it was told to warn when you bought it. If it was told
+  "will", the naming is lost (`ball`, `outlook`). That the switch shows the warning is only tested.
 - It gives odds just if you've paid. They are worked out from what you can see, just as a rival's belief
   is (`outlook`). That the page shows no odds in any other way before the showdown is only tested.
 - It sways nobody in the dance that it's bought for. Everyone believes the same, and a rival makes the
@@ -233,8 +240,9 @@ rivals' pauses are timed in `rivals`, which is told no more than the rest of the
 - That reading the wagers wins more than ignoring them, over 120 seeded dances.
 - That in a window up to 1080 px wide, "Next dance" covers nothing and stays in reach. It stands beside
   the masthead, and stays at the top of the window while the page scrolls under it.
-- That at 360×640 the naming shows all nine masks and both buttons, with no scrolling. On a phone, the
-  masks close up into two rows for it. The showdown tells how your naming went with no scrolling too.
+- That at 360×640 the naming shows all nine masks and both buttons, and any warning about the whisper, with
+  no scrolling. On a phone, the masks close up into two rows for it. The showdown tells how your naming
+  went with no scrolling too.
 - That the page goes to its top however a showdown comes, and then stays where you put it.
 - That no step of a replay moves its controls, the table or the panels, in windows of twelve sizes from
   360×640 up. On a phone, the controls are in view together with the four bubbles.

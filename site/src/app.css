@@ -38,7 +38,8 @@ aside { display: grid; gap: 0.75rem }
 
 @media (max-width: 720px) {
   header { gap: 0 }
+  main { gap: 0.4rem }
   h1 { font-size: 1.15rem }
   .progress { font-size: 0.9rem }
-  .controls { padding: 0.6rem 0.75rem }
+  .controls { min-height: 6rem; padding: 0.6rem 0.75rem }
 }

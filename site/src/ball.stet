@@ -10,6 +10,9 @@ pub const dance_count = 7
 // for that. So nobody is ever short of a wager, and there are no side pots.
 pub const starting_purse = 120
 
+// Whether buying the whisper may, or will, leave the player too few chips to name.
+pub type Warning = may | will
+
 pub type Ball {
   pub readonly past: List<Dance> = [],
   pub readonly dance: Dance,
@@ -107,6 +110,20 @@ pub fn Ball.can_buy_whisper(self) -> Bool {
 
   if @dance.has_whisper or @dance.is_over() { return false }
   @purse(player) - whisper_cost >= @whisper_reserve()
+}
+
+// Until the player's stake is final, it counts as the highest.
+pub fn Ball.whisper_warning(self) -> Warning? {
+  spec betting = @dance.betting
+  spec is_final = not betting.is_in[player] or betting.is_over()
+  spec left = @purse(player) - (if is_final { 0 } else { 16 - betting.paid[player] })
+  spec needed = 4 + 16 * (6 - @past.size)
+  claim (result is not none) == (@can_buy_whisper() and left >= needed and left - 2 < needed)
+  claim if result is some(warning) { (warning == :will) == is_final }
+
+  spare = @purse(player) - @whisper_reserve()
+  if not @can_buy_whisper() or not naming_cost <= spare < naming_cost + whisper_cost { return none }
+  if @dance.betting.is_still_betting(player) { :may } else { :will }
 }
 
 // Returns false if it's been bought already, or the masks are off, or the player is too short.
@@ -252,6 +269,22 @@ pub proof fn the_whisper_stays_affordable(earlier: Ball, later: Ball, seat: Seat
     == Dance { ..earlier.dance, betting: earlier.dance.betting.after(seat, wager) }
 
   claim later.can_buy_whisper()
+}
+
+// Buy the whisper now, and take any later moment of the dance, with it and without. If it has cost
+// the player the naming, there was a warning, and a warning that said "will" was right.
+pub proof fn no_whisper_costs_the_naming_unwarned(now: Ball, without: Ball, bought: Ball) {
+  require now.can_buy_whisper() and without.past == now.past and bought.past == now.past
+  require bought.dance.betting == without.dance.betting
+  require bought.dance.has_whisper and not without.dance.has_whisper
+
+  // The later betting may be any at all, but that Betting's claims keep a final stake as it is.
+  require (now.dance.betting.is_in[player] and not now.dance.betting.is_over())
+    or without.dance.betting.paid[player] == now.dance.betting.paid[player]
+
+  spec is_lost = without.can_afford_naming(player) and not bought.can_afford_naming(player)
+  claim if is_lost { now.whisper_warning() is not none }
+  claim if now.whisper_warning() == some(:will) { is_lost }
 }
 
 // The prover needs one ball as an example, to reason about a var that holds one.

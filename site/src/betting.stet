@@ -25,6 +25,9 @@ pub type Betting {
   pub readonly moves: List<Move> = [],
 }
   claim every seat in 0..seat_count { @paid[seat] <= @stake }
+  // A stake only doubles, so whoever has paid less than the highest has paid no more than half.
+  claim @stake is 1 | 2 | 4 | 8 | 16
+  claim every seat in 0..seat_count { @paid[seat] <= 8 or @paid[seat] == 16 }
   // Somebody is always left to take the pot.
   claim @is_in.has(true)
   claim if @turn is some(seat) { @is_in[seat] and @is_in.count(is_in => is_in) >= 2 }
@@ -45,6 +48,8 @@ pub type Betting {
       old @is_in[seat] or (not @is_in[seat] and @paid[seat] == old @paid[seat])
     }
   }
+  // And once the betting has ended, nothing changes it.
+  claim every method { not old @is_over() or identical(self, old self) }
 
 pub fn Betting.new(opener: Seat) -> Betting {
   claim result.opener == opener and result.turn == opener and result.moves.is_empty()
@@ -83,9 +88,11 @@ pub fn Betting.cost(self, seat: Seat, wager: Wager) -> Int {
   }
 }
 
+pub fn Betting.is_still_betting(self, seat: Seat) -> Bool { @is_in[seat] and not @is_over() }
+
 // The most that this guest can have in the pot by the time that the betting ends.
 pub fn Betting.most_paid_by(self, seat: Seat) -> Stake {
-  if @is_in[seat] and not @is_over() { max_stake } else { @paid[seat] }
+  if @is_still_betting(seat) { max_stake } else { @paid[seat] }
 }
 
 // Returns false if it isn't that guest's turn, or the wager isn't allowed.

@@ -24,6 +24,8 @@ p { margin: 0 }
 .buttons :global(button[aria-disabled="true"]) { opacity: 0.35; filter: none; cursor: default }
 
 @media (max-width: 720px) {
+  .bar { row-gap: 0.4rem }
+  .buttons :global(button) { padding-block: 0.45rem }
   .bar > div { flex: 1 1 100% }
   .situation { display: flex; gap: 0.5rem; align-items: baseline; justify-content: space-between }
   .prompt { font-size: 1.15rem }

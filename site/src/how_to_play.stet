@@ -112,7 +112,7 @@ view WhisperRules() {
     </p>
     <p>
       "You can't buy it with chips that a wager may still need, in this dance or a later one. If "
-      "you're nearly that short, buying it may leave you too few to name."
+      "you're nearly that short, buying it may leave you too few to name, and the switch says so first."
     </p>
   </section>
 }

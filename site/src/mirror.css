@@ -22,6 +22,7 @@ button.choice[aria-pressed="true"] { border-color: var(--gold); background: #523
 .prospect { font-size: 0.78rem; line-height: 1.5; color: var(--dim) }
 .win { font-weight: 700; color: var(--gold) }
 .tie { color: var(--cream) }
+.caution { color: var(--gold) }
 
 .odds {
   position: absolute;
@@ -37,7 +38,9 @@ button.choice[aria-pressed="true"] { border-color: var(--gold); background: #523
 
 /* At the naming, a phone has the masks in two rows, just under the buttons that they're for. */
 @media (max-width: 720px) {
-  .panel.at-naming { gap: 0.5rem; padding: 0.4rem }
+  .panel.at-naming { gap: 0.3rem; padding: 0.3rem 0.4rem }
+  .at-naming label { row-gap: 0 }
+  .at-naming small { font-size: 0.75rem; line-height: 1.25 }
   .at-naming h2 { position: absolute; clip-path: inset(50%) }
   .at-naming .hint { order: 1 }
   .at-naming > :is(.hint, .whisper) { padding-inline: 0.6rem }

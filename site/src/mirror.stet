@@ -88,6 +88,9 @@ view WhisperSwitch(outlook: Outlook, is_on: Bool, on.flip) {
         "Whisper me the odds for {whisper_cost} chips"
       }
       if @is_short { <small>{describe_shortage(outlook)}</small> }
+      if outlook.whisper_warning is some(warning) {
+        <small class="caution">"It {warning.name} leave you too few chips to name."</small>
+      }
     </label>
   </div>
 }

@@ -1,6 +1,6 @@
 // All that the player may know of a ball. The views are given this and never the ball itself, so
 // until the showdown they have no way to draw the player's mask, or anything that depends on it.
-import ./ball { Ball }
+import ./ball { Ball, Warning }
 import ./belief { Belief }
 import ./betting { Betting }
 import ./dance { Dance, player }
@@ -23,6 +23,7 @@ pub data Outlook {
   can_buy_whisper: Bool,
   // What they must keep for those, and for the wagers that may be left in this one.
   whisper_reserve: Int,
+  whisper_warning: Warning?,
   // Nobody has won until the ball is over.
   winners: List<Seat>,
   is_over: Bool,
@@ -39,6 +40,7 @@ pub fn Outlook.new(ball: Ball) -> Outlook {
   claim result.has_whisper == ball.dance.has_whisper
   claim result.can_buy_whisper == ball.can_buy_whisper()
   claim result.whisper_reserve == ball.whisper_reserve()
+  claim result.whisper_warning == ball.whisper_warning()
   claim result.is_over == (ball.past.size == 6 and ball.dance.is_over())
   claim every seat in 0..seat_count {
     result.winners.has(seat)
@@ -58,6 +60,7 @@ pub fn Outlook.new(ball: Ball) -> Outlook {
     reserve: ball.reserve(),
     can_buy_whisper: ball.can_buy_whisper(),
     whisper_reserve: ball.whisper_reserve(),
+    whisper_warning: ball.whisper_warning(),
     winners: if ball.is_over() { ball.leaders() } else { [] },
     is_over: ball.is_over(),
   }

@@ -70,6 +70,7 @@ test "at any size, however it's scrolled, a click or a tap where any mask stood 
     (844, 390, :masks_to_top, :finger),
     (390, 800, :masks_to_foot, :finger),
     (390, 800, :to_the_end, :mouse),
+    (360, 640, :not_at_all, :finger),
     (360, 640, :masks_to_top, :finger),
   )
   tab = open_choice(is_seventh: each(false, true))
