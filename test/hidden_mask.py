@@ -8,6 +8,7 @@ import re
 import sys
 
 from chromium import browser_and_site
+from player import HOLD_STILL
 
 # Between them, these leave the player each of the nine masks.
 RIVALS = [[7, 9, 3], [1, 2, 8]]
@@ -26,12 +27,6 @@ SHOWDOWN = ["raise", "withdraw", "withdraw", "withdraw"]
 
 # The data table draws an id for itself each time that it appears.
 RANDOM_ID = re.compile(r"[0-9a-f]{8}(-[0-9a-f]{4}){3}-[0-9a-f]{12}")
-
-# The rivals' pauses never end, so that a moment holds still.
-HOLD_STILL = """
-const setTimer = setTimeout;
-window.setTimeout = (run, ms, ...rest) => ms >= 500 ? 0 : setTimer(run, ms, ...rest);
-"""
 
 # Gives the document as it opens, and again after each click.
 TOUR = """async clicks => {

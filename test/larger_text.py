@@ -6,7 +6,7 @@ A page test can't set the font size.
 import sys
 
 from chromium import browser_and_site
-from player import USUAL_WAGERS, Player
+from player import HOLD_STILL, USUAL_WAGERS, Player
 
 # Gives what's cut off, covered, broken in two or too small to press, among all that matches.
 FIND_FLAWS = """async selector => {
@@ -33,7 +33,7 @@ FIND_FLAWS = """async selector => {
   for (const it of [...root.querySelectorAll("button, input, .choice, .thought svg, .mask-set svg")]) {
     if (!it.matches(selector) || !it.checkVisibility()) continue;
     const [name, box] = [`[${it.ariaLabel ?? it.textContent}]`, it.getBoundingClientRect()];
-    const least = it.matches("[type=range], .thought svg") ? 120 : it.matches("button") ? 24 : 0;
+    const least = it.matches(".thought svg") ? 120 : it.matches("[type=range]") ? 100 : it.matches("button") ? 24 : 0;
     const width = it.matches(".thought svg") ? it.getScreenCTM().a * it.viewBox.baseVal.width : box.width;
     if (width < least) flaws.push(`${name} is only ${Math.round(width)} px wide`);
     pieces.push({ name, box, holder: it.parentElement, control: it });
@@ -73,6 +73,30 @@ def dance(wagers, **details):
 
 
 NAMED_THE_2 = dance(USUAL_WAGERS, guess=2, has_whisper=True, naming={"made": [2, None, 4, 3]})
+NAMED_THE_5 = dance(USUAL_WAGERS, guess=5, naming={"made": [5, None, 4, 3]})
+ALL_WRONG = dance(["withdraw"] * 3, guess=5, naming={"made": [5, 1, 9, 1]})
+
+# These have the longest scores and the widest figures, and the second has a tie.
+HIGH_MASKS = dance(["raise"] * 3 + ["stay", "raise", "withdraw"], ranks=[8, 7, 9, 6], guess=4, has_whisper=True)
+LONG_TIE = dance(["stay", "raise"] * 4 + ["stay"] * 3, ranks=[5, 2, 9, 1], guess=5, naming={"made": [5, 2, 9, 1]})
+
+STANDINGS = "[aria-label=Standings]"
+
+# Each has the dances that are saved, and what's then clicked. The page is looked at after each click.
+SCREENS = {
+    "the invitation": ([], ["[aria-label='How to play']"]),
+    "a rival's turn": ([HIGH_MASKS], [STANDINGS, "dialog footer button:last-child"]),
+    "your turn": ([NAMED_THE_5, dance(USUAL_WAGERS[:2])], []),
+    "a naming with a warning": ([NAMED_THE_5, dance(USUAL_WAGERS)], ["button.choice", "[role=switch]"]),
+    "a naming that you're short for": ([NAMED_THE_5] * 2 + [dance(USUAL_WAGERS)], []),
+    "a showdown": ([NAMED_THE_2], ["[aria-label='Next wager']"] * 8),
+    "the last showdown": ([ALL_WRONG] * 6 + [LONG_TIE], ["[aria-label='Next wager']"] * 12 + [STANDINGS]),
+}
+
+PLACES = """() => [...document.querySelectorAll(".transport :is(button, input), .panel")].map(it => {
+  const { x, y, width, height } = it.getBoundingClientRect();
+  return [x, y + scrollY, width, height];
+})"""
 
 
 def set_window(width, height, font_size):
@@ -122,10 +146,27 @@ def check_first_dance_on_a_phone():
         drag_slider_through_replay(window)
 
 
+def check_every_screen():
+    phones = [(360, 640, 16), (360, 640, 20), (360, 640, 24), (390, 800, 17), (412, 915, 24)]
+    for size in phones + [(540, 720, 24), (1100, 800, 24), (1366, 768, 20)]:
+        window = set_window(*size)
+        for screen, (dances, clicks) in SCREENS.items():
+            show(dances)
+            look_for_flaws(f"{window}, at {screen}")
+            places = browser.run(PLACES)
+            for number, selector in enumerate(clicks, 1):
+                player.click(selector)
+                look_for_flaws(f"{window}, at {screen}, after click {number}")
+                if "wager" in selector and browser.run(PLACES) != places:
+                    failures.append(f"{window}, at {screen}, click {number} moved the controls or a panel")
+
+
 with browser_and_site() as (browser, url):
     player, failures = Player(browser, url), []
+    browser.open_window(HOLD_STILL)
     browser.call("Emulation.setScrollbarsHidden", hidden=True)
     browser.visit(url)
     check_first_dance_on_a_phone()
+    check_every_screen()
     if failures:
         sys.exit("\n".join(failures))

@@ -24,6 +24,12 @@ Storage.prototype.setItem = function (key, text) {
 };
 """
 
+# The rivals' pauses and the replay's never end, so that a moment holds still.
+HOLD_STILL = """
+const setTimer = setTimeout;
+window.setTimeout = (run, ms, ...rest) => ms >= 500 ? 0 : setTimer(run, ms, ...rest);
+"""
+
 
 class Player:
     def __init__(self, browser, url):
