@@ -245,7 +245,11 @@ rivals' pauses are timed in `rivals`, which is told no more than the rest of the
   went with no scrolling too.
 - That the page goes to its top however a showdown comes, and then stays where you put it.
 - That no step of a replay moves its controls, the table or the panels, in windows of twelve sizes from
-  360×640 up. On a phone, the controls are in view together with the four bubbles.
+  360×640 up. On a phone with text of the usual size, the controls are in view together with the four bubbles.
+- That with the browser's font size at up to 24 px, no word or control is cut off, covered or too small to
+  use, and the page never scrolls sideways. test/larger_text.py measures each kind of screen, in eight
+  pairings of a window and a font size, with the fonts of the machine that runs it. On a phone with larger
+  text, the place cards take two rows and the wagers three, and you may have to scroll down for them.
 - All else that the page draws, including the figures in the bubbles and on the table.
 
 ## The code

@@ -32,11 +32,14 @@
   --primary-text: var(--gold);
 }
 
-@media (max-width: 1080px) {
+/* Every file measures the window in ems, so that larger text gets the layout of a narrower one. It's
+   one column up to 67.5em, and a phone up to 45em. Under 20em, it's a phone with larger text,
+   though the slider and the standings run short of room a little sooner. */
+@media (max-width: 67.5em) {
   :root:has(.dock) { scroll-padding-top: var(--masthead-height) }
 }
 
-@media (max-width: 720px) {
+@media (max-width: 45em) {
   :root { --gutter: 0.5rem; --masthead-height: 3rem; --dock-width: 6.25rem }
 }
 
@@ -50,6 +53,7 @@ h1, h2, h3 { font-family: var(--font-heading); font-weight: 600; letter-spacing:
 
 .panel {
   display: grid;
+  grid-template-columns: minmax(0, 1fr);
   gap: 0.7rem;
   align-content: start;
   padding: 1rem;
@@ -61,3 +65,7 @@ h1, h2, h3 { font-family: var(--font-heading); font-weight: 600; letter-spacing:
 .panel > * { margin: 0 }
 .panel h2 { font-size: 1.3rem }
 .panel button.primary { min-height: 2.75rem; font-size: 1rem }
+
+@media (width < 20em) {
+  .panel { padding: 0.6rem }
+}

@@ -147,7 +147,7 @@ def check_first_dance_on_a_phone():
 
 
 def check_every_screen():
-    phones = [(360, 640, 16), (360, 640, 20), (360, 640, 24), (390, 800, 17), (412, 915, 24)]
+    phones = [(360, 640, 16), (360, 640, 18), (360, 640, 20), (360, 640, 24), (412, 915, 24)]
     for size in phones + [(540, 720, 24), (1100, 800, 24), (1366, 768, 20)]:
         window = set_window(*size)
         for screen, (dances, clicks) in SCREENS.items():

@@ -11,11 +11,11 @@ aside { display: grid; gap: 0.75rem }
 /* This is taller than the page to come, so that a reload can go back to where you had scrolled. */
 .blank { height: 300rem }
 
-@media (max-height: 760px) {
+@media (max-height: 47.5em) {
   .controls { min-height: 6rem; padding-block: 0.4rem }
 }
 
-@media (max-width: 1080px) {
+@media (max-width: 67.5em) {
   main { grid-template-columns: minmax(0, 1fr) }
   .scene { min-height: 0 }
   aside { grid-template-columns: repeat(auto-fit, minmax(min(19rem, 100%), 1fr)) }
@@ -36,10 +36,20 @@ aside { display: grid; gap: 0.75rem }
   .beside-dock button { grid-row: 1 / 3 }
 }
 
-@media (max-width: 720px) {
+@media (max-width: 45em) {
   header { gap: 0 }
   main { gap: 0.4rem }
   h1 { font-size: 1.15rem }
   .progress { font-size: 0.9rem }
   .controls { min-height: 6rem; padding: 0.6rem 0.75rem }
+}
+
+@media (width < 20em) {
+  /* The title has a row to itself, which at the showdown it shares with the button that goes on. */
+  header, .beside-dock { position: static; display: grid; grid-template: var(--masthead-height) auto / 1fr auto auto; margin: 0 }
+  h1, .beside-dock h1 { grid-area: 1 / 1 / 2 / 4; font-size: 1.15rem; line-height: 1.1 }
+  .beside-dock h1 { position: relative; z-index: 2; margin-right: var(--dock-width) }
+  .progress { margin: 0 }
+  .beside-dock button { grid-row: 2 }
+  .controls { padding-inline: 0.5rem }
 }

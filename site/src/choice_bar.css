@@ -23,7 +23,7 @@ p { margin: 0 }
 .buttons :global(button:hover) { filter: brightness(1.1) }
 .buttons :global(button[aria-disabled="true"]) { opacity: 0.35; filter: none; cursor: default }
 
-@media (max-width: 720px) {
+@media (max-width: 45em) {
   .bar { row-gap: 0.4rem }
   .buttons :global(button) { padding-block: 0.45rem }
   .bar > div { flex: 1 1 100% }
@@ -31,4 +31,8 @@ p { margin: 0 }
   .prompt { font-size: 1.15rem }
   .prompt.wordy { font-size: 0.75rem; line-height: 1.15 }
   .tally { font-size: 0.85rem }
+}
+
+@media (width < 20em) {
+  .situation { flex-direction: column; gap: 0.2rem }
 }

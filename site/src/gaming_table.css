@@ -43,11 +43,18 @@ h2 { margin: 0; font-size: 1.3rem; color: var(--cream) }
   from { opacity: 0; transform: translateY(-36px) }
 }
 
-@media (max-width: 720px) {
-  .place { grid-template-rows: auto auto 1fr auto; margin: 0 2% }
+@media (max-width: 45em) {
+  .place { grid-template-rows: auto auto 1fr auto; margin: 0 2%; padding-inline: 0 }
   h2 { font-size: 1rem }
   .wagered { font-size: 0.68rem; letter-spacing: 0.02em }
   .habit { font-size: 0.68rem }
   .figures { flex-direction: column; font-size: 0.78rem }
   .dish { height: 1.25rem; margin-top: 0.1rem; font-size: 0.78rem }
+}
+
+@media (width < 20em) {
+  /* The cards take two rows, as the thoughts do. */
+  .cards { grid-template-columns: repeat(2, minmax(0, 1fr)) }
+  .dish { flex-wrap: wrap; row-gap: 0.2rem; height: auto }
+  .dish svg { height: 1.25rem }
 }

@@ -5,6 +5,6 @@ p, ul { margin: 0 0 0.5rem }
 li { margin: 0 }
 .parts { display: grid; grid-template-columns: repeat(auto-fit, minmax(min(19rem, 100%), 1fr)); gap: 0.75rem 2rem }
 
-@media (min-width: 800px) {
+@media (min-width: 50em) {
   .keys { grid-area: 3 / 2 / span 2 }
 }

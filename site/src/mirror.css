@@ -36,8 +36,9 @@ button.choice[aria-pressed="true"] { border-color: var(--gold); background: #523
   line-height: 1.5;
 }
 
-/* At the naming, a phone has the masks in two rows, just under the buttons that they're for. */
-@media (max-width: 720px) {
+/* At the naming, a phone has the masks in two rows, just under the buttons that they're for. With
+   larger text there's no room for that. */
+@media (20em <= width <= 45em) {
   .panel.at-naming { gap: 0.3rem; padding: 0.3rem 0.4rem }
   .at-naming label { row-gap: 0 }
   .at-naming small { font-size: 0.75rem; line-height: 1.25 }
@@ -48,4 +49,9 @@ button.choice[aria-pressed="true"] { border-color: var(--gold); background: #523
   .at-naming .choice { grid-template-columns: minmax(0, 4rem); padding: 0.15rem 0 0 }
   .at-naming .prospect { font-size: 0.625rem; letter-spacing: -0.02em }
   .at-naming .odds { right: 0; padding: 0 0.2rem; font-size: 0.625rem }
+}
+
+/* The odds would cover a mask's number. */
+@media (width < 20em) {
+  .choice { padding-top: 0.8rem }
 }

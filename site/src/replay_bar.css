@@ -9,11 +9,17 @@ input { grid-column: 1 / -1; width: 100% }
 .one-of > * { grid-area: 1 / 1 }
 .spacer::before { content: attr(data-text); visibility: hidden }
 
-@media (max-width: 720px) {
+@media (max-width: 45em) {
   .bar { grid-template-columns: minmax(0, 1fr) }
   h2 { font-size: 1.15rem }
   p { font-size: 0.85rem }
   .transport { display: flex; order: -1 }
   button { flex: none }
   .count { order: 1 }
+}
+
+@media (max-width: 22em) {
+  .transport { display: grid }
+  button { width: 2.25rem; height: 2.25rem }
+  .count { order: 0 }
 }

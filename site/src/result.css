@@ -4,7 +4,7 @@
 
 /* In one column this panel is far down the page. So its button goes beside the masthead, on a strip
    that stays at the top of the window when the masthead scrolls away. */
-@media (max-width: 1080px) {
+@media (max-width: 67.5em) {
   .dock {
     position: fixed;
     z-index: 1;
@@ -17,6 +17,6 @@
   }
 }
 
-@media (max-width: 720px) {
+@media (max-width: 45em) {
   .dock button.primary { min-height: 2.5rem; padding: 0 0.25rem; font-size: 0.875rem; line-height: 1.15; white-space: normal }
 }

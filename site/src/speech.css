@@ -37,6 +37,6 @@ i { font-family: var(--font-heading); font-size: 1rem }
   from { scale: 0.5; opacity: 0 }
 }
 
-@media (max-width: 720px) {
+@media (max-width: 45em) {
   .speech { margin-bottom: 0.6rem; padding: 0.35rem 0.5rem; font-size: 0.75rem }
 }

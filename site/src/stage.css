@@ -26,7 +26,7 @@
 
 .lit::before { opacity: 1 }
 
-@media (max-height: 760px) {
+@media (max-height: 47.5em) {
   .room { min-height: 19.5rem }
   .guest { width: min(94%, 8rem) }
 
@@ -34,7 +34,7 @@
   .guests { margin-bottom: -1.5rem }
 }
 
-@media (max-width: 720px) {
+@media (max-width: 45em) {
   .room { min-height: 11.9rem }
   .guests { margin-bottom: -1.1rem }
 
@@ -46,6 +46,6 @@
 
 /* This leaves room for the masks at the naming. It's the same in the betting, so that the naming's
    buttons come up just where the wagers stood, and no mask does. */
-@media (max-width: 720px) and (max-height: 760px) {
+@media (max-width: 45em) and (max-height: 47.5em) {
   .room { min-height: 9rem }
 }

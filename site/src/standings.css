@@ -9,7 +9,7 @@
 .guesses { text-align: center }
 .gain { color: var(--gold) }
 
-@media (max-width: 720px) {
+@media (max-width: 45em) {
   .headline { font-size: 1.5rem }
   .standing { font-size: 0.8rem }
   .standing b { display: block }
@@ -17,4 +17,10 @@
 
   /* There's no room for the column of masks. */
   .standings :global(tr > :nth-child(2)) { display: none }
+}
+
+@media (max-width: 22em) {
+  .podium { flex-wrap: wrap }
+  .podium li, .podium .winner { flex-basis: 40% }
+  .standings :global(thead th) { writing-mode: vertical-rl }
 }

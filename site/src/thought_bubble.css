@@ -48,10 +48,16 @@ circle { fill: none }
   .chance { transition: translate 0.7s ease-in-out, stroke 0.3s }
 }
 
-@media (max-width: 720px) {
+@media (max-width: 45em) {
   .thought { flex: 1; margin: 0.3rem 0 0; padding: 0.3rem 0.5rem; border-radius: 1.6rem }
   .thought::before, .thought::after { display: none }
   .thinker { position: static; display: block; opacity: 1; font-size: 0.7rem; line-height: 1.2 }
   .musing { font-size: 0.85rem }
   .footnote { font-size: 0.7rem }
+}
+
+@media (width < 20em) {
+  .thought { width: 97%; padding-inline: 0.2rem; border-radius: 1rem }
+  .number { font-size: 15px }
+  .chance { font-size: 12.5px }
 }
