@@ -29,7 +29,7 @@ test "after you scroll down to buy the whisper, the showdown and the replay are 
   wait(4s)
   expect shows_all_four(tab, ".thought")
 
-  tab.hover(css(".chart"))
+  tab.scroll_by(css("h1"), 0.0, tab.bounding_box(css(".chart")).y - 300.0)
   (distance, chart) = (scrolled_by(tab), tab.bounding_box(css(".chart")))
   for count in 1..=7 {
     wait(3500ms)
