@@ -29,6 +29,8 @@ tried only in Chromium. Running it needs Node 22.15 or later.
 - The showdown appears where the masks were. So for its first second, the chart and the button that
   goes on ("Next dance" or "See who won the night") take no clicks or taps. If the page has scrolled in
   that second, nor do the replay's controls or the masthead's. The keys, such as N to go on, work at once.
+  If it hasn't, so do those controls. On a phone they can lie over the foot of where a mask stood, and a
+  late tap there steps or pauses the replay.
 - Step through the replay with the arrow keys, the slider or the chart. Your own bubble shows what you
   could have worked out. In a "chance of winning", a tie counts as half. Once the next dance has
   begun, an earlier replay can't be reopened.
@@ -218,7 +220,7 @@ rivals' pauses are timed in `rivals`, which is told no more than the rest of the
   stake of all seven dances, with you in and out, and each guest in each mask. Her wagers and the deals
   are sampled on the page too.
 - That a click or tap where a mask stood does nothing in the showdown's first second. All nine places
-  are pressed in Chromium, in windows of eight sizes, in the first dance and the last.
+  are pressed in the middle, in Chromium, in windows of eight sizes, in the first dance and the last.
 - That a click or tap on Name or Pass, or where a wager stood, does nothing in the naming's first
   second. It's tried in Chromium, in windows of three sizes. The whisper's switch is tried in two.
 - That no odds show until you've paid, that hiding them is free, and that buying them in the tab that

@@ -21,8 +21,8 @@ pub data SavedDance is Json {
 
 pub data SavedBall { dances: List<SavedDance> = [] }
 
-// A tab that has been open since before there were namings, or paid whispers, would save the ball
-// again without them. It can't read this version, so it leaves the ball alone.
+// A tab that's left open from an earlier release would save the ball again without what it doesn't
+// know of. It can't read a later version, so it leaves the ball alone.
 pub SavedBall is Json {
   is_saved = true
   version = 3
