@@ -27,10 +27,9 @@ tried only in Chromium. Running it needs Node 22.15 or later.
 - Each showdown comes with the page at its top, even after a reload or a choice in another tab. From
   then until the next dance, only you scroll it.
 - The showdown appears where the masks were. So for its first second, the chart and the button that
-  goes on ("Next dance" or "See who won the night") take no clicks or taps. If the page has scrolled in
-  that second, nor do the replay's controls or the masthead's. The keys, such as N to go on, work at once.
-  If it hasn't, so do those controls. On a phone they can lie over the foot of where a mask stood, and a
-  late tap there steps or pauses the replay.
+  goes on ("Next dance" or "See who won the night") take no clicks or taps. The N key goes on at once.
+- The replay's controls and the masthead's wait out that second only if the page has scrolled in it. On a
+  phone, the replay's can lie over the foot of where a mask stood, so a late tap may step or pause it.
 - Step through the replay with the arrow keys, the slider or the chart. Your own bubble shows what you
   could have worked out. In a "chance of winning", a tie counts as half. Once the next dance has
   begun, an earlier replay can't be reopened.
