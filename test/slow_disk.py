@@ -66,6 +66,8 @@ def check_rivals_wait_for_the_save():
 
 def check_reload_keeps_your_place():
     """But for a showdown, which comes with the page at its top."""
+    # This closes any window in which the rivals are still wagering.
+    browser.crash()
     browser.open_window(SLOW_DISK % 300)
     browser.call("Emulation.setDeviceMetricsOverride", width=360, height=640, deviceScaleFactor=1, mobile=True)
     player.open_dance(USUAL_WAGERS)
