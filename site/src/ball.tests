@@ -1,12 +1,5 @@
-import ./helpers { deal_of, wagers_of }
+import ./helpers { deal_of, play_out }
 import ./masks { all_seats }
-
-fn play_out(edit ball: Ball, letters: Str) {
-  for wager in wagers_of(letters) {
-    seat = ball.dance.betting.turn else panic("the betting is over")
-    expect ball.play(seat, wager)
-  }
-}
 
 fn purses(ball: Ball) -> List<Int> { all_seats.map(seat => ball.purse(seat)) }
 

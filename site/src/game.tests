@@ -2,8 +2,8 @@
 // page would meet them with almost any others.
 import json
 import test_tabs { BrowserTab, css, open_tab, wait }
-import ./dance { Dance, player }
-import ./helpers { betting_after, bettings_of_each_kind, deal_of }
+import ./dance { player }
+import ./helpers { bettings_of_each_kind, dance_of, deal_of }
 import ./masks { Deal, all_masks, all_seats }
 import ./minds
 import ./saved { SavedDance }
@@ -80,7 +80,7 @@ test "each rival wagers at her temperament's odds, whichever mask she wears" {
   // In each of these she is torn, so that no wager has odds of over 60%.
   (seat, ranks, letters) =
     each((1, [6, 1, 7, 4], "sssr"), (2, [4, 5, 1, 6], "r"), (3, [3, 6, 7, 1], "sr"))
-  torn = Dance { deal: deal_of(ranks), betting: betting_after(letters, opener: 1) }
+  torn = dance_of(ranks, letters)
   win_chance = minds.belief_of(torn, seat).win_chance(torn.betting.is_in)
   odds = temperament_of(seat).odds(win_chance, torn.betting, seat)
 

@@ -1,6 +1,8 @@
+// Helpers that make deals, bettings and balls. visits.tests has those that open the page.
 import random
 import ./ball { Ball }
 import ./betting { Betting, Wager }
+import ./dance { Dance }
 import ./masks { Deal, Mask, Seat, all_masks }
 
 pub fn deal_of(ranks: [Int]) -> Deal { Deal.from_ranks(ranks) else panic("that isn't a deal") }
@@ -18,6 +20,19 @@ pub fn betting_after(letters: Str, opener: Seat = 0) -> Betting {
   }
 
   played
+}
+
+// A first dance, in which the Contessa speaks first, after these wagers.
+pub fn dance_of(ranks: [Int], letters: Str) -> Dance {
+  Dance { deal: deal_of(ranks), betting: betting_after(letters, opener: 1) }
+}
+
+// Makes these wagers in the ball's present dance.
+pub fn play_out(edit ball: Ball, letters: Str) {
+  for wager in wagers_of(letters) {
+    seat = ball.dance.betting.turn else panic("the betting is over")
+    expect ball.play(seat, wager)
+  }
 }
 
 // This betting, and each that can follow from it.

@@ -1,20 +1,17 @@
 // Unless a test says otherwise, you wear the 2, the Contessa the 7, Harlequin the 4 and the Doctor
 // the 6.
-import ./helpers { deal_of, wagers_of }
+import ./helpers { deal_of, play_out }
 import ./masks { all_seats, mask_of }
-
-fn play_out(edit ball: Ball, letters: Str, own: Int = 2) {
-  deal = deal_of([own, 7, 4, 6])
-  if ball.dance.is_over() { expect ball.begin_next_dance(deal) }
-  for wager in wagers_of(letters) {
-    expect ball.play(ball.dance.betting.turn else panic("the betting is over"), wager)
-  }
-}
 
 fn first_dance(letters: Str, own: Int = 2) -> Ball {
   var ball = Ball(deal_of([own, 7, 4, 6]))
   play_out(edit ball, letters)
   ball
+}
+
+fn play_next_dance(edit ball: Ball, letters: Str, own: Int = 2) {
+  expect ball.begin_next_dance(deal_of([own, 7, 4, 6]))
+  play_out(edit ball, letters)
 }
 
 fn choose(edit ball: Ball, choice: Choice, tried_on: Int) -> Bool {
@@ -54,7 +51,7 @@ test "the dish grows while nobody is right, and is split before the night is dec
   var ball = first_dance("rwrww")
   expect choose(edit ball, :name, 2)
   for number in 2..=7 {
-    play_out(edit ball, "www")
+    play_next_dance(edit ball, "www")
     expect ball.dance.chips_in_dish() == 1 + 8 * (number - 2) and not ball.is_over()
     expect hold_naming(edit ball, :pass) and outcome(ball).starts_with("- - 9 1,")
   }
@@ -65,11 +62,11 @@ test "the dish grows while nobody is right, and is split before the night is dec
 test "a naming must leave 16 chips for each dance to come, and the pot doesn't count" {
   var ball = first_dance("rrrrsss")
   expect choose(edit ball, :name, 5) and outcome(ball) == "5 - 4 3, 100 168 112 100, 0"
-  play_out(edit ball, "rrrrsss")
+  play_next_dance(edit ball, "rrrrsss")
   expect choose(edit ball, :name, 5) and outcome(ball).ends_with(", 80 216 92 80, 12")
 
   (own, after) = each((2, "- 3 1 -, 64 260 72 64, 20"), (9, ", 128 196 72 64, 20"))
-  play_out(edit ball, "rrrrsss", own: own)
+  play_next_dance(edit ball, "rrrrsss", own: own)
   expect not choose(edit ball, :name, own)
   expect choose(edit ball, :pass, own) and outcome(ball).ends_with(after)
 }

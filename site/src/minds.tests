@@ -1,10 +1,6 @@
 import random
-import ./helpers { betting_after, deal_of }
+import ./helpers { dance_of, deal_of }
 import ./masks { Deal, Mask, all_masks, all_seats }
-
-fn dance_of(ranks: [Int], letters: Str, opener: Seat = 1) -> Dance {
-  Dance { deal: deal_of(ranks), betting: betting_after(letters, opener) }
-}
 
 test "before any wager, the six unseen masks are equally likely" {
   guess = belief_of(dance_of([1, 7, 8, 9], ""), 1)

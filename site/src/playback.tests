@@ -1,8 +1,7 @@
 // The figures for the Contessa's raise were worked out apart from this program, by Bayes' rule.
 import test_tabs { BrowserTab, css, wait }
 import ./cast { guest_at }
-import ./dance { Dance }
-import ./helpers { betting_after, deal_of }
+import ./helpers { dance_of }
 import ./masks { all_masks, all_seats }
 import ./minds
 import ./visits { open_dance }
@@ -61,7 +60,7 @@ test "after every wager, each bubble draws its own guest's belief, and crosses o
   tab = open_dance(ranks, letters)
   for count in 0..=letters.size {
     tab.press("right")
-    then = Dance { deal: deal_of(ranks), betting: betting_after(letters[..count], opener: 1) }
+    then = dance_of(ranks, letters[..count])
     for seat in all_seats {
       (bubble, belief) = (".thought.{guest_at(seat).name}", minds.belief_of(then, seat))
       seen = ranks.filter(rank => rank != ranks[seat]).sorted()

@@ -1,8 +1,4 @@
-import ./helpers { betting_after, deal_of }
-
-fn dance_of(ranks: [Int], letters: Str) -> Dance {
-  Dance { deal: deal_of(ranks), betting: betting_after(letters, opener: 1) }
-}
+import ./helpers { dance_of, deal_of }
 
 test "the replay shows the very beliefs that the guests acted on" {
   dance = dance_of([5, 2, 9, 1], "rswsrsrss")
