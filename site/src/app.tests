@@ -1,4 +1,4 @@
-import test_tabs { TabStorageArea, css, open_tab, wait }
+import test_tabs { css, open_tab, wait }
 import ./visits { open_dance }
 
 with test_tabs
@@ -13,14 +13,6 @@ test "joining the ball keeps the masks, and so does a reload" {
   tab.click("Join the ball")
   tab.reload()
   expect not tab.is_visible("Join the ball") and tab.texts(css(".portrait .rank")) == ranks
-}
-
-test "a damaged save gives a fresh invitation" {
-  tab = open_dance([1, 1, 8, 9], "")
-  expect tab.is_visible("Join the ball")
-  tab.store(:unsent, "ball", "not JSON")
-  tab.reload()
-  expect tab.is_visible("Join the ball")
 }
 
 test "the table shows each guest's score, wagers and purse" {
@@ -85,40 +77,4 @@ test "the chips slide over to the winner" {
   card = tab.bounding_box(css(".place", showing: "Contessa"))
   coins = tab.bounding_boxes(css(".coin"))
   expect coins.size == 5 and coins.all(coin => card.x < coin.x < card.x + card.width)
-}
-
-// The other tests write their saves with today's code, which would hide a change of format.
-test "a save still opens as the page has always written it" {
-  tab = open_tab("/")
-  first = `{"ranks":[2,7,4,6],"wagers":["raise","withdraw","withdraw","withdraw"],"guess":2}`
-  second = `{"ranks":[5,2,9,1],"wagers":["stay","raise"]}`
-  tab.store(:local, "ball", `{"dances":[` + first + "," + second + "]}")
-  tab.reload()
-  expect tab.texts(css(".wager-list li")) == ["Harlequin stays at 1", "Doctor raises to 2"]
-  tab.click("Standings")
-  expect tab.texts(css("tbody :is(th, td)")).join(" ") == "1 jade 2 ✓ -1 +3 -1 -1"
-}
-
-const walkover = `{"ranks":[2,7,4,6],"wagers":["withdraw","withdraw","withdraw"],"guess":2,`
-
-test "so does a save with namings, and it's written with a version that an older page won't touch" {
-  tab = open_tab("/")
-  (named, awaited) = (`"naming":{"made":[2,null,9,1]}},`, `"naming":"awaited"}]}`)
-  tab.store(:local, "ball", `{"stet_version":2,"dances":[` + walkover + named + walkover + awaited)
-  tab.reload()
-  expect tab.texts(css(".purse")) == ["130", "118", "114", "114"]
-  tab.press("x")
-  (dance, passed) = (walkover + `"has_whisper":false,`, `"naming":{"made":[null,null,9,1]}}]}`)
-  expect tab.stored(:unsent, "ball")
-    == `{"stet_version":3,"dances":[` + dance + named + dance + passed
-}
-
-test "so does a save with a whisper, in either place that it has been kept" {
-  tab = open_tab("/")
-  start = `{"stet_version":3,"dances":[` + walkover + `"has_whisper":true,"naming":`
-  tab.store(each(TabStorageArea.local, :unsent), "ball", start + `"awaited"}]}`)
-  tab.reload()
-  expect tab.texts(css(".purse, .dish b")) == ["117", "119", "119", "119", "2"]
-  tab.press("x")
-  expect tab.stored(:unsent, "ball") == start + `{"made":[null,null,9,1]}}]}`
 }

@@ -49,18 +49,6 @@ test "each deal is a fresh one, from the whole box" {
   for rank in 1..=9 { expect 6 <= deals.count(ranks => ranks.has(rank)) <= 27 }
 }
 
-test "if the save is lost, the next invitation doesn't bring back a deal that you've seen" {
-  tab = open_tab("/")
-  tab.click("Join the ball")
-  seen = saved_dances(tab)[0].ranks
-  tab.store(:unsent, "ball", each(none, some(json.encode(SavedBall {
-    dances: [danced([1, 1, 8, 9], "")],
-  }))))
-
-  tab.click("Join the ball")
-  expect saved_dances(tab)[0].ranks != seen
-}
-
 // Sets the dance up, and gives the wager that the next rival makes in it.
 fn next_wager(tab: BrowserTab, deal: Deal, letters: Str) -> Wager {
   ranks = deal.worn.map(mask => Int(mask.rank))

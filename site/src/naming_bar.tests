@@ -1,12 +1,9 @@
 // Unless a test says otherwise, you wear the 2, the Contessa the 7, Harlequin the 4 and the Doctor
 // the 6.
-import test_tabs { BrowserTab, css, open_tab, wait }
+import test_tabs { css, wait }
 import ./pointers { is_in_window }
 import ./saved { SavedDance }
-import ./visits {
-  add_dance, awaiting, open_ball, choose_in, dish, is_at_naming, ledger, open_dance, open_naming,
-  purses, saved_dances,
-}
+import ./visits { add_dance, awaiting, choose_in, dish, is_at_naming, ledger, open_ball, open_dance, open_naming, purses, saved_dances }
 
 with test_tabs
 
@@ -141,37 +138,4 @@ test "at 360×640, all nine masks and both buttons are in view at once, with no 
       and not tab.overflows_horizontally(css("html, .choice"))
     tab.click(css("button.choice", showing: "azure 9"))
   }
-}
-
-fn open_old_save(wagers: Str) -> BrowserTab {
-  tab = open_tab("/")
-  tab.store(:local, "ball", `{"dances":[{"ranks":[2,7,4,6],"wagers":[` + wagers + "]}]}")
-  tab.reload()
-  tab
-}
-
-fn stay_until_the_naming(tab: BrowserTab) {
-  for _ in 0..40 {
-    if is_at_naming(tab) { return }
-    tab.press("s")
-    wait(1400ms)
-  }
-}
-
-test "an old save's finished dance had no naming, and the next dance has one" {
-  tab = open_old_save(`"raise","raise","raise","raise","stay","stay","stay"`)
-  expect tab.is_visible("Next dance") and purses(tab) == "104 168 104 104"
-  tab.press("n")
-  tab.reload()
-  expect purses(tab) == "103 167 103 103"
-  stay_until_the_naming(tab)
-  tab.reload()
-  expect is_at_naming(tab) and tab.is_visible("Dance 2 of 7")
-}
-
-test "an old save's unfinished dance gets a naming" {
-  tab = open_old_save(`"raise","raise","raise","raise"`)
-  stay_until_the_naming(tab)
-  tab.reload()
-  expect is_at_naming(tab) and tab.is_visible("Dance 1 of 7")
 }

@@ -1,9 +1,7 @@
 import test_tabs { BrowserTab, css }
 import ./pointers { is_in_window }
 import ./saved { SavedDance }
-import ./visits {
-  add_dance, choose_in, danced, dish, open_ball, open_dance, open_naming, purses, whisper_switch,
-}
+import ./visits { add_dance, choose_in, danced, open_ball, open_naming, purses, whisper_switch }
 
 with test_tabs
 
@@ -103,13 +101,6 @@ test "the pot's chips are told apart from the dish's, and the replay has the sam
   expect purses(tab) == "104 104 104 112" and namings(tab).size == 4
   tab.press("right")
   expect tab.is_visible("7 of 7") and purses(tab) == "106 168 106 100"
-}
-
-test "a dance from before there were namings shows none, and an empty dish" {
-  tab = open_dance([2, 7, 4, 6], "rrrrsss")
-  expect tab.is_visible(css(".verdict"))
-    and tab.count(css(".naming-result, .own-naming")) == 0
-    and dish(tab) == "0"
 }
 
 test "at 360×640, you can read how your naming went with no scrolling, all through the replay" {

@@ -1,6 +1,6 @@
-import test_tabs { BrowserTab, becomes_true, css, open_tab, wait }
+import test_tabs { becomes_true, css, open_tab, wait }
 import ./saved { SavedDance }
-import ./visits { danced, is_at_naming, open_ball }
+import ./visits { danced, open_ball, stay_until_the_naming }
 
 with test_tabs
 
@@ -42,20 +42,12 @@ test "the richest win the night, together if they are level" {
   expect tab.texts(css(".headline")) == [said]
 }
 
-fn stay_to_the_end(tab: BrowserTab) {
-  loop {
-    expect becomes_true(1m, () => tab.is_visible("Your wager") or is_at_naming(tab))
-    if is_at_naming(tab) { return }
-    tab.click(css("button.stay"))
-  }
-}
-
 test "a whole ball can be played, and then another begun" {
   set_time_limit(2m)
   tab = open_tab("/")
   tab.click("Join the ball")
   for number in 1..=7 {
-    stay_to_the_end(tab)
+    stay_until_the_naming(tab)
     tab.press("x")
     expect tab.texts(css(".purse, .dish b")).filter_map(text => text.to_int()).sum() == 480
     wait(1s)

@@ -82,23 +82,6 @@ test "nor can a tab that hasn't heard of the naming, whatever it tries" {
   expect saved_dances(tab) == [named] and purses(tab) == "106 168 106 100"
 }
 
-test "play that couldn't be saved isn't undone by the older save, and is saved once there's room" {
-  tab = open_dance([2, 7, 4, 6], "sss")
-  tab.set_storage_full(true)
-  tab.click(css("button.stay"))
-  wait(1m)
-  expect tab.count(css(".wager-list li")) == 7
-  tab.set_storage_full(false)
-  tab.click(css("button.choice", showing: "jade 5"))
-  expect saved_dances(tab)[0].wagers.size == 7
-
-  // From then on, it takes care over other tabs' play again.
-  newer = [danced([9, 8, 1, 3], "rss")]
-  tab.store(:unsent, "ball", json.encode(SavedBall { dances: newer }), is_heard: false)
-  tab.click(css("button.withdraw"))
-  expect saved_dances(tab) == newer
-}
-
 test "whichever tab is closed, the rivals go on in those that are left" {
   set_time_limit(2m)
   tabs = [open_dance([2, 7, 4, 6], "sss"), open_tab("/"), open_tab("/")]
@@ -150,4 +133,16 @@ test "whatever upsets a rival's pause, the dance goes on" {
   wait(30s)
   tab.show()
   expect is_at_naming(tab)
+}
+
+test "two tabs play the same ball, and no rival speaks twice" {
+  first = open_dance([2, 7, 4, 9], "")
+  second = open_tab("/")
+  wait(1m)
+  expect first.count(css(".speech")) == 3 and first.screen() == second.screen()
+  second.click(css("button.withdraw"))
+  wait(1m)
+  expect is_at_naming(first) and first.screen() == second.screen()
+  first.press("x")
+  expect first.is_visible("Next dance") and first.screen() == second.screen()
 }

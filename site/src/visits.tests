@@ -1,6 +1,6 @@
 // Helpers for the page tests.
 import json
-import test_tabs { BrowserTab, css, open_tab }
+import test_tabs { BrowserTab, becomes_true, css, open_tab }
 import ./helpers { wagers_of }
 import ./saved { SavedBall, SavedDance }
 
@@ -49,6 +49,14 @@ pub fn choose_in(tab: BrowserTab, mask: Str, key: Str) {
   tab.press(key)
 }
 
+pub fn stay_until_the_naming(tab: BrowserTab) {
+  loop {
+    expect becomes_true(1m, () => tab.is_visible("Your wager") or is_at_naming(tab))
+    if is_at_naming(tab) { return }
+    tab.click(css("button.stay"))
+  }
+}
+
 pub fn purses(tab: BrowserTab) -> Text { tab.texts(css(".purse")).join(" ") }
 pub fn dish(tab: BrowserTab) -> Text { tab.texts(css(".dish b")).join(" ") }
 
@@ -62,6 +70,8 @@ pub fn saved_dances(tab: BrowserTab) -> List<SavedDance> {
 
 pub fn whisper_switch() -> Text { css("input[role=switch]") }
 pub fn odds(tab: BrowserTab) -> Text { tab.texts(css(".odds")).join(" ") }
+
+pub fn is_whisper_off(tab: BrowserTab) -> Bool { not tab.is_checked(whisper_switch()) and odds(tab) == "" }
 
 // Opens the standings, and gives each cell of their table.
 pub fn ledger(tab: BrowserTab) -> List<Text> {

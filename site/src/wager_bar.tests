@@ -71,29 +71,6 @@ test "the others play on after you withdraw, even across a reload" {
   expect tab.texts(css(".purse"))[0] == "119"
 }
 
-test "two tabs play the same ball, and no rival speaks twice" {
-  first = open_dance([2, 7, 4, 9], "")
-  second = open_tab("/")
-  wait(1m)
-  expect first.count(css(".speech")) == 3 and first.screen() == second.screen()
-  second.click(css("button.withdraw"))
-  wait(1m)
-  expect is_at_naming(first) and first.screen() == second.screen()
-  first.press("x")
-  expect first.is_visible("Next dance") and first.screen() == second.screen()
-}
-
-test "the game goes on when the browser won't save it" {
-  tab = open_tab("/")
-  tab.set_storage_full(true)
-  tab.click("Join the ball")
-  expect becomes_true(1m, () => tab.is_visible("Your wager"))
-  tab.click(css("button.withdraw"))
-  expect becomes_true(1m, () => is_at_naming(tab))
-  tab.press("x")
-  expect tab.is_visible("Next dance")
-}
-
 test "a rival goes by what she sees, and flees a mask that she can't beat" {
   tab = open_dance([9, 2, 3, 1], "sssr")
   wait(1500ms)

@@ -1,18 +1,16 @@
 // Unless a test says otherwise, you wear the 2, the Contessa the 7, Harlequin the 4 and the Doctor
 // the 6.
 import json
-import test_tabs { BrowserTab, css, open_tab, wait }
+import test_tabs { css, open_tab, wait }
 import ./saved { SavedBall, SavedDance }
 import ./visits {
-  add_dance, awaiting, choose_in, danced, dish, ledger, odds, open_ball, open_dance, open_naming,
-  purses, saved_dances, whisper_switch,
+  add_dance, awaiting, choose_in, danced, dish, is_whisper_off, ledger, odds, open_ball, open_dance,
+  open_naming, purses, saved_dances, whisper_switch,
 }
 
 with test_tabs
 
 const after_three_raises = "10% 55% 3% 28% 3% 1%"
-
-fn is_off(tab: BrowserTab) -> Bool { not tab.is_checked(whisper_switch()) and odds(tab) == "" }
 
 fn with_whisper(letters: Str) -> SavedDance {
   SavedDance { ..awaiting([2, 7, 4, 6], letters), has_whisper: true }
@@ -20,13 +18,13 @@ fn with_whisper(letters: Str) -> SavedDance {
 
 test "the switch gives its price, and you pay it once, however often you hide the odds or reload" {
   tab = open_dance([2, 7, 4, 6], "rrr")
-  expect is_off(tab) and purses(tab) == "119 118 116 112"
+  expect is_whisper_off(tab) and purses(tab) == "119 118 116 112"
   tab.click("Whisper me the odds for 2 chips")
   expect purses(tab) == "117 118 116 112" and dish(tab) == "2" and odds(tab) == after_three_raises
   expect tab.texts(css(".tally, .stay small")) == ["Pot 15 · Stake 8", "pay 7"]
 
   tab.click("Whisper me the odds (paid)")
-  expect is_off(tab) and purses(tab) == "117 118 116 112"
+  expect is_whisper_off(tab) and purses(tab) == "117 118 116 112"
   if each(true, false) {
     tab.click(whisper_switch())
     expect odds(tab) == after_three_raises
@@ -51,7 +49,7 @@ test "hidden odds stay hidden as the dance goes on, and have followed the wagers
   tab.click(whisper_switch())
   wait(3s)
   tab.click(css("button.choice", showing: "jade 2"))
-  expect tab.is_visible("Name your mask, or pass") and is_off(tab)
+  expect tab.is_visible("Name your mask, or pass") and is_whisper_off(tab)
   tab.click(whisper_switch())
   expect odds(tab) == "<1% 86% <1% 12% <1% <1%" and dish(tab) == "2"
 }
@@ -84,7 +82,7 @@ test "a tab that has missed the next dance buys nothing in it, and shows no odds
   later = [danced([2, 7, 4, 6], "www"), awaiting([2, 7, 4, 6], "rr")]
   tab.store(:unsent, "ball", json.encode(SavedBall { dances: later }), is_heard: false)
   tab.click(whisper_switch())
-  expect saved_dances(tab) == later and is_off(tab)
+  expect saved_dances(tab) == later and is_whisper_off(tab)
 }
 
 test "buying it doesn't put off a rival's wager" {
@@ -106,7 +104,9 @@ test "if a wager may need the 2 chips, the switch says so and sells nothing, unt
   tab = open_ball(costly_dances() + [awaiting([2, 7, 4, 6], "rrr")])
   expect tab.texts(css("label small")) == ["You must keep 47 for the wagers to come."]
   tab.click(css("label"))
-  expect tab.is_disabled(whisper_switch()) and is_off(tab) and purses(tab).starts_with("47 ")
+  expect tab.is_disabled(whisper_switch())
+    and is_whisper_off(tab)
+    and purses(tab).starts_with("47 ")
   tab.press("w")
   tab.click("Whisper me the odds for 2 chips")
   expect tab.count(css(".odds")) == 6 and purses(tab).starts_with("45 ")
@@ -116,7 +116,7 @@ test "at the last naming, you're short of a whisper only if you haven't the 2 ch
   lost = List.filled(2, danced([2, 7, 4, 6], "rrrrsss"))
   tab = open_ball(costly_dances() + lost + [awaiting([2, 7, 4, 6], "rrrrsss")])
   tab.click(css("label"))
-  expect tab.texts(css("label small")) == ["You have only 0."] and is_off(tab)
+  expect tab.texts(css("label small")) == ["You have only 0."] and is_whisper_off(tab)
 }
 
 const receipt = "You paid 2 chips into the dish for the whisper."
@@ -133,7 +133,7 @@ test "the whisper's chips are shared out with the dish, and the next dance begin
     and dish(tab) == "2"
   tab.press("n")
   for it in [tab, other] {
-    expect is_off(it) and it.is_visible("Whisper me the odds for 2 chips")
+    expect is_whisper_off(it) and it.is_visible("Whisper me the odds for 2 chips")
     expect purses(it).starts_with("104 ") and dish(it) == "0"
   }
 
@@ -167,21 +167,4 @@ test "seven whispers stay in the dish until its last split, if nobody names righ
     "Nobody named rightly. The dish's last 70 chips are split: You 17, Contessa 17, Harlequin 18, Doctor 18.",
   ]
   expect purses(tab) == "124 138 111 107" and dish(tab) == "0"
-}
-
-test "an earlier save's showdown is as it stood, and says nothing of a whisper" {
-  tab = open_tab("/")
-  wagers = `"wagers":["raise","raise","raise","raise","stay","stay","stay"]`
-  dance = `{"ranks":[2,7,4,6],` + wagers + `,"guess":2,"naming":{"made":[2,null,4,3]}}`
-  tab.store(:local, "ball", `{"stet_version":2,"dances":[` + dance + "]}")
-  tab.reload()
-  expect purses(tab) == "106 168 106 100" and not tab.screen().lower_ascii().contains("whisper")
-}
-
-test "an earlier save that stopped after three raises opens with no whisper" {
-  tab = open_tab("/")
-  dance = `{"ranks":[2,7,4,6],"wagers":["raise","raise","raise"],"guess":null,"naming":"awaited"}`
-  tab.store(:local, "ball", `{"stet_version":2,"dances":[` + dance + "]}")
-  tab.reload()
-  expect is_off(tab) and purses(tab) == "119 118 116 112" and dish(tab) == "0"
 }

@@ -1,0 +1,162 @@
+// Every save that a release has written still opens. The other tests write their saves with today's
+// code, which would hide a change of format, so these are written out by hand.
+import json
+import test_tabs { BrowserTab, TabStorageArea, css, open_tab, wait }
+import ./saved { SavedBall, SavedDance }
+import ./visits {
+  awaiting, choose_in, dish, is_at_naming, is_whisper_off, open_dance, purses, saved_dances,
+  stay_until_the_naming,
+}
+
+with test_tabs
+
+test "a save still opens as the page has always written it" {
+  tab = open_tab("/")
+  first = `{"ranks":[2,7,4,6],"wagers":["raise","withdraw","withdraw","withdraw"],"guess":2}`
+  second = `{"ranks":[5,2,9,1],"wagers":["stay","raise"]}`
+  tab.store(:local, "ball", `{"dances":[` + first + "," + second + "]}")
+  tab.reload()
+  expect tab.texts(css(".wager-list li")) == ["Harlequin stays at 1", "Doctor raises to 2"]
+  tab.click("Standings")
+  expect tab.texts(css("tbody :is(th, td)")).join(" ") == "1 jade 2 ✓ -1 +3 -1 -1"
+}
+
+fn open_old_save(wagers: Str) -> BrowserTab {
+  tab = open_tab("/")
+  tab.store(:local, "ball", `{"dances":[{"ranks":[2,7,4,6],"wagers":[` + wagers + "]}]}")
+  tab.reload()
+  tab
+}
+
+test "an old save's finished dance had no naming, and the next dance has one" {
+  tab = open_old_save(`"raise","raise","raise","raise","stay","stay","stay"`)
+  expect tab.is_visible("Next dance") and purses(tab) == "104 168 104 104"
+  tab.press("n")
+  tab.reload()
+  expect purses(tab) == "103 167 103 103"
+  stay_until_the_naming(tab)
+  tab.reload()
+  expect is_at_naming(tab) and tab.is_visible("Dance 2 of 7")
+}
+
+test "an old save's unfinished dance gets a naming" {
+  tab = open_old_save(`"raise","raise","raise","raise"`)
+  stay_until_the_naming(tab)
+  tab.reload()
+  expect is_at_naming(tab) and tab.is_visible("Dance 1 of 7")
+}
+
+test "a dance from before there were namings shows none, and an empty dish" {
+  tab = open_dance([2, 7, 4, 6], "rrrrsss")
+  expect tab.is_visible(css(".verdict"))
+    and tab.count(css(".naming-result, .own-naming")) == 0
+    and dish(tab) == "0"
+}
+
+const walkover = `{"ranks":[2,7,4,6],"wagers":["withdraw","withdraw","withdraw"],"guess":2,`
+
+test "a save with namings still opens, and is written back in today's version" {
+  tab = open_tab("/")
+  (named, awaited) = (`"naming":{"made":[2,null,9,1]}},`, `"naming":"awaited"}]}`)
+  tab.store(:local, "ball", `{"stet_version":2,"dances":[` + walkover + named + walkover + awaited)
+  tab.reload()
+  expect tab.texts(css(".purse")) == ["130", "118", "114", "114"]
+  tab.press("x")
+  (dance, passed) = (walkover + `"has_whisper":false,`, `"naming":{"made":[null,null,9,1]}}]}`)
+  expect tab.stored(:unsent, "ball")
+    == `{"stet_version":3,"dances":[` + dance + named + dance + passed
+}
+
+test "an earlier save's showdown is as it stood, and says nothing of a whisper" {
+  tab = open_tab("/")
+  wagers = `"wagers":["raise","raise","raise","raise","stay","stay","stay"]`
+  dance = `{"ranks":[2,7,4,6],` + wagers + `,"guess":2,"naming":{"made":[2,null,4,3]}}`
+  tab.store(:local, "ball", `{"stet_version":2,"dances":[` + dance + "]}")
+  tab.reload()
+  expect purses(tab) == "106 168 106 100" and not tab.screen().lower_ascii().contains("whisper")
+}
+
+test "an earlier save that stopped after three raises opens with no whisper" {
+  tab = open_tab("/")
+  dance = `{"ranks":[2,7,4,6],"wagers":["raise","raise","raise"],"guess":null,"naming":"awaited"}`
+  tab.store(:local, "ball", `{"stet_version":2,"dances":[` + dance + "]}")
+  tab.reload()
+  expect is_whisper_off(tab) and purses(tab) == "119 118 116 112" and dish(tab) == "0"
+}
+
+test "a save with a whisper still opens, in either place that it has been kept" {
+  tab = open_tab("/")
+  start = `{"stet_version":3,"dances":[` + walkover + `"has_whisper":true,"naming":`
+  tab.store(each(TabStorageArea.local, :unsent), "ball", start + `"awaited"}]}`)
+  tab.reload()
+  expect tab.texts(css(".purse, .dish b")) == ["117", "119", "119", "119", "2"]
+  tab.press("x")
+  expect tab.stored(:unsent, "ball") == start + `{"made":[null,null,9,1]}}]}`
+}
+
+// Earlier releases saved the ball in :local, and a tab that's left open from one still does.
+fn save_in_old_tab(tab: BrowserTab, take dance: SavedDance, is_heard: Bool = true) {
+  tab.store(:local, "ball", json.encode(SavedBall { dances: [dance] }), is_heard: is_heard)
+}
+
+fn open_earlier_naming() -> BrowserTab {
+  tab = open_tab("/")
+  save_in_old_tab(tab, awaiting([2, 7, 4, 6], "rrrrsss"))
+  tab.reload()
+  expect is_at_naming(tab)
+  tab
+}
+
+test "the last release's showdown opens as it stood, and doesn't come back once you've gone on" {
+  tab = open_tab("/")
+  wagers = `"wagers":["raise","raise","raise","raise","stay","stay","stay"]`
+  choices = `"guess":2,"has_whisper":true,"naming":{"made":[2,null,4,3]}`
+  dance = `{"ranks":[2,7,4,6],` + wagers + "," + choices + "}"
+  tab.store(:local, "ball", `{"stet_version":3,"dances":[` + dance + "]}")
+  tab.reload()
+  expect tab.is_visible("The showdown") and purses(tab) == "105 168 107 100"
+  tab.click("Next dance")
+  (masks, saved) = (tab.texts(css(".guest .rank")), saved_dances(tab))
+  tab.reload()
+  expect tab.is_visible("Dance 2 of 7") and tab.texts(css(".guest .rank")) == masks
+  expect saved.size == 2 and saved_dances(tab) == saved
+}
+
+test "an old tab can't undo a naming that was made here, whatever it saves" {
+  tab = open_earlier_naming()
+  tab.press("x")
+  later = each(
+    SavedDance { ..awaiting([2, 7, 4, 6], "rrrrsss"), guess: 2 },
+    SavedDance {
+      ..saved_dances(tab)[0],
+      guess: 2,
+      naming: :made([some(2), none, some(4), some(3)]),
+    },
+    awaiting([9, 8, 1, 3], "rss"),
+  )
+  save_in_old_tab(tab, later, is_heard: each(true, false))
+  for it in [tab, open_tab("/")] { expect purses(it) == "104 168 108 100" }
+  wait(1s)
+  tab.click("Next dance")
+  expect tab.is_visible("Dance 2 of 7") and purses(tab) == "103 167 107 99"
+}
+
+test "until this page has saved, a naming that's made in an old tab stands, even unheard" {
+  (tab, is_heard) = (open_earlier_naming(), each(true, false))
+  passed = SavedDance {
+    ..awaiting([2, 7, 4, 6], "rrrrsss"),
+    naming: :made([none, none, some(4), some(3)]),
+  }
+
+  save_in_old_tab(tab, passed, is_heard: is_heard)
+  if not is_heard { choose_in(tab, "jade 2", "m") }
+  expect purses(tab) == "104 168 108 100"
+}
+
+test "a damaged save doesn't bring back the earlier release's" {
+  tab = open_earlier_naming()
+  tab.press("x")
+  tab.store(:unsent, "ball", each("not JSON", `{"stet_version":3,"dances":[]}`))
+  tab.reload()
+  expect tab.is_visible("Join the ball")
+}
