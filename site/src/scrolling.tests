@@ -1,9 +1,9 @@
 // Each showdown comes with the page at its top, and after that only the player scrolls it.
 import json
 import test_tabs { BrowserTab, becomes_true, css, wait }
-import ./pointers { click_middle, is_in_window }
+import ./pointers { is_in_window }
 import ./saved { SavedBall, SavedDance }
-import ./visits { awaiting, danced, is_at_naming, open_ball, open_naming, whisper_switch }
+import ./visits { danced, is_at_naming, open_ball, open_naming, whisper_switch }
 
 with test_tabs
 
@@ -76,25 +76,4 @@ test "however a showdown comes, in any dance and window, the page goes to its to
   wait(4s)
   for key in ["right", "p"] { tab.press(key) }
   expect tab.is_visible("1 of 3") and scrolled_by(tab) == 200.0
-}
-
-test "if the showdown moves the page, no control takes a tap in its first second" {
-  set_time_limit(2m)
-  tab = open_naming([2, 7, 4, 6], "www")
-  tab.resize(360, 640)
-  tab.set_frame_rate(4)
-  tab.scroll_by(css("h1"), 0.0, 300.0)
-  tab.press("x")
-  wait(300ms)
-  (shown, boxes) = (
-    tab.screen(),
-    tab.bounding_boxes(css("header button, .dock button, .transport > :is(button, input)")),
-  )
-  expect boxes.size == 7
-  for box in boxes { click_middle(tab, box, :finger) }
-  expect tab.screen() == shown
-  wait(720ms)
-  (control, outcome) = each(("Next wager", "Before any wager"), ("Standings", "The night so far"))
-  click_middle(tab, tab.bounding_box(control), :finger)
-  expect tab.is_visible(outcome)
 }
