@@ -1,6 +1,5 @@
 // A test's random numbers are the same on every run. The limits here are wide enough that a fair
 // page would meet them with almost any others.
-import json
 import test_tabs { BrowserTab, css, open_tab, wait }
 import ./dance { player }
 import ./helpers { bettings_of_each_kind, dance_of, deal_of }
@@ -8,7 +7,9 @@ import ./masks { Deal, all_masks, all_seats }
 import ./minds
 import ./saved { SavedDance }
 import ./temperament { temperament_of }
-import ./visits { danced, is_at_naming, open_dance, saved_dances, show_dance }
+import ./visits {
+  danced, is_at_naming, open_dance, saved_dances, show_dance, store_ball, store_text,
+}
 
 with test_tabs
 
@@ -18,17 +19,17 @@ fn deal_on(tab: BrowserTab, occasion: Occasion) -> List<Int> {
   finished = danced([1, 2, 3, 4], "www")
   match occasion {
     :first_visit => {
-      tab.store(:unsent, "ball", none)
+      store_text(tab, none)
       tab.reload()
       tab.click("Join the ball")
     }
     :next_dance => {
-      tab.store(:unsent, "ball", json.encode(SavedBall { dances: [finished] }))
+      store_ball(tab, [finished])
       wait(1s)
       tab.click("Next dance")
     }
     :new_ball => {
-      tab.store(:unsent, "ball", json.encode(SavedBall { dances: List.filled(7, finished) }))
+      store_ball(tab, List.filled(7, finished))
       wait(1s)
       tab.click("See who won the night")
       tab.click("Start a new ball")
@@ -52,7 +53,7 @@ test "each deal is a fresh one, from the whole box" {
 // Sets the dance up, and gives the wager that the next rival makes in it.
 fn next_wager(tab: BrowserTab, deal: Deal, letters: Str) -> Wager {
   ranks = deal.worn.map(mask => Int(mask.rank))
-  tab.store(:unsent, "ball", json.encode(SavedBall { dances: [danced(ranks, letters)] }))
+  store_ball(tab, [danced(ranks, letters)])
 
   // Her pause would be a tell too, if it varied.
   wait(1250ms)
@@ -94,7 +95,7 @@ test "once you have withdrawn, a rival's pause is shorter, and still the same in
   (tab, sight) = (open_tab("/"), deal_of([2, 7, 4, 6]).sight(each(0, 1)))
   for deal in all_masks.filter_map(mask => sight.suppose(mask)) {
     ranks = deal.worn.map(mask => Int(mask.rank))
-    tab.store(:unsent, "ball", json.encode(SavedBall { dances: [danced(ranks, "rssw")] }))
+    store_ball(tab, [danced(ranks, "rssw")])
     wait(700ms)
     expect saved_dances(tab)[0].wagers.size == 4
     wait(100ms)
@@ -172,7 +173,7 @@ test "at any stake and in any dance, each change is saved with all before it, an
       naming: :awaited,
     }
 
-    tab.store(:unsent, "ball", json.encode(SavedBall { dances: earlier + [dance] }))
+    store_ball(tab, earlier + [dance])
     tab.click(css("button.choice", showing: "jade 5"))
     dance.guess = 5
     expect saved_dances(tab) == earlier + [dance]

@@ -3,7 +3,10 @@
 import test_tabs { css, wait }
 import ./pointers { is_in_window }
 import ./saved { SavedDance }
-import ./visits { add_dance, awaiting, choose_in, dish, is_at_naming, ledger, open_ball, open_dance, open_naming, purses, saved_dances }
+import ./visits {
+  add_dance, awaiting, choose_in, dish, is_at_naming, ledger, open_ball, open_dance, open_naming,
+  purses, saved_dances,
+}
 
 with test_tabs
 

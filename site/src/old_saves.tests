@@ -5,7 +5,7 @@ import test_tabs { BrowserTab, TabStorageArea, css, open_tab, wait }
 import ./saved { SavedBall, SavedDance }
 import ./visits {
   awaiting, choose_in, dish, is_at_naming, is_whisper_off, open_dance, purses, saved_dances,
-  stay_until_the_naming,
+  saved_text, stay_until_the_naming, store_text,
 }
 
 with test_tabs
@@ -63,8 +63,7 @@ test "a save with namings still opens, and is written back in today's version" {
   expect tab.texts(css(".purse")) == ["130", "118", "114", "114"]
   tab.press("x")
   (dance, passed) = (walkover + `"has_whisper":false,`, `"naming":{"made":[null,null,9,1]}}]}`)
-  expect tab.stored(:unsent, "ball")
-    == `{"stet_version":3,"dances":[` + dance + named + dance + passed
+  expect saved_text(tab) == `{"stet_version":3,"dances":[` + dance + named + dance + passed
 }
 
 test "an earlier save's showdown is as it stood, and says nothing of a whisper" {
@@ -91,7 +90,7 @@ test "a save with a whisper still opens, in either place that it has been kept" 
   tab.reload()
   expect tab.texts(css(".purse, .dish b")) == ["117", "119", "119", "119", "2"]
   tab.press("x")
-  expect tab.stored(:unsent, "ball") == start + `{"made":[null,null,9,1]}}]}`
+  expect saved_text(tab) == start + `{"made":[null,null,9,1]}}]}`
 }
 
 // Earlier releases saved the ball in :local, and a tab that's left open from one still does.
@@ -156,7 +155,7 @@ test "until this page has saved, a naming that's made in an old tab stands, even
 test "a damaged save doesn't bring back the earlier release's" {
   tab = open_earlier_naming()
   tab.press("x")
-  tab.store(:unsent, "ball", each("not JSON", `{"stet_version":3,"dances":[]}`))
+  store_text(tab, each("not JSON", `{"stet_version":3,"dances":[]}`))
   tab.reload()
   expect tab.is_visible("Join the ball")
 }

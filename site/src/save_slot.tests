@@ -1,15 +1,13 @@
 // The save is damaged or lost, or the browser has no room for it.
-import json
 import test_tabs { becomes_true, css, open_tab, wait }
-import ./saved { SavedBall }
-import ./visits { danced, is_at_naming, open_dance, saved_dances }
+import ./visits { danced, is_at_naming, open_dance, saved_dances, store_ball, store_text }
 
 with test_tabs
 
 test "a damaged save gives a fresh invitation" {
   tab = open_dance([1, 1, 8, 9], "")
   expect tab.is_visible("Join the ball")
-  tab.store(:unsent, "ball", "not JSON")
+  store_text(tab, "not JSON")
   tab.reload()
   expect tab.is_visible("Join the ball")
 }
@@ -18,9 +16,11 @@ test "if the save is lost, the next invitation doesn't bring back a deal that yo
   tab = open_tab("/")
   tab.click("Join the ball")
   seen = saved_dances(tab)[0].ranks
-  tab.store(:unsent, "ball", each(none, some(json.encode(SavedBall {
-    dances: [danced([1, 1, 8, 9], "")],
-  }))))
+  if each(true, false) {
+    store_text(tab, none)
+  } else {
+    store_ball(tab, [danced([1, 1, 8, 9], "")])
+  }
 
   tab.click("Join the ball")
   expect saved_dances(tab)[0].ranks != seen
@@ -49,7 +49,7 @@ test "play that couldn't be saved isn't undone by the older save, and is saved o
 
   // From then on, it takes care over other tabs' play again.
   newer = [danced([9, 8, 1, 3], "rss")]
-  tab.store(:unsent, "ball", json.encode(SavedBall { dances: newer }), is_heard: false)
+  store_ball(tab, newer, is_heard: false)
   tab.click(css("button.withdraw"))
   expect saved_dances(tab) == newer
 }

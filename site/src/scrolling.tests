@@ -1,9 +1,11 @@
 // Each showdown comes with the page at its top, and after that only the player scrolls it.
-import json
 import test_tabs { BrowserTab, becomes_true, css, wait }
 import ./pointers { is_in_window }
-import ./saved { SavedBall, SavedDance }
-import ./visits { danced, is_at_naming, open_ball, open_naming, whisper_switch }
+import ./saved { SavedDance }
+import ./visits {
+  awaiting, danced, is_at_naming, open_ball, open_naming, saved_text, store_ball, store_text,
+  whisper_switch,
+}
 
 with test_tabs
 
@@ -47,7 +49,7 @@ test "however a showdown comes, in any dance and window, the page goes to its to
   earlier = List.filled(earlier_count, danced([1, 2, 3, 4], "www"))
   waiting = SavedDance { ..awaiting([2, 7, 4, 6], "www"), guess: 2 }
   passed = SavedDance { ..waiting, naming: :made([none, none, none, none]) }
-  finished = json.encode(SavedBall { dances: earlier + [passed] })
+  finished = earlier + [passed]
   tab = open_ball(earlier + [waiting])
   tab.resize(width, height)
   tab.set_frame_rate(4)
@@ -57,13 +59,13 @@ test "however a showdown comes, in any dance and window, the page goes to its to
     :name_button => tab.click(css("button.name"))
     :pass_button => tab.click(css("button.pass"))
     :key => tab.press("x")
-    :other_tab => tab.store(:unsent, "ball", finished)
+    :other_tab => store_ball(tab, finished)
     :catching_up => {
-      tab.store(:unsent, "ball", finished, is_heard: false)
+      store_ball(tab, finished, is_heard: false)
       tab.press("m")
     }
     :reload => {
-      tab.store(:unsent, "ball", finished, is_heard: false)
+      store_ball(tab, finished, is_heard: false)
       tab.reload()
     }
   }
@@ -72,7 +74,7 @@ test "however a showdown comes, in any dance and window, the page goes to its to
 
   // Neither the replay nor hearing of the same ball again is a new showdown.
   tab.scroll_by(css("h1"), 0.0, 200.0)
-  tab.store(:unsent, "ball", tab.stored(:unsent, "ball"))
+  store_text(tab, saved_text(tab))
   wait(4s)
   for key in ["right", "p"] { tab.press(key) }
   expect tab.is_visible("1 of 3") and scrolled_by(tab) == 200.0

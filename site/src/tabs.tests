@@ -1,10 +1,9 @@
 // The ball is open in several tabs, which share one save.
-import json
 import test_tabs { becomes_true, css, open_tab, wait }
-import ./saved { SavedBall, SavedDance }
+import ./saved { SavedDance }
 import ./visits {
   awaiting, choose_in, danced, is_at_naming, open_ball, open_dance, open_naming, purses,
-  saved_dances,
+  saved_dances, store_ball,
 }
 
 with test_tabs
@@ -12,7 +11,7 @@ with test_tabs
 test "a tab that has missed four dances doesn't save over them" {
   tab = open_dance([2, 7, 4, 6], "sss")
   later = List.filled(4, danced([2, 7, 4, 6], "www")) + [danced([1, 7, 4, 6], "sss")]
-  tab.store(:unsent, "ball", json.encode(SavedBall { dances: later }), is_heard: false)
+  store_ball(tab, later, is_heard: false)
   tab.click(css("button.stay"))
   expect saved_dances(tab) == later and tab.is_visible("Dance 5 of 7")
 }
@@ -34,7 +33,7 @@ test "no change is made to a ball that has been replaced, and the tab catches up
   // It's your turn in each of these, so nothing should happen until you wager.
   (count, letters) = each((0, "rss"), (1, "rs"))
   newer = List.filled(count, finished) + [danced([9, 8, 1, 3], letters)]
-  tab.store(:unsent, "ball", json.encode(SavedBall { dances: newer }), is_heard: false)
+  store_ball(tab, newer, is_heard: false)
   match change {
     :join => tab.click("Join the ball")
     :wager => tab.press("r")
@@ -72,7 +71,7 @@ test "nor can a tab that hasn't heard of the naming, whatever it tries" {
     naming: :made([some(2), none, some(4), some(3)]),
   }
 
-  tab.store(:unsent, "ball", json.encode(SavedBall { dances: [named] }), is_heard: false)
+  store_ball(tab, [named], is_heard: false)
   if each(none, some("m"), some("x")) is some(key) {
     tab.press(key)
   } else {
@@ -106,7 +105,7 @@ test "a rival takes her usual pause in the tab that you play in, though another 
 test "a rival still wagers if the tab catches up with a ball in which it's her turn again" {
   tab = open_dance([2, 7, 4, 6], "s")
   newer = each(SavedDance { ..awaiting([2, 7, 4, 6], "s"), guess: 5 }, awaiting([9, 8, 1, 3], "s"))
-  tab.store(:unsent, "ball", json.encode(SavedBall { dances: [newer] }), is_heard: false)
+  store_ball(tab, [newer], is_heard: false)
   expect becomes_true(1m, () => tab.is_visible("Your wager"))
   expect saved_dances(tab).map(dance => SavedDance { ..dance, wagers: newer.wagers }) == [newer]
 }
@@ -118,11 +117,11 @@ test "whatever upsets a rival's pause, the dance goes on" {
 
   // You're out of this one, so it should reach the naming with no help.
   tab = open_dance([2, 7, 4, 6], "rssw")
-  same_wagers = json.encode(SavedBall { dances: [danced([9, 8, 1, 3], "rssw")] })
+  same_wagers = [danced([9, 8, 1, 3], "rssw")]
   wait(each(0ms, 700ms, 1s))
   match each(Upset.all) {
-    :heard_save => tab.store(:unsent, "ball", same_wagers)
-    :missed_save => tab.store(:unsent, "ball", same_wagers, is_heard: false)
+    :heard_save => store_ball(tab, same_wagers)
+    :missed_save => store_ball(tab, same_wagers, is_heard: false)
     :lost_dice => tab.store(:local, "dice_holder", none)
     :full_storage => tab.set_storage_full(true)
     :reload => tab.reload()

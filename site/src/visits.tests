@@ -15,9 +15,20 @@ pub fn awaiting(take ranks: List<Int>, letters: Str) -> SavedDance {
   SavedDance { ..danced(ranks, letters), naming: :awaited }
 }
 
+// Saves as another tab would. Unless it `is_heard`, this tab finds out only when it next saves.
+pub fn store_ball(tab: BrowserTab, take dances: List<SavedDance>, is_heard: Bool = true) {
+  store_text(tab, json.encode(SavedBall { dances }), is_heard: is_heard)
+}
+
+pub fn store_text(tab: BrowserTab, text: Str?, is_heard: Bool = true) {
+  tab.store(:unsent, "ball", text, is_heard: is_heard)
+}
+
+pub fn saved_text(tab: BrowserTab) -> Text? { tab.stored(:unsent, "ball") }
+
 pub fn open_ball(take dances: List<SavedDance>) -> BrowserTab {
   tab = open_tab("/")
-  tab.store(:unsent, "ball", json.encode(SavedBall { dances }))
+  store_ball(tab, dances)
   tab.reload()
   tab
 }
@@ -25,7 +36,7 @@ pub fn open_ball(take dances: List<SavedDance>) -> BrowserTab {
 // Has the tab hear of a ball in which this dance follows so many walkovers.
 pub fn show_dance(tab: BrowserTab, earlier_count: Int, take dance: SavedDance) {
   dances = List.filled(earlier_count, danced([1, 2, 3, 4], "www")) + [dance]
-  tab.store(:unsent, "ball", json.encode(SavedBall { dances }))
+  store_ball(tab, dances)
 }
 
 // Opens the first dance, in which the Contessa speaks first, after these wagers.
@@ -40,7 +51,7 @@ pub fn open_naming(take ranks: List<Int>, letters: Str) -> BrowserTab {
 // Has the tab hear of its own ball, with one more dance, which waits for its naming.
 pub fn add_dance(tab: BrowserTab, take ranks: List<Int>, letters: Str) {
   dances = saved_dances(tab) + [awaiting(ranks, letters)]
-  tab.store(:unsent, "ball", json.encode(SavedBall { dances }))
+  store_ball(tab, dances)
 }
 
 // Tries on a mask such as the "jade 2", and presses M to name it or X to pass.
@@ -64,14 +75,16 @@ pub fn is_at_naming(tab: BrowserTab) -> Bool { tab.is_visible(css("button.pass")
 
 // What the page has saved, which includes the masks that it doesn't show.
 pub fn saved_dances(tab: BrowserTab) -> List<SavedDance> {
-  text = tab.stored(:unsent, "ball") else return []
+  text = saved_text(tab) else return []
   (json.try_decode<SavedBall>(text) else panic("the save can't be read")).dances
 }
 
 pub fn whisper_switch() -> Text { css("input[role=switch]") }
 pub fn odds(tab: BrowserTab) -> Text { tab.texts(css(".odds")).join(" ") }
 
-pub fn is_whisper_off(tab: BrowserTab) -> Bool { not tab.is_checked(whisper_switch()) and odds(tab) == "" }
+pub fn is_whisper_off(tab: BrowserTab) -> Bool {
+  not tab.is_checked(whisper_switch()) and odds(tab) == ""
+}
 
 // Opens the standings, and gives each cell of their table.
 pub fn ledger(tab: BrowserTab) -> List<Text> {

@@ -1,11 +1,10 @@
 // Unless a test says otherwise, you wear the 2, the Contessa the 7, Harlequin the 4 and the Doctor
 // the 6.
-import json
 import test_tabs { css, open_tab, wait }
-import ./saved { SavedBall, SavedDance }
+import ./saved { SavedDance }
 import ./visits {
   add_dance, awaiting, choose_in, danced, dish, is_whisper_off, ledger, odds, open_ball, open_dance,
-  open_naming, purses, saved_dances, whisper_switch,
+  open_naming, purses, saved_dances, store_ball, whisper_switch,
 }
 
 with test_tabs
@@ -61,18 +60,13 @@ test "odds that you hid don't hide those that another tab buys in a later dance,
     [danced([2, 7, 4, 6], "www"), with_whisper("rr")],
     [SavedDance { ..with_whisper("rrr"), ranks: [9, 8, 1, 3] }],
   )
-  tab.store(:unsent, "ball", json.encode(SavedBall { dances: later }))
+  store_ball(tab, later)
   expect tab.is_checked(whisper_switch()) and tab.count(css(".odds")) == 6
 }
 
 test "a tab that hasn't heard of the purchase doesn't pay again" {
   tab = open_naming([2, 7, 4, 6], "rrr")
-  tab.store(
-    :unsent,
-    "ball",
-    json.encode(SavedBall { dances: [with_whisper("rrr")] }),
-    is_heard: false,
-  )
+  store_ball(tab, [with_whisper("rrr")], is_heard: false)
   tab.click(whisper_switch())
   expect purses(tab) == "117 118 116 112" and dish(tab) == "2" and odds(tab) == after_three_raises
 }
@@ -80,7 +74,7 @@ test "a tab that hasn't heard of the purchase doesn't pay again" {
 test "a tab that has missed the next dance buys nothing in it, and shows no odds" {
   tab = open_naming([2, 7, 4, 6], "rrr")
   later = [danced([2, 7, 4, 6], "www"), awaiting([2, 7, 4, 6], "rr")]
-  tab.store(:unsent, "ball", json.encode(SavedBall { dances: later }), is_heard: false)
+  store_ball(tab, later, is_heard: false)
   tab.click(whisper_switch())
   expect saved_dances(tab) == later and is_whisper_off(tab)
 }

@@ -1,13 +1,14 @@
 // The switch says beforehand if the whisper would leave you too few chips to name. You wear the 2,
 // the Contessa the 7, Harlequin the 4 and the Doctor the 6.
-import json
 import test_tabs { BrowserTab, css, open_tab }
 import ./betting { Betting }
 import ./dance { player }
 import ./helpers { bettings_from, bettings_of_each_kind, endings_of_each_kind }
 import ./pointers { is_in_window }
 import ./saved { SavedBall, SavedDance }
-import ./visits { add_dance, choose_in, danced, odds, open_naming, purses, whisper_switch }
+import ./visits {
+  add_dance, choose_in, danced, odds, open_naming, purses, store_ball, whisper_switch,
+}
 
 with test_tabs
 
@@ -99,7 +100,7 @@ test "whatever you have to spare, and at any stake, it warns just if it could co
 
   (tab, opener) = (open_tab("/"), (earlier.size + 1) % 4)
   for betting in bettings_of_each_kind(opener) + endings_of_each_kind(opener) {
-    tab.store(:unsent, "ball", json.encode(SavedBall { dances: earlier + [at(betting)] }))
+    store_ball(tab, earlier + [at(betting)])
     warning = if betting.is_in[player] and not betting.is_over() { may } else { will }
     expect note(tab) == if could_cost_the_naming(earlier, betting) { warning } else { "" }
   }
