@@ -1,10 +1,10 @@
 import test_tabs { css, open_tab, wait }
-import ./visits { open_dance }
+import ./visits { open_betting, open_old_showdown }
 
 with test_tabs
 
 test "every mask shows but your own" {
-  expect open_dance([1, 7, 8, 9], "").texts(css(".portrait .rank")) == ["?", "7", "8", "9"]
+  expect open_betting([1, 7, 8, 9], "").texts(css(".portrait .rank")) == ["?", "7", "8", "9"]
 }
 
 test "joining the ball keeps the masks, and so does a reload" {
@@ -16,7 +16,7 @@ test "joining the ball keeps the masks, and so does a reload" {
 }
 
 test "the table shows each guest's score, wagers and purse" {
-  tab = open_dance([2, 7, 4, 9], "rwr")
+  tab = open_betting([2, 7, 4, 9], "rwr")
   expect tab.texts(css(".score")) == ["?", "7 + 4 = 11", "4 + 4 = 8", "9 or 13"]
   expect tab.texts(css(".wagered")) == ["in for 1", "in for 2", "out for 1", "in for 4"]
   expect tab.texts(css(".purse")) == ["119", "118", "119", "116"]
@@ -24,7 +24,7 @@ test "the table shows each guest's score, wagers and purse" {
 }
 
 test "a tie splits the chips on the table, down to the odd one" {
-  tab = open_dance([5, 2, 9, 1], "rswssss")
+  tab = open_old_showdown([5, 2, 9, 1], "rswssss")
   expect tab.texts(css(".portrait .rank")) == ["5", "2", "9", "1"]
   expect tab.texts(css(".score")) == ["5 + 4 = 9", "2 + 4 = 6", "9", "1"]
   expect tab.texts(css(".wagered")) == ["takes 3", "loses 2", "takes 4", "out for 1"]
@@ -33,7 +33,12 @@ test "a tie splits the chips on the table, down to the odd one" {
 }
 
 test "the betting, the replay and the standings fit a phone" {
-  tab = open_dance([2, 7, 4, 6], each("rsr", "rsrwrss"))
+  tab = if each(true, false) {
+    open_betting([2, 7, 4, 6], "rsr")
+  } else {
+    open_old_showdown([2, 7, 4, 6], "rsrwrss")
+  }
+
   tab.resize(360, 740)
   tab.press("right")
   expect not tab.overflows_horizontally(css("html"))
@@ -44,7 +49,7 @@ test "the betting, the replay and the standings fit a phone" {
 
 test "the wagers can be reached without scrolling" {
   (width, height) = each((360, 640), (1366, 650))
-  tab = open_dance([2, 7, 4, 6], "rsr")
+  tab = open_betting([2, 7, 4, 6], "rsr")
   tab.resize(width, height)
   buttons = tab.bounding_box(css(".wagers"))
   expect buttons.y + buttons.height <= F64(height)
@@ -52,7 +57,7 @@ test "the wagers can be reached without scrolling" {
 
 test "so can the replay's controls, and the dish is in view too" {
   (width, height) = each((360, 640), (1366, 650))
-  tab = open_dance([2, 7, 4, 6], "rrrrsss")
+  tab = open_old_showdown([2, 7, 4, 6], "rrrrsss")
   tab.resize(width, height)
   for _ in 0..2 { tab.press("right") }
   controls = tab.bounding_box(css(".transport"))
@@ -61,7 +66,7 @@ test "so can the replay's controls, and the dish is in view too" {
 }
 
 test "on a phone, the next dance brings the guests back into view" {
-  tab = open_dance([2, 7, 4, 6], "rwww")
+  tab = open_old_showdown([2, 7, 4, 6], "rwww")
   tab.resize(360, 640)
   tab.click(css(".chart"))
   expect tab.bounding_box(css("h1")).y < 0.0
@@ -70,7 +75,7 @@ test "on a phone, the next dance brings the guests back into view" {
 }
 
 test "the chips slide over to the winner" {
-  tab = open_dance([2, 7, 4, 6], "rww")
+  tab = open_betting([2, 7, 4, 6], "rww")
   tab.click(css("button.withdraw"))
   tab.press("x")
   wait(2s)

@@ -1,17 +1,17 @@
 import test_tabs { css, wait }
-import ./visits { awaiting, danced, open_ball, open_dance }
+import ./visits { masked, old_dance, open_ball, open_betting, open_old_showdown }
 
 with test_tabs
 
 test "each wager has a key" {
   (key, said) = each(("r", "Raise to 4"), ("s", "Stay at 2"), ("w", "Withdraw"))
-  tab = open_dance([2, 7, 4, 6], "rss")
+  tab = open_betting([2, 7, 4, 6], "rss")
   tab.press(key)
   expect tab.texts(css(".speech b"))[0] == said
 }
 
 test "the keys step through the replay and go on, but only after the showdown" {
-  tab = open_dance([2, 7, 4, 6], "rww")
+  tab = open_betting([2, 7, 4, 6], "rww")
   before = tab.screen()
   for key in ["right", "p", "n"] { tab.press(key) }
   wait(10s)
@@ -26,14 +26,14 @@ test "the keys step through the replay and go on, but only after the showdown" {
 }
 
 test "an arrow key on the slider moves one wager, and not two" {
-  tab = open_dance([2, 7, 4, 6], "rwww")
+  tab = open_old_showdown([2, 7, 4, 6], "rwww")
   tab.type("Wager to replay", "1")
   tab.press_in("Wager to replay", "right")
   expect tab.is_visible("2 of 4")
 }
 
 test "a key that's held down doesn't wager when your turn comes round" {
-  tab = open_dance([2, 7, 4, 6], "ss")
+  tab = open_betting([2, 7, 4, 6], "ss")
   tab.key_down("w")
   wait(5s)
   tab.key_repeat("w")
@@ -41,7 +41,7 @@ test "a key that's held down doesn't wager when your turn comes round" {
 }
 
 test "no key wagers while the rules are open" {
-  tab = open_dance([2, 7, 4, 6], "rss")
+  tab = open_betting([2, 7, 4, 6], "rss")
   tab.click("How to play")
   expect tab.is_visible("The rules of the ball")
   tab.press("w")
@@ -50,7 +50,7 @@ test "no key wagers while the rules are open" {
 }
 
 test "the rules give the naming, the dish, each rival's way and the whisper, and no key chooses behind them" {
-  tab = open_ball([awaiting([2, 7, 4, 6], "www")])
+  tab = open_ball([masked([2, 7, 4, 6], "www")])
   tab.click("How to play")
   for phrase in [
     "for 4 chips",
@@ -72,9 +72,9 @@ test "the rules give the naming, the dish, each rival's way and the whisper, and
 test "nothing that a restless player does breaks the page" {
   set_time_limit(2m)
   dance = each(
-    danced([2, 7, 4, 6], "rss"),
-    danced([2, 7, 4, 6], "rsrwrss"),
-    awaiting([2, 7, 4, 6], "rsrwrss"),
+    masked([2, 7, 4, 6], "rss"),
+    old_dance([2, 7, 4, 6], "rsrwrss"),
+    masked([2, 7, 4, 6], "rsrwrss"),
   )
   open_ball([dance]).run_random_steps(80)
 }

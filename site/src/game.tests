@@ -8,7 +8,7 @@ import ./minds
 import ./saved { SavedDance }
 import ./temperament { temperament_of }
 import ./visits {
-  danced, is_at_naming, open_dance, saved_dances, show_dance, store_ball, store_text,
+  is_at_naming, masked, old_dance, open_betting, saved_dances, show_dance, store_ball, store_text,
 }
 
 with test_tabs
@@ -16,7 +16,7 @@ with test_tabs
 type Occasion = first_visit | next_dance | new_ball
 
 fn deal_on(tab: BrowserTab, occasion: Occasion) -> List<Int> {
-  finished = danced([1, 2, 3, 4], "www")
+  finished = old_dance([1, 2, 3, 4], "www")
   match occasion {
     :first_visit => {
       store_text(tab, none)
@@ -53,7 +53,7 @@ test "each deal is a fresh one, from the whole box" {
 // Sets the dance up, and gives the wager that the next rival makes in it.
 fn next_wager(tab: BrowserTab, deal: Deal, letters: Str) -> Wager {
   ranks = deal.worn.map(mask => Int(mask.rank))
-  store_ball(tab, [danced(ranks, letters)])
+  store_ball(tab, [masked(ranks, letters)])
 
   // Her pause would be a tell too, if it varied.
   wait(1250ms)
@@ -95,7 +95,7 @@ test "once you have withdrawn, a rival's pause is shorter, and still the same in
   (tab, sight) = (open_tab("/"), deal_of([2, 7, 4, 6]).sight(each(0, 1)))
   for deal in all_masks.filter_map(mask => sight.suppose(mask)) {
     ranks = deal.worn.map(mask => Int(mask.rank))
-    store_ball(tab, [danced(ranks, "rssw")])
+    store_ball(tab, [masked(ranks, "rssw")])
     wait(700ms)
     expect saved_dances(tab)[0].wagers.size == 4
     wait(100ms)
@@ -104,7 +104,7 @@ test "once you have withdrawn, a rival's pause is shorter, and still the same in
 }
 
 test "at a stake of 8, the Contessa's pause is the same whether you wear the 2 or the 9" {
-  tab = open_dance([each(2, 9), 7, 4, 6], "rrr")
+  tab = open_betting([each(2, 9), 7, 4, 6], "rrr")
   tab.click(css("button.stay"))
   wait(1250ms)
   expect saved_dances(tab)[0].wagers.size == 4
@@ -137,7 +137,7 @@ test "at any stake and in any dance, a rival's pause is the same whoever wears w
 }
 
 test "a right guess is still in the standings after the next dance and a reload" {
-  tab = open_dance([2, 7, 4, 6], "rww")
+  tab = open_betting([2, 7, 4, 6], "rww")
   tab.click(css("button.choice", showing: "jade 2"))
   tab.click(css("button.withdraw"))
   tab.press("x")
@@ -160,7 +160,7 @@ test "at any stake and in any dance, each change is saved with all before it, an
   set_time_limit(3m)
   (tab, earlier_count) = (open_tab("/"), each(0..7))
   earlier = List.filled_by(earlier_count, i => SavedDance {
-    ..danced([i + 1, 7, 8, 9], ["rrrrsss", "rswssss", "www"][i % 3]),
+    ..old_dance([i + 1, 7, 8, 9], ["rrrrsss", "rswssss", "www"][i % 3]),
     guess: if i % 2 == 0 { i + 1 } else { 1 },
   })
 

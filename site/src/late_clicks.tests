@@ -3,7 +3,7 @@ import test_tabs { BoundingBox, BrowserTab, becomes_true, css, wait }
 import ./pointers { Pointer, click_middle, is_in_window, let_go, press_down }
 import ./saved { SavedDance }
 import ./visits {
-  awaiting, danced, is_at_naming, odds, open_ball, open_dance, open_naming, purses, saved_dances,
+  is_at_naming, masked, odds, old_dance, open_ball, open_betting, open_naming, purses, saved_dances,
   whisper_switch,
 }
 
@@ -11,7 +11,7 @@ with test_tabs
 
 // You're trying on the jade 2. After "rww", your withdrawal will end the betting.
 fn open_with_guess(letters: Str) -> BrowserTab {
-  open_ball([SavedDance { ..awaiting([2, 7, 4, 6], letters), guess: 2 }])
+  open_ball([SavedDance { ..masked([2, 7, 4, 6], letters), guess: 2 }])
 }
 
 fn own_naming(tab: BrowserTab) -> Text {
@@ -88,7 +88,7 @@ test "a mask can be tried on in that second" {
 
 test "at 360×640, a tap on the whisper's switch buys nothing in that second, and buys it later" {
   set_time_limit(2m)
-  tab = open_naming([2, 7, 4, 6], "rrrrss")
+  tab = open_betting([2, 7, 4, 6], "rrrrss")
   tab.resize(360, 640)
   tab.set_frame_rate(4)
   expect becomes_true(2s, () => is_at_naming(tab))
@@ -170,8 +170,8 @@ test "the N key goes on at once" {
 
 // In the first dance or the seventh, the player is about to choose.
 fn open_choice(is_seventh: Bool) -> BrowserTab {
-  earlier = List.filled(if is_seventh { 6 } else { 0 }, danced([1, 2, 3, 4], "www"))
-  open_ball(earlier + [awaiting([2, 7, 4, 6], "rrrrsss")])
+  earlier = List.filled(if is_seventh { 6 } else { 0 }, old_dance([1, 2, 3, 4], "www"))
+  open_ball(earlier + [masked([2, 7, 4, 6], "rrrrsss")])
 }
 
 // The screen shows whether the replay is playing, too.
@@ -218,7 +218,7 @@ test "at any size, however it's scrolled, a click or a tap where any mask stood 
 
 test "that holds all through the showdown's first second, however soon or late you chose" {
   set_time_limit(2m)
-  tab = open_dance([2, 7, 4, 6], "rssssss")
+  tab = open_betting([2, 7, 4, 6], "rssssss")
   masks = tab.bounding_boxes(css(".choice"))
   tab.press("s")
   wait(each(0ms, 500ms, 1100ms))
@@ -249,7 +249,7 @@ test "as soon as that second is over, one click or tap goes on" {
 }
 
 test "a tap on the chart in the first second doesn't stop the replay" {
-  tab = open_dance([2, 7, 4, 6], "rww")
+  tab = open_betting([2, 7, 4, 6], "rww")
   tab.press("w")
   tab.press("x")
   click_middle(tab, tab.bounding_box(css(".chart")), :finger)

@@ -4,7 +4,7 @@ import test_tabs { css, wait }
 import ./pointers { is_in_window }
 import ./saved { SavedDance }
 import ./visits {
-  add_dance, awaiting, choose_in, dish, is_at_naming, ledger, open_ball, open_dance, open_naming,
+  add_dance, choose_in, dish, is_at_naming, ledger, masked, open_ball, open_betting, open_naming,
   purses, saved_dances,
 }
 
@@ -28,14 +28,14 @@ test "when the betting ends, the masks stay on, the pot stays on the table, and 
 }
 
 test "there is a naming even if one guest is left, and she doesn't have the pot yet" {
-  tab = open_dance([2, 7, 4, 6], "rww")
+  tab = open_betting([2, 7, 4, 6], "rww")
   tab.press("w")
   expect is_at_naming(tab) and purses(tab) == "119 118 119 119"
   expect tab.texts(css(".wagered")) == ["out for 1", "in for 2", "out for 1", "out for 1"]
 }
 
 test "M and X do nothing until the betting is over" {
-  tab = open_dance([2, 7, 4, 6], "rss")
+  tab = open_betting([2, 7, 4, 6], "rss")
   tab.click(css("button.choice", showing: "jade 2"))
   shown = tab.screen()
   tab.press(each("m", "x"))
@@ -124,13 +124,13 @@ test "at 360×640, all nine masks and both buttons are in view at once, with no 
   // After one naming, the whisper leaves you short, and the page has to say so as well. After two,
   // you're too short for the whisper.
   named = SavedDance {
-    ..awaiting([2, 7, 4, 6], "rrrrsss"),
+    ..masked([2, 7, 4, 6], "rrrrsss"),
     guess: 5,
     naming: :made([some(5), none, none, none]),
   }
 
   earlier_count = each(0, 1, 2)
-  tab = open_ball(List.filled(earlier_count, named) + [awaiting([2, 7, 4, 6], "rrrrsss")])
+  tab = open_ball(List.filled(earlier_count, named) + [masked([2, 7, 4, 6], "rrrrsss")])
   tab.click(css("label"))
   expect tab.count(css(".odds")) == if earlier_count < 2 { 6 } else { 0 }
   tab.resize(360, 640)

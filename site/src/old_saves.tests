@@ -4,7 +4,7 @@ import json
 import test_tabs { BrowserTab, TabStorageArea, css, open_tab, wait }
 import ./saved { SavedBall, SavedDance }
 import ./visits {
-  awaiting, choose_in, dish, is_at_naming, is_whisper_off, open_dance, purses, saved_dances,
+  choose_in, dish, is_at_naming, is_whisper_off, masked, open_old_showdown, purses, saved_dances,
   saved_text, stay_until_the_naming, store_text,
 }
 
@@ -47,7 +47,7 @@ test "an old save's unfinished dance gets a naming" {
 }
 
 test "a dance from before there were namings shows none, and an empty dish" {
-  tab = open_dance([2, 7, 4, 6], "rrrrsss")
+  tab = open_old_showdown([2, 7, 4, 6], "rrrrsss")
   expect tab.is_visible(css(".verdict"))
     and tab.count(css(".naming-result, .own-naming")) == 0
     and dish(tab) == "0"
@@ -100,7 +100,7 @@ fn save_in_old_tab(tab: BrowserTab, take dance: SavedDance, is_heard: Bool = tru
 
 fn open_earlier_naming() -> BrowserTab {
   tab = open_tab("/")
-  save_in_old_tab(tab, awaiting([2, 7, 4, 6], "rrrrsss"))
+  save_in_old_tab(tab, masked([2, 7, 4, 6], "rrrrsss"))
   tab.reload()
   expect is_at_naming(tab)
   tab
@@ -125,13 +125,13 @@ test "an old tab can't undo a naming that was made here, whatever it saves" {
   tab = open_earlier_naming()
   tab.press("x")
   later = each(
-    SavedDance { ..awaiting([2, 7, 4, 6], "rrrrsss"), guess: 2 },
+    SavedDance { ..masked([2, 7, 4, 6], "rrrrsss"), guess: 2 },
     SavedDance {
       ..saved_dances(tab)[0],
       guess: 2,
       naming: :made([some(2), none, some(4), some(3)]),
     },
-    awaiting([9, 8, 1, 3], "rss"),
+    masked([9, 8, 1, 3], "rss"),
   )
   save_in_old_tab(tab, later, is_heard: each(true, false))
   for it in [tab, open_tab("/")] { expect purses(it) == "104 168 108 100" }
@@ -143,7 +143,7 @@ test "an old tab can't undo a naming that was made here, whatever it saves" {
 test "until this page has saved, a naming that's made in an old tab stands, even unheard" {
   (tab, is_heard) = (open_earlier_naming(), each(true, false))
   passed = SavedDance {
-    ..awaiting([2, 7, 4, 6], "rrrrsss"),
+    ..masked([2, 7, 4, 6], "rrrrsss"),
     naming: :made([none, none, some(4), some(3)]),
   }
 

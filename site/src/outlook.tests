@@ -3,14 +3,14 @@
 import test_tabs { BrowserTab, css, open_tab }
 import ./helpers { bettings_of_each_kind, endings_of_each_kind }
 import ./saved { SavedDance }
-import ./visits { awaiting, danced, open_ball, open_dance, show_dance, whisper_switch }
+import ./visits { masked, old_dance, open_ball, open_betting, show_dance, whisper_switch }
 
 with test_tabs
 
 // Opens the second dance, in which Harlequin speaks first, once in each mask that you might wear.
 fn in_each_mask(rivals: [Int], letters: Str, look: fn(BrowserTab) -> Text) -> List<Text> {
   List.filled_by(9, i => i + 1).filter(own => not rivals.has(own)).map(own => {
-    tab = open_ball([danced([1, 2, 3, 4], "www"), awaiting([own] + rivals, letters)])
+    tab = open_ball([old_dance([1, 2, 3, 4], "www"), masked([own] + rivals, letters)])
     seen = look(tab)
     tab.close()
     seen
@@ -37,7 +37,7 @@ test "until the showdown, no screen depends on your mask, even once you have wit
 
 test "your mask stays hidden while the rivals bet on at 16 without you" {
   screens = [2, 1, 3, 5, 8, 9].map(own => {
-    tab = open_dance([own, 7, 4, 6], "rrrwr")
+    tab = open_betting([own, 7, 4, 6], "rrrwr")
     expect tab.is_visible("Harlequin is thinking…")
     expect tab.texts(css(".portrait .rank")) == ["?", "7", "4", "6"]
     seen = tab.screen()

@@ -1,11 +1,13 @@
 // The save is damaged or lost, or the browser has no room for it.
 import test_tabs { becomes_true, css, open_tab, wait }
-import ./visits { danced, is_at_naming, open_dance, saved_dances, store_ball, store_text }
+import ./visits {
+  is_at_naming, masked, open_ball, open_betting, saved_dances, store_ball, store_text,
+}
 
 with test_tabs
 
 test "a damaged save gives a fresh invitation" {
-  tab = open_dance([1, 1, 8, 9], "")
+  tab = open_ball([masked([1, 1, 8, 9], "")])
   expect tab.is_visible("Join the ball")
   store_text(tab, "not JSON")
   tab.reload()
@@ -19,7 +21,7 @@ test "if the save is lost, the next invitation doesn't bring back a deal that yo
   if each(true, false) {
     store_text(tab, none)
   } else {
-    store_ball(tab, [danced([1, 1, 8, 9], "")])
+    store_ball(tab, [masked([1, 1, 8, 9], "")])
   }
 
   tab.click("Join the ball")
@@ -38,7 +40,7 @@ test "the game goes on when the browser won't save it" {
 }
 
 test "play that couldn't be saved isn't undone by the older save, and is saved once there's room" {
-  tab = open_dance([2, 7, 4, 6], "sss")
+  tab = open_betting([2, 7, 4, 6], "sss")
   tab.set_storage_full(true)
   tab.click(css("button.stay"))
   wait(1m)
@@ -48,7 +50,7 @@ test "play that couldn't be saved isn't undone by the older save, and is saved o
   expect saved_dances(tab)[0].wagers.size == 7
 
   // From then on, it takes care over other tabs' play again.
-  newer = [danced([9, 8, 1, 3], "rss")]
+  newer = [masked([9, 8, 1, 3], "rss")]
   store_ball(tab, newer, is_heard: false)
   tab.click(css("button.withdraw"))
   expect saved_dances(tab) == newer

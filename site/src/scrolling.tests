@@ -3,7 +3,7 @@ import test_tabs { BrowserTab, becomes_true, css, wait }
 import ./pointers { is_in_window }
 import ./saved { SavedDance }
 import ./visits {
-  awaiting, danced, is_at_naming, open_ball, open_naming, saved_text, store_ball, store_text,
+  is_at_naming, masked, old_dance, open_ball, open_betting, saved_text, store_ball, store_text,
   whisper_switch,
 }
 
@@ -18,7 +18,7 @@ fn shows_all_four(tab: BrowserTab, part: Str) -> Bool {
 
 test "after you scroll down to buy the whisper, the showdown and the replay are still in view" {
   set_time_limit(2m)
-  tab = open_naming([2, 7, 4, 6], "rrr")
+  tab = open_betting([2, 7, 4, 6], "rrr")
   tab.resize(360, 640)
   tab.set_frame_rate(4)
   tab.scroll_by(css("h1"), 0.0, 300.0)
@@ -46,8 +46,8 @@ test "however a showdown comes, in any dance and window, the page goes to its to
   set_time_limit(3m)
   cause = each(Cause.all)
   (width, height, earlier_count) = each((360, 640, 0), (844, 390, 3), (1280, 500, 6))
-  earlier = List.filled(earlier_count, danced([1, 2, 3, 4], "www"))
-  waiting = SavedDance { ..awaiting([2, 7, 4, 6], "www"), guess: 2 }
+  earlier = List.filled(earlier_count, old_dance([1, 2, 3, 4], "www"))
+  waiting = SavedDance { ..masked([2, 7, 4, 6], "www"), guess: 2 }
   passed = SavedDance { ..waiting, naming: :made([none, none, none, none]) }
   finished = earlier + [passed]
   tab = open_ball(earlier + [waiting])

@@ -1,14 +1,14 @@
 import test_tabs { becomes_true, css, open_tab, wait }
 import ./saved { SavedDance }
-import ./visits { danced, open_ball, stay_until_the_naming }
+import ./visits { masked, old_dance, open_ball, stay_until_the_naming }
 
 with test_tabs
 
 test "the standings list each finished dance, and keep your present mask hidden" {
   tab = open_ball([
-    SavedDance { ..danced([5, 2, 9, 1], "rswssss"), guess: 5 },
-    SavedDance { ..danced([8, 2, 4, 9], "wwrw"), guess: 7 },
-    danced([3, 4, 5, 6], "r"),
+    SavedDance { ..old_dance([5, 2, 9, 1], "rswssss"), guess: 5 },
+    SavedDance { ..old_dance([8, 2, 4, 9], "wwrw"), guess: 7 },
+    masked([3, 4, 5, 6], "r"),
   ])
   tab.click("Standings")
   expect tab.texts(css(".headline")) == ["The night so far"]
@@ -20,7 +20,7 @@ test "the standings list each finished dance, and keep your present mask hidden"
 }
 
 test "starting over in mid-ball asks first" {
-  tab = open_ball([danced([1, 2, 3, 4], "www"), danced([1, 2, 3, 4], "ss")])
+  tab = open_ball([old_dance([1, 2, 3, 4], "www"), masked([1, 2, 3, 4], "ss")])
   tab.click("Standings")
   tab.click("Start a new ball")
   tab.click("Keep dancing")
@@ -37,7 +37,7 @@ test "the richest win the night, together if they are level" {
     ("wwsw", "Contessa wins the night"),
     ("www", "You, Contessa and Harlequin share the night"),
   )
-  tab = open_ball(List.filled(6, danced([1, 2, 3, 4], "www")) + [danced([1, 2, 3, 4], last)])
+  tab = open_ball(List.filled(6, old_dance([1, 2, 3, 4], "www")) + [old_dance([1, 2, 3, 4], last)])
   tab.click("See who won the night")
   expect tab.texts(css(".headline")) == [said]
 }
@@ -60,7 +60,7 @@ test "a whole ball can be played, and then another begun" {
 }
 
 test "a player who never guessed is told so" {
-  tab = open_ball([danced([2, 7, 4, 6], "www")])
+  tab = open_ball([old_dance([2, 7, 4, 6], "www")])
   tab.click("Standings")
   expect tab.texts(css(".guesses")) == ["You made no guesses."]
 }
@@ -70,8 +70,8 @@ test "the line about guesses goes by the finished dances, whichever of them had 
 
   // You wear the 2 each time, and have guessed it in a third dance that isn't over.
   guesses: [Int?; 2] = [each(none, some(2), some(5)), each(none, some(2), some(5))]
-  finished = guesses.map(guess => SavedDance { ..danced([2, 7, 4, 6], "www"), guess })
-  tab = open_ball(finished + [SavedDance { ..danced([2, 7, 4, 6], "s"), guess: 2 }])
+  finished = guesses.map(guess => SavedDance { ..old_dance([2, 7, 4, 6], "www"), guess })
+  tab = open_ball(finished + [SavedDance { ..masked([2, 7, 4, 6], "s"), guess: 2 }])
   tab.click("Standings")
   said = match guesses {
     [none, none] => "You made no guesses."
@@ -84,7 +84,7 @@ test "the line about guesses goes by the finished dances, whichever of them had 
 }
 
 test "nothing is said of guesses until a dance has finished" {
-  tab = open_ball([danced([2, 7, 4, 6], "sss")])
+  tab = open_ball([masked([2, 7, 4, 6], "sss")])
   tab.click("Standings")
   expect tab.is_visible("No dance has finished yet.") and tab.count(css(".guesses")) == 0
 }

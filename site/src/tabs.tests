@@ -2,15 +2,15 @@
 import test_tabs { becomes_true, css, open_tab, wait }
 import ./saved { SavedDance }
 import ./visits {
-  awaiting, choose_in, danced, is_at_naming, open_ball, open_dance, open_naming, purses,
+  choose_in, is_at_naming, masked, old_dance, open_ball, open_betting, open_naming, purses,
   saved_dances, store_ball,
 }
 
 with test_tabs
 
 test "a tab that has missed four dances doesn't save over them" {
-  tab = open_dance([2, 7, 4, 6], "sss")
-  later = List.filled(4, danced([2, 7, 4, 6], "www")) + [danced([1, 7, 4, 6], "sss")]
+  tab = open_betting([2, 7, 4, 6], "sss")
+  later = List.filled(4, old_dance([2, 7, 4, 6], "www")) + [masked([1, 7, 4, 6], "sss")]
   store_ball(tab, later, is_heard: false)
   tab.click(css("button.stay"))
   expect saved_dances(tab) == later and tab.is_visible("Dance 5 of 7")
@@ -20,19 +20,19 @@ type Change = join | wager | guess | rival | pass | next_dance | new_ball
 
 test "no change is made to a ball that has been replaced, and the tab catches up instead" {
   set_time_limit(2m)
-  (change, finished) = (each(Change.all), danced([2, 7, 4, 6], "www"))
+  (change, finished) = (each(Change.all), old_dance([2, 7, 4, 6], "www"))
   tab = open_ball(match change {
     :join => []
-    :wager | :guess => [danced([2, 7, 4, 6], "sss")]
-    :rival => [danced([2, 7, 4, 6], "s")]
-    :pass => [awaiting([2, 7, 4, 6], "www")]
+    :wager | :guess => [masked([2, 7, 4, 6], "sss")]
+    :rival => [masked([2, 7, 4, 6], "s")]
+    :pass => [masked([2, 7, 4, 6], "www")]
     :next_dance => [finished]
     :new_ball => List.filled(7, finished)
   })
 
   // It's your turn in each of these, so nothing should happen until you wager.
   (count, letters) = each((0, "rss"), (1, "rs"))
-  newer = List.filled(count, finished) + [danced([9, 8, 1, 3], letters)]
+  newer = List.filled(count, finished) + [masked([9, 8, 1, 3], letters)]
   store_ball(tab, newer, is_heard: false)
   match change {
     :join => tab.click("Join the ball")
@@ -64,9 +64,9 @@ test "a second tab shows your naming, and can't choose again" {
 }
 
 test "nor can a tab that hasn't heard of the naming, whatever it tries" {
-  tab = open_ball([SavedDance { ..awaiting([2, 7, 4, 6], "rrrrsss"), guess: 5 }])
+  tab = open_ball([SavedDance { ..masked([2, 7, 4, 6], "rrrrsss"), guess: 5 }])
   named = SavedDance {
-    ..danced([2, 7, 4, 6], "rrrrsss"),
+    ..old_dance([2, 7, 4, 6], "rrrrsss"),
     guess: 2,
     naming: :made([some(2), none, some(4), some(3)]),
   }
@@ -83,7 +83,7 @@ test "nor can a tab that hasn't heard of the naming, whatever it tries" {
 
 test "whichever tab is closed, the rivals go on in those that are left" {
   set_time_limit(2m)
-  tabs = [open_dance([2, 7, 4, 6], "sss"), open_tab("/"), open_tab("/")]
+  tabs = [open_betting([2, 7, 4, 6], "sss"), open_tab("/"), open_tab("/")]
   (played, closed) = (each(0..3), each(0..3))
   tabs[played].click(css("button.stay"))
   tabs[closed].close()
@@ -93,7 +93,7 @@ test "whichever tab is closed, the rivals go on in those that are left" {
 }
 
 test "a rival takes her usual pause in the tab that you play in, though another is open" {
-  tabs = [open_dance([2, 7, 4, 6], "sss"), open_tab("/")]
+  tabs = [open_betting([2, 7, 4, 6], "sss"), open_tab("/")]
   tab = tabs[each(0..2)]
   tab.click(css("button.stay"))
   wait(1250ms)
@@ -103,8 +103,8 @@ test "a rival takes her usual pause in the tab that you play in, though another 
 }
 
 test "a rival still wagers if the tab catches up with a ball in which it's her turn again" {
-  tab = open_dance([2, 7, 4, 6], "s")
-  newer = each(SavedDance { ..awaiting([2, 7, 4, 6], "s"), guess: 5 }, awaiting([9, 8, 1, 3], "s"))
+  tab = open_betting([2, 7, 4, 6], "s")
+  newer = each(SavedDance { ..masked([2, 7, 4, 6], "s"), guess: 5 }, masked([9, 8, 1, 3], "s"))
   store_ball(tab, [newer], is_heard: false)
   expect becomes_true(1m, () => tab.is_visible("Your wager"))
   expect saved_dances(tab).map(dance => SavedDance { ..dance, wagers: newer.wagers }) == [newer]
@@ -116,8 +116,8 @@ test "whatever upsets a rival's pause, the dance goes on" {
   set_time_limit(2m)
 
   // You're out of this one, so it should reach the naming with no help.
-  tab = open_dance([2, 7, 4, 6], "rssw")
-  same_wagers = [danced([9, 8, 1, 3], "rssw")]
+  tab = open_betting([2, 7, 4, 6], "rssw")
+  same_wagers = [masked([9, 8, 1, 3], "rssw")]
   wait(each(0ms, 700ms, 1s))
   match each(Upset.all) {
     :heard_save => store_ball(tab, same_wagers)
@@ -135,7 +135,7 @@ test "whatever upsets a rival's pause, the dance goes on" {
 }
 
 test "two tabs play the same ball, and no rival speaks twice" {
-  first = open_dance([2, 7, 4, 9], "")
+  first = open_betting([2, 7, 4, 9], "")
   second = open_tab("/")
   wait(1m)
   expect first.count(css(".speech")) == 3 and first.screen() == second.screen()

@@ -4,15 +4,15 @@ import test_tabs { BrowserTab, becomes_true, css, open_tab }
 import ./helpers { wagers_of }
 import ./saved { SavedBall, SavedDance }
 
-// The ranks are in the order of the seats: you, the Contessa, Harlequin and the Doctor. It's as an
-// old save has it, so if these wagers end the betting, it had no naming.
-pub fn danced(take ranks: List<Int>, letters: Str) -> SavedDance {
-  SavedDance { ranks, wagers: wagers_of(letters) }
+// A dance after these wagers, with the masks still on. If the wagers end the betting, it's at its
+// naming. The ranks are in the order of the seats: you, the Contessa, Harlequin and the Doctor.
+pub fn masked(take ranks: List<Int>, letters: Str) -> SavedDance {
+  SavedDance { ranks, wagers: wagers_of(letters), naming: :awaited }
 }
 
-// If these wagers end the betting, this one waits for the player to name or pass.
-pub fn awaiting(take ranks: List<Int>, letters: Str) -> SavedDance {
-  SavedDance { ..danced(ranks, letters), naming: :awaited }
+// A dance that was finished before there were namings.
+pub fn old_dance(take ranks: List<Int>, letters: Str) -> SavedDance {
+  SavedDance { ranks, wagers: wagers_of(letters), naming: :not_held }
 }
 
 // Saves as another tab would. Unless it `is_heard`, this tab finds out only when it next saves.
@@ -35,22 +35,30 @@ pub fn open_ball(take dances: List<SavedDance>) -> BrowserTab {
 
 // Has the tab hear of a ball in which this dance follows so many walkovers.
 pub fn show_dance(tab: BrowserTab, earlier_count: Int, take dance: SavedDance) {
-  dances = List.filled(earlier_count, danced([1, 2, 3, 4], "www")) + [dance]
+  dances = List.filled(earlier_count, old_dance([1, 2, 3, 4], "www")) + [dance]
   store_ball(tab, dances)
 }
 
-// Opens the first dance, in which the Contessa speaks first, after these wagers.
-pub fn open_dance(take ranks: List<Int>, letters: Str) -> BrowserTab {
-  open_ball([danced(ranks, letters)])
+// These open the first dance, in which the Contessa speaks first, after the wagers that are given.
+pub fn open_betting(take ranks: List<Int>, letters: Str) -> BrowserTab {
+  tab = open_ball([masked(ranks, letters)])
+  expect tab.is_visible(css(".wagers"))
+  tab
 }
 
 pub fn open_naming(take ranks: List<Int>, letters: Str) -> BrowserTab {
-  open_ball([awaiting(ranks, letters)])
+  tab = open_ball([masked(ranks, letters)])
+  expect is_at_naming(tab)
+  tab
 }
 
-// Has the tab hear of its own ball, with one more dance, which waits for its naming.
+pub fn open_old_showdown(take ranks: List<Int>, letters: Str) -> BrowserTab {
+  open_ball([old_dance(ranks, letters)])
+}
+
+// Has the tab hear of its own ball, with one more dance, whose masks are still on.
 pub fn add_dance(tab: BrowserTab, take ranks: List<Int>, letters: Str) {
-  dances = saved_dances(tab) + [awaiting(ranks, letters)]
+  dances = saved_dances(tab) + [masked(ranks, letters)]
   store_ball(tab, dances)
 }
 

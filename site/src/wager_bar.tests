@@ -1,5 +1,5 @@
 import test_tabs { becomes_true, css, open_tab, wait }
-import ./visits { dish, is_at_naming, open_dance }
+import ./visits { dish, is_at_naming, open_betting, open_old_showdown }
 
 with test_tabs
 
@@ -14,7 +14,7 @@ test "the rivals wait for you to join, and then for your wager" {
 }
 
 test "each button takes what it says that it will" {
-  tab = open_dance([2, 7, 4, 9], "rsr")
+  tab = open_betting([2, 7, 4, 9], "rsr")
   expect tab.texts(css(".speech b")) == ["Raise to 2", "Stay at 2", "Raise to 4"]
   expect tab.texts(css(".wagers small")) == ["to 8, pay 7", "pay 3", "give up 1"]
   (button, purse, tally) = each(
@@ -27,19 +27,19 @@ test "each button takes what it says that it will" {
 }
 
 test "a double click wagers once, and not for the next guest" {
-  tab = open_dance([2, 7, 4, 9], "sss")
+  tab = open_betting([2, 7, 4, 9], "sss")
   tab.double_click(css("button.raise"))
   expect tab.texts(css(".wagered")) == ["in for 2", "in for 1", "in for 1", "in for 1"]
 }
 
 test "there is no raising at the limit" {
-  tab = open_dance([2, 7, 4, 9], "rrrsrss")
+  tab = open_betting([2, 7, 4, 9], "rrrsrss")
   expect tab.is_disabled(css("button.raise")) and tab.is_enabled(css("button.stay"))
   expect tab.texts(css(".wagers small")) == ["at the limit", "pay 8", "give up 8"]
 }
 
 test "the showdown pays the winner, and the next dance takes one ante" {
-  tab = open_dance([8, 2, 4, 9], "rssssss")
+  tab = open_betting([8, 2, 4, 9], "rssssss")
   tab.click(css("button.stay"))
   tab.press("x")
   expect tab.texts(css(".verdict")) == ["You take 8 chips with a score of 12"]
@@ -58,11 +58,11 @@ test "a tie and a walkover are called what they are" {
     ("rswssss", "You and Harlequin tie on 9, and split 7 chips"),
     ("rwww", "Contessa takes 5 chips unopposed"),
   )
-  expect open_dance([5, 2, 9, 1], letters).texts(css(".verdict")) == [verdict]
+  expect open_old_showdown([5, 2, 9, 1], letters).texts(css(".verdict")) == [verdict]
 }
 
 test "the others play on after you withdraw, even across a reload" {
-  tab = open_dance([2, 7, 4, 9], "rss")
+  tab = open_betting([2, 7, 4, 9], "rss")
   tab.click(css("button.withdraw"))
   tab.reload()
   expect becomes_true(1m, () => is_at_naming(tab))
@@ -72,7 +72,7 @@ test "the others play on after you withdraw, even across a reload" {
 }
 
 test "a rival goes by what she sees, and flees a mask that she can't beat" {
-  tab = open_dance([9, 2, 3, 1], "sssr")
+  tab = open_betting([9, 2, 3, 1], "sssr")
   wait(1500ms)
   expect tab.texts(css(".wager-list li")).last() == "Contessa withdraws"
 }

@@ -3,8 +3,8 @@
 import test_tabs { css, open_tab, wait }
 import ./saved { SavedDance }
 import ./visits {
-  add_dance, awaiting, choose_in, danced, dish, is_whisper_off, ledger, odds, open_ball, open_dance,
-  open_naming, purses, saved_dances, store_ball, whisper_switch,
+  add_dance, choose_in, dish, is_whisper_off, ledger, masked, odds, old_dance, open_ball,
+  open_betting, open_naming, purses, saved_dances, store_ball, whisper_switch,
 }
 
 with test_tabs
@@ -12,11 +12,11 @@ with test_tabs
 const after_three_raises = "10% 55% 3% 28% 3% 1%"
 
 fn with_whisper(letters: Str) -> SavedDance {
-  SavedDance { ..awaiting([2, 7, 4, 6], letters), has_whisper: true }
+  SavedDance { ..masked([2, 7, 4, 6], letters), has_whisper: true }
 }
 
 test "the switch gives its price, and you pay it once, however often you hide the odds or reload" {
-  tab = open_dance([2, 7, 4, 6], "rrr")
+  tab = open_betting([2, 7, 4, 6], "rrr")
   expect is_whisper_off(tab) and purses(tab) == "119 118 116 112"
   tab.click("Whisper me the odds for 2 chips")
   expect purses(tab) == "117 118 116 112" and dish(tab) == "2" and odds(tab) == after_three_raises
@@ -38,7 +38,7 @@ test "the switch gives its price, and you pay it once, however often you hide th
 
 test "it can be bought on a rival's turn, once you have withdrawn, and at the naming" {
   (letters, left) = each(("", "117"), ("rr", "117"), ("rrrw", "117"), ("rrrrsss", "102"))
-  tab = open_naming([2, 7, 4, 6], letters)
+  tab = open_ball([masked([2, 7, 4, 6], letters)])
   tab.click(whisper_switch())
   expect purses(tab).starts_with(left) and dish(tab) == "2" and tab.count(css(".odds")) == 6
 }
@@ -57,7 +57,7 @@ test "odds that you hid don't hide those that another tab buys in a later dance,
   tab = open_ball([with_whisper("rrr")])
   tab.click(whisper_switch())
   later: List<SavedDance> = each(
-    [danced([2, 7, 4, 6], "www"), with_whisper("rr")],
+    [old_dance([2, 7, 4, 6], "www"), with_whisper("rr")],
     [SavedDance { ..with_whisper("rrr"), ranks: [9, 8, 1, 3] }],
   )
   store_ball(tab, later)
@@ -65,22 +65,22 @@ test "odds that you hid don't hide those that another tab buys in a later dance,
 }
 
 test "a tab that hasn't heard of the purchase doesn't pay again" {
-  tab = open_naming([2, 7, 4, 6], "rrr")
+  tab = open_betting([2, 7, 4, 6], "rrr")
   store_ball(tab, [with_whisper("rrr")], is_heard: false)
   tab.click(whisper_switch())
   expect purses(tab) == "117 118 116 112" and dish(tab) == "2" and odds(tab) == after_three_raises
 }
 
 test "a tab that has missed the next dance buys nothing in it, and shows no odds" {
-  tab = open_naming([2, 7, 4, 6], "rrr")
-  later = [danced([2, 7, 4, 6], "www"), awaiting([2, 7, 4, 6], "rr")]
+  tab = open_betting([2, 7, 4, 6], "rrr")
+  later = [old_dance([2, 7, 4, 6], "www"), masked([2, 7, 4, 6], "rr")]
   store_ball(tab, later, is_heard: false)
   tab.click(whisper_switch())
   expect saved_dances(tab) == later and is_whisper_off(tab)
 }
 
 test "buying it doesn't put off a rival's wager" {
-  tab = open_dance([2, 7, 4, 6], "r")
+  tab = open_betting([2, 7, 4, 6], "r")
   wait(1s)
   tab.click(whisper_switch())
   wait(250ms)
@@ -95,7 +95,7 @@ fn costly_dances() -> List<SavedDance> {
 }
 
 test "if a wager may need the 2 chips, the switch says so and sells nothing, until you withdraw" {
-  tab = open_ball(costly_dances() + [awaiting([2, 7, 4, 6], "rrr")])
+  tab = open_ball(costly_dances() + [masked([2, 7, 4, 6], "rrr")])
   expect tab.texts(css("label small")) == ["You must keep 47 for the wagers to come."]
   tab.click(css("label"))
   expect tab.is_disabled(whisper_switch())
@@ -107,8 +107,8 @@ test "if a wager may need the 2 chips, the switch says so and sells nothing, unt
 }
 
 test "at the last naming, you're short of a whisper only if you haven't the 2 chips" {
-  lost = List.filled(2, danced([2, 7, 4, 6], "rrrrsss"))
-  tab = open_ball(costly_dances() + lost + [awaiting([2, 7, 4, 6], "rrrrsss")])
+  lost = List.filled(2, old_dance([2, 7, 4, 6], "rrrrsss"))
+  tab = open_ball(costly_dances() + lost + [masked([2, 7, 4, 6], "rrrrsss")])
   tab.click(css("label"))
   expect tab.texts(css("label small")) == ["You have only 0."] and is_whisper_off(tab)
 }

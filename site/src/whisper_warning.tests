@@ -7,7 +7,7 @@ import ./helpers { bettings_from, bettings_of_each_kind, endings_of_each_kind }
 import ./pointers { is_in_window }
 import ./saved { SavedBall, SavedDance }
 import ./visits {
-  add_dance, choose_in, danced, odds, open_naming, purses, store_ball, whisper_switch,
+  add_dance, choose_in, odds, old_dance, open_naming, purses, store_ball, whisper_switch,
 }
 
 with test_tabs
@@ -79,7 +79,7 @@ fn at(betting: Betting) -> SavedDance {
 
 test "whatever you have to spare, and at any stake, it warns just if it could cost you the naming" {
   set_time_limit(3m)
-  usual = danced([2, 7, 4, 6], "rrrrsss")
+  usual = old_dance([2, 7, 4, 6], "rrrrsss")
   right = SavedDance {
     ..usual,
     guess: 2,
