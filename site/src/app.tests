@@ -1,5 +1,5 @@
 import test_tabs { css, open_tab, wait }
-import ./visits { open_betting, open_old_showdown }
+import ./visits { open_betting, open_showdown, purses }
 
 with test_tabs
 
@@ -24,19 +24,21 @@ test "the table shows each guest's score, wagers and purse" {
 }
 
 test "a tie splits the chips on the table, down to the odd one" {
-  tab = open_old_showdown([5, 2, 9, 1], "rswssss")
+  tab = open_showdown([5, 2, 9, 1], "rswssss")
   expect tab.texts(css(".portrait .rank")) == ["5", "2", "9", "1"]
   expect tab.texts(css(".score")) == ["5 + 4 = 9", "2 + 4 = 6", "9", "1"]
   expect tab.texts(css(".wagered")) == ["takes 3", "loses 2", "takes 4", "out for 1"]
-  expect tab.texts(css(".purse")) == ["121", "118", "122", "119"]
   expect tab.count(css(".coin")) == 7
+
+  // Harlequin has also won the Doctor's 4 chips, by naming rightly.
+  expect purses(tab) == "121 118 126 115"
 }
 
 test "the betting, the replay and the standings fit a phone" {
   tab = if each(true, false) {
     open_betting([2, 7, 4, 6], "rsr")
   } else {
-    open_old_showdown([2, 7, 4, 6], "rsrwrss")
+    open_showdown([2, 7, 4, 6], "rsrwrss")
   }
 
   tab.resize(360, 740)
@@ -44,7 +46,7 @@ test "the betting, the replay and the standings fit a phone" {
   expect not tab.overflows_horizontally(css("html"))
   tab.click("Standings")
   expect not tab.overflows_horizontally(css("dialog"))
-  expect tab.bounding_box(css("table")).width <= tab.bounding_box(css(".podium")).width
+  expect tab.bounding_box(css("dialog table")).width <= tab.bounding_box(css(".podium")).width
 }
 
 test "the wagers can be reached without scrolling" {
@@ -57,7 +59,7 @@ test "the wagers can be reached without scrolling" {
 
 test "so can the replay's controls, and the dish is in view too" {
   (width, height) = each((360, 640), (1366, 650))
-  tab = open_old_showdown([2, 7, 4, 6], "rrrrsss")
+  tab = open_showdown([2, 7, 4, 6], "rrrrsss")
   tab.resize(width, height)
   for _ in 0..2 { tab.press("right") }
   controls = tab.bounding_box(css(".transport"))
@@ -66,7 +68,7 @@ test "so can the replay's controls, and the dish is in view too" {
 }
 
 test "on a phone, the next dance brings the guests back into view" {
-  tab = open_old_showdown([2, 7, 4, 6], "rwww")
+  tab = open_showdown([2, 7, 4, 6], "rwww")
   tab.resize(360, 640)
   tab.click(css(".chart"))
   expect tab.bounding_box(css("h1")).y < 0.0

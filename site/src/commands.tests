@@ -1,5 +1,6 @@
 import test_tabs { css, wait }
-import ./visits { masked, old_dance, open_ball, open_betting, open_old_showdown }
+import ./saved { SavedDance }
+import ./visits { after_namings, masked, open_ball, open_betting, open_showdown }
 
 with test_tabs
 
@@ -26,7 +27,7 @@ test "the keys step through the replay and go on, but only after the showdown" {
 }
 
 test "an arrow key on the slider moves one wager, and not two" {
-  tab = open_old_showdown([2, 7, 4, 6], "rwww")
+  tab = open_showdown([2, 7, 4, 6], "rwww")
   tab.type("Wager to replay", "1")
   tab.press_in("Wager to replay", "right")
   expect tab.is_visible("2 of 4")
@@ -71,10 +72,8 @@ test "the rules give the naming, the dish, each rival's way and the whisper, and
 
 test "nothing that a restless player does breaks the page" {
   set_time_limit(2m)
-  dance = each(
-    masked([2, 7, 4, 6], "rss"),
-    old_dance([2, 7, 4, 6], "rsrwrss"),
-    masked([2, 7, 4, 6], "rsrwrss"),
-  )
-  open_ball([dance]).run_random_steps(80)
+  at_naming: List<SavedDance> = [masked([2, 7, 4, 6], "rsrwrss")]
+  dances: List<SavedDance> =
+    each([masked([2, 7, 4, 6], "rss")], at_naming, after_namings(at_naming))
+  open_ball(dances).run_random_steps(80)
 }

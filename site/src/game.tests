@@ -2,13 +2,14 @@
 // page would meet them with almost any others.
 import test_tabs { BrowserTab, css, open_tab, wait }
 import ./dance { player }
-import ./helpers { bettings_of_each_kind, dance_of, deal_of }
+import ./helpers { bettings_of_each_kind, dance_of, deal_of, letters_of }
 import ./masks { Deal, all_masks, all_seats }
 import ./minds
 import ./saved { SavedDance }
 import ./temperament { temperament_of }
 import ./visits {
-  is_at_naming, masked, old_dance, open_betting, saved_dances, show_dance, store_ball, store_text,
+  after_namings, is_at_naming, masked, open_betting, saved_dances, store_ball, store_text,
+  walkovers,
 }
 
 with test_tabs
@@ -16,7 +17,6 @@ with test_tabs
 type Occasion = first_visit | next_dance | new_ball
 
 fn deal_on(tab: BrowserTab, occasion: Occasion) -> List<Int> {
-  finished = old_dance([1, 2, 3, 4], "www")
   match occasion {
     :first_visit => {
       store_text(tab, none)
@@ -24,12 +24,12 @@ fn deal_on(tab: BrowserTab, occasion: Occasion) -> List<Int> {
       tab.click("Join the ball")
     }
     :next_dance => {
-      store_ball(tab, [finished])
+      store_ball(tab, walkovers(1))
       wait(1s)
       tab.click("Next dance")
     }
     :new_ball => {
-      store_ball(tab, List.filled(7, finished))
+      store_ball(tab, walkovers(7))
       wait(1s)
       tab.click("See who won the night")
       tab.click("Start a new ball")
@@ -115,23 +115,22 @@ test "at a stake of 8, the Contessa's pause is the same whether you wear the 2 o
 test "at any stake and in any dance, a rival's pause is the same whoever wears which mask" {
   set_time_limit(3m)
   (tab, earlier_count) = (open_tab("/"), each(0..7))
-  rival = earlier_count % 3 + 1
+  (earlier, rival) = (walkovers(earlier_count), earlier_count % 3 + 1)
   bettings = bettings_of_each_kind((earlier_count + 1) % 4).filter(it => it.turn == rival)
 
   // That's five stakes, with you in and out.
   expect bettings.size == 10
   for betting in bettings {
-    (wagers, pause) =
-      (betting.moves.map(move => move.wager), if betting.is_in[player] { 1300ms } else { 750ms })
+    (letters, pause) = (letters_of(betting), if betting.is_in[player] { 1300ms } else { 750ms })
 
     // Each guest wears each mask once, and the guess of 5 is right once.
     for shift in 0..9 {
       ranks = all_seats.map(seat => (shift + 2 * seat) % 9 + 1)
-      show_dance(tab, earlier_count, SavedDance { ranks, wagers, guess: 5 })
+      store_ball(tab, earlier + [SavedDance { ..masked(ranks, letters), guess: 5 }])
       wait(pause - 20ms)
-      expect saved_dances(tab)[earlier_count].wagers.size == wagers.size
+      expect saved_dances(tab)[earlier_count].wagers.size == letters.size
       wait(25ms)
-      expect saved_dances(tab)[earlier_count].wagers.size == wagers.size + 1
+      expect saved_dances(tab)[earlier_count].wagers.size == letters.size + 1
     }
   }
 }
@@ -159,20 +158,15 @@ fn play_on(tab: BrowserTab) -> Wager {
 test "at any stake and in any dance, each change is saved with all before it, and outlasts a reload" {
   set_time_limit(3m)
   (tab, earlier_count) = (open_tab("/"), each(0..7))
-  earlier = List.filled_by(earlier_count, i => SavedDance {
-    ..old_dance([i + 1, 7, 8, 9], ["rrrrsss", "rswssss", "www"][i % 3]),
+  earlier = after_namings(List.filled_by(earlier_count, i => SavedDance {
+    ..masked([i + 1, 7, 8, 9], ["rrrrsss", "rswssss", "www"][i % 3]),
     guess: if i % 2 == 0 { i + 1 } else { 1 },
-  })
+  }))
 
   bettings = bettings_of_each_kind((earlier_count + 1) % 4).filter(it => it.turn == player)
   expect bettings.size == 5
   for betting in bettings {
-    var dance = SavedDance {
-      ranks: [2, 7, 4, 6],
-      wagers: betting.moves.map(move => move.wager),
-      naming: :awaited,
-    }
-
+    var dance = masked([2, 7, 4, 6], letters_of(betting))
     store_ball(tab, earlier + [dance])
     tab.click(css("button.choice", showing: "jade 5"))
     dance.guess = 5

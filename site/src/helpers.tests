@@ -12,6 +12,10 @@ pub fn wagers_of(letters: Str) -> List<Wager> {
   letters.bytes.filter_map(letter => Wager.all.first_where(wager => wager.name[0] == letter))
 }
 
+pub fn letters_of(betting: Betting) -> Text {
+  betting.moves.map(move => move.wager.name.first_bytes(1)).join("")
+}
+
 pub fn betting_after(letters: Str, opener: Seat = 0) -> Betting {
   var played = Betting(opener)
   for wager in wagers_of(letters) {

@@ -3,7 +3,7 @@ import test_tabs { BoundingBox, BrowserTab, becomes_true, css, wait }
 import ./pointers { Pointer, click_middle, is_in_window, let_go, press_down }
 import ./saved { SavedDance }
 import ./visits {
-  is_at_naming, masked, odds, old_dance, open_ball, open_betting, open_naming, purses, saved_dances,
+  is_at_naming, masked, odds, open_ball, open_betting, open_naming, purses, saved_dances, walkovers,
   whisper_switch,
 }
 
@@ -170,7 +170,7 @@ test "the N key goes on at once" {
 
 // In the first dance or the seventh, the player is about to choose.
 fn open_choice(is_seventh: Bool) -> BrowserTab {
-  earlier = List.filled(if is_seventh { 6 } else { 0 }, old_dance([1, 2, 3, 4], "www"))
+  earlier = walkovers(if is_seventh { 6 } else { 0 })
   open_ball(earlier + [masked([2, 7, 4, 6], "rrrrsss")])
 }
 

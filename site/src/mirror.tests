@@ -1,5 +1,5 @@
 import test_tabs { css, wait }
-import ./visits { open_betting, open_old_showdown, whisper_switch }
+import ./visits { open_betting, open_showdown, whisper_switch }
 
 with test_tabs
 
@@ -65,7 +65,7 @@ test "a double click on a mask leaves it on" {
 }
 
 test "a double click on Next dance doesn't guess the mask that takes its place" {
-  tab = open_old_showdown([2, 7, 9, 3], "rwww")
+  tab = open_showdown([2, 7, 9, 3], "rwww")
   tab.double_click("Next dance")
   expect tab.is_visible("Dance 2 of 7") and tab.texts(css(".portrait .rank"))[0] == "?"
 }

@@ -4,8 +4,8 @@ import test_tabs { css, wait }
 import ./pointers { is_in_window }
 import ./saved { SavedDance }
 import ./visits {
-  add_dance, choose_in, dish, is_at_naming, ledger, masked, open_ball, open_betting, open_naming,
-  purses, saved_dances,
+  add_dance, after_namings, choose_in, dish, is_at_naming, ledger, masked, open_ball, open_betting,
+  open_naming, purses, saved_dances,
 }
 
 with test_tabs
@@ -123,14 +123,10 @@ test "at 360×640, all nine masks and both buttons are in view at once, with no 
 
   // After one naming, the whisper leaves you short, and the page has to say so as well. After two,
   // you're too short for the whisper.
-  named = SavedDance {
-    ..masked([2, 7, 4, 6], "rrrrsss"),
-    guess: 5,
-    naming: :made([some(5), none, none, none]),
-  }
-
+  guessed = SavedDance { ..masked([2, 7, 4, 6], "rrrrsss"), guess: 5 }
   earlier_count = each(0, 1, 2)
-  tab = open_ball(List.filled(earlier_count, named) + [masked([2, 7, 4, 6], "rrrrsss")])
+  earlier = after_namings(List.filled(earlier_count, guessed), choice: :name)
+  tab = open_ball(earlier + [masked([2, 7, 4, 6], "rrrrsss")])
   tab.click(css("label"))
   expect tab.count(css(".odds")) == if earlier_count < 2 { 6 } else { 0 }
   tab.resize(360, 640)

@@ -1,7 +1,9 @@
 import test_tabs { BrowserTab, css }
 import ./pointers { is_in_window }
 import ./saved { SavedDance }
-import ./visits { add_dance, choose_in, old_dance, open_ball, open_naming, purses, whisper_switch }
+import ./visits {
+  add_dance, choose_in, masked, open_ball, open_naming, purses, walkovers, whisper_switch,
+}
 
 with test_tabs
 
@@ -81,13 +83,14 @@ test "the last showdown says how the rest of the dish was split" {
 }
 
 test "a last odd chip goes furthest to the right" {
+  // These namings are set by hand, so that three share a dish of 16.
   named = SavedDance {
-    ..old_dance([2, 7, 4, 6], "www"),
+    ..masked([2, 7, 4, 6], "www"),
     guess: 2,
     naming: :made([some(2), some(7), some(4), some(1)]),
   }
 
-  tab = open_ball(List.filled(6, old_dance([1, 2, 3, 4], "www")) + [named])
+  tab = open_ball(walkovers(6) + [named])
   expect tab.texts(css(".shares"))[0]
     .ends_with("The dish's last chip is split: You 0, Contessa 0, Harlequin 0, Doctor 1.")
 }

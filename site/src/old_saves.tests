@@ -1,10 +1,12 @@
 // Every save that a release has written still opens. The other tests write their saves with today's
-// code, which would hide a change of format, so these are written out by hand.
+// code, which would hide a change of format, so those that pin it are written out by hand.
 import json
 import test_tabs { BrowserTab, TabStorageArea, css, open_tab, wait }
+import ./helpers { wagers_of }
+import ./pointers { click_middle, is_in_window }
 import ./saved { SavedBall, SavedDance }
 import ./visits {
-  choose_in, dish, is_at_naming, is_whisper_off, masked, open_old_showdown, purses, saved_dances,
+  choose_in, dish, is_at_naming, is_whisper_off, ledger, masked, open_ball, purses, saved_dances,
   saved_text, stay_until_the_naming, store_text,
 }
 
@@ -46,11 +48,69 @@ test "an old save's unfinished dance gets a naming" {
   expect is_at_naming(tab) and tab.is_visible("Dance 1 of 7")
 }
 
+// A dance as the first version saved it, before there were namings.
+fn old_dance(take ranks: List<Int>, letters: Str) -> SavedDance {
+  SavedDance { ranks, wagers: wagers_of(letters), naming: :not_held }
+}
+
 test "a dance from before there were namings shows none, and an empty dish" {
-  tab = open_old_showdown([2, 7, 4, 6], "rrrrsss")
+  tab = open_ball([old_dance([2, 7, 4, 6], "rrrrsss")])
   expect tab.is_visible(css(".verdict"))
     and tab.count(css(".naming-result, .own-naming")) == 0
     and dish(tab) == "0"
+}
+
+test "its pot is paid and its replay plays as in any other dance" {
+  tab = open_ball([old_dance([5, 2, 9, 1], "rswssss")])
+  expect tab.texts(css(".verdict")) == ["You and Harlequin tie on 9, and split 7 chips"]
+  expect tab.texts(css(".wagered")) == ["takes 3", "loses 2", "takes 4", "out for 1"]
+  expect purses(tab) == "121 118 122 119" and tab.count(css(".coin")) == 7
+  wait(4s)
+  expect tab.texts(css(".chance")) == List.filled(24, "17") and purses(tab) == "119 119 119 119"
+  wait(1m)
+  expect tab.is_visible("7 of 7") and purses(tab) == "121 118 122 119"
+}
+
+test "its showdown fits a narrow window, with Next dance in reach and no room left for namings" {
+  set_time_limit(2m)
+  (width, height) = each((360, 640), (390, 800), (820, 1100), (1080, 1100))
+  tab = open_ball([old_dance([2, 7, 4, 6], "rrrrsss")])
+  tab.resize(width, height)
+  (panel, last) = (tab.bounding_box(css(".result")), tab.bounding_box(css(".own-mask")))
+  expect panel.y + panel.height - (last.y + last.height) < 20.0
+  expect not tab.overflows_horizontally(css("html"))
+  button = tab.bounding_box("Next dance")
+  expect is_in_window(button, width, height)
+  click_middle(tab, button)
+  expect tab.is_visible("Dance 2 of 7")
+}
+
+test "such dances are in the standings, and are saved again as they were" {
+  earlier: List<SavedDance> = [
+    SavedDance { ..old_dance([5, 2, 9, 1], "rswssss"), guess: 5 },
+    SavedDance { ..old_dance([8, 2, 4, 9], "wwrw"), guess: 7 },
+  ]
+  tab = open_ball(earlier + [old_dance([3, 4, 5, 6], "r")])
+  tab.click(css("button.choice", showing: "jade 2"))
+  expect saved_dances(tab) == earlier + [SavedDance { ..masked([3, 4, 5, 6], "r"), guess: 2 }]
+  expect ledger(tab).join(" ") == "1 jade 5 ✓ +1 -2 +2 -1 2 jade 8 +3 -1 -1 -1"
+  expect tab.texts(css(".standing")) == ["You 123", "Harlequin 120", "Contessa 116", "Doctor 116"]
+}
+
+test "a night of them goes to the richest" {
+  (last, said) = each(
+    ("wsww", "You win the night"),
+    ("wwsw", "Contessa wins the night"),
+    ("www", "You, Contessa and Harlequin share the night"),
+  )
+  tab = open_ball(List.filled(6, old_dance([1, 2, 3, 4], "www")) + [old_dance([1, 2, 3, 4], last)])
+  tab.click("See who won the night")
+  expect tab.texts(css(".headline")) == [said]
+}
+
+test "nothing that a restless player does breaks an old showdown" {
+  set_time_limit(2m)
+  open_ball([old_dance([2, 7, 4, 6], "rsrwrss")]).run_random_steps(80)
 }
 
 const walkover = `{"ranks":[2,7,4,6],"wagers":["withdraw","withdraw","withdraw"],"guess":2,`

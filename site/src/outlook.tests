@@ -1,16 +1,20 @@
 // The proof covers what the views are given. These cover what ends up on the screen, and
 // test/hidden_mask.py compares every attribute of the built page as well.
 import test_tabs { BrowserTab, css, open_tab }
-import ./helpers { bettings_of_each_kind, endings_of_each_kind }
+import ./helpers { bettings_of_each_kind, endings_of_each_kind, letters_of }
 import ./saved { SavedDance }
-import ./visits { masked, old_dance, open_ball, open_betting, show_dance, whisper_switch }
+import ./visits { masked, open_ball, open_betting, store_ball, walkovers, whisper_switch }
 
 with test_tabs
 
+fn ranks_left_by(rivals: [Int]) -> List<Int> {
+  List.filled_by(9, i => i + 1).filter(own => not rivals.has(own))
+}
+
 // Opens the second dance, in which Harlequin speaks first, once in each mask that you might wear.
 fn in_each_mask(rivals: [Int], letters: Str, look: fn(BrowserTab) -> Text) -> List<Text> {
-  List.filled_by(9, i => i + 1).filter(own => not rivals.has(own)).map(own => {
-    tab = open_ball([old_dance([1, 2, 3, 4], "www"), masked([own] + rivals, letters)])
+  ranks_left_by(rivals).map(own => {
+    tab = open_ball(walkovers(1) + [masked([own] + rivals, letters)])
     seen = look(tab)
     tab.close()
     seen
@@ -48,49 +52,41 @@ test "your mask stays hidden while the rivals bet on at 16 without you" {
   expect screens.all(screen => screen == screens[0])
 }
 
+// Shows the dance that follows the earlier ones, after these wagers, in each mask that you might
+// wear. The screens must all be the same, and this gives one. `variety` picks the rivals and the
+// guess.
+fn screen_in_any_mask(
+  tab: BrowserTab,
+  earlier: [SavedDance],
+  betting: Betting,
+  variety: Size,
+) -> Text {
+  // The guess of 5 is right in just one of the masks.
+  rivals = [[7, 9, 3], [1, 2, 8]][variety % 2]
+  guess = if variety % 3 == 0 { some(5) } else { none }
+  screens = ranks_left_by(rivals).map(own => {
+    dance = SavedDance { ..masked([own] + rivals, letters_of(betting)), guess, has_whisper: true }
+    store_ball(tab, earlier + [dance])
+    tab.screen()
+  })
+
+  expect screens.all(screen => screen == screens[0]) and tab.count(css(".odds")) == 6
+  screens[0]
+}
+
 test "at any stake, in any dance and on anyone's turn, the screen is the same in any mask" {
   set_time_limit(3m)
-  (tab, earlier_count) = (open_tab("/"), each(0..7))
-  for i, betting in bettings_of_each_kind((earlier_count + 1) % 4) {
-    // The guess of 5 is right in just one of the masks.
-    (rivals, guess) = ([[7, 9, 3], [1, 2, 8]][i % 2], if i % 3 == 0 { some(5) } else { none })
-    wagers = betting.moves.map(move => move.wager)
-    screens = List.filled_by(9, n => n + 1).filter(own => not rivals.has(own)).map(own => {
-      show_dance(tab, earlier_count, SavedDance {
-        ranks: [own] + rivals,
-        wagers,
-        guess,
-        has_whisper: true,
-      })
-
-      tab.screen()
-    })
-
-    expect screens[0].contains("Stake {betting.stake}") and screens.all(it => it == screens[0])
-    expect tab.count(css(".odds")) == 6
+  (tab, earlier) = (open_tab("/"), walkovers(each(0..7)))
+  for i, betting in bettings_of_each_kind((earlier.size + 1) % 4) {
+    expect screen_in_any_mask(tab, earlier, betting, i).contains("Stake {betting.stake}")
   }
 }
 
 test "however the betting has ended, in any dance, the naming's screen is the same in any mask" {
   set_time_limit(3m)
-  (tab, earlier_count) = (open_tab("/"), each(0..7))
-  for i, betting in endings_of_each_kind((earlier_count + 1) % 4) {
-    (rivals, guess) = ([[7, 9, 3], [1, 2, 8]][i % 2], if i % 3 == 0 { some(5) } else { none })
-    wagers = betting.moves.map(move => move.wager)
-    screens = List.filled_by(9, n => n + 1).filter(own => not rivals.has(own)).map(own => {
-      show_dance(tab, earlier_count, SavedDance {
-        ranks: [own] + rivals,
-        wagers,
-        guess,
-        has_whisper: true,
-        naming: :awaited,
-      })
-
-      tab.screen()
-    })
-
-    expect screens[0].contains("Name your mask") and screens.all(it => it == screens[0])
-    expect tab.count(css(".odds")) == 6
+  (tab, earlier) = (open_tab("/"), walkovers(each(0..7)))
+  for i, betting in endings_of_each_kind((earlier.size + 1) % 4) {
+    expect screen_in_any_mask(tab, earlier, betting, i).contains("Name your mask")
   }
 }
 

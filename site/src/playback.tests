@@ -4,7 +4,7 @@ import ./cast { guest_at }
 import ./helpers { dance_of }
 import ./masks { all_masks, all_seats }
 import ./minds
-import ./visits { open_betting, open_old_showdown }
+import ./visits { open_betting, open_showdown }
 import ./words
 
 with test_tabs
@@ -57,7 +57,7 @@ test "the bubbles show how a wager changed each guess" {
 test "after every wager, each bubble draws its own guest's belief, and crosses out what they see" {
   set_time_limit(2m)
   (ranks, letters) = each(([5, 2, 9, 1], "rswsrsrss"), ([8, 3, 4, 7], "srswrww"))
-  tab = open_old_showdown(ranks, letters)
+  tab = open_showdown(ranks, letters)
   for count in 0..=letters.size {
     tab.press("right")
     then = dance_of(ranks, letters[..count])
@@ -73,7 +73,7 @@ test "after every wager, each bubble draws its own guest's belief, and crosses o
 }
 
 test "a guest who is all but sure of her mask isn't shown as certain" {
-  tab = open_old_showdown([3, 9, 8, 7], "ssssrwww")
+  tab = open_showdown([3, 9, 8, 7], "ssssrwww")
   tab.type("Wager to replay", "8")
   expect tab.texts(css(".contessa .chance")) == ["<1", "<1", "<1", "<1", "<1", ">99"]
 }
@@ -132,7 +132,7 @@ test "the chart follows each guest's chance of the truth, and a click on it seek
 }
 
 test "a 51 stands higher than a 36 that was 61" {
-  tab = open_old_showdown([2, 7, 4, 6], "rrrrsss")
+  tab = open_showdown([2, 7, 4, 6], "rrrrsss")
   tab.type("Wager to replay", "6")
   expect tab.texts(css(".contessa .chance"))[0] == "61"
   tab.type("Wager to replay", "7")
@@ -145,7 +145,7 @@ test "a 51 stands higher than a 36 that was 61" {
 test "after every wager, each figure stands just on top of its solid bar" {
   set_time_limit(2m)
   (ranks, letters) = each(([2, 7, 4, 6], "rrrrsss"), ([3, 9, 8, 7], "ssssrwww"))
-  tab = open_old_showdown(ranks, letters)
+  tab = open_showdown(ranks, letters)
   tab.set_reduced_motion(true)
   for _ in 0..=letters.size {
     tab.press("right")

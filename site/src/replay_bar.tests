@@ -2,7 +2,7 @@
 import test_tabs { BoundingBox, BrowserTab, css, wait }
 import ./pointers { click_middle, is_in_window }
 import ./saved { SavedDance }
-import ./visits { choose_in, old_dance, open_ball, open_naming }
+import ./visits { after_namings, choose_in, masked, open_ball, open_naming }
 
 with test_tabs
 
@@ -43,8 +43,8 @@ test "if the replay starts by itself, Pause is still where it was" {
 
 // The second has eleven wagers, and purses that fall below 100 on the way.
 fn dances_to_replay() -> List<List<SavedDance>> {
-  usual = old_dance([2, 7, 4, 6], "rrrrsss")
-  [[usual], [usual, old_dance([9, 8, 1, 3], "srsrsrsrwss")]]
+  usual = masked([2, 7, 4, 6], "rrrrsss")
+  [after_namings([usual]), after_namings([usual, masked([9, 8, 1, 3], "srsrsrsrwss")])]
 }
 
 test "in any window, no step of a replay moves a control, the table or anything below them" {

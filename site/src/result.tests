@@ -1,15 +1,14 @@
 // The verdict's panel, and its button that goes on.
 import test_tabs { css }
 import ./pointers { click_middle, is_in_window }
-import ./saved { SavedDance }
-import ./visits { old_dance, open_ball, open_old_showdown }
+import ./visits { after_namings, masked, open_ball, open_showdown, walkovers }
 
 with test_tabs
 
 test "Next dance is in reach, and not on top of the verdict, the controls or the chart" {
   set_time_limit(2m)
   (width, height) = each((360, 640), (390, 800), (820, 1100))
-  tab = open_old_showdown([2, 7, 4, 6], "rrrrsss")
+  tab = open_showdown([2, 7, 4, 6], "rrrrsss")
   tab.resize(width, height)
   button = tab.bounding_box("Next dance")
   expect is_in_window(button, width, height)
@@ -24,12 +23,7 @@ test "Next dance is in reach, and not on top of the verdict, the controls or the
 test "in any narrow window, the button covers no word or line, and stays in reach as you scroll" {
   set_time_limit(3m)
   (width, height) = each((320, 568), (360, 640), (720, 900), (721, 900), (844, 390), (1080, 800))
-  finished = SavedDance {
-    ..old_dance([2, 7, 4, 6], "rrrrsss"),
-    naming: :made([none, none, some(4), some(3)]),
-  }
-
-  tab = open_ball(List.filled(each(0, 6), old_dance([1, 2, 3, 4], "www")) + [finished])
+  tab = open_ball(after_namings(walkovers(each(0, 6)) + [masked([2, 7, 4, 6], "rrrrsss")]))
   tab.resize(width, height)
 
   // This looks at the showdown, and again once the thought bubbles are up.
@@ -50,9 +44,8 @@ test "in any narrow window, the button covers no word or line, and stays in reac
 }
 
 test "the verdict's panel is no taller than what it holds" {
-  tab = open_old_showdown([2, 7, 4, 6], "rrrrsss")
+  tab = open_showdown([2, 7, 4, 6], "rrrrsss")
   tab.resize(each(390, 820, 1080), 1100)
-  (panel, last) =
-    (tab.bounding_box(css(".panel:has(.verdict)")), tab.bounding_box(css(".own-mask")))
+  (panel, last) = (tab.bounding_box(css(".panel:has(.verdict)")), tab.bounding_box(css(".shares")))
   expect panel.y + panel.height - (last.y + last.height) < 20.0
 }

@@ -3,8 +3,8 @@ import test_tabs { BrowserTab, becomes_true, css, wait }
 import ./pointers { is_in_window }
 import ./saved { SavedDance }
 import ./visits {
-  is_at_naming, masked, old_dance, open_ball, open_betting, saved_text, store_ball, store_text,
-  whisper_switch,
+  after_namings, is_at_naming, masked, open_ball, open_betting, saved_text, store_ball, store_text,
+  walkovers, whisper_switch,
 }
 
 with test_tabs
@@ -46,10 +46,9 @@ test "however a showdown comes, in any dance and window, the page goes to its to
   set_time_limit(3m)
   cause = each(Cause.all)
   (width, height, earlier_count) = each((360, 640, 0), (844, 390, 3), (1280, 500, 6))
-  earlier = List.filled(earlier_count, old_dance([1, 2, 3, 4], "www"))
+  earlier = walkovers(earlier_count)
   waiting = SavedDance { ..masked([2, 7, 4, 6], "www"), guess: 2 }
-  passed = SavedDance { ..waiting, naming: :made([none, none, none, none]) }
-  finished = earlier + [passed]
+  finished = after_namings(earlier + [waiting])
   tab = open_ball(earlier + [waiting])
   tab.resize(width, height)
   tab.set_frame_rate(4)

@@ -1,26 +1,30 @@
 import test_tabs { becomes_true, css, open_tab, wait }
 import ./saved { SavedDance }
-import ./visits { masked, old_dance, open_ball, stay_until_the_naming }
+import ./visits {
+  after_namings, masked, open_ball, open_showdown, stay_until_the_naming, walkovers,
+}
 
 with test_tabs
 
 test "the standings list each finished dance, and keep your present mask hidden" {
-  tab = open_ball([
-    SavedDance { ..old_dance([5, 2, 9, 1], "rswssss"), guess: 5 },
-    SavedDance { ..old_dance([8, 2, 4, 9], "wwrw"), guess: 7 },
-    masked([3, 4, 5, 6], "r"),
+  // Harlequin names rightly in the first dance and wrongly in the second, and the Doctor wrongly in
+  // both.
+  finished = after_namings([
+    SavedDance { ..masked([5, 2, 9, 1], "rswssss"), guess: 5 },
+    SavedDance { ..masked([8, 2, 4, 9], "wwrw"), guess: 7 },
   ])
+  tab = open_ball(finished + [masked([3, 4, 5, 6], "r")])
   tab.click("Standings")
   expect tab.texts(css(".headline")) == ["The night so far"]
-  expect tab.texts(css(".standing")) == ["You 123", "Harlequin 120", "Contessa 116", "Doctor 116"]
+  expect tab.texts(css(".standing")) == ["You 123", "Harlequin 120", "Contessa 116", "Doctor 108"]
   expect tab.texts(css(".podium .rank")) == ["?", "5", "4", "6"]
   expect tab.texts(css("tbody :is(th, td)")).join(" ")
-    == "1 jade 5 ✓ +1 -2 +2 -1 2 jade 8 +3 -1 -1 -1"
+    == "1 jade 5 ✓ +1 -2 +6 -5 2 jade 8 +3 -1 -5 -5"
   expect tab.is_visible("You guessed your mask in 1 of 2 dances.")
 }
 
 test "starting over in mid-ball asks first" {
-  tab = open_ball([old_dance([1, 2, 3, 4], "www"), masked([1, 2, 3, 4], "ss")])
+  tab = open_ball(walkovers(1) + [masked([1, 2, 3, 4], "ss")])
   tab.click("Standings")
   tab.click("Start a new ball")
   tab.click("Keep dancing")
@@ -31,13 +35,16 @@ test "starting over in mid-ball asks first" {
 }
 
 test "the richest win the night, together if they are level" {
-  // In a walkover the last to speak wins, so six of them leave you and the Contessa 2 up.
+  // In a walkover the last to speak wins, so six of them leave you and the Contessa 2 up. The
+  // other two fall behind by naming wrongly.
   (last, said) = each(
     ("wsww", "You win the night"),
     ("wwsw", "Contessa wins the night"),
-    ("www", "You, Contessa and Harlequin share the night"),
+    ("www", "You and Contessa share the night"),
   )
-  tab = open_ball(List.filled(6, old_dance([1, 2, 3, 4], "www")) + [old_dance([1, 2, 3, 4], last)])
+  tab = open_ball(
+    after_namings(List.filled(6, masked([2, 7, 4, 6], "www")) + [masked([2, 7, 4, 6], last)])
+  )
   tab.click("See who won the night")
   expect tab.texts(css(".headline")) == [said]
 }
@@ -60,7 +67,7 @@ test "a whole ball can be played, and then another begun" {
 }
 
 test "a player who never guessed is told so" {
-  tab = open_ball([old_dance([2, 7, 4, 6], "www")])
+  tab = open_showdown([2, 7, 4, 6], "www")
   tab.click("Standings")
   expect tab.texts(css(".guesses")) == ["You made no guesses."]
 }
@@ -70,7 +77,8 @@ test "the line about guesses goes by the finished dances, whichever of them had 
 
   // You wear the 2 each time, and have guessed it in a third dance that isn't over.
   guesses: [Int?; 2] = [each(none, some(2), some(5)), each(none, some(2), some(5))]
-  finished = guesses.map(guess => SavedDance { ..old_dance([2, 7, 4, 6], "www"), guess })
+  finished =
+    after_namings(guesses.map(guess => SavedDance { ..masked([2, 7, 4, 6], "www"), guess }))
   tab = open_ball(finished + [SavedDance { ..masked([2, 7, 4, 6], "s"), guess: 2 }])
   tab.click("Standings")
   said = match guesses {

@@ -2,15 +2,15 @@
 import test_tabs { becomes_true, css, open_tab, wait }
 import ./saved { SavedDance }
 import ./visits {
-  choose_in, is_at_naming, masked, old_dance, open_ball, open_betting, open_naming, purses,
-  saved_dances, store_ball,
+  after_namings, choose_in, is_at_naming, masked, open_ball, open_betting, open_naming, purses,
+  saved_dances, store_ball, walkovers,
 }
 
 with test_tabs
 
 test "a tab that has missed four dances doesn't save over them" {
   tab = open_betting([2, 7, 4, 6], "sss")
-  later = List.filled(4, old_dance([2, 7, 4, 6], "www")) + [masked([1, 7, 4, 6], "sss")]
+  later = walkovers(4) + [masked([1, 7, 4, 6], "sss")]
   store_ball(tab, later, is_heard: false)
   tab.click(css("button.stay"))
   expect saved_dances(tab) == later and tab.is_visible("Dance 5 of 7")
@@ -20,19 +20,19 @@ type Change = join | wager | guess | rival | pass | next_dance | new_ball
 
 test "no change is made to a ball that has been replaced, and the tab catches up instead" {
   set_time_limit(2m)
-  (change, finished) = (each(Change.all), old_dance([2, 7, 4, 6], "www"))
+  change = each(Change.all)
   tab = open_ball(match change {
     :join => []
     :wager | :guess => [masked([2, 7, 4, 6], "sss")]
     :rival => [masked([2, 7, 4, 6], "s")]
     :pass => [masked([2, 7, 4, 6], "www")]
-    :next_dance => [finished]
-    :new_ball => List.filled(7, finished)
+    :next_dance => walkovers(1)
+    :new_ball => walkovers(7)
   })
 
   // It's your turn in each of these, so nothing should happen until you wager.
   (count, letters) = each((0, "rss"), (1, "rs"))
-  newer = List.filled(count, finished) + [masked([9, 8, 1, 3], letters)]
+  newer = walkovers(count) + [masked([9, 8, 1, 3], letters)]
   store_ball(tab, newer, is_heard: false)
   match change {
     :join => tab.click("Join the ball")
@@ -65,20 +65,15 @@ test "a second tab shows your naming, and can't choose again" {
 
 test "nor can a tab that hasn't heard of the naming, whatever it tries" {
   tab = open_ball([SavedDance { ..masked([2, 7, 4, 6], "rrrrsss"), guess: 5 }])
-  named = SavedDance {
-    ..old_dance([2, 7, 4, 6], "rrrrsss"),
-    guess: 2,
-    naming: :made([some(2), none, some(4), some(3)]),
-  }
-
-  store_ball(tab, [named], is_heard: false)
+  named = after_namings([SavedDance { ..masked([2, 7, 4, 6], "rrrrsss"), guess: 2 }], choice: :name)
+  store_ball(tab, named, is_heard: false)
   if each(none, some("m"), some("x")) is some(key) {
     tab.press(key)
   } else {
     tab.click(css("button.choice", showing: "jade 8"))
   }
 
-  expect saved_dances(tab) == [named] and purses(tab) == "106 168 106 100"
+  expect saved_dances(tab) == named and purses(tab) == "106 168 106 100"
 }
 
 test "whichever tab is closed, the rivals go on in those that are left" {

@@ -2,6 +2,7 @@
 import json
 import test_tabs { BrowserTab, becomes_true, css, open_tab }
 import ./helpers { wagers_of }
+import ./host { Choice }
 import ./saved { SavedBall, SavedDance }
 
 // A dance after these wagers, with the masks still on. If the wagers end the betting, it's at its
@@ -10,9 +11,22 @@ pub fn masked(take ranks: List<Int>, letters: Str) -> SavedDance {
   SavedDance { ranks, wagers: wagers_of(letters), naming: :awaited }
 }
 
-// A dance that was finished before there were namings.
-pub fn old_dance(take ranks: List<Int>, letters: Str) -> SavedDance {
-  SavedDance { ranks, wagers: wagers_of(letters), naming: :not_held }
+// The ball's dances so far, with each naming held that hasn't been. You make this choice every
+// time, and the rivals choose as they do on the page.
+pub fn after_namings(dances: [SavedDance], choice: Choice = :pass) -> List<SavedDance> {
+  var finished = List<SavedDance>()
+  for dance in dances {
+    var ball = SavedBall { dances: finished + [dance] }.restore() else panic("that can't be played")
+    expect ball.dance.is_over() or host.hold_naming(edit ball, choice)
+    finished = SavedBall.from(ball).dances
+  }
+
+  finished
+}
+
+// A ball's first dances, finished as quickly as can be. The Doctor empties the dish in each.
+pub fn walkovers(count: Size) -> List<SavedDance> {
+  after_namings(List.filled(count, masked([1, 2, 3, 4], "www")))
 }
 
 // Saves as another tab would. Unless it `is_heard`, this tab finds out only when it next saves.
@@ -33,12 +47,6 @@ pub fn open_ball(take dances: List<SavedDance>) -> BrowserTab {
   tab
 }
 
-// Has the tab hear of a ball in which this dance follows so many walkovers.
-pub fn show_dance(tab: BrowserTab, earlier_count: Int, take dance: SavedDance) {
-  dances = List.filled(earlier_count, old_dance([1, 2, 3, 4], "www")) + [dance]
-  store_ball(tab, dances)
-}
-
 // These open the first dance, in which the Contessa speaks first, after the wagers that are given.
 pub fn open_betting(take ranks: List<Int>, letters: Str) -> BrowserTab {
   tab = open_ball([masked(ranks, letters)])
@@ -52,8 +60,9 @@ pub fn open_naming(take ranks: List<Int>, letters: Str) -> BrowserTab {
   tab
 }
 
-pub fn open_old_showdown(take ranks: List<Int>, letters: Str) -> BrowserTab {
-  open_ball([old_dance(ranks, letters)])
+// You have passed the naming.
+pub fn open_showdown(take ranks: List<Int>, letters: Str) -> BrowserTab {
+  open_ball(after_namings([masked(ranks, letters)]))
 }
 
 // Has the tab hear of its own ball, with one more dance, whose masks are still on.

@@ -1,5 +1,5 @@
 import test_tabs { becomes_true, css, open_tab, wait }
-import ./visits { dish, is_at_naming, open_betting, open_old_showdown }
+import ./visits { dish, is_at_naming, open_betting, open_showdown }
 
 with test_tabs
 
@@ -58,7 +58,7 @@ test "a tie and a walkover are called what they are" {
     ("rswssss", "You and Harlequin tie on 9, and split 7 chips"),
     ("rwww", "Contessa takes 5 chips unopposed"),
   )
-  expect open_old_showdown([5, 2, 9, 1], letters).texts(css(".verdict")) == [verdict]
+  expect open_showdown([5, 2, 9, 1], letters).texts(css(".verdict")) == [verdict]
 }
 
 test "the others play on after you withdraw, even across a reload" {

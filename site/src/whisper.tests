@@ -3,8 +3,8 @@
 import test_tabs { css, open_tab, wait }
 import ./saved { SavedDance }
 import ./visits {
-  add_dance, choose_in, dish, is_whisper_off, ledger, masked, odds, old_dance, open_ball,
-  open_betting, open_naming, purses, saved_dances, store_ball, whisper_switch,
+  add_dance, after_namings, choose_in, dish, is_whisper_off, ledger, masked, odds, open_ball,
+  open_betting, open_naming, purses, saved_dances, store_ball, walkovers, whisper_switch,
 }
 
 with test_tabs
@@ -56,10 +56,9 @@ test "hidden odds stay hidden as the dance goes on, and have followed the wagers
 test "odds that you hid don't hide those that another tab buys in a later dance, or a new ball" {
   tab = open_ball([with_whisper("rrr")])
   tab.click(whisper_switch())
-  later: List<SavedDance> = each(
-    [old_dance([2, 7, 4, 6], "www"), with_whisper("rr")],
-    [SavedDance { ..with_whisper("rrr"), ranks: [9, 8, 1, 3] }],
-  )
+  later: List<SavedDance> = each(walkovers(1) + [with_whisper("rr")], [
+    SavedDance { ..with_whisper("rrr"), ranks: [9, 8, 1, 3] },
+  ])
   store_ball(tab, later)
   expect tab.is_checked(whisper_switch()) and tab.count(css(".odds")) == 6
 }
@@ -73,7 +72,7 @@ test "a tab that hasn't heard of the purchase doesn't pay again" {
 
 test "a tab that has missed the next dance buys nothing in it, and shows no odds" {
   tab = open_betting([2, 7, 4, 6], "rrr")
-  later = [old_dance([2, 7, 4, 6], "www"), masked([2, 7, 4, 6], "rr")]
+  later = walkovers(1) + [masked([2, 7, 4, 6], "rr")]
   store_ball(tab, later, is_heard: false)
   tab.click(whisper_switch())
   expect saved_dances(tab) == later and is_whisper_off(tab)
@@ -90,9 +89,7 @@ test "buying it doesn't put off a rival's wager" {
 }
 
 // Four of these leave you just 16 for each dance to come.
-fn costly_dances() -> List<SavedDance> {
-  List.filled(4, SavedDance { ..with_whisper("rrrrsss"), naming: :made([none, none, none, none]) })
-}
+fn costly_dances() -> List<SavedDance> { after_namings(List.filled(4, with_whisper("rrrrsss"))) }
 
 test "if a wager may need the 2 chips, the switch says so and sells nothing, until you withdraw" {
   tab = open_ball(costly_dances() + [masked([2, 7, 4, 6], "rrr")])
@@ -107,8 +104,8 @@ test "if a wager may need the 2 chips, the switch says so and sells nothing, unt
 }
 
 test "at the last naming, you're short of a whisper only if you haven't the 2 chips" {
-  lost = List.filled(2, old_dance([2, 7, 4, 6], "rrrrsss"))
-  tab = open_ball(costly_dances() + lost + [masked([2, 7, 4, 6], "rrrrsss")])
+  lost = masked([2, 7, 4, 6], "rrrrsss")
+  tab = open_ball(after_namings(costly_dances() + [lost, lost]) + [lost])
   tab.click(css("label"))
   expect tab.texts(css("label small")) == ["You have only 0."] and is_whisper_off(tab)
 }

@@ -3,11 +3,13 @@
 import test_tabs { BrowserTab, css, open_tab }
 import ./betting { Betting }
 import ./dance { player }
-import ./helpers { bettings_from, bettings_of_each_kind, endings_of_each_kind }
+import ./helpers { bettings_from, bettings_of_each_kind, endings_of_each_kind, letters_of }
+import ./host { Choice }
 import ./pointers { is_in_window }
 import ./saved { SavedBall, SavedDance }
 import ./visits {
-  add_dance, choose_in, odds, old_dance, open_naming, purses, store_ball, whisper_switch,
+  add_dance, after_namings, choose_in, masked, odds, open_naming, purses, store_ball,
+  whisper_switch,
 }
 
 with test_tabs
@@ -56,6 +58,8 @@ test "there's no warning if you can name either way, or can't either way" {
   expect purses(tab).starts_with(after) and tab.texts(css(".prompt"))[0].starts_with(prompt)
 }
 
+fn at(betting: Betting) -> SavedDance { masked([2, 7, 4, 6], letters_of(betting)) }
+
 // Plays on in every way, to find whether you could end up able to name only without the whisper.
 fn could_cost_the_naming(earlier: [SavedDance], betting: Betting) -> Bool {
   endings = bettings_from(betting).filter(it => it.is_over())
@@ -69,34 +73,16 @@ fn could_cost_the_naming(earlier: [SavedDance], betting: Betting) -> Bool {
   })
 }
 
-fn at(betting: Betting) -> SavedDance {
-  SavedDance {
-    ranks: [2, 7, 4, 6],
-    wagers: betting.moves.map(move => move.wager),
-    naming: :awaited,
-  }
-}
-
 test "whatever you have to spare, and at any stake, it warns just if it could cost you the naming" {
   set_time_limit(3m)
-  usual = old_dance([2, 7, 4, 6], "rrrrsss")
-  right = SavedDance {
-    ..usual,
-    guess: 2,
-    has_whisper: true,
-    naming: :made([some(2), none, some(4), some(3)]),
-  }
+  usual = masked([2, 7, 4, 6], "rrrrsss")
+  right = SavedDance { ..usual, guess: 2, has_whisper: true }
+  wrong = SavedDance { ..usual, guess: 5, has_whisper: each(false, true) }
 
   // Between them, these leave you from 2 to 9 more than the highest stakes would take.
-  first = each(usual, right)
-  second = SavedDance {
-    ..usual,
-    guess: 5,
-    has_whisper: each(false, true),
-    naming: :made([each(none, some(5)), none, none, none]),
-  }
-
-  earlier = [first, second] + List.filled(each(0, 4), usual)
+  first = each(after_namings([usual]), after_namings([right], choice: :name))
+  first_two = after_namings(first + [wrong], choice: each(Choice.all))
+  earlier = after_namings(first_two + List.filled(each(0, 4), usual))
 
   (tab, opener) = (open_tab("/"), (earlier.size + 1) % 4)
   for betting in bettings_of_each_kind(opener) + endings_of_each_kind(opener) {
