@@ -25,6 +25,13 @@ test "trying on a mask shows the scores that it would give, until it's taken off
   expect tab.texts(css(".score")) == ["?", "7 or 11", "9 + 4 = 13", "3 + 4 = 7"]
 }
 
+test "a screen reader is told each guest's mask, and that yours is a guess" {
+  tab = open_betting([2, 7, 4, 6], "rrr")
+  tab.click(choice("jade 5"))
+  expect [".you", ".contessa", ".harlequin", ".doctor"].map(it => tab.name_of(css(".portrait{it}")))
+    == ["You: perhaps jade 5", "Contessa: ruby 7", "Harlequin: ruby 4", "Doctor: azure 6"]
+}
+
 test "the showdown judges your guess, and the next dance forgets it" {
   (guess, verdict) = each(
     ("jade 2", "You wore the jade 2, just as you guessed!"),

@@ -4,7 +4,7 @@ import ./cast { guest_at }
 import ./helpers { dance_of }
 import ./masks { all_masks, all_seats }
 import ./minds
-import ./visits { open_betting, open_showdown }
+import ./visits { open_betting, open_naming, open_showdown }
 import ./words
 
 with test_tabs
@@ -18,6 +18,7 @@ fn after_showdown() -> BrowserTab {
 }
 
 fn heading(tab: BrowserTab) -> Text { tab.texts(css(".caption h2"))[0] }
+fn caption(tab: BrowserTab) -> Text { tab.texts(css(".caption p"))[0] }
 
 test "the replay plays by itself after the showdown, and stops at the end" {
   tab = after_showdown()
@@ -49,9 +50,31 @@ test "the bubbles show how a wager changed each guess" {
     "Expected score 6.7 ▼2.3",
     "Expected score 5.2 ▼2.1",
   ]
-  expect tab.texts(css(".caption p"))[0]
+  expect caption(tab)
     == "Contessa reckoned the chance of winning at 67%. "
       + "You lose the most heart, from an expected score of 6.7 to 3.6."
+}
+
+test "the caption gives the verdict at the showdown, and calls your own bluff in the replay" {
+  tab = open_naming([2, 7, 4, 6], "rrrrsss")
+  tab.press("x")
+  expect caption(tab)
+    == "Contessa takes 64 chips with a score of 11. But what was everyone thinking?"
+  tab.type("Wager to replay", "4")
+  expect tab.is_visible("4 of 7") and heading(tab) == "You raise to 16"
+  expect caption(tab)
+    == "A bluff! You could reckon the chance of winning at 1%. Nobody's hopes move much."
+}
+
+test "the chart has a sign for each wager, and the caption says who gains heart from a stay" {
+  tab = open_naming([2, 7, 4, 6], "swww")
+  tab.press("x")
+  expect tab.texts(css(".chart .wager")) == ["●", "✕", "✕", "✕"]
+  tab.type("Wager to replay", "1")
+  expect tab.is_visible("1 of 4")
+  expect caption(tab)
+    == "Contessa reckoned the chance of winning at 67%. "
+      + "Doctor gains the most heart, from an expected score of 7.3 to 9.7."
 }
 
 test "after every wager, each bubble draws its own guest's belief, and crosses out what they see" {

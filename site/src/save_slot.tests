@@ -14,6 +14,20 @@ test "a damaged save gives a fresh invitation" {
   expect tab.is_visible("Join the ball")
 }
 
+test "joining keeps a copy of a save that can't be read, but not of one that breaks the rules" {
+  (tab, is_readable) = (open_tab("/"), each(false, true))
+  if is_readable {
+    store_ball(tab, [masked([1, 1, 8, 9], "")])
+  } else {
+    store_text(tab, "not JSON")
+  }
+
+  tab.reload()
+  tab.click("Join the ball")
+  expect tab.stored(:unsent, "ball.unread") == if is_readable { none } else { some("not JSON") }
+  expect tab.stored(:unsent, "ball.replaced") is none
+}
+
 test "if the save is lost, the next invitation doesn't bring back a deal that you've seen" {
   tab = open_tab("/")
   tab.click("Join the ball")

@@ -1,7 +1,8 @@
 import test_tabs { becomes_true, css, open_tab, wait }
 import ./saved { SavedDance }
 import ./visits {
-  after_namings, masked, open_ball, open_showdown, stay_until_the_naming, walkovers,
+  after_namings, masked, open_ball, open_betting, open_showdown, stay_until_the_naming, walkovers,
+  whisper_switch,
 }
 
 with test_tabs
@@ -21,6 +22,14 @@ test "the standings list each finished dance, and keep your present mask hidden"
   expect tab.texts(css("tbody :is(th, td)")).join(" ")
     == "1 jade 5 ✓ +1 -2 +6 -5 2 jade 8 +3 -1 -5 -5"
   expect tab.is_visible("You guessed your mask in 1 of 2 dances.")
+}
+
+test "in mid-dance, the standings go by the purses, less the wagers and the whisper" {
+  tab = open_betting([2, 7, 4, 6], "rrr")
+  tab.click(css("button.choice", showing: "jade 5"))
+  tab.click(whisper_switch())
+  tab.click("Standings")
+  expect tab.texts(css(".standing")) == ["Contessa 118", "You 117", "Harlequin 116", "Doctor 112"]
 }
 
 test "starting over in mid-ball asks first" {

@@ -38,6 +38,12 @@ test "there is no raising at the limit" {
   expect tab.texts(css(".wagers small")) == ["at the limit", "pay 8", "give up 8"]
 }
 
+test "once you have withdrawn, every button says that you're out" {
+  tab = open_betting([2, 7, 4, 6], "rws")
+  tab.click(css("button.withdraw"))
+  expect tab.texts(css(".wagers small")) == List.filled(3, "you're out")
+}
+
 test "the showdown pays the winner, and the next dance takes one ante" {
   tab = open_betting([8, 2, 4, 9], "rssssss")
   tab.click(css("button.stay"))
