@@ -5,6 +5,7 @@ limits site
   may connect to self
 
   // The save holds the player's mask, so no view may read it.
-  only site/src/game may use Storage
+  only site/src/game, site/src/dice may use Storage
+  only site/src/game, site/src/rivals may use site/src/dice.stet
 
 ui site/

@@ -3,6 +3,7 @@ import widgets/dialog
 import widgets/tooltips
 import ./ball { Ball, dance_count }
 import ./commands
+import ./dice
 import ./evidence { Evidence }
 import ./game
 import ./host
@@ -54,7 +55,7 @@ claim never uses Evidence.belief except [
 ]
 
 // There's one way to save, so that every change takes the same care over other tabs' play.
-claim never uses Storage.set except [game.store, game.take_dice]
+claim never uses Storage.set except [game.store, dice.bring_here]
 claim never uses game.store except [game.save]
 
 view Page() {

@@ -1,10 +1,10 @@
 // The ball that's being played, which is saved after every change.
 import json
-import page
 import storage
 import ./ball { Ball }
 import ./betting { Wager }
 import ./dance { Dance, player }
+import ./dice
 import ./host { Choice }
 import ./masks { Mask }
 import ./outlook { Outlook }
@@ -72,20 +72,7 @@ pub fn the_views_get_just_the_outlook() {
   claim (@phase == :invitation) == (@saved_ball.restore() is none)
   claim @phase == :invitation or (@phase == :naming) == @ball.dance.is_at_naming()
   claim @phase == :invitation or (@phase == :unmasked) == @ball.dance.is_over()
-
-  // A rival's pause goes by this too, so no mask may have a say in it.
-  claim @has_dice == (@dice_holder.value == @this_tab)
 }
-
-// If every tab rolled for a rival, each would save its own answer. So only one has the dice, which
-// is the last to have been opened or played in.
-var this_tab = page.uuid()
-live dice_holder = storage.slot("dice_holder", "", shows_notice: false)
-pub live has_dice = @dice_holder.value == @this_tab
-
-pub fn take_dice() { @dice_holder.set(@this_tab) }
-
-task take_dice_on_opening { take_dice() }
 
 // Catching up drops a rival's wager, so she has to make it again, even if the betting is the same.
 pub var times_caught_up = 0
@@ -206,7 +193,7 @@ fn save(changed: Ball) {
     any missed_save() returned newer { stored == (newer else SavedBall.from(changed)) }
   }
 
-  take_dice()
+  dice.bring_here()
   if missed_save() is some(newer) {
     store(newer)
     @times_caught_up += 1

@@ -1,6 +1,7 @@
 // When each rival wagers. No claim can see a `sleep`, so the pauses are kept here, where the ball
 // can't be read. Like the views, this file knows only what the player does.
 import ./dance { player }
+import ./dice
 import ./game
 
 live betting = game.outlook.betting
@@ -9,19 +10,19 @@ task let_rivals_wager {
   run while game.phase == :betting and not game.is_loading
 
   // If two tabs take the dice at once, a whole pause is time enough to hear which has kept them.
-  restart on @betting, game.has_dice, game.times_caught_up
+  restart on @betting, dice.are_here, game.times_caught_up
 
   // A wager can't be taken back and rolled again.
   claim game.take_rival_turn.calls.size <= 1
-  claim if game.take_rival_turn called { old game.has_dice }
+  claim if game.take_rival_turn called { old dice.are_here }
 
   seat = @betting.turn else return
   if seat == player { return }
 
-  if not game.has_dice {
+  if not dice.are_here {
     // If she hasn't wagered by then, the tab that had them is closed or asleep.
     await sleep(3s)
-    game.take_dice()
+    dice.bring_here()
     return
   }
 
