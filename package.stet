@@ -5,7 +5,10 @@ limits site
   may connect to self
 
   // The save holds the player's mask, so no view may read it.
-  only site/src/game, site/src/dice may use Storage
-  only site/src/game, site/src/rivals may use site/src/dice.stet
+  only site/src/save_slot, site/src/dice may use Storage
+  only site/src/game may use site/src/save_slot.stet except site/src/save_slot.is_loading, site/src/save_slot.times_caught_up
+
+  // Nor may one take the dice from another tab.
+  only site/src/save_slot, site/src/rivals may use site/src/dice.stet
 
 ui site/

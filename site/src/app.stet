@@ -19,6 +19,7 @@ import ./replay
 import ./replay_bar { ReplayBar }
 import ./result { Result }
 import ./rivals
+import ./save_slot
 import ./saved { SavedBall }
 import ./scene { Scene }
 import ./speech { Speech }
@@ -55,11 +56,11 @@ claim never uses Evidence.belief except [
 ]
 
 // There's one way to save, so that every change takes the same care over other tabs' play.
-claim never uses Storage.set except [game.store, dice.bring_here]
-claim never uses game.store except [game.save]
+claim never uses Storage.set except [save_slot.store, dice.bring_here]
+claim never uses save_slot.store except [save_slot.save]
 
 view Page() {
-  if game.is_loading {
+  if save_slot.is_loading {
     <div class="blank"></div>
     return
   }

@@ -1,58 +1,26 @@
-// The ball that's being played, which is saved after every change.
-import json
-import storage
+// The ball that's being played, and the moves that change it. Each move ends by saving the whole
+// ball, and what the page shows is read back from that save.
 import ./ball { Ball }
 import ./betting { Wager }
 import ./dance { Dance, player }
-import ./dice
 import ./host { Choice }
 import ./masks { Mask }
 import ./outlook { Outlook }
-import ./saved { SavedBall }
+import ./save_slot { save }
 
 pub type Phase = invitation | betting | naming | unmasked
 
-const save_key = "ball"
+// The ball in the save, which is none until the player has joined one.
+live joined: Ball? = save_slot.contents.restore()
 
-// Only this area outlasts a crash.
-live slot = storage.slot(save_key, SavedBall {}, area: :unsent)
-
-// Earlier releases saved here, and their tabs still may. It counts only until this one has saved,
-// even if that save can no longer be read.
-live earlier_slot = storage.slot(save_key, SavedBall {})
-var save_at_opening = Storage.get(:unsent, save_key)
-
-live saved_ball = @slot.found
-  else if @save_at_opening is none { @earlier_slot.value } else { SavedBall {} }
-
-// What a crash has taken comes back a moment after the page opens, unless it's saved over first. So
-// nothing is shown or played until then.
-pub var is_loading = true
-
-task wait_for_the_save {
-  // There's no such file, but the answer waits its turn behind what's being put back.
-  _ = await Storage.get_file(save_key)
-  @is_loading = false
-}
-
-// A browser whose disk never answers mustn't leave the page blank.
-task give_up_waiting {
-  run while @is_loading
-
-  await sleep(10s)
-  @is_loading = false
-}
-
-// This one stands in until there's a ball to restore.
-var unsaved_ball = host.new_ball()
-
-live restored = @saved_ball.restore()
+// The ball that the invitation shows, and that joining saves.
+var on_offer = host.new_ball()
 
 // The ball holds the player's mask, so it stays in this file, and the views get only the outlook.
-live ball = @restored else @unsaved_ball
+live ball = @joined else @on_offer
 pub live outlook = Outlook(@ball)
 
-pub live phase: Phase = if @restored is none {
+pub live phase: Phase = if @joined is none {
   :invitation
 } else if @outlook.unmasked is not none {
   :unmasked
@@ -62,20 +30,18 @@ pub live phase: Phase = if @restored is none {
   :betting
 }
 
-// So all that's proved of an Outlook is true of what the page shows. Nothing calls this, which
-// would be a `proof fn` if one could name a live value.
+// So all that's proved of an Outlook is true of what the page shows. Nothing calls these two, which
+// would be `proof fn`s if one could name a live value.
 pub fn the_views_get_just_the_outlook() {
-  claim @saved_ball
-    == (@slot.found else if @save_at_opening is none { @earlier_slot.value } else { SavedBall {} })
-  claim @ball == (@saved_ball.restore() else @unsaved_ball)
+  claim @ball == (save_slot.contents.restore() else @on_offer)
   claim @outlook == Outlook(@ball)
-  claim (@phase == :invitation) == (@saved_ball.restore() is none)
+}
+
+pub fn the_phase_follows_the_ball() {
+  claim (@phase == :invitation) == (save_slot.contents.restore() is none)
   claim @phase == :invitation or (@phase == :naming) == @ball.dance.is_at_naming()
   claim @phase == :invitation or (@phase == :unmasked) == @ball.dance.is_over()
 }
-
-// Catching up drops a rival's wager, so she has to make it again, even if the betting is the same.
-pub var times_caught_up = 0
 
 // The host is asked once, about the ball as it stands, and the answer is what's saved.
 pub fn take_rival_turn() {
@@ -95,12 +61,12 @@ pub fn begin() {
   claim before save(saved) { saved == old @ball }
   claim save called
   claim host.new_ball.calls.size == 1
-  claim last host.new_ball returned fresh and @unsaved_ball == fresh
+  claim last host.new_ball returned fresh and @on_offer == fresh
 
   save(@ball)
 
   // If the save is ever lost, the next invitation mustn't offer masks that have come off already.
-  @unsaved_ball = host.new_ball()
+  @on_offer = host.new_ball()
 }
 
 pub fn start_over() {
@@ -181,45 +147,4 @@ pub fn next_dance() {
 
   var changed = copy @ball
   if host.deal_next_dance(edit changed) { save(changed) }
-}
-
-// If another tab has played on unheard, its ball stands, and this tab catches up with it.
-// `slot.change` would do that too, but no claim above can be proved of a function that calls it.
-fn save(changed: Ball) {
-  // What's stored is the whole ball, as it was handed over, or else just what another tab stored.
-  claim missed_save.calls.size == 1
-  claim store.calls.size == 1
-  claim before store(stored) {
-    any missed_save() returned newer { stored == (newer else SavedBall.from(changed)) }
-  }
-
-  dice.bring_here()
-  if missed_save() is some(newer) {
-    store(newer)
-    @times_caught_up += 1
-  } else {
-    store(SavedBall.from(changed))
-  }
-}
-
-// A claim doesn't see what a slot writes, so it asks about the calls of this instead.
-fn store(whole: SavedBall) { @slot.set(whole) }
-
-fn missed_save() -> SavedBall? {
-  claim if result is some(newer) {
-    newer != @saved_ball
-      and last Storage.get(_, save_key) returned some(text)
-      and json.try_decode<SavedBall>(text) == newer
-  }
-
-  // An earlier release's tab can't undo what this one has saved.
-  claim before Storage.get(area, _) {
-    area == :unsent or (area == :local and Storage.get(:unsent, save_key) returned none)
-  }
-
-  // After a save that failed, it's the storage that is behind.
-  if @slot.has_failed { return none }
-  text = try (Storage.get(:unsent, save_key) else Storage.get(:local, save_key))
-  stored = try json.try_decode<SavedBall>(text)
-  if stored == @saved_ball { none } else { stored }
 }

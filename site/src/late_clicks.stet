@@ -2,6 +2,7 @@
 // often just as the player reaches for one. So for the first second of each, whatever stands there
 // takes no clicks.
 import ./game { Phase }
+import ./save_slot
 
 // The phase, once it has been on show for a second, or if the page opened at it.
 var settled_phase: Phase? = game.phase
@@ -15,7 +16,7 @@ var pressed_too_soon = false
 task allow_for_reaching {
   restart on game.phase
 
-  if game.is_loading { @settled_phase = game.phase }
+  if save_slot.is_loading { @settled_phase = game.phase }
   if @settled_phase == game.phase { return }
   @settled_phase = none
   await sleep(1s)

@@ -3,14 +3,15 @@
 import ./dance { player }
 import ./dice
 import ./game
+import ./save_slot
 
 live betting = game.outlook.betting
 
 task let_rivals_wager {
-  run while game.phase == :betting and not game.is_loading
+  run while game.phase == :betting and not save_slot.is_loading
 
   // If two tabs take the dice at once, a whole pause is time enough to hear which has kept them.
-  restart on @betting, dice.are_here, game.times_caught_up
+  restart on @betting, dice.are_here, save_slot.times_caught_up
 
   // A wager can't be taken back and rolled again.
   claim game.take_rival_turn.calls.size <= 1
