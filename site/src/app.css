@@ -6,7 +6,6 @@ main { display: grid; grid-template-columns: minmax(0, 1fr) 21rem; align-items: 
 .progress { margin: 0 0.5rem; font: 1.1rem var(--font-heading); white-space: nowrap }
 .controls { position: relative; display: grid; align-items: center; min-height: 7.5rem; padding: 0.7rem 1.25rem; background: var(--panel) }
 aside { display: grid; gap: 0.75rem }
-.just-scrolled :is(header button, .controls) { pointer-events: none }
 
 /* This is taller than the page to come, so that a reload can go back to where you had scrolled. */
 .blank { height: 300rem }

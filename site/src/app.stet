@@ -9,7 +9,7 @@ import ./game
 import ./host
 import ./how_to_play { HowToPlay }
 import ./invitation { Invitation, JoinBar }
-import ./late_clicks
+import ./late_clicks { GuardedIfScrolled }
 import ./mirror { Mirror }
 import ./naming_bar { NamingBar }
 import ./naming_result { OwnNaming }
@@ -65,11 +65,7 @@ view Page() {
     return
   }
 
-  <div
-    class="page"
-    class.just-scrolled={late_clicks.may_land_anywhere}
-    on.keydown={commands.hear_key(event)}
-  >
+  <div class="page" on.keydown={commands.hear_key(event)}>
     <Masthead/>
     <main on.pointerdown={late_clicks.note_press()}><Floor/><Sidebar/></main>
     match commands.overlay {
@@ -90,12 +86,14 @@ view Masthead() {
   <header id="masthead" class.beside-dock={game.phase == :unmasked}>
     <h1>"The Mask You Wear"</h1>
     <p class="progress">"Dance {game.outlook.past.size + 1} of {dance_count}"</p>
-    <button class="ghost" aria-label="Standings" on.click={commands.run(:open(:standings))}>
-      <Icon name={icons.crown}/><span class="wide-only">"Standings"</span>
-    </button>
-    <button class="ghost" aria-label="How to play" on.click={commands.run(:open(:rules))}>
-      <Icon name={icons.circle_question_mark}/><span class="wide-only">"How to play"</span>
-    </button>
+    <GuardedIfScrolled>
+      <button class="ghost" aria-label="Standings" on.click={commands.run(:open(:standings))}>
+        <Icon name={icons.crown}/><span class="wide-only">"Standings"</span>
+      </button>
+      <button class="ghost" aria-label="How to play" on.click={commands.run(:open(:rules))}>
+        <Icon name={icons.circle_question_mark}/><span class="wide-only">"How to play"</span>
+      </button>
+    </GuardedIfScrolled>
   </header>
 }
 
@@ -119,7 +117,9 @@ view Floor() {
         :betting => <WagerBar betting={game.outlook.betting} on.wager={game.wager(value)}/>
         :naming => <NamingBar outlook={game.outlook} on.choose={game.choose(value)}/>
         :unmasked => if game.outlook.unmasked is some(dance) {
-          <ReplayBar verdict={words.describe_showdown(dance)}/>
+          <GuardedIfScrolled>
+            <ReplayBar verdict={words.describe_showdown(dance)}/>
+          </GuardedIfScrolled>
         }
       }
     </div>

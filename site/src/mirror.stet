@@ -1,7 +1,7 @@
 // The masks that the player might be wearing, to try on and to guess from.
 import ./dance { player }
 import ./dish { whisper_cost }
-import ./late_clicks
+import ./late_clicks { GuardedArea }
 import ./mask_art { MaskIcon }
 import ./masks { Deal, Mask, all_masks }
 import ./outlook { Outlook }
@@ -66,20 +66,15 @@ pub view Mirror(outlook: Outlook, on.guess: Mask, on.buy) {
 
 view WhisperSwitch(outlook: Outlook, is_on: Bool, on.flip) {
   live is_short = not outlook.has_whisper and not outlook.can_buy_whisper
-  live is_at_naming = outlook.betting.is_over()
 
   // On a phone, the naming moves this to where a mask stood. A click on its words counts too.
-  <div
-    class="whisper"
-    role="presentation"
-    on.click={if @is_at_naming and late_clicks.is_stray(event) { event.prevent_default() }}
-  >
+  <GuardedArea class="whisper">
     <label>
       <input
         type="checkbox"
         role="switch"
         checked={is_on}
-        aria-disabled={@is_short or (@is_at_naming and late_clicks.are_likely)}
+        aria-disabled={@is_short or late_clicks.are_refused}
         on.change={on.flip()}
       />
       if outlook.has_whisper {
@@ -92,7 +87,7 @@ view WhisperSwitch(outlook: Outlook, is_on: Bool, on.flip) {
         <small class="caution">"It {warning.name} leave you too few chips to name."</small>
       }
     </label>
-  </div>
+  </GuardedArea>
 }
 
 fn describe_shortage(outlook: Outlook) -> Text {

@@ -3,7 +3,7 @@ import ./choice_bar { ChoiceBar }
 import ./dance { player }
 import ./dish { naming_cost }
 import ./host { Choice }
-import ./late_clicks
+import ./late_clicks { GuardedButton }
 import ./outlook { Outlook }
 
 pub view NamingBar(outlook: Outlook, on.choose: Choice) {
@@ -13,23 +13,17 @@ pub view NamingBar(outlook: Outlook, on.choose: Choice) {
     betting={outlook.betting}
   >
     <div class="namings">
-      <button
+      <GuardedButton
         class="name"
-        aria-disabled={
-          late_clicks.are_likely or outlook.guess is none or not outlook.can_afford_naming
-        }
-        on.click={if not late_clicks.is_stray(event) { on.choose(:name) }}
+        is_disabled={outlook.guess is none or not outlook.can_afford_naming}
+        on.press={on.choose(:name)}
       >
         <b>"Name"</b>
         <small>{describe_naming(outlook)}</small>
-      </button>
-      <button
-        class="pass"
-        aria-disabled={late_clicks.are_likely}
-        on.click={if not late_clicks.is_stray(event) { on.choose(:pass) }}
-      >
+      </GuardedButton>
+      <GuardedButton class="pass" on.press={on.choose(:pass)}>
         <b>"Pass"</b><small>"for free"</small>
-      </button>
+      </GuardedButton>
     </div>
   </ChoiceBar>
 }

@@ -1,7 +1,7 @@
 // How a dance ended.
 import ./dance { Dance, player }
 import ./dish { whisper_cost }
-import ./late_clicks
+import ./late_clicks { GuardedButton }
 import ./naming_result { NamingResult }
 import ./words
 
@@ -19,13 +19,9 @@ pub view Result(dance: Dance, is_last: Bool, on.next) {
       "You wore the " <b>{dance.deal.worn[player].name()}</b> {judge_guess(dance)}
     </p>
     <div class="dock">
-      <button
-        class="primary"
-        aria-disabled={late_clicks.are_likely}
-        on.click={if not late_clicks.is_stray(event) { on.next() }}
-      >
+      <GuardedButton class="primary" on.press={on.next()}>
         if is_last { "See who won the night" } else { "Next dance" }
-      </button>
+      </GuardedButton>
     </div>
     if dance.naming is :made(_) { <NamingResult dance={dance}/> }
     if dance.has_whisper {

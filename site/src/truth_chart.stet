@@ -1,7 +1,7 @@
 // How much chance each guest gave to the mask that they really wore, wager by wager.
 import ./betting { Wager }
 import ./cast { guest_at }
-import ./late_clicks
+import ./late_clicks { GuardedArea }
 import ./masks { Deal, Seat, all_seats }
 import ./replay { Frame }
 import ./words
@@ -25,33 +25,30 @@ pub view TruthChart(frames: [Frame], deal: Deal, position: Int, on.seek: Int) {
       "Yours is what the wagers suggested, whatever you guessed."
     </p>
     // The legend has the same figures, and the slider seeks for those with no pointer.
-    <svg
-      class="chart"
-      viewBox="0 0 {width} 194"
-      role="presentation"
-      on.click={
-        if not late_clicks.is_stray(event) { on.seek(position_under(event, frames.size - 1)) }
-      }
-    >
-      for level in [0.0, 0.5, 1.0] key words.percent(level) {
-        <path class="grid" d="M{left} {height_of(level)}H{right}"/>
-        <text class="level" x={left - 7.0} y={height_of(level) + 3.5}>{words.percent(level)}</text>
-      }
-      <path class="cursor" d="M{left + F64(position) * spacing} {top}V{bottom}"/>
-      for i, frame in frames key i {
-        move = frame.move else continue
-        <text class="wager {guest_at(move.seat).name}" x={left + F64(i) * spacing} y="187">
-          {sign_of(move.wager)}
-        </text>
-      }
-      for seat in all_seats {
-        heights = frames.map(frame => height_of(insight(frame, deal, seat)))
-        <g class={guest_at(seat).name}>
-          <polyline points={points_along(heights, spacing)}/>
-          <circle cx={left + F64(position) * spacing} cy={heights[position]} r="4.5"/>
-        </g>
-      }
-    </svg>
+    <GuardedArea on.press={on.seek(position_under(value, frames.size - 1))}>
+      <svg class="chart" viewBox="0 0 {width} 194" role="presentation">
+        for level in [0.0, 0.5, 1.0] key words.percent(level) {
+          <path class="grid" d="M{left} {height_of(level)}H{right}"/>
+          <text class="level" x={left - 7.0} y={height_of(level) + 3.5}>
+            {words.percent(level)}
+          </text>
+        }
+        <path class="cursor" d="M{left + F64(position) * spacing} {top}V{bottom}"/>
+        for i, frame in frames key i {
+          move = frame.move else continue
+          <text class="wager {guest_at(move.seat).name}" x={left + F64(i) * spacing} y="187">
+            {sign_of(move.wager)}
+          </text>
+        }
+        for seat in all_seats {
+          heights = frames.map(frame => height_of(insight(frame, deal, seat)))
+          <g class={guest_at(seat).name}>
+            <polyline points={points_along(heights, spacing)}/>
+            <circle cx={left + F64(position) * spacing} cy={heights[position]} r="4.5"/>
+          </g>
+        }
+      </svg>
+    </GuardedArea>
     <p class="muted signs">
       for wager in Wager.all { <span>"{sign_of(wager)} {wager.name}"</span> }
     </p>

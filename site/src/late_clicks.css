@@ -1,0 +1,2 @@
+.guarded { display: contents }
+.shut { pointer-events: none }
