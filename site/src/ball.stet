@@ -1,5 +1,6 @@
 // A whole evening: seven dances, and the purses that are carried through them.
 import ./betting { Betting, Wager, ante, max_stake }
+import ./budget { Budget }
 import ./dance { Dance, player }
 import ./dish { naming_cost, whisper_cost }
 import ./masks { Deal, Mask, Seat, all_seats, example_deal, seat_count }
@@ -80,36 +81,36 @@ pub fn Ball.is_last_dance(self) -> Bool { @dance.is_last }
 pub fn Ball.is_over(self) -> Bool { @is_last_dance() and @dance.is_over() }
 pub fn Ball.dances(self) -> List<Dance> { @past + [@dance] }
 
-// What a purse must still hold once a naming is paid for.
-pub fn Ball.reserve(self) -> Int { (dance_count - @past.size - 1) * max_stake }
+pub fn Ball.budget(self, seat: Seat) -> Budget {
+  claim if not @dance.is_over() { result.purse == @purse(seat) }
+  claim result.reserve == left_to_match(@dance.betting, seat) + 16 * (6 - @past.size)
 
-// The pot doesn't count, since who takes it depends on their own mask.
-pub fn Ball.can_afford_naming(self, seat: Seat) -> Bool {
-  claim if not @dance.is_over() { result == (@purse(seat) - 4 >= 16 * (6 - @past.size)) }
-
-  spent = @dance.betting.paid[seat] + @dance.paid_for_whisper(seat)
-  @brought[seat] - spent - naming_cost >= @reserve()
-}
-
-// What the player's purse must still hold once the whisper is paid for.
-pub fn Ball.whisper_reserve(self) -> Int {
-  @reserve() + @dance.betting.most_paid_by(player) - @dance.betting.paid[player]
-}
-
-// As for a naming, the pot doesn't count.
-pub fn Ball.can_buy_whisper(self) -> Bool {
-  spec betting = @dance.betting
-  spec to_match = if betting.is_in[player] and not betting.is_over() {
-    16 - betting.paid[player]
-  } else {
-    0
+  paid = @dance.betting.paid[seat]
+  for_this_dance = @dance.betting.most_paid_by(seat) - paid
+  for_later_dances = (dance_count - @past.size - 1) * max_stake
+  Budget {
+    purse: @brought[seat] - paid - @dance.paid_for_whisper(seat),
+    reserve: for_this_dance + for_later_dances,
   }
+}
 
+spec fn left_to_match(betting: Betting, seat: Seat) -> Int {
+  if betting.is_in[seat] and not betting.is_over() { 16 - betting.paid[seat] } else { 0 }
+}
+
+pub fn Ball.can_afford_naming(self, seat: Seat) -> Bool {
+  spec needed = left_to_match(@dance.betting, seat) + 16 * (6 - @past.size)
+  claim if not @dance.is_over() { result == (@purse(seat) - 4 >= needed) }
+
+  @budget(seat).can_spare(naming_cost)
+}
+
+pub fn Ball.can_buy_whisper(self) -> Bool {
+  spec to_match = left_to_match(@dance.betting, player)
   spec is_affordable = @purse(player) - 2 >= to_match + 16 * (6 - @past.size)
   claim result == (not @dance.has_whisper and not @dance.is_over() and is_affordable)
 
-  if @dance.has_whisper or @dance.is_over() { return false }
-  @purse(player) - whisper_cost >= @whisper_reserve()
+  not @dance.has_whisper and not @dance.is_over() and @budget(player).can_spare(whisper_cost)
 }
 
 // Until the player's stake is final, it counts as the highest.
@@ -121,8 +122,8 @@ pub fn Ball.whisper_warning(self) -> Warning? {
   claim (result is not none) == (@can_buy_whisper() and left >= needed and left - 2 < needed)
   claim if result is some(warning) { (warning == :will) == is_final }
 
-  spare = @purse(player) - @whisper_reserve()
-  if not @can_buy_whisper() or not naming_cost <= spare < naming_cost + whisper_cost { return none }
+  if not @can_buy_whisper() or not @can_afford_naming(player) { return none }
+  if @budget(player).can_spare(whisper_cost + naming_cost) { return none }
   if @dance.betting.is_still_betting(player) { :may } else { :will }
 }
 
@@ -282,7 +283,13 @@ pub proof fn no_whisper_costs_the_naming_unwarned(now: Ball, without: Ball, boug
   require (now.dance.betting.is_in[player] and not now.dance.betting.is_over())
     or without.dance.betting.paid[player] == now.dance.betting.paid[player]
 
-  spec is_lost = without.can_afford_naming(player) and not bought.can_afford_naming(player)
+  // It's lost if the betting were to end there, and the player could name only without the whisper.
+  spec needed = 4 + 16 * (6 - now.past.size)
+  spec is_lost = without.budget(player).purse >= needed and bought.budget(player).purse < needed
+  claim if without.dance.betting.is_over() {
+    is_lost == (without.can_afford_naming(player) and not bought.can_afford_naming(player))
+  }
+
   claim if is_lost { now.whisper_warning() is not none }
   claim if now.whisper_warning() == some(:will) { is_lost }
 }

@@ -65,7 +65,7 @@ pub view Mirror(outlook: Outlook, on.guess: Mask, on.buy) {
 }
 
 view WhisperSwitch(outlook: Outlook, is_on: Bool, on.flip) {
-  live is_short = not outlook.has_whisper and not outlook.can_buy_whisper
+  live is_short = not outlook.has_whisper and not outlook.budget.can_spare(whisper_cost)
 
   // On a phone, the naming moves this to where a mask stood. A click on its words counts too.
   <GuardedArea class="whisper">
@@ -82,17 +82,14 @@ view WhisperSwitch(outlook: Outlook, is_on: Bool, on.flip) {
       } else {
         "Whisper me the odds for {whisper_cost} chips"
       }
-      if @is_short { <small>{describe_shortage(outlook)}</small> }
+      if @is_short {
+        <small>"You {words.describe_shortage(outlook.budget, "wagers")}."</small>
+      }
       if outlook.whisper_warning is some(warning) {
         <small class="caution">"It {warning.name} leave you too few chips to name."</small>
       }
     </label>
   </GuardedArea>
-}
-
-fn describe_shortage(outlook: Outlook) -> Text {
-  if outlook.whisper_reserve == 0 { return "You have only {outlook.purses[player]}." }
-  "You must keep {outlook.whisper_reserve} for the wagers to come."
 }
 
 view Prospect(deal: Deal, is_in: [Bool; 4]) {

@@ -3,6 +3,7 @@
 import ./ball { Ball, Warning }
 import ./belief { Belief }
 import ./betting { Betting }
+import ./budget { Budget }
 import ./dance { Dance, player }
 import ./masks { Mask, Seat, Sight, seat_count }
 import ./minds
@@ -17,12 +18,8 @@ pub data Outlook {
   unmasked: Dance?,
   purses: [Int; 4],
   dish: Size,
-  can_afford_naming: Bool,
-  // What the player must keep for the dances to come.
-  reserve: Int,
-  can_buy_whisper: Bool,
-  // What they must keep for those, and for the wagers that may be left in this one.
-  whisper_reserve: Int,
+  // What the player can spare for a naming or the whisper.
+  budget: Budget,
   whisper_warning: Warning?,
   // Nobody has won until the ball is over.
   winners: List<Seat>,
@@ -35,11 +32,11 @@ pub fn Outlook.new(ball: Ball) -> Outlook {
   claim result.unmasked == if ball.dance.is_over() { some(ball.dance) } else { none }
   claim every seat in 0..seat_count { result.purses[seat] == ball.purse(seat) }
   claim result.dish == ball.dance.chips_in_dish()
-  claim result.can_afford_naming == ball.can_afford_naming(player)
-  claim result.reserve == 16 * (6 - ball.past.size)
   claim result.has_whisper == ball.dance.has_whisper
-  claim result.can_buy_whisper == ball.can_buy_whisper()
-  claim result.whisper_reserve == ball.whisper_reserve()
+  claim result.budget == ball.budget(player)
+  claim result.budget.can_spare(4) == ball.can_afford_naming(player)
+  claim (result.budget.can_spare(2) and not result.has_whisper and result.unmasked is none)
+    == ball.can_buy_whisper()
   claim result.whisper_warning == ball.whisper_warning()
   claim result.is_over == (ball.past.size == 6 and ball.dance.is_over())
   claim every seat in 0..seat_count {
@@ -56,10 +53,7 @@ pub fn Outlook.new(ball: Ball) -> Outlook {
     unmasked: if ball.dance.is_over() { ball.dance } else { none },
     purses: [ball.purse(0), ball.purse(1), ball.purse(2), ball.purse(3)],
     dish: ball.dance.chips_in_dish(),
-    can_afford_naming: ball.can_afford_naming(player),
-    reserve: ball.reserve(),
-    can_buy_whisper: ball.can_buy_whisper(),
-    whisper_reserve: ball.whisper_reserve(),
+    budget: ball.budget(player),
     whisper_warning: ball.whisper_warning(),
     winners: if ball.is_over() { ball.leaders() } else { [] },
     is_over: ball.is_over(),

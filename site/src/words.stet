@@ -1,5 +1,6 @@
 // The sentences that tell what has happened.
 import ./betting { Move, Wager }
+import ./budget { Budget }
 import ./cast { Guest, guest_at }
 import ./dance { Dance, player }
 import ./masks { Seat, all_seats }
@@ -44,6 +45,13 @@ pub fn describe_showdown(dance: Dance) -> Text {
 
   reason = if dance.betting.count_in() == 1 { "unopposed" } else { "with a score of {score}" }
   "{does(winners[0], "take")} {pot} chips {reason}"
+}
+
+// Ends a sentence that begins with "you", on why they can't spare any more. `needs` names what the
+// reserve is for.
+pub fn describe_shortage(budget: Budget, needs: Str) -> Text {
+  if budget.reserve == 0 { return "have only {budget.purse}" }
+  "must keep {budget.reserve} for the {needs} to come"
 }
 
 // Rounding never passes off the unlikely as impossible, or the likely as certain.
