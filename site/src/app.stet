@@ -99,7 +99,7 @@ view Masthead() {
 
 view Floor() {
   <div class="scene">
-    <Stage scene={Scene(game.outlook, playback.move_count)}>
+    <Stage scene={Scene(game.outlook, playback.frame?.move_count)}>
       view overhead(seat) {
         if playback.frame is some(frame) and game.outlook.mask_at(seat) is some(worn) {
           <ThoughtBubble frame={frame} seat={seat} worn={worn}/>

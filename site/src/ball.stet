@@ -22,7 +22,7 @@ pub type Ball {
 }
   claim @past.size < dance_count
   claim @dance.is_last == (@past.size + 1 == dance_count)
-  claim @brought.sum() + @dance.dish == seat_count * starting_purse
+  claim @brought.sum() + @dance.opening_dish == seat_count * starting_purse
   claim every seat in 0..seat_count { @brought[seat] >= (dance_count - @past.size) * max_stake }
   // Whoever has named could afford to, without the pot.
   claim every seat in 0..seat_count {
@@ -226,7 +226,7 @@ pub fn Ball.begin_next_dance(edit self, deal: Deal) -> Bool {
     @dance == Dance {
       deal,
       betting: Betting((old @dance.betting.opener + 1) % seat_count),
-      dish: old @dance.chips_in_dish(),
+      opening_dish: old @dance.chips_in_dish(),
       is_last: @past.size == 6,
     }
   }
@@ -239,7 +239,7 @@ pub fn Ball.begin_next_dance(edit self, deal: Deal) -> Bool {
   next = Dance {
     deal,
     betting: Betting(opener),
-    dish: @dance.chips_in_dish(),
+    opening_dish: @dance.chips_in_dish(),
     is_last: @past.size + 2 == dance_count,
   }
 

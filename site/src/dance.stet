@@ -18,8 +18,8 @@ pub data Dance {
   // Whether the player has paid to be told the odds.
   has_whisper: Bool = false,
   naming: Naming = :awaited,
-  // What the earlier dances left in the dish.
-  dish: Held = 0,
+  // What the earlier dances left in the dish. `chips_in_dish` gives what's there now.
+  opening_dish: Held = 0,
   is_last: Bool = false,
 }
 
@@ -79,9 +79,9 @@ pub fn Dance.sharing(self) -> Sharing {
     result.calls[seat] == if @is_over() { @call_of(seat) } else { :passed }
   }
 
-  claim result == Sharing(@dish + @paid_for_whisper(player), result.calls, @is_last and @is_over())
+  claim result == Sharing(@opening_dish + @paid_for_whisper(player), result.calls, @is_last and @is_over())
 
-  held = @dish + @paid_for_whisper(player)
+  held = @opening_dish + @paid_for_whisper(player)
   if not @is_over() { return Sharing(held, [:passed; 4], false) }
   Sharing(held, [@call_of(0), @call_of(1), @call_of(2), @call_of(3)], @is_last)
 }

@@ -17,6 +17,7 @@ pub data Outlook {
   // The present dance in full, once the masks are off.
   unmasked: Dance?,
   purses: [Int; 4],
+  // What's in the dish now, with the whisper's price if it has been paid.
   dish: Size,
   // What the player can spare for a naming or the whisper.
   budget: Budget,

@@ -13,9 +13,6 @@ pub live frames: List<Frame> = @finished_dance.map(frames_of) else []
 pub live frame: Frame? = if @position is some(at) { @frames.get(at) } else { none }
 pub live last_position = max(@frames.size - 1, 0)
 
-// How many of the dance's moves are on show, which is all of them outside a replay.
-pub live move_count = @frame?.move_count else game.outlook.betting.moves.size
-
 task start_after_showdown {
   restart on @finished_dance
 

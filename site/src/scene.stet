@@ -13,44 +13,46 @@ pub data Place {
   chips: Int,
 }
 
-// A replay is unmasked throughout, and is paid out only at its last step.
-pub data Scene {
-  betting: Betting,
-  places: List<Place>,
-  dish: Size,
-  is_unmasked: Bool,
-  is_paid_out: Bool,
-}
+pub type Act = masked | showdown | replay
 
-// The ball's latest dance, as it stood after this many moves.
-pub fn Scene.new(outlook: Outlook, move_count: Size) -> Scene {
-  deals = deals_to_show(outlook)
+// A replay is paid out only at its last step.
+pub data Scene { act: Act, betting: Betting, places: List<Place>, dish: Size, is_paid_out: Bool }
 
-  // Until the showdown nothing has been paid out, so any of the deals gives the same chips.
-  now = outlook.unmasked else Dance { deal: deals[0], betting: outlook.betting, dish: outlook.dish }
-  then = Dance { ..now, betting: outlook.betting.rewound(move_count) }
+// The ball's latest dance. Once it's over, `replayed` may take it back to just after so many moves.
+pub fn Scene.new(outlook: Outlook, replayed: Size?) -> Scene {
+  dance = outlook.unmasked else return masked_scene(outlook)
+  then = Dance { ..dance, betting: dance.betting.rewound(replayed else dance.betting.moves.size) }
   places = all_seats.map(seat => Place {
     seat,
-    mask: agreed_mask(deals, seat),
-    score: describe_score(deals, seat),
-    purse: outlook.purses[seat] - now.gain(seat) + then.gain(seat),
+    mask: dance.deal.worn[seat],
+    score: describe_score([dance.deal], seat),
+    purse: outlook.purses[seat] - dance.gain(seat) + then.gain(seat),
     chips: if then.is_over() { then.payouts()[seat] } else { then.betting.paid[seat] },
   })
 
   Scene {
+    act: if replayed is none { :showdown } else { :replay },
     betting: then.betting,
     places,
     dish: then.chips_in_dish(),
-    is_unmasked: outlook.unmasked is not none,
     is_paid_out: then.is_over(),
   }
 }
 
-// The truth once it's out, or else the player's guess, or else all that they can't rule out.
-fn deals_to_show(outlook: Outlook) -> List<Deal> {
-  if outlook.unmasked is some(dance) { return [dance.deal] }
+// The chips are just as the outlook has them. The masks and scores go by the player's guess, or
+// else by all that they can't rule out.
+fn masked_scene(outlook: Outlook) -> Scene {
   imagined = all_masks.filter(mask => outlook.guess is none or outlook.guess == mask)
-  imagined.filter_map(mask => outlook.sight.suppose(mask))
+  deals = imagined.filter_map(mask => outlook.sight.suppose(mask))
+  places = all_seats.map(seat => Place {
+    seat,
+    mask: agreed_mask(deals, seat),
+    score: describe_score(deals, seat),
+    purse: outlook.purses[seat],
+    chips: outlook.betting.paid[seat],
+  })
+
+  Scene { act: :masked, betting: outlook.betting, places, dish: outlook.dish, is_paid_out: false }
 }
 
 fn agreed_mask(deals: [Deal], seat: Seat) -> Mask? {
@@ -66,11 +68,12 @@ fn describe_score(deals: [Deal], seat: Seat) -> Text {
   "{mask.rank} + {color_bonus} = {deals[0].score(seat)}"
 }
 
+pub fn Scene.is_unmasked(self) -> Bool { @act != :masked }
 pub fn Scene.has_won(self, seat: Seat) -> Bool { @is_paid_out and @places[seat].chips > 0 }
 
 // Everyone watches the guest who is being waited for, or in a replay, the one who has just wagered.
 pub fn Scene.watched(self) -> Seat? {
-  if @is_unmasked { @betting.moves.last()?.seat } else { @betting.turn else player }
+  if @is_unmasked() { @betting.moves.last()?.seat } else { @betting.turn else player }
 }
 
 pub fn Scene.is_lit(self, seat: Seat) -> Bool {

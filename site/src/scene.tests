@@ -8,7 +8,7 @@ fn scene_of(deal: Deal, wagers: [Wager], guess: Mask?, has_chosen: Bool) -> Scen
   ball.set_guess(guess)
   for wager in wagers { _ = ball.play(ball.dance.betting.turn else break, wager) }
   if has_chosen { _ = ball.make_namings([none; 4]) }
-  Scene(Outlook(ball), ball.dance.betting.moves.size)
+  Scene(Outlook(ball), none)
 }
 
 test "your own mask changes nothing until the showdown" (
@@ -20,7 +20,7 @@ test "your own mask changes nothing until the showdown" (
 ) {
   swapped = deal.sight(player).suppose(other) else return
   shown = scene_of(deal, wagers, guess, has_chosen)
-  if shown.is_unmasked {
+  if shown.is_unmasked() {
     expect shown.places[player].mask == deal.worn[player]
   } else {
     expect shown == scene_of(swapped, wagers, guess, has_chosen)

@@ -5,10 +5,10 @@
 
 /* From the showdown on, the thoughts' room is kept for them, so that no step of the replay moves the
    table or the controls. A bubble whose words take more lines than this allows for shrinks its bars. */
-.for-thoughts { grid-auto-rows: minmax(0, 1fr); height: 10.6rem }
+.showdown, .replay { grid-auto-rows: minmax(0, 1fr); height: 10.6rem }
 
 @container (max-width: 54rem) {
-  .for-thoughts { height: 11.4rem }
+  .showdown, .replay { height: 11.4rem }
 }
 
 /* A withdrawn guest sinks back, but keeps enough color for the mask to be read. */
@@ -40,8 +40,8 @@
 
   /* Four thoughts won't fit side by side, so they take two rows. In a short window they give way to
      the rest of the scene, which needs 22.25rem down to the replay's controls. */
-  .for-thoughts { height: clamp(17.75rem, 100svh - 22.25rem, min(46cqi, 13rem) + 10rem) }
-  .overheads:has(:global(.thought)) { grid-template-columns: repeat(2, minmax(0, 1fr)) }
+  .showdown, .replay { height: clamp(17.75rem, 100svh - 22.25rem, min(46cqi, 13rem) + 10rem) }
+  .replay { grid-template-columns: repeat(2, minmax(0, 1fr)) }
 }
 
 /* This leaves room for the masks at the naming. It's the same in the betting, so that the naming's

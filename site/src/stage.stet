@@ -11,7 +11,7 @@ import ./scene { Scene }
 pub view Stage(scene: Scene, overhead: view(Seat), beside_dish: view()) {
   <div class="room">
     <Ballroom/>
-    <div class="overheads" class.for-thoughts={scene.is_unmasked}>
+    <div class="overheads {scene.act.name}">
       for place in scene.places { <div>overhead(place.seat)</div> }
     </div>
     <div class="guests">
@@ -24,7 +24,7 @@ pub view Stage(scene: Scene, overhead: view(Seat), beside_dish: view()) {
           <Portrait
             guest={guest_at(place.seat)}
             mask={place.mask}
-            is_guess={place.seat == player and place.mask is not none and not scene.is_unmasked}
+            is_guess={place.seat == player and place.mask is not none and not scene.is_unmasked()}
             mood={mood_of(scene, place.seat)}
             gaze={((scene.watched() else place.seat) - place.seat).clamp(-1, 1)}
           />
