@@ -139,7 +139,7 @@ view Sidebar() {
         <TruthChart
           frames={playback.frames}
           deal={dance.deal}
-          position={playback.position else 0}
+          position={playback.marked_position}
           on.seek={playback.seek(value)}
         />
       }

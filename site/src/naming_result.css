@@ -1,7 +1,6 @@
 /* The table's header mustn't rise over the button that stays at the top of a narrow window. */
 .naming-result { isolation: isolate }
 .naming-result :global(:is(td, th)) { height: auto; padding: 0.2rem 0.4rem }
-.gain { color: var(--gold) }
 .shares { margin: 0.5rem 0 0 }
 .own-naming { display: none; margin-left: 0.25rem; font: 600 min(0.95rem, 3.8vw)/1 var(--font-heading); color: var(--gold) }
 

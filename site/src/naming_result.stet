@@ -4,6 +4,7 @@ import extra/data_table
 import ./cast { guest_at }
 import ./dance { Dance, player }
 import ./dish { Sharing }
+import ./gain { Gain }
 import ./masks { Seat, all_seats }
 import ./words
 
@@ -17,8 +18,7 @@ pub view NamingResult(dance: Dance) {
   <div class="naming-result">
     <data_table.Table table={@table} label="The namings" cards={false}>
       view cell(row, field) {
-        text = @table.cell_text(row, field)
-        if field == "chips" and row.chips > 0 { <b class="gain">"+{text}"</b> } else { "{text}" }
+        if field == "chips" { <Gain chips={row.chips}/> } else { "{@table.cell_text(row, field)}" }
       }
     </data_table.Table>
     <p class="shares">"{describe_shares(dance.sharing())} {describe_rest(dance.sharing())}"</p>
@@ -35,8 +35,7 @@ pub view OwnNaming(dance: Dance) {
 fn describe_own_naming(dance: Dance) -> Text {
   call = dance.call_of(player)
   if call == :passed { return "You passed the naming" }
-  gain = dance.sharing().naming_gain(player)
-  "Your naming was {call.name}: {if gain > 0 { "+" } else { "" }}{gain}"
+  "Your naming was {call.name}: {words.signed(dance.sharing().naming_gain(player))}"
 }
 
 fn naming_columns() -> List<data_table.Column> {

@@ -9,14 +9,14 @@ pub view ReplayBar(verdict: Str) {
   live headings = ["The showdown"] + playback.frames.map(heading_of)
   live comments = ["{verdict}. But what was everyone thinking?"]
     + playback.frames.map(frame => frame.commentary())
-  live shown = (playback.position else -1) + 1
+  live shown = playback.position - playback.at_showdown
 
   <div class="bar">
     <div class="caption" aria-live={if playback.is_playing { "off" } else { "polite" }}>
       <h2><OneOf texts={@headings} shown={@shown}/></h2>
       <p><OneOf texts={@comments} shown={@shown}/></p>
     </div>
-    <Transport position={playback.position else 0}/>
+    <Transport position={playback.marked_position}/>
   </div>
 }
 

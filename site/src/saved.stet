@@ -21,8 +21,8 @@ pub data SavedDance is Json {
 
 pub data SavedBall { dances: List<SavedDance> = [] }
 
-// A tab that's left open from an earlier release would save the ball again without what it doesn't
-// know of. It can't read a later version, so it leaves the ball alone.
+// Version 2 added the namings, and version 3 the whisper. An earlier save still opens, with the
+// defaults above for what it lacks.
 pub SavedBall is Json {
   is_saved = true
   version = 3

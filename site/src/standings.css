@@ -7,7 +7,6 @@
 .winner .standing { background: var(--gold); color: var(--ink) }
 .standings :global(:is(td, th)) { height: auto; padding-block: 0.35rem }
 .guesses { text-align: center }
-.gain { color: var(--gold) }
 
 @media (max-width: 45em) {
   .headline { font-size: 1.5rem }

@@ -4,6 +4,7 @@ import extra/data_table
 import widgets/dialog
 import ./cast { Guest, guest_at }
 import ./dance { Dance, player }
+import ./gain { Gain }
 import ./masks { all_seats }
 import ./outlook { Outlook }
 import ./portrait { Portrait }
@@ -68,8 +69,11 @@ view Ledger(dances: List<Dance>) {
   >
     view cell(row, field) {
       text = @table.cell_text(row, field)
-      is_gain = field != "dance" and text.to_int() is some(chips) and chips > 0
-      if is_gain { <b class="gain">"+{text}"</b> } else { "{text}" }
+      if field != "dance" and text.to_int() is some(chips) {
+        <Gain chips={chips}/>
+      } else {
+        "{text}"
+      }
     }
   </data_table.Table>
 }

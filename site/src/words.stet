@@ -54,6 +54,12 @@ pub fn describe_shortage(budget: Budget, needs: Str) -> Text {
   "must keep {budget.reserve} for the {needs} to come"
 }
 
+pub fn signed(chips: Int) -> Text {
+  if chips > 0 { "+{chips}" } else { "{chips}" }
+}
+
+expect [3, 0, -4].map(signed) == ["+3", "0", "-4"]
+
 // Rounding never passes off the unlikely as impossible, or the likely as certain.
 pub fn percent(probability: F64) -> Text {
   if 0.0 < probability < 0.01 { return "<1%" }
