@@ -1,4 +1,4 @@
-"""Serves the built page to Chromium, for the scripts beside this file."""
+"""Serves the built page and drives Chromium, for the scripts beside this file."""
 import contextlib
 import functools
 import http.server
@@ -11,15 +11,9 @@ import sys
 import tempfile
 import threading
 
-# What the browser's own storage calls the page's save. Earlier releases kept theirs under "ball".
-SAVE_KEY = "stet-account/:unsent/ball"
-
 
 class Browser:
-    """Chromium, driven over the DevTools pipe, which is its files 3 and 4.
-
-    Calls go to the window that `session` names, which is the last to be opened unless it's set.
-    """
+    """Chromium, driven over the DevTools pipe, which is its files 3 and 4."""
 
     def __init__(self, program, profile):
         flags = ["--headless", "--remote-debugging-pipe", f"--user-data-dir={profile}"]
@@ -32,7 +26,7 @@ class Browser:
         self.process = subprocess.Popen(
             self.command, stdin=subprocess.PIPE, stdout=subprocess.PIPE, start_new_session=True
         )
-        self.unread, self.events, self.session = b"", [], {}
+        self.unread, self.events = b"", []
 
     def crash(self):
         """Kills all of the browser's processes at once, and starts it again with no window."""
@@ -40,24 +34,22 @@ class Browser:
         self.process.wait()
         self.start()
 
-    def open_window(self, first_script=""):
-        self.session = {}
-        target = self.call("Target.createTarget", url="about:blank", newWindow=True)
-        self.session = self.call("Target.attachToTarget", flatten=True, **target)
-        self.call("Page.enable")
-        self.call("Page.addScriptToEvaluateOnNewDocument", source=first_script)
-        return self.session
+    def restart(self):
+        """Quits, which puts all of the storage on disk, and starts again with no window."""
+        self.call("Browser.close")
+        self.process.wait()
+        self.start()
 
     def receive(self):
         while b"\0" not in self.unread:
             self.unread += self.process.stdout.read1() or sys.exit("Chromium has stopped")
         message, self.unread = self.unread.split(b"\0", 1)
         message = json.loads(message)
-        self.events.append(message.get("method"))
+        self.events.append((message.get("sessionId"), message.get("method")))
         return message
 
-    def call(self, method, **params):
-        request = {"id": 1, "method": method, "params": params, **self.session}
+    def call(self, method, session=None, **params):
+        request = {"id": 1, "method": method, "params": params, **({"sessionId": session} if session else {})}
         self.process.stdin.write(json.dumps(request).encode() + b"\0")
         self.process.stdin.flush()
         while "id" not in (reply := self.receive()):
@@ -66,6 +58,27 @@ class Browser:
             sys.exit(f"{method} failed: {reply}")
         return reply["result"]
 
+    def close(self):
+        self.process.terminate()
+        self.process.wait()
+
+
+class Window:
+    """A new, blank window, which runs `first_script` at the start of each page that it loads."""
+
+    def __init__(self, browser, first_script=""):
+        self.browser = browser
+        self.attach_to_new_window(first_script)
+
+    def attach_to_new_window(self, first_script):
+        self.target = self.browser.call("Target.createTarget", url="about:blank", newWindow=True)
+        self.session = self.browser.call("Target.attachToTarget", flatten=True, **self.target)["sessionId"]
+        self.call("Page.enable")
+        self.call("Page.addScriptToEvaluateOnNewDocument", source=first_script)
+
+    def call(self, method, **params):
+        return self.browser.call(method, self.session, **params)
+
     def visit(self, url):
         self.load("Page.navigate", url=url)
 
@@ -73,22 +86,26 @@ class Browser:
         self.load("Page.reload")
 
     def load(self, method, **params):
-        self.events.clear()
+        self.browser.events.clear()
         self.call(method, **params)
-        while "Page.loadEventFired" not in self.events:
-            self.receive()
+        while (self.session, "Page.loadEventFired") not in self.browser.events:
+            self.browser.receive()
 
     def run(self, function, argument=None):
         source = f"({function})({json.dumps(argument)})"
         reply = self.call("Runtime.evaluate", expression=source, awaitPromise=True, returnByValue=True)
         return reply["result"].get("value")
 
-    def store_ball(self, ball, key=SAVE_KEY):
-        self.run("([key, text]) => localStorage.setItem(key, text)", [key, json.dumps(ball)])
+    def resize(self, width, height, is_phone=False):
+        self.call("Emulation.setDeviceMetricsOverride", width=width, height=height, deviceScaleFactor=1, mobile=is_phone)
 
-    def close(self):
-        self.process.terminate()
-        self.process.wait()
+    def __enter__(self):
+        return self
+
+    def __exit__(self, *_):
+        # It leaves its page first, so that the page has stopped by the time that this returns.
+        self.visit("about:blank")
+        self.browser.call("Target.closeTarget", **self.target)
 
 
 class Site(http.server.SimpleHTTPRequestHandler):

@@ -3,28 +3,21 @@
 
 Only a real browser can lose what a page has stored.
 """
-import time
-
 from chromium import browser_and_site
-from player import CHIPS, USUAL_WAGERS, Player
+from player import CHIPS, Player
+from saves import USUAL_WAGERS
 
-CLICK_LEAVE = """() => {
-  const button = [...document.querySelectorAll("dialog button")].find(it => it.textContent === "Leave");
-  button?.click();
-  return button !== undefined;
-}"""
+LEAVE_BUTTON = """() => [...document.querySelectorAll("dialog button")].find(it => it.textContent === "Leave")"""
 
-WAIT_FOR_PLAYER = """async () => {
-  const selector = "button.stay:not([aria-disabled=true]), button.pass, .verdict";
-  do await new Promise(done => setTimeout(done, 100)); while (!document.querySelector(selector));
-}"""
+# What's there once the page waits for the player.
+YOUR_MOVE = "button.stay:not([aria-disabled=true]), button.pass, .verdict"
 
 # All that play changes, but for what the replay moves by itself.
 PLAY = ".progress, .guest .rank, .wager-list, .tally, .odds, .result"
 
 
 def check_pass_stands():
-    player.open_dance(USUAL_WAGERS)
+    player.open_earlier_save(USUAL_WAGERS)
     player.click("button.pass")
     player.expect(".own-mask", "You wore the jade 2.", "After a pass")
     player.crash_and_reopen()
@@ -33,7 +26,7 @@ def check_pass_stands():
 
 
 def check_whisper_stays_bought():
-    player.open_dance(USUAL_WAGERS[:3])
+    player.open_earlier_save(USUAL_WAGERS[:3])
     player.click("input[role=switch]")
     player.crash_and_reopen()
     player.expect(CHIPS, "117 118 116 112 2", "After a whisper and a crash")
@@ -44,8 +37,8 @@ def start_new_ball():
     player.click("[aria-label=Standings]")
     player.expect("dialog h2", "The night so far", "In the standings")
     player.click("dialog footer button:last-child")
-    while not browser.run(CLICK_LEAVE):
-        time.sleep(0.02)
+    player.wait_until(LEAVE_BUTTON, None)
+    player.run(f"() => ({LEAVE_BUTTON})().click()")
 
 
 def check_each_change_stands():
@@ -62,11 +55,11 @@ def check_each_change_stands():
     }
     for number, (change, make) in enumerate(changes.items()):
         make()
-        browser.run(WAIT_FOR_PLAYER)
+        player.wait_for(YOUR_MOVE)
         shown = player.read(PLAY)
         player.crash_and_reopen()
         if number % 2 == 1:
-            player.open_window()
+            player.open_another_window()
         player.expect(PLAY, shown, f"After {change} and a crash")
 
 

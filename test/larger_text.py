@@ -6,7 +6,8 @@ A page test can't set the font size.
 import sys
 
 from chromium import browser_and_site
-from player import HOLD_STILL, USUAL_WAGERS, Player
+from player import HOLD_STILL, Player
+from saves import USUAL_WAGERS, dance
 
 # Gives what's cut off, covered, broken in two or too small to press, among all that matches.
 FIND_FLAWS = """async selector => {
@@ -67,11 +68,6 @@ FIND_FLAWS = """async selector => {
 
 BOX = "selector => document.querySelector(selector).getBoundingClientRect().toJSON()"
 
-
-def dance(wagers, **details):
-    return {"ranks": [2, 7, 4, 6], "wagers": wagers, "naming": "awaited", **details}
-
-
 NAMED_THE_2 = dance(USUAL_WAGERS, guess=2, has_whisper=True, naming={"made": [2, None, 4, 3]})
 NAMED_THE_5 = dance(USUAL_WAGERS, guess=5, naming={"made": [5, None, 4, 3]})
 ALL_WRONG = dance(["withdraw"] * 3, guess=5, naming={"made": [5, 1, 9, 1]})
@@ -100,33 +96,27 @@ PLACES = """() => [...document.querySelectorAll(".transport :is(button, input), 
 
 
 def set_window(width, height, font_size):
-    browser.call("Emulation.setDeviceMetricsOverride", width=width, height=height, deviceScaleFactor=1, mobile=False)
-    browser.call("Page.setFontSizes", fontSizes={"standard": font_size})
-    if browser.run("() => getComputedStyle(document.documentElement).fontSize") != f"{font_size}px":
+    player.resize(width, height)
+    player.call("Page.setFontSizes", fontSizes={"standard": font_size})
+    if player.run("() => getComputedStyle(document.documentElement).fontSize") != f"{font_size}px":
         sys.exit("the font size wasn't set")
     return f"At {width}×{height}, with text of {font_size} px"
 
 
-def show(dances):
-    browser.store_ball({"stet_version": 3, "dances": dances})
-    browser.visit(url)
-    player.expect("h1", "The Mask You Wear", "Once it has opened")
-
-
 def look_for_flaws(occasion, selector="*"):
-    if flaws := browser.run(FIND_FLAWS, selector):
+    if flaws := player.run(FIND_FLAWS, selector):
         failures.append(f"{occasion}: {'; '.join(dict.fromkeys(flaws))}")
 
 
 def drag_slider_through_replay(occasion):
-    browser.run("() => document.querySelector('[type=range]').scrollIntoView({ block: 'center' })")
-    slider = browser.run(BOX, "[type=range]")
+    player.run("() => document.querySelector('[type=range]').scrollIntoView({ block: 'center' })")
+    slider = player.run(BOX, "[type=range]")
     counts = []
     for step in range(-1, 42):
         kind = "mousePressed" if step < 0 else "mouseReleased" if step > 40 else "mouseMoved"
         x = slider["x"] + 1 + (slider["width"] - 2) * min(max(step, 0), 40) / 40
         y = slider["y"] + slider["height"] / 2
-        browser.call("Input.dispatchMouseEvent", type=kind, x=x, y=y, button="left", clickCount=1)
+        player.call("Input.dispatchMouseEvent", type=kind, x=x, y=y, button="left", clickCount=1)
         counts.append(player.read(".count"))
     if list(dict.fromkeys(counts)) != [f"{count} of 7" for count in range(8)]:
         failures.append(f"{occasion}: dragging the slider gave only {sorted(set(counts))}")
@@ -135,12 +125,12 @@ def drag_slider_through_replay(occasion):
 def check_first_dance_on_a_phone():
     for font_size in [20, 24]:
         window = set_window(360, 640, font_size)
-        show([dance(USUAL_WAGERS[:3])])
+        player.open_ball([dance(USUAL_WAGERS[:3])])
         player.expect(".wagers b, .tally", "Pot 15 · Stake 8 Raise Stay Withdraw", window)
         look_for_flaws(f"{window}, after three raises", ".controls *, .place *")
-        show([dance(USUAL_WAGERS)])
+        player.open_ball([dance(USUAL_WAGERS)])
         look_for_flaws(f"{window}, at the naming", ".namings *, .rack *")
-        show([NAMED_THE_2])
+        player.open_ball([NAMED_THE_2])
         player.press("ArrowRight")
         look_for_flaws(f"{window}, in the replay", ".dock *, .thought *, .transport *")
         drag_slider_through_replay(window)
@@ -151,21 +141,20 @@ def check_every_screen():
     for size in phones + [(540, 720, 24), (1100, 800, 24), (1366, 768, 20)]:
         window = set_window(*size)
         for screen, (dances, clicks) in SCREENS.items():
-            show(dances)
+            player.open_ball(dances)
             look_for_flaws(f"{window}, at {screen}")
-            places = browser.run(PLACES)
+            places = player.run(PLACES)
             for number, selector in enumerate(clicks, 1):
                 player.click(selector)
                 look_for_flaws(f"{window}, at {screen}, after click {number}")
-                if "wager" in selector and browser.run(PLACES) != places:
+                if "wager" in selector and player.run(PLACES) != places:
                     failures.append(f"{window}, at {screen}, click {number} moved the controls or a panel")
 
 
 with browser_and_site() as (browser, url):
-    player, failures = Player(browser, url), []
-    browser.open_window(HOLD_STILL)
-    browser.call("Emulation.setScrollbarsHidden", hidden=True)
-    browser.visit(url)
+    player, failures = Player(browser, url, HOLD_STILL), []
+    player.call("Emulation.setScrollbarsHidden", hidden=True)
+    player.open_page()
     check_first_dance_on_a_phone()
     check_every_screen()
     if failures:

@@ -3,7 +3,8 @@
 import sys
 
 from chromium import browser_and_site
-from player import CHIPS, NOTE_SAVES, PRESS, USUAL_WAGERS, Player
+from player import CHIPS, NOTE_SAVES, PRESS, Player
+from saves import USUAL_WAGERS
 
 # Plays on as soon as anything is drawn, which may be before the page has all of its save.
 HASTY_PLAYER = f"""
@@ -35,8 +36,8 @@ BROKEN_DISKS = {
 SCROLLED_BY = "() => new Promise(done => setTimeout(() => done(scrollY), 300))"
 
 
-def check_haste_undoes_nothing():
-    player.open_dance(USUAL_WAGERS)
+def check_haste_undoes_nothing(player):
+    player.open_earlier_save(USUAL_WAGERS)
     player.click("button.pass")
     in_haste = SLOW_DISK % 500 + HASTY_PLAYER
     for first_script, occasion in [(in_haste, "After a hasty naming"), ("", "After a second crash")]:
@@ -45,57 +46,55 @@ def check_haste_undoes_nothing():
         player.expect(CHIPS, "104 168 108 100 0", occasion)
 
 
-def check_rivals_wait_for_the_save():
+def check_rivals_wait_for_the_save(player):
     """The earlier save stops on the Contessa's turn, and her pause is shorter than the disk's."""
-    player.open_dance([])
+    player.open_earlier_save([])
 
     # Quitting puts that save on disk.
-    browser.visit("about:blank")
-    browser.call("Browser.close")
-    browser.process.wait()
-    browser.start()
-    player.open_window()
+    player.visit("about:blank")
+    browser.restart()
+    player.open_another_window()
     player.expect(".guest .rank", "? 7 4 6", "After quitting")
 
     player.click("input[role=switch]")
     player.crash_and_reopen(SLOW_DISK % 2000 + NOTE_SAVES)
     player.expect(".dish b", "2", "After a crash, with a slow disk")
-    if not all(dance["has_whisper"] for dance in browser.run("() => saves")):
+    if not all(dance["has_whisper"] for dance in player.noted_saves()):
         sys.exit("A rival wagered in the ball as it was before the whisper")
 
 
-def check_reload_keeps_your_place():
+def check_reload_keeps_your_place(player):
     """But for a showdown, which comes with the page at its top."""
-    # This closes any window in which the rivals are still wagering.
-    browser.crash()
-    browser.open_window(SLOW_DISK % 300)
-    browser.call("Emulation.setDeviceMetricsOverride", width=360, height=640, deviceScaleFactor=1, mobile=True)
-    player.open_dance(USUAL_WAGERS)
+    player.resize(360, 640, is_phone=True)
+    player.open_earlier_save(USUAL_WAGERS)
     for moment, part, wanted in [("naming", "button.pass b", 200), ("showdown", ".caption h2", 0)]:
         shown = player.read(part)
-        browser.run("() => scrollTo(0, 200)")
-        browser.reload()
+        player.run("() => scrollTo(0, 200)")
+        player.reload()
         player.expect(part, shown, f"After a reload at the {moment}")
-        if (found := browser.run(SCROLLED_BY)) != wanted:
+        if (found := player.run(SCROLLED_BY)) != wanted:
             sys.exit(f"After a reload at the {moment}, the page is scrolled by {found}, and not {wanted}")
         player.press("x")
         player.expect(".caption h2", "The showdown", "After a pass")
 
 
-def check_page_needs_no_disk():
-    for trouble, first_script in BROKEN_DISKS.items():
-        browser.crash()
-        browser.open_window()
-        player.open_dance(USUAL_WAGERS)
-        player.open_window(first_script)
-        player.expect("button.pass b", "Pass", f"If the disk {trouble}")
-        player.click("button.pass")
-        player.expect(CHIPS, "104 168 108 100 0", f"If the disk {trouble}")
+def check_page_needs_no_disk(player, trouble):
+    player.open_earlier_save(USUAL_WAGERS)
+    with Player(browser, url, BROKEN_DISKS[trouble]) as troubled:
+        troubled.open_page()
+        troubled.expect("button.pass b", "Pass", f"If the disk {trouble}")
+        troubled.click("button.pass")
+        troubled.expect(CHIPS, "104 168 108 100 0", f"If the disk {trouble}")
 
 
+# Each check's window is closed after it, or the rivals would wager on there during the next.
 with browser_and_site() as (browser, url):
-    player = Player(browser, url)
-    check_haste_undoes_nothing()
-    check_rivals_wait_for_the_save()
-    check_reload_keeps_your_place()
-    check_page_needs_no_disk()
+    with Player(browser, url) as player:
+        check_haste_undoes_nothing(player)
+    with Player(browser, url) as player:
+        check_rivals_wait_for_the_save(player)
+    with Player(browser, url, SLOW_DISK % 300) as player:
+        check_reload_keeps_your_place(player)
+    for trouble in BROKEN_DISKS:
+        with Player(browser, url) as player:
+            check_page_needs_no_disk(player, trouble)
