@@ -79,7 +79,8 @@ pub fn Dance.sharing(self) -> Sharing {
     result.calls[seat] == if @is_over() { @call_of(seat) } else { :passed }
   }
 
-  claim result == Sharing(@opening_dish + @paid_for_whisper(player), result.calls, @is_last and @is_over())
+  claim result
+    == Sharing(@opening_dish + @paid_for_whisper(player), result.calls, @is_last and @is_over())
 
   held = @opening_dish + @paid_for_whisper(player)
   if not @is_over() { return Sharing(held, [:passed; 4], false) }
